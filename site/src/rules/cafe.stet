@@ -1,0 +1,70 @@
+// The room: its machines, its shelf of spare parts and the games that its customers ask for.
+import ./build { Build }
+import ./game { Game, Needs }
+import ./parts { Part }
+
+pub data Machine { key id: Int, name: Text, build: Build }
+
+// A seat is a machine's position in `machines`.
+pub type Cafe {
+  pub readonly machines: List<Machine> = [],
+  pub readonly shelf: List<Part> = [],
+  pub readonly games: List<Game> = [],
+  next_id: Int = 1,
+}
+  claim every machine in @machines { machine.build.works() }
+
+pub fn Cafe.new() -> Cafe { Cafe {} }
+
+// How many of this model of part the cafe owns, wherever they are.
+pub spec fn Cafe.count_of(self, model: Part) -> Int {
+  @shelf.count_of(model) + @machines.sum(machine => machine.build.count_of(model))
+}
+
+pub fn Cafe.seats_for(self, needs: Needs) -> Int {
+  @machines.count(machine => needs.are_met_by(machine.build))
+}
+
+// Changes the machine that has this id, or adds one if none has. Returns false, and changes
+// nothing, if the build wouldn't work.
+pub fn Cafe.save_machine(edit self, id: Int?, name: Str, build: Build) -> Bool {
+  claim result == build.works()
+  claim if not result { identical(self, old self) }
+
+  if not build.works() { return false }
+  if @machines.find_where(machine => machine.id == id) is some(seat) {
+    @machines[seat] = Machine { id: @machines[seat].id, name, build }
+  } else {
+    @machines.push(Machine { id: @next_id, name, build })
+    @next_id += 1
+  }
+
+  true
+}
+
+pub fn Cafe.remove_machine(edit self, id: Int) { @machines.retain(machine => machine.id != id) }
+
+// Changes the game that has this id, or adds one if none has.
+pub fn Cafe.save_game(edit self, id: Int?, name: Str, needs: Needs) {
+  if @games.find_where(game => game.id == id) is some(at) {
+    @games[at] = Game { ..@games[at], name, needs }
+  } else {
+    @games.push(Game { id: @next_id, name, needs })
+    @next_id += 1
+  }
+}
+
+pub fn Cafe.remove_game(edit self, id: Int) { @games.retain(game => game.id != id) }
+
+pub fn Cafe.set_wanted(edit self, id: Int, is_wanted: Bool) {
+  for edit game in @games {
+    if game.id == id { game.is_wanted = is_wanted }
+  }
+}
+
+pub fn Cafe.shelve(edit self, parts: [Part]) { @shelf.extend(parts) }
+
+// Takes one such part off the shelf, and leaves any others like it.
+pub fn Cafe.discard(edit self, part: Part) {
+  if @shelf.find(part) is some(at) { @shelf.remove(at) }
+}

@@ -1,0 +1,31 @@
+// What a game needs from a computer.
+import ./build { Build }
+
+pub type Amount = Int where it >= 0, "Enter 0 or more."
+
+pub data Needs { speed: Amount, graphics: Amount, memory_gb: Amount }
+
+// Only the games that are wanted count toward a purchase's rank, but no machine may lose any game.
+pub data Game { key id: Int, name: Text, needs: Needs, is_wanted: Bool = true }
+
+pub fn Needs.are_met_by(self, build: Build) -> Bool {
+  build.processor.speed >= @speed
+    and build.graphics() >= @graphics
+    and build.memory_gb() >= @memory_gb
+}
+
+test "a game runs when every need is met, even just" {
+  build = Build {
+    board: :yakal_mini,
+    case: :mid,
+    processor: :agila_400g,
+    sticks: [:ddr4_4, :ddr4_8],
+    card: :amihan_15,
+    supply: :lakas_250,
+  }
+
+  expect Needs { speed: 50, graphics: 15, memory_gb: 12 }.are_met_by(build)
+  expect not Needs { speed: 51, graphics: 15, memory_gb: 12 }.are_met_by(build)
+  expect not Needs { speed: 50, graphics: 16, memory_gb: 12 }.are_met_by(build)
+  expect not Needs { speed: 50, graphics: 15, memory_gb: 13 }.are_met_by(build)
+}
