@@ -25,6 +25,11 @@ pub fn Cafe.seats_for(self, needs: Needs) -> Int {
   @machines.count(machine => needs.are_met_by(machine.build))
 }
 
+// The figure that upgrades raise. It counts a machine once for each wanted game that it runs.
+pub fn Cafe.game_seats(self) -> Int {
+  @games.sum(game => if game.is_wanted { @seats_for(game.needs) } else { 0 })
+}
+
 // Changes the machine that has this id, or adds one if none has. Returns false, and changes
 // nothing, if the build wouldn't work.
 pub fn Cafe.save_machine(edit self, id: Int?, name: Str, build: Build) -> Bool {
@@ -67,4 +72,29 @@ pub fn Cafe.shelve(edit self, parts: [Part]) { @shelf.extend(parts) }
 // Takes one such part off the shelf, and leaves any others like it.
 pub fn Cafe.discard(edit self, part: Part) {
   if @shelf.find(part) is some(at) { @shelf.remove(at) }
+}
+
+// Moves parts from the shelf into one machine, and shelves those that come out. Returns false, and
+// changes nothing, if a part isn't on the shelf or the machine wouldn't work.
+pub fn Cafe.refit(edit self, seat: Size, parts: [Part]) -> Bool {
+  claim every model: Part { @count_of(model) == (old self).count_of(model) }
+  claim @games == old @games and @machines.size == old @machines.size
+  claim if not result { identical(self, old self) }
+
+  if seat >= @machines.size { return false }
+  var build = @machines[seat].build, shelf = @shelf
+  for part in parts {
+    invariant every model: Part {
+      build.count_of(model) + shelf.count_of(model)
+        == @machines[seat].build.count_of(model) + @shelf.count_of(model)
+    }
+
+    shelf.remove(shelf.find(part) else return false)
+    if build.install(part) is some(displaced) { shelf.push(displaced) }
+  }
+
+  if not build.works() { return false }
+  @machines[seat].build = build
+  @shelf = shelf
+  true
 }

@@ -1,0 +1,53 @@
+// An offer is a plan that has been checked against a cafe, with what it costs and what it gains.
+import ./cafe { Cafe }
+import ./plan { Plan }
+
+// `seats` counts a machine once for each wanted game that it can newly run.
+pub type Offer { pub readonly plan: Plan, pub readonly price: Int, pub readonly seats: Int }
+  where seats > 0
+
+// Returns none if the plan breaks a rule or gains nothing.
+pub fn appraise(plan: Plan, before: Cafe) -> Offer? {
+  claim match plan.carry_out(before) {
+    some(after) if after.game_seats() > before.game_seats() => result is some(offer)
+      and offer.plan == plan
+      and offer.price == plan.purchases.sum(part => part.price())
+      and offer.seats == after.game_seats() - before.game_seats()
+    else => result is none
+  }
+
+  after = try plan.carry_out(before)
+  seats = after.game_seats() - before.game_seats()
+  if seats <= 0 { return none }
+  Offer { plan, price: plan.price(), seats }
+}
+
+// This is rounded to the nearest peso, so it's for showing and not for ranking.
+pub fn Offer.price_per_seat(self) -> Int { (@price * 2 + @seats) / (@seats * 2) }
+
+// Two ratios are compared by multiplying across, which is exact, and allows a price of nothing.
+spec fn is_best_value_first(offers: [Offer]) -> Bool {
+  every i in 1..offers.size {
+    offers[i - 1].seats * offers[i].price >= offers[i].seats * offers[i - 1].price
+  }
+}
+
+// Of two offers that are equally good value, the larger goes first.
+fn Offer.outranks(self, other: Offer) -> Bool {
+  (mine, theirs) = (@seats * other.price, other.seats * @price)
+  mine > theirs or (mine == theirs and @seats > other.seats)
+}
+
+pub fn ranked(offers: [Offer]) -> List<Offer> {
+  claim is_permutation(result, offers) and is_best_value_first(result)
+
+  var sorted = List<Offer>()
+  for done, offer in offers {
+    invariant is_permutation(sorted, offers[..done]) and is_best_value_first(sorted)
+
+    place = sorted.find_where(other => offer.outranks(other)) else sorted.size
+    sorted.insert(place, offer)
+  }
+
+  sorted
+}
