@@ -17,14 +17,15 @@ pub data Build {
   supply: Supply,
 }
 
+// A part that has several faults is turned down for the first of them.
 pub type Fault =
-  | no_memory
-  | no_graphics
   | wrong_socket
   | wrong_memory_type
   | too_many_sticks
   | card_too_long
   | card_too_thick
+  | no_memory
+  | no_graphics
   | too_little_power
 
 // What the brief means by "complete and compatible". The type gives every build the other parts.
@@ -76,6 +77,16 @@ pub fn Build.works(self) -> Bool {
   claim result == is_complete_and_compatible(self)
 
   not Fault.all.any(fault => @has(fault))
+}
+
+// A quick test of the socket, the slots and the case, which saves the search from trying a part.
+pub fn Build.has_place_for(self, part: Part) -> Bool {
+  match part {
+    :processor(processor) => processor.socket == @board.socket
+    :card(card) => card.mm <= @case.card_mm and card.slots <= @case.card_slots
+    :stick(stick) => stick.memory_type == @board.memory_type
+    :supply(_) => true
+  }
 }
 
 // How many of this model of part are inside.

@@ -1,0 +1,129 @@
+// A chain of swaps that's partly worked out, and the ways in which it can go on.
+import ./build { Build }
+import ./cafe { Cafe }
+import ./fit { is_stronger }
+import ./game { Game }
+import ./parts { Part, Supply }
+import ./plan { Plan, Swap }
+
+// A part that's looking for a machine. It's either from the basket that began the chain, or it's a
+// hand-me-down.
+pub data Loose { part: Part, is_from_basket: Bool }
+
+pub type Chain {
+  pub readonly plan: Plan,
+  pub readonly seats: Int,
+  pub readonly loose: List<Loose>,
+  builds: List<Frozen<Build>>,
+  spare_supplies: List<Supply>,
+  supplies_allowed: Int,
+}
+
+// Each part in the basket comes off the shelf if it's there, and is bought if it isn't. Each may
+// also call for one new supply, somewhere along its chain.
+pub fn Chain.new(cafe: Cafe, basket: [Part]) -> Chain {
+  var shelf = copy cafe.shelf, purchases = List<Part>()
+  for part in basket {
+    if shelf.find(part) is some(at) { shelf.remove(at) } else { purchases.push(part) }
+  }
+
+  Chain {
+    plan: Plan { purchases, swaps: [] },
+    seats: 0,
+    loose: basket.map(part => Loose { part, is_from_basket: true }),
+    builds: cafe.machines.map(machine => Frozen.of(machine.build)),
+    spare_supplies: shelf.filter_map(part => if part is :supply(supply) { supply } else { none }),
+    supplies_allowed: basket.size,
+  }
+}
+
+// A chain may stop once its basket is empty. Any hand-me-downs that are left go on the shelf.
+pub fn Chain.can_stop(self) -> Bool { not @loose.any(it => it.is_from_basket) }
+
+// Whether two chains have come to the same place, as they do when only their order differs.
+pub fn Chain.ends_like(self, other: Chain) -> Bool {
+  @seats == other.seats and @builds == other.builds
+}
+
+// Returns every chain that's one swap longer.
+pub fn Chain.continuations(self, games: [Game]) -> List<Chain> {
+  var longer = List<Chain>()
+  for handful in handfuls(@loose) {
+    for seat, build in @builds {
+      if not handful.all(it => build.has_place_for(it.part) and is_stronger(it.part, build)) {
+        continue
+      }
+
+      if @after_swap(seat, handful, games) is some(next) { longer.push(next) }
+    }
+  }
+
+  longer
+}
+
+// A basket has at most two parts, and each displaces at most one, so these are all the choices.
+fn handfuls(loose: [Loose]) -> List<List<Loose>> {
+  match loose {
+    [] => []
+    [only] => [[only]]
+    [first, second] => [[first], [second], [first, second]]
+    else => panic("more than two parts are loose")
+  }
+}
+
+fn Chain.after_swap(self, seat: Size, handful: [Loose], games: [Game]) -> Chain? {
+  var build: Build = @builds[seat]
+  var parts = handful.map(it => it.part)
+  displaced = parts.filter_map(part => build.install(part))
+
+  // The second of two sticks may have pushed the first back out.
+  if parts.size == 2 and displaced.last() == parts[0] { return none }
+
+  // A new part may go where it gains nothing, to free the old one. A hand-me-down has to help.
+  gained = try seats_gained(@builds[seat], build, games)
+  if gained == 0 and not handful.all(it => it.is_from_basket) { return none }
+
+  var next = self
+  if not build.can_run_on(build.supply) {
+    supply = try next.find_supply(build)
+    next.spare_supplies.push(replace(edit build.supply, supply))
+    parts.push(:supply(supply))
+  }
+
+  if not build.works() { return none }
+  for used in handful {
+    next.loose.remove(next.loose.find(used) else panic("it wasn't loose"))
+  }
+
+  for part in displaced { next.loose.push(Loose { part, is_from_basket: false }) }
+  next.builds[seat] = Frozen.of(build)
+  next.plan.swaps.push(Swap { seat, parts })
+  next.seats += gained
+  next
+}
+
+// Returns none if the machine would lose a game.
+fn seats_gained(before: Build, after: Build, games: [Game]) -> Int? {
+  var gained = 0
+  for game in games {
+    (ran, runs) = (game.needs.are_met_by(before), game.needs.are_met_by(after))
+    if ran and not runs { return none }
+    if runs and not ran and game.is_wanted { gained += 1 }
+  }
+
+  gained
+}
+
+// Takes the smallest spare supply that will do, or else buys the cheapest.
+fn Chain.find_supply(edit self, build: Build) -> Supply? {
+  if @spare_supplies.filter(it => build.can_run_on(it)).min_by(it => it.watts) is some(spare) {
+    @spare_supplies.remove(@spare_supplies.find(spare) else panic("it wasn't spare"))
+    return spare
+  }
+
+  if @supplies_allowed == 0 { return none }
+  cheapest = try Supply.all.filter(it => build.can_run_on(it)).min_by(it => it.price)
+  @supplies_allowed -= 1
+  @plan.purchases.push(:supply(cheapest))
+  cheapest
+}

@@ -1,0 +1,57 @@
+import ./fixtures { cafe_of, ladder, needs }
+import ./sample { build_of }
+
+fn only_continuation(chain: Chain, cafe: Cafe) -> Chain {
+  longer = chain.continuations(cafe.games)
+  expect longer.size == 1
+  longer[0]
+}
+
+test "a card is followed from machine to machine, and its supply is bought" {
+  cafe = ladder()
+  var chain = Chain(cafe, [:card(:bagyo_60)])
+  expect not chain.can_stop()
+  for seat in 0..3 {
+    chain = only_continuation(chain, cafe)
+    expect chain.can_stop() and chain.seats == seat + 1 and chain.plan.swaps[seat].seat == seat
+  }
+
+  expect chain.continuations(cafe.games).is_empty()
+  expect chain.plan.purchases == [:card(:bagyo_60), :supply(:lakas_450)]
+}
+
+test "what's on the shelf isn't bought, and the smallest supply that will do is used" {
+  var cafe = ladder()
+  cafe.shelve([:supply(:lakas_550), :supply(:lakas_350), :card(:bagyo_60), :supply(:lakas_450)])
+  chain = only_continuation(Chain(cafe, [:card(:bagyo_60)]), cafe)
+  expect chain.plan.purchases == []
+  expect chain.plan.swaps[0].parts == [:card(:bagyo_60), :supply(:lakas_450)]
+  expect Chain(cafe, [:card(:bagyo_60), :card(:bagyo_60)]).plan.purchases == [:card(:bagyo_60)]
+}
+
+test "a displaced supply is handed down along with the card that needs it" {
+  cafe = cafe_of(
+    [
+      build_of(:yakal_pro, :tower, :agila_600, [:ddr4_8], :habagat_45, :lakas_350),
+      build_of(:molave_d3, :mid, :tamaraw_2, [:ddr3_8], none, :lakas_250),
+    ],
+    [("Medium", needs(35, 45, 8))],
+  )
+
+  first = only_continuation(Chain(cafe, [:card(:bagyo_60)]), cafe)
+  second = only_continuation(first, cafe)
+  expect first.seats == 0 and second.seats == 1
+  expect second.plan.swaps[1] == Swap { seat: 1, parts: [:card(:habagat_45), :supply(:lakas_350)] }
+  expect second.plan.price() == 4200 + 1400
+}
+
+test "a faster processor that has no graphics only goes in together with a card" {
+  cafe = cafe_of(
+    [build_of(:yakal_mini, :mid, :agila_400g, [:ddr4_8], none, :lakas_250)],
+    [("Chess", needs(70, 0, 1))],
+  )
+
+  expect Chain(cafe, [:processor(:agila_600)]).continuations(cafe.games).is_empty()
+  both = Chain(cafe, [:processor(:agila_600), :card(:amihan_30)]).continuations(cafe.games)
+  expect both.filter(chain => chain.can_stop()).map(chain => chain.seats) == [1]
+}

@@ -1,0 +1,36 @@
+// The filter: whether one part is worth putting in one machine, and if not, why.
+import ./build { Build, Fault }
+import ./parts { Part }
+
+pub type Fit = upgrade | upgrade_with_supply | no_better | misfit(Fault)
+
+pub fn fit(part: Part, build: Build) -> Fit {
+  claim if result is :upgrade { with_part(build, part).works() }
+  claim if result is :misfit(_) { not with_part(build, part).works() }
+
+  faults = with_part(build, part).faults()
+
+  // A lack of power can be mended by buying a supply, unless the part is the supply.
+  lasting = faults.first_where(fault => fault != :too_little_power or part is :supply(_))
+  if lasting is some(fault) { return :misfit(fault) }
+  if not is_stronger(part, build) { return :no_better }
+  if faults.is_empty() { :upgrade } else { :upgrade_with_supply }
+}
+
+pub fn Fit.is_upgrade(self) -> Bool { self is :upgrade | :upgrade_with_supply }
+
+pub fn with_part(take build: Build, part: Part) -> Build {
+  _ = build.install(part)
+  build
+}
+
+// Whether the part beats the one whose place it would take. Any stick beats an empty slot.
+pub fn is_stronger(part: Part, build: Build) -> Bool {
+  match part {
+    :processor(processor) => processor.speed > build.processor.speed
+    :card(card) => card.graphics > build.graphics()
+    :stick(stick) =>
+      build.sticks.size < build.board.memory_slots or build.sticks.any(other => stick.gb > other.gb)
+    :supply(supply) => supply.watts > build.supply.watts
+  }
+}
