@@ -42,7 +42,7 @@ pub fn Chain.can_stop(self) -> Bool { not @loose.any(it => it.is_from_basket) }
 
 // Whether two chains have come to the same place, as they do when only their order differs.
 pub fn Chain.ends_like(self, other: Chain) -> Bool {
-  @seats == other.seats and @builds == other.builds
+  @seats == other.seats and @plan.price() == other.plan.price() and @builds == other.builds
 }
 
 // Returns every chain that's one swap longer.

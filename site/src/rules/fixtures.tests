@@ -1,6 +1,8 @@
+import random
 import ./build { Build }
 import ./cafe { Cafe }
 import ./game { Needs }
+import ./parts { Board, Card, Case, Processor, Stick, Supply }
 import ./sample { build_of }
 
 pub fn cafe_of(builds: [Build], games: [(Str, Needs)]) -> Cafe {
@@ -26,3 +28,25 @@ pub fn ladder() -> Cafe {
     [("Light", needs(20, 15, 4)), ("Medium", needs(35, 40, 8)), ("Heavy", needs(70, 60, 8))],
   )
 }
+
+// Generated builds seldom work, so this draws them until it has enough that do.
+pub fn random_cafe(seed: Int, machines: Int) -> Cafe {
+  var rng = random.new(seed), builds = List<Build>()
+  while builds.size < machines {
+    build = Build {
+      board: pick(edit rng, Board.all),
+      case: pick(edit rng, Case.all),
+      processor: pick(edit rng, Processor.all),
+      sticks: List.filled_by(1 + rng.below(2), _ => pick(edit rng, Stick.all)),
+      card: if rng.below(8) == 0 { none } else { pick(edit rng, Card.all) },
+      supply: pick(edit rng, Supply.all[..3]),
+    }
+
+    if build.works() { builds.push(build) }
+  }
+
+  games = sample.cafe().games
+  cafe_of(builds, games.map(game => (game.name[..], game.needs)))
+}
+
+fn pick<T: Copy>(edit rng: random.Rng, choices: [T]) -> T { choices[rng.below(choices.size)] }

@@ -10,6 +10,8 @@ pub data Plan { purchases: List<Part>, swaps: List<Swap> }
 
 pub fn Plan.price(self) -> Int { @purchases.sum(part => part.price()) }
 
+pub fn Plan.parts_moved(self) -> Int { @swaps.sum(swap => swap.parts.size) }
+
 // The rules that a chain of swaps has to keep.
 pub spec fn keeps_the_rules(before: Cafe, purchases: [Part], after: Cafe) -> Bool {
   every_machine_works = after.machines.size == before.machines.size

@@ -1,0 +1,89 @@
+// Finds the best chains that begin with each part in the catalog, and with each pair of parts.
+import ./cafe { Cafe }
+import ./chain { Chain }
+import ./offer { Offer, appraise }
+import ./parts { Part, catalog }
+
+// There are far too many chains to try them all in a large room. So after each swap, only this many
+// of the most promising go on, for each price that they've come to.
+const beam_width = 8
+
+// For each part, the most seats that it can gain by itself.
+type Promise = Map<Part, Int>
+
+pub fn find_offers(cafe: Cafe) -> List<Offer> {
+  claim every offer in result { appraise(offer.plan, cafe) == offer }
+
+  find_chains(cafe).filter_map(chain => appraise(chain.plan, cafe))
+}
+
+fn find_chains(cafe: Cafe) -> List<Chain> {
+  // A supply gains nothing by itself. The weakest parts go first, so that by the time one is
+  // displaced, its promise is known.
+  starters = catalog.filter(part => part is not :supply(_)).sorted_by(part => part.strength())
+  var promise = Promise(), singles = List<Chain>(), pairs = List<Chain>()
+  for part in starters {
+    best = best_chains(cafe, [part], promise)
+    promise[part] = best.last()?.seats else 0
+    singles.append(best)
+  }
+
+  for at, first in starters {
+    for second in starters[at..] {
+      // A purchase gets no credit for what a spare would have gained without it.
+      has_spare = cafe.shelf.has(first) or cafe.shelf.has(second)
+      to_beat = if has_spare { promise[first] + promise[second] } else { 0 }
+      pairs.append(best_chains(cafe, [first, second], promise).filter(it => it.seats > to_beat))
+    }
+  }
+
+  // There are hundreds of pairs, so one is only offered if nothing does as well for the money.
+  singles + unbeaten(pairs).filter(pair => not singles.any(single => is_as_good(single, pair)))
+}
+
+fn is_as_good(chain: Chain, other: Chain) -> Bool {
+  chain.seats >= other.seats and chain.plan.price() <= other.plan.price()
+}
+
+// One basket can have several best chains, since buying a supply may let it go further.
+fn best_chains(cafe: Cafe, basket: [Part], promise: Promise) -> List<Chain> {
+  var beam: List<Chain> = [Chain(cafe, basket)], best = List<Chain>()
+  while not beam.is_empty() {
+    longer = beam.flat_map(chain => chain.continuations(cafe.games))
+    best = unbeaten(best + longer.filter(chain => chain.can_stop()))
+    beam = most_promising(longer, promise)
+  }
+
+  best
+}
+
+// Keeps the chains that gain more than any that's as cheap, from the cheapest up. Of two that tie,
+// it keeps the one that's less work.
+fn unbeaten(take chains: List<Chain>) -> List<Chain> {
+  chains.sort_by(
+    chain => (chain.plan.price(), -chain.seats, chain.plan.parts_moved(), chain.plan.swaps.size)
+  )
+  var kept = List<Chain>()
+  for chain in take chains {
+    if chain.seats > (kept.last()?.seats else 0) { kept.push(chain) }
+  }
+
+  kept
+}
+
+fn most_promising(take chains: List<Chain>, promise: Promise) -> List<Chain> {
+  chains.sort_by(chain => {
+    hoped_for = chain.seats + chain.loose.sum(loose => promise.get(loose.part) else 0)
+    (-hoped_for, -chain.seats, chain.plan.parts_moved())
+  })
+
+  var kept = List<Chain>(), counts = Map<Int, Int>()
+  for chain in take chains {
+    edit count = counts.get_or_insert(chain.plan.price(), 0)
+    if count == beam_width or kept.any(other => other.ends_like(chain)) { continue }
+    count += 1
+    kept.push(chain)
+  }
+
+  kept
+}

@@ -1,0 +1,93 @@
+import ./build { Build }
+import ./fixtures { cafe_of, ladder, needs, random_cafe }
+import ./offer { ranked }
+import ./sample { build_of }
+
+fn summary(offer: Offer) -> Text {
+  "{offer.plan.purchases.map(part => part.label()).join(" + ")}: {offer.seats} for {offer.price}"
+}
+
+fn summaries(cafe: Cafe) -> List<Text> { ranked(find_offers(cafe)).map(summary) }
+
+test "each card is credited with its whole chain, and charged for its supply" {
+  expect summaries(ladder()) == [
+    "Amihan 15: 1 for 1200",
+    "Habagat 40 Mini: 2 for 3600",
+    "Bagyo 60 + Lakas 450 W: 3 for 5600",
+    // This gains nothing in PC 1, but frees the only card that's short enough for PC 2.
+    "Habagat 45 + Lakas 350 W: 2 for 4050",
+    "Amihan 30 Slim: 1 for 2400",
+    "Bagyo 65 Eco + Lakas 350 W: 3 for 7850",
+    "Kidlat 80 + Lakas 350 W: 3 for 10750",
+    "Kidlat 100 Trio + Lakas 550 W: 3 for 16600",
+  ]
+}
+
+const short_of_two = build_of(:narra_mini, :slim, :kalabaw_duo, [:ddr3_2], none, :lakas_250)
+
+test "two parts that gain nothing alone are offered together" {
+  cafe = cafe_of([short_of_two], [("Light", needs(20, 15, 4))])
+  expect summaries(cafe) == ["Tanda 2 GB DDR3 + Amihan 15: 1 for 1550"]
+}
+
+test "a spare joins a purchase that needs it" {
+  var cafe = cafe_of([short_of_two], [("Light", needs(20, 15, 4))])
+  cafe.shelve([:card(:amihan_15)])
+  expect summaries(cafe) == ["Tanda 2 GB DDR3: 1 for 350"]
+}
+
+test "a spare that helps by itself is a free offer, and flatters no purchase" {
+  short_of_memory = Build { ..short_of_two, card: :amihan_15 }
+  short_of_card = build_of(:molave_d4, :slim, :tamaraw_2, [:ddr4_4], none, :lakas_250)
+  var cafe = cafe_of([short_of_memory, short_of_card], [("Light", needs(20, 15, 4))])
+  cafe.shelve([:stick(:ddr3_2)])
+  expect summaries(cafe)[0] == ": 1 for 0"
+  expect find_offers(cafe)
+      .filter(it => it.plan.purchases == [:card(:amihan_15)])
+      .map(it => it.seats)
+    == [1]
+}
+
+test "there's nothing to offer without machines, or without games" {
+  expect find_offers(cafe_of([], [("Light", needs(20, 15, 4))])).is_empty()
+  expect find_offers(cafe_of([short_of_two], [])).is_empty()
+}
+
+// A slow model of the search, which follows every chain to its end. For each price, it records the
+// most seats that a chain gained.
+fn explore(chain: Chain, cafe: Cafe, edit most_seats: Map<Int, Int>) {
+  if chain.can_stop() {
+    edit most = most_seats.get_or_insert(chain.plan.price(), 0)
+    most = max(most, chain.seats)
+  }
+
+  for next in chain.continuations(cafe.games) { explore(next, cafe, edit most_seats) }
+}
+
+// Returns each price and gain that some chain reaches, and no offer matches.
+fn missed(cafe: Cafe) -> List<(Int, Int)> {
+  starters = catalog.filter(part => part is not :supply(_))
+  var most_seats = Map<Int, Int>()
+  for at, first in starters {
+    explore(Chain(cafe, [first]), cafe, edit most_seats)
+    for second in starters[at..] { explore(Chain(cafe, [first, second]), cafe, edit most_seats) }
+  }
+
+  offers = find_offers(cafe)
+  most_seats
+    .map((price, seats) => (price, seats))
+    .filter(
+      ((price, seats)) => seats > 0
+        and not offers.any(it => it.price <= price and it.seats >= seats)
+    )
+}
+
+test "in the sample, no chain beats the offers at any budget" {
+  set_time_limit(120s)
+  expect missed(sample.cafe()) == []
+}
+
+test "in small rooms, no chain beats the offers at any budget" {
+  set_time_limit(120s)
+  expect missed(random_cafe(each(0..30), 4)) == []
+}
