@@ -2,7 +2,7 @@ import ./sample
 
 test "the sample's seats are counted for each game" {
   cafe = sample.cafe()
-  expect cafe.games.map(game => cafe.seats_for(game.needs)) == [8, 6, 3, 2, 1, 0]
+  expect cafe.games.map(game => cafe.seats_for(game.needs)) == [8, 7, 4, 2, 1, 0]
 }
 
 test "saving changes a machine in place, and brings back one that has gone under a new id" {

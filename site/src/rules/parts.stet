@@ -33,7 +33,7 @@ pub table Case | label: Str     | card_mm: Int | card_slots: Int {
 pub table Processor | label: Str | socket: Socket | speed: Int | graphics: Int | watts: Int
     | price: Int {
   kalabaw_duo  | "Kalabaw Duo"  | :k1 | 20 | 5  | 55  | 450
-  kalabaw_quad | "Kalabaw Quad" | :k1 | 35 | 5  | 75  | 1100
+  kalabaw_quad | "Kalabaw Quad" | :k1 | 35 | 5  | 75  | 1300
   kalabaw_max  | "Kalabaw Max"  | :k1 | 45 | 5  | 95  | 1900
   tamaraw_2    | "Tamaraw 2"    | :t2 | 35 | 10 | 55  | 1400
   tamaraw_4    | "Tamaraw 4"    | :t2 | 55 | 10 | 65  | 2700
@@ -48,7 +48,7 @@ pub table Card | label: Str        | graphics: Int | mm: Int | slots: Int | watt
   amihan_15    | "Amihan 15"       | 15            | 145     | 1          | 20         | 1200
   amihan_30    | "Amihan 30 Slim"  | 30            | 160     | 1          | 35         | 2400
   habagat_40   | "Habagat 40 Mini" | 40            | 175     | 2          | 70         | 3600
-  habagat_45   | "Habagat 45"      | 45            | 230     | 2          | 120        | 3100
+  habagat_45   | "Habagat 45"      | 45            | 230     | 2          | 120        | 3700
   bagyo_60     | "Bagyo 60"        | 60            | 270     | 2          | 185        | 4200
   bagyo_65     | "Bagyo 65 Eco"    | 65            | 225     | 2          | 120        | 6900
   kidlat_80    | "Kidlat 80"       | 80            | 245     | 2          | 140        | 9800
@@ -59,8 +59,8 @@ pub table Stick | label: Str         | memory_type: MemoryType | gb: Int | price
   ddr3_2        | "Tanda 2 GB DDR3"  | :ddr3                   | 2       | 350
   ddr3_4        | "Tanda 4 GB DDR3"  | :ddr3                   | 4       | 700
   ddr3_8        | "Tanda 8 GB DDR3"  | :ddr3                   | 8       | 1400
-  ddr4_4        | "Tanda 4 GB DDR4"  | :ddr4                   | 4       | 950
-  ddr4_8        | "Tanda 8 GB DDR4"  | :ddr4                   | 8       | 1800
+  ddr4_4        | "Tanda 4 GB DDR4"  | :ddr4                   | 4       | 1150
+  ddr4_8        | "Tanda 8 GB DDR4"  | :ddr4                   | 8       | 1950
   ddr4_16       | "Tanda 16 GB DDR4" | :ddr4                   | 16      | 3300
 }
 

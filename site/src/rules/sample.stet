@@ -27,12 +27,12 @@ const games: List<(Text, Needs)> = [
 const builds: List<Build> = [
   build_of(:yakal_pro, :tower, :agila_600, [:ddr4_8, :ddr4_8], :habagat_45, :lakas_350),
   build_of(:molave_d4, :mid, :tamaraw_4, [:ddr4_4, :ddr4_4], :habagat_40, :lakas_250),
-  build_of(:yakal_mini, :cube, :agila_400g, [:ddr4_4], none, :lakas_250),
+  build_of(:yakal_mini, :mid, :agila_200g, [:ddr4_4, :ddr4_4], :habagat_45, :lakas_350),
   build_of(:molave_d3, :mid, :tamaraw_2, [:ddr3_4, :ddr3_4], :amihan_30, :lakas_250),
   build_of(:narra_plus, :tower, :kalabaw_quad, [:ddr3_4, :ddr3_2], :amihan_15, :lakas_350),
-  build_of(:yakal_mini, :slim, :agila_200g, [:ddr4_4, :ddr4_4], none, :lakas_250),
+  build_of(:yakal_mini, :slim, :agila_400g, [:ddr4_4], none, :lakas_250),
   build_of(:narra_mini, :slim, :kalabaw_duo, [:ddr3_2, :ddr3_2], none, :lakas_250),
-  build_of(:narra_mini, :cube, :kalabaw_duo, [:ddr3_2], :amihan_30, :lakas_250),
+  build_of(:narra_mini, :cube, :kalabaw_duo, [:ddr3_4, :ddr3_2], :amihan_30, :lakas_250),
 ]
 
 pub fn build_of(

@@ -15,7 +15,7 @@ test "each card is credited with its whole chain, and charged for its supply" {
     "Habagat 40 Mini: 2 for 3600",
     "Bagyo 60 + Lakas 450 W: 3 for 5600",
     // This gains nothing in PC 1, but frees the only card that's short enough for PC 2.
-    "Habagat 45 + Lakas 350 W: 2 for 4050",
+    "Habagat 45 + Lakas 350 W: 2 for 4650",
     "Amihan 30 Slim: 1 for 2400",
     "Bagyo 65 Eco + Lakas 350 W: 3 for 7850",
     "Kidlat 80 + Lakas 350 W: 3 for 10750",
