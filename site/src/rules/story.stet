@@ -1,0 +1,63 @@
+// A plan as it's told to the person with the screwdriver: where each part comes from, where the one
+// that it displaces ends up, and what each machine gains.
+import ./build { Build }
+import ./cafe { Cafe }
+import ./game { Game }
+import ./parts { Part }
+import ./plan { Plan, Swap }
+
+// A step is known by its position in the story's `steps`.
+pub type Place = shop | shelf | step(Size)
+
+pub data Trip { part: Part, from: Place, to: Place }
+
+// `build` is the machine as this step leaves it.
+pub data Step { seat: Size, name: Text, build: Build, new_games: List<Game> }
+
+pub data Story { before: Cafe, after: Cafe, steps: List<Step>, trips: List<Trip> }
+
+// Returns none if the plan breaks a rule in this cafe.
+pub fn tell(plan: Plan, before: Cafe) -> Story? {
+  // Every part is bound for the shelf until a step takes it.
+  trips = plan.purchases.map(part => Trip { part, from: :shop, to: :shelf })
+  var story = Story { before, after: try plan.carry_out(before), steps: [], trips }
+  for swap in plan.swaps { story.add(swap) }
+  story
+}
+
+fn Story.add(edit self, swap: Swap) {
+  machine = @before.machines[swap.seat]
+  opened = @steps.last_where(step => step.seat == swap.seat)?.build else machine.build
+  here = Place.step(@steps.size)
+  var build = opened
+  for part in swap.parts {
+    match @trips.find_where(trip => trip.part == part and trip.to == :shelf) {
+      some(at) => @trips[at].to = here
+      none => @trips.push(Trip { part, from: :shelf, to: here })
+    }
+
+    if build.install(part) is some(displaced) {
+      @trips.push(Trip { part: displaced, from: here, to: :shelf })
+    }
+  }
+
+  new_games =
+    @before.games.filter(game => game.needs.are_met_by(build) and not game.needs.are_met_by(opened))
+  @steps.push(Step { seat: swap.seat, name: machine.name, build, new_games })
+}
+
+pub fn Story.arrivals(self, place: Place) -> List<Trip> {
+  @trips.filter(trip => trip.to == place).sorted_by(trip => Int(trip.part.kind()))
+}
+
+pub fn Story.departures(self, place: Place) -> List<Trip> {
+  @trips.filter(trip => trip.from == place).sorted_by(trip => Int(trip.part.kind()))
+}
+
+pub fn Story.name_of(self, place: Place) -> Text {
+  match place {
+    :shop => "the shop"
+    :shelf => "the shelf"
+    :step(at) => @steps[at].name
+  }
+}
