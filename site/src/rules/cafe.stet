@@ -1,4 +1,5 @@
 // The room: its machines, its shelf of spare parts and the games that its customers ask for.
+import json { Json }
 import ./build { Build }
 import ./game { Game, Needs }
 import ./parts { Part }
@@ -14,6 +15,8 @@ pub type Cafe {
 }
   claim every machine in @machines { machine.build.works() }
 
+pub Cafe is Json
+
 pub fn Cafe.new() -> Cafe { Cafe {} }
 
 // How many of this model of part the cafe owns, wherever they are.
@@ -28,6 +31,10 @@ pub fn Cafe.seats_for(self, needs: Needs) -> Int {
 // The figure that upgrades raise. It counts a machine once for each wanted game that it runs.
 pub fn Cafe.game_seats(self) -> Int {
   @games.sum(game => if game.is_wanted { @seats_for(game.needs) } else { 0 })
+}
+
+pub fn Cafe.is_satisfied(self) -> Bool {
+  @games.all(game => not game.is_wanted or @seats_for(game.needs) == @machines.size)
 }
 
 // Changes the machine that has this id, or adds one if none has. Returns false, and changes

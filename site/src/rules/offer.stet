@@ -1,4 +1,5 @@
 // An offer is a plan that has been checked against a cafe, with what it costs and what it gains.
+import json { Json }
 import ./cafe { Cafe }
 import ./plan { Plan }
 
@@ -50,4 +51,21 @@ pub fn ranked(offers: [Offer]) -> List<Offer> {
   }
 
   sorted
+}
+
+pub type Budget = Int where it >= 0, "Enter a budget of 0 or more."
+
+pub data Limits { budget: Budget, max_parts: Int }
+pub Limits is Json
+
+pub fn Limits.allow(self, offer: Offer) -> Bool {
+  offer.price <= @budget and offer.plan.main_purchases().size <= @max_parts
+}
+
+pub fn shortlist(offers: [Offer], limits: Limits) -> List<Offer> {
+  claim is_permutation(result, offers.filter(offer => limits.allow(offer)))
+  claim is_best_value_first(result)
+  claim every offer in result { offer.price <= limits.budget }
+
+  ranked(offers.filter(offer => limits.allow(offer)))
 }

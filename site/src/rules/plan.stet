@@ -10,6 +10,9 @@ pub data Plan { purchases: List<Part>, swaps: List<Swap> }
 
 pub fn Plan.price(self) -> Int { @purchases.sum(part => part.price()) }
 
+// A power supply is in the price, but isn't one of the parts that the owner set out to buy.
+pub fn Plan.main_purchases(self) -> List<Part> { @purchases.filter(part => part is not :supply(_)) }
+
 pub fn Plan.parts_moved(self) -> Int { @swaps.sum(swap => swap.parts.size) }
 
 // The rules that a chain of swaps has to keep.

@@ -1,0 +1,52 @@
+// What the owner can spend, and the offers that are within it.
+import storage
+import worker
+import ./rules/cafe { Cafe }
+import ./rules/offer { Limits, Offer, shortlist }
+import ./rules/parts { Part }
+import ./rules/search { find_offers }
+import ./store
+
+// Offers only make sense in the cafe that they were found for, so the two are kept together.
+pub data Found { cafe: Cafe, offers: List<Offer> }
+
+live saved_limits = storage.slot("limits", Limits { budget: 8000, max_parts: 2 })
+
+pub var found: Found? = none
+
+// The choice is kept as a shopping list, so that it outlasts a new search.
+var chosen_purchases: List<Part>? = none
+
+pub live limits = @saved_limits.value
+pub live is_searching = @found?.cafe != store.cafe
+pub live offers = shortlist(@found?.offers else [], @limits)
+
+pub live chosen: Offer? =
+  @offers.get(@offers.find_where(offer => offer.plan.purchases == @chosen_purchases) else 0)
+
+pub live cheapest: Offer? = (@found?.offers else []).min_by(offer => offer.price)
+
+task search {
+  restart on store.cafe
+
+  cafe = copy store.cafe
+  answer = await worker.run(() => find_offers(cafe))
+
+  // If a worker can't be started, as when the connection has dropped, the page does the work
+  // itself.
+  @found = Found { cafe, offers: answer else find_offers(cafe) }
+}
+
+pub fn set_limits(limits: Limits) { @saved_limits.set(limits) }
+
+pub fn choose(offer: Offer) { @chosen_purchases = offer.plan.purchases }
+
+// Chooses an offer, and raises the limits if it's beyond them.
+pub fn stretch_to(offer: Offer) {
+  set_limits(Limits {
+    budget: max(@limits.budget, offer.price),
+    max_parts: max(@limits.max_parts, offer.plan.main_purchases().size),
+  })
+
+  choose(offer)
+}

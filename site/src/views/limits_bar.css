@@ -1,0 +1,7 @@
+.limits { display: flex; flex-wrap: wrap; gap: 0.75rem 1.5rem }
+.limit { display: grid; gap: 0.375rem; align-content: start }
+.limit > :first-child { font-size: 0.8125rem; font-weight: 600; color: var(--muted-foreground) }
+.budget { width: min(100%, var(--ranking-width)) }
+.budget .row { flex-wrap: nowrap }
+.budget .input { flex: none; width: 7rem; font-weight: 600 }
+.budget [type=range] { flex: 1; min-width: 0 }

@@ -1,0 +1,51 @@
+import ../rules/offer { Budget, Limits }
+import ../shopping
+
+// The slider covers the usual budgets, and a larger one can be typed.
+const slider_max = 20_000
+
+fn set_budget(budget: Budget) { shopping.set_limits(Limits { ..shopping.limits, budget }) }
+
+pub view LimitsBar() {
+  <div class="limits">
+    <div class="limit budget">
+      <label for="budget">"This month's budget"</label>
+      <div class="row">
+        <span class="input">
+          "₱"
+          <input
+            id="budget"
+            inputmode="numeric"
+            value={shopping.limits.budget}
+            on.change={set_budget(value)}
+          />
+        </span>
+        <input
+          type="range"
+          aria-label="Budget slider"
+          min="0"
+          max={slider_max}
+          step="50"
+          value={shopping.limits.budget}
+          on.input={set_budget(value)}
+        />
+      </div>
+    </div>
+    <div class="limit">
+      <span id="max-parts">"Parts to buy"</span>
+      <div class="segmented" role="group" aria-labelledby="max-parts">
+        <PartsButton max_parts={1} label="Just one"/>
+        <PartsButton max_parts={2} label="One or two"/>
+      </div>
+    </div>
+  </div>
+}
+
+view PartsButton(max_parts: Int, label: Str) {
+  <button
+    aria-pressed={shopping.limits.max_parts == max_parts}
+    on.click={shopping.set_limits(Limits { ..shopping.limits, max_parts })}
+  >
+    {label}
+  </button>
+}

@@ -1,0 +1,44 @@
+import icons { Icon }
+import ../rules/cafe { Cafe }
+import ../rules/offer { Offer }
+import ./common { PartName, pesos }
+
+pub view Ranking(offers: List<Offer>, cafe: Cafe, chosen: Offer, on.choose: Offer) {
+  live most_seats = offers.find_where(offer => offers.all(other => other.seats <= offer.seats))
+
+  <ol class="ranking" aria-label="Purchases, best value first">
+    for at, offer in offers key at {
+      <li>
+        <button class="plain offer" aria-pressed={offer == chosen} on.click={on.choose(offer)}>
+          <span class="rank">"{at + 1}"</span>
+          <span class="about">
+            <Purchases offer={offer}/>
+            <small class="route">
+              {offer.plan.swaps.map(swap => cafe.machines[swap.seat].name).join(" → ")}
+            </small>
+            <span class="honors">
+              if at == 0 { <span class="badge success">"Best value"</span> }
+              if at == @most_seats { <span class="badge primary">"Most seats"</span> }
+            </span>
+          </span>
+          <span class="figures">
+            <strong class="gain">"+{offer.seats.with_noun("seat", "seats")}"</strong>
+            <span class="price">
+              if offer.price == 0 { "Free" } else { {pesos(offer.price)} }
+            </span>
+            if offer.price > 0 {
+              <small class="rate">"{pesos(offer.price_per_seat())} a seat"</small>
+            }
+          </span>
+        </button>
+      </li>
+    }
+  </ol>
+}
+
+view Purchases(offer: Offer) {
+  for at, part in offer.plan.purchases key at { <PartName part={part}/> }
+  if offer.plan.purchases.is_empty() {
+    <strong class="row"><Icon name={icons.archive}/>"Use your spares"</strong>
+  }
+}
