@@ -9,7 +9,8 @@ import ./plan { Plan, Swap }
 // A step is known by its position in the story's `steps`.
 pub type Place = shop | shelf | step(Size)
 
-pub data Trip { part: Part, from: Place, to: Place }
+// `next` is the position of the trip that this one sets off, by displacing another part.
+pub data Trip { part: Part, from: Place, to: Place, next: Size? = none }
 
 // `build` is the machine as this step leaves it.
 pub data Step { seat: Size, name: Text, build: Build, new_games: List<Game> }
@@ -31,12 +32,11 @@ fn Story.add(edit self, swap: Swap) {
   here = Place.step(@steps.size)
   var build = opened
   for part in swap.parts {
-    match @trips.find_where(trip => trip.part == part and trip.to == :shelf) {
-      some(at) => @trips[at].to = here
-      none => @trips.push(Trip { part, from: :shelf, to: here })
-    }
-
+    at = @trips.find_where(trip => trip.part == part and trip.to == :shelf) else @trips.size
+    if at == @trips.size { @trips.push(Trip { part, from: :shelf, to: :shelf }) }
+    @trips[at].to = here
     if build.install(part) is some(displaced) {
+      @trips[at].next = @trips.size
       @trips.push(Trip { part: displaced, from: here, to: :shelf })
     }
   }
@@ -59,5 +59,20 @@ pub fn Story.name_of(self, place: Place) -> Text {
     :shop => "the shop"
     :shelf => "the shelf"
     :step(at) => @steps[at].name
+  }
+}
+
+// For each new part or spare, other than a supply, this gives the machines that its chain goes
+// through, as in "PC 1 → PC 4".
+pub fn Story.routes(self) -> List<Text> {
+  firsts = @trips.filter(trip => trip.from is not :step(_) and trip.part is not :supply(_))
+  firsts.map(trip => @route_from(trip))
+}
+
+fn Story.route_from(self, trip: Trip) -> Text {
+  if trip.next is some(at) and @trips[at].to != :shelf {
+    "{@name_of(trip.to)} → {@route_from(@trips[at])}"
+  } else {
+    @name_of(trip.to)
   }
 }

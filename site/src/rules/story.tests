@@ -26,6 +26,7 @@ test "each part's trip is told, from the shop or the shelf to where it stays" {
     ]
   expect story.steps.map(step => step.new_games.map(it => it.name).join(", "))
     == ["Heavy", "Medium"]
+  expect story.routes() == ["PC 1 → PC 2"]
   expect tell(plan, ladder()) is none
 }
 

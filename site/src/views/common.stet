@@ -1,5 +1,8 @@
 // The words and marks that every screen uses for money, parts and games.
 import icons { Icon }
+import markup
+import unicode
+import ../rules/game { Game }
 import ../rules/parts { Kind, Part }
 
 pub fn pesos(amount: Int) -> Text { "₱{amount.with_commas()}" }
@@ -14,5 +17,33 @@ pub table icon_of(kind: Kind) -> icons.Drawing {
 pub view PartName(part: Part) {
   <span class="part kind-{part.kind().name}">
     <Icon name={icon_of(part.kind())}/>{part.label()}
+  </span>
+}
+
+// Steps of this size round the color wheel keep games that were added together far apart.
+pub fn hue_of(game: Game) -> Int { game.id % 360 * 139 % 360 }
+
+pub fn initials_of(game: Game) -> Text {
+  var initials = ""
+  for word in game.name.words() {
+    if initials.char_count() == 2 { break }
+    for letter in word.chars {
+      initials.push_char(letter)
+      break
+    }
+  }
+
+  unicode.upper(initials)
+}
+
+pub view GameName(game: Game) {
+  <span class="game">
+    <span
+      class="cover"
+      aria-hidden="true"
+      data-initials={markup.attribute_text(initials_of(game))}
+      style.background-color="hsl({hue_of(game)} 85% 72%)"
+    ></span>
+    {game.name}
   </span>
 }

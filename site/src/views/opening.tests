@@ -1,5 +1,5 @@
 import json
-import test_tabs { BrowserTab, open_tab, wait }
+import test_tabs { BrowserTab, css, open_tab, wait }
 import ../rules/cafe { Cafe }
 
 // Opens the page with a cafe already saved, and waits for its search.
@@ -8,4 +8,8 @@ pub fn open_with(cafe: Cafe, address: Str = "/") -> BrowserTab {
   tab.store(:local, "cafe", json.encode(cafe))
   wait(1s)
   tab
+}
+
+pub fn choose_rank(tab: BrowserTab, rank: Int) {
+  tab.click(css(".ranking li:nth-child({rank}) button"))
 }

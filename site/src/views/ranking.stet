@@ -1,6 +1,7 @@
 import icons { Icon }
 import ../rules/cafe { Cafe }
 import ../rules/offer { Offer }
+import ../rules/story { tell }
 import ./common { PartName, pesos }
 
 pub view Ranking(offers: List<Offer>, cafe: Cafe, chosen: Offer, on.choose: Offer) {
@@ -13,9 +14,9 @@ pub view Ranking(offers: List<Offer>, cafe: Cafe, chosen: Offer, on.choose: Offe
           <span class="rank">"{at + 1}"</span>
           <span class="about">
             <Purchases offer={offer}/>
-            <small class="route">
-              {offer.plan.swaps.map(swap => cafe.machines[swap.seat].name).join(" → ")}
-            </small>
+            for i, route in tell(offer.plan, cafe)?.routes() else [] key i {
+              <small class="route">{route}</small>
+            }
             <span class="honors">
               if at == 0 { <span class="badge success">"Best value"</span> }
               if at == @most_seats { <span class="badge primary">"Most seats"</span> }

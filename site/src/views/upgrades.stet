@@ -1,9 +1,11 @@
 // The first screen, which ranks the purchases and shows the one that's chosen.
+import ../rules/story { tell }
 import ../shopping
 import ../store
 import ./common { pesos }
 import ./layout { Layout }
 import ./limits_bar { LimitsBar }
+import ./plan_details { PlanDetails }
 import ./ranking { Ranking }
 
 view Upgrades() at "/" in Layout {
@@ -25,6 +27,9 @@ view Upgrades() at "/" in Layout {
         chosen={chosen}
         on.choose={shopping.choose(value)}
       />
+      if tell(chosen.plan, found.cafe) is some(story) {
+        <PlanDetails offer={chosen} story={story}/>
+      }
     </div>
   } else if shopping.is_searching {
     <div class="empty" role="status">

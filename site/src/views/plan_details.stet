@@ -1,0 +1,69 @@
+// All that there is to know about the chosen offer.
+import ../rules/offer { Offer }
+import ../rules/story { Story }
+import ./common { GameName, PartName, pesos }
+import ./swap_list { SwapList }
+
+pub view PlanDetails(offer: Offer, story: Story) {
+  live computers = Set.of(story.steps.map(step => step.seat)).size
+
+  <article class="plan" aria-label="The chosen plan">
+    <header>
+      <hgroup>
+        <h2>{headline(offer)}</h2>
+        <p>
+          "{story.steps.size.with_noun("swap", "swaps")} in {@computers.with_noun("computer", "computers")}. No seat loses a game."
+        </p>
+      </hgroup>
+    </header>
+    <div class="details">
+      <section><h3>"The swaps, in order"</h3><SwapList story={story}/></section>
+      <div class="summary">
+        <Receipt offer={offer}/>
+        <SeatsByGame story={story}/>
+      </div>
+    </div>
+  </article>
+}
+
+fn headline(offer: Offer) -> Text {
+  price = if offer.price == 0 { "free" } else { pesos(offer.price) }
+  "{offer.seats.with_noun("more seat", "more seats")} for {price}"
+}
+
+view Receipt(offer: Offer) {
+  <section>
+    <h3>"What to buy"</h3>
+    <dl class="receipt">
+      for at, part in offer.plan.purchases key at {
+        <div><dt><PartName part={part}/></dt><dd>{pesos(part.price())}</dd></div>
+      }
+      <div class="total"><dt>"Total"</dt><dd>{pesos(offer.price)}</dd></div>
+    </dl>
+  </section>
+}
+
+view SeatsByGame(story: Story) {
+  live all_seats = story.before.machines.size
+
+  <section>
+    <h3>"Seats for each game"</h3>
+    <ul class="seats">
+      for game in story.before.games {
+        before = story.before.seats_for(game.needs)
+        after = story.after.seats_for(game.needs)
+        <li>
+          <GameName game={game}/>
+          <span class="count" class.raised={after > before}>
+            if after > before { "{before} → {after}" } else { "{before}" }
+          </span>
+          <span class="pips" aria-hidden="true">
+            for seat in 0..@all_seats {
+              <i class.had={seat < before} class.added={before <= seat < after}></i>
+            }
+          </span>
+        </li>
+      }
+    </ul>
+  </section>
+}
