@@ -5,11 +5,17 @@
 :root {
   --radius: 0.6rem;
   --font-size: 15px;
-  --ranking-width: 22rem;
+  --ranking-width: 24rem;
   --night: #171533;
 }
 
-main.flow { max-width: 84rem }
+main.flow { --gap: 1.25rem; max-width: 84rem }
+main hgroup p { max-width: none }
+
+@media (width >= 60rem) {
+  .shell > header { padding-inline: max(2.25rem, 50% - 39.75rem) }
+}
+
 h1 { font-size: clamp(1.4rem, 3vw, 1.9rem); font-weight: 800; letter-spacing: -0.02em }
 
 /* Each kind of part keeps one color, in the lists and on the floor plan. */

@@ -1,4 +1,5 @@
 import icons { Icon }
+import widgets/tooltips
 
 pub view Layout(children: view()) {
   <div class="shell">
@@ -6,5 +7,6 @@ pub view Layout(children: view()) {
       <a class="brand" href="/"><Icon name={icons.route}/>"Hand-Me-Downs"</a>
     </header>
     <main class="flow">children()</main>
+    <tooltips.Tooltips/>
   </div>
 }

@@ -12,7 +12,7 @@ pub view LimitsBar() {
       <label for="budget">"This month's budget"</label>
       <div class="row">
         <span class="input">
-          "₱"
+          <span>"₱"</span>
           <input
             id="budget"
             inputmode="numeric"

@@ -8,7 +8,8 @@
   background: var(--card);
 }
 
-header { display: flex; flex-wrap: wrap; align-items: center; justify-content: space-between; gap: 0.75rem }
+header { display: flex; margin: 0; flex-wrap: wrap; align-items: center; justify-content: space-between; gap: 0.75rem }
+p { margin: 0 }
 h2 { font-size: 1.375rem; font-weight: 800 }
 h3 { margin-bottom: 0.75rem; font-size: 0.75rem; letter-spacing: 0.06em; text-transform: uppercase; color: var(--muted-foreground) }
 
@@ -18,7 +19,7 @@ h3 { margin-bottom: 0.75rem; font-size: 0.75rem; letter-spacing: 0.06em; text-tr
 
 .receipt { display: grid; grid-template-columns: 1fr; gap: 0.4rem; padding: 0.875rem; border-radius: 0.6rem; background: var(--muted) }
 .receipt div { display: flex; justify-content: space-between; gap: 1rem }
-.receipt dt { color: inherit }
+.receipt dt { color: inherit; font: inherit }
 .receipt dd { font-variant-numeric: tabular-nums }
 .total { font-weight: 800 }
 div + .total { padding-top: 0.5rem; border-top: 1px dashed var(--input) }

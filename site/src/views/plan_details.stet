@@ -2,6 +2,7 @@
 import ../rules/offer { Offer }
 import ../rules/story { Story }
 import ./common { GameName, PartName, pesos }
+import ./floor_plan { FloorPlan }
 import ./swap_list { SwapList }
 
 pub view PlanDetails(offer: Offer, story: Story) {
@@ -16,6 +17,7 @@ pub view PlanDetails(offer: Offer, story: Story) {
         </p>
       </hgroup>
     </header>
+    <FloorPlan story={story}/>
     <div class="details">
       <section><h3>"The swaps, in order"</h3><SwapList story={story}/></section>
       <div class="summary">

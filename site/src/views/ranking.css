@@ -1,11 +1,25 @@
-.ranking { display: grid; gap: 0.5rem; margin: 0; padding: 0; list-style: none }
+/* The ranking scrolls by itself, so that the plan stays in view while it's browsed. */
+.ranking {
+  position: sticky;
+  top: 4rem;
+  display: grid;
+  gap: 0.5rem;
+  max-height: calc(100dvh - 5rem);
+  margin: 0;
+  padding: 0;
+  overflow: auto;
+  scrollbar-width: thin;
+  list-style: none;
+}
+
 .ranking li { margin: 0 }
 
 .offer {
   display: grid;
   grid-template-columns: 1.25rem minmax(0, 1fr) auto;
   align-items: start;
-  gap: 0.5rem;
+  align-content: start;
+  gap: 0.125rem 0.5rem;
   width: 100%;
   height: 100%;
   padding: 0.75rem;
@@ -13,18 +27,21 @@
   border-radius: 0.75rem;
   background: var(--card);
   text-align: start;
+  outline-offset: -2px;
 }
 
 .offer:hover { border-color: var(--input) }
 .offer[aria-pressed=true] { border-color: var(--primary); background: var(--selected); box-shadow: inset 0 0 0 1px var(--primary) }
 .rank { font-weight: 700; color: var(--muted-foreground) }
 .about, .figures { display: grid; gap: 0.125rem }
-.figures { justify-items: end; font-variant-numeric: tabular-nums }
+.figures { grid-template-columns: auto auto; column-gap: 0.6rem; justify-items: end; font-variant-numeric: tabular-nums }
+.rate { grid-column: 1 / -1 }
 .gain { color: var(--success) }
 .route, .rate { color: var(--muted-foreground); overflow-wrap: anywhere }
-.honors { display: flex; flex-wrap: wrap; gap: 0.25rem }
+.route, .honors { grid-column: 2 / -1 }
+.honors { display: flex; gap: 0.25rem; margin-top: 0.25rem }
 
 /* With no room beside the plan, the ranking is a strip above it that scrolls sideways. */
 @media (width < 60rem) {
-  .ranking { grid-auto-flow: column; grid-auto-columns: 18.5rem; overflow-x: auto; padding-bottom: 0.5rem }
+  .ranking { position: static; grid-auto-flow: column; grid-auto-columns: 18.5rem; padding-bottom: 0.5rem }
 }

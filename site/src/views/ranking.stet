@@ -12,29 +12,33 @@ pub view Ranking(offers: List<Offer>, cafe: Cafe, chosen: Offer, on.choose: Offe
       <li>
         <button class="plain offer" aria-pressed={offer == chosen} on.click={on.choose(offer)}>
           <span class="rank">"{at + 1}"</span>
-          <span class="about">
-            <Purchases offer={offer}/>
-            for i, route in tell(offer.plan, cafe)?.routes() else [] key i {
-              <small class="route">{route}</small>
-            }
+          <span class="about"><Purchases offer={offer}/></span>
+          <Figures offer={offer}/>
+          for i, route in tell(offer.plan, cafe)?.routes() else [] key i {
+            <small class="route">{route}</small>
+          }
+          if at == 0 or at == @most_seats {
             <span class="honors">
               if at == 0 { <span class="badge success">"Best value"</span> }
-              if at == @most_seats { <span class="badge primary">"Most seats"</span> }
+              if at == @most_seats { <span class="badge warning">"Most seats"</span> }
             </span>
-          </span>
-          <span class="figures">
-            <strong class="gain">"+{offer.seats.with_noun("seat", "seats")}"</strong>
-            <span class="price">
-              if offer.price == 0 { "Free" } else { {pesos(offer.price)} }
-            </span>
-            if offer.price > 0 {
-              <small class="rate">"{pesos(offer.price_per_seat())} a seat"</small>
-            }
-          </span>
+          }
         </button>
       </li>
     }
   </ol>
+}
+
+view Figures(offer: Offer) {
+  <span class="figures">
+    <strong class="gain">"+{offer.seats.with_noun("seat", "seats")}"</strong>
+    <span class="price">
+      if offer.price == 0 { "Free" } else { {pesos(offer.price)} }
+    </span>
+    if offer.price > 0 {
+      <small class="rate">"{pesos(offer.price_per_seat())} a seat"</small>
+    }
+  </span>
 }
 
 view Purchases(offer: Offer) {

@@ -18,7 +18,8 @@
 
 .swap:not(:last-child)::after { content: ""; position: absolute; inset: 1.75rem auto 0.25rem 0.7rem; border-left: 2px solid var(--border) }
 .heading { display: flex; flex-wrap: wrap; align-items: baseline; justify-content: space-between; gap: 0 1rem }
-h4 { font-size: 1rem; font-weight: 700; line-height: 1.5rem }
+p { margin: 0 }
+h4 { margin: 0; font-size: 1rem; font-weight: 700; line-height: 1.5rem }
 .load { color: var(--muted-foreground) }
 .line { display: grid; grid-template-columns: 4.5rem 1fr; align-items: baseline }
 .verb { font-size: 0.8125rem }
