@@ -5,3 +5,7 @@
 .budget .row { flex-wrap: nowrap }
 .budget .input { flex: none; width: 7rem; font-weight: 600 }
 .budget [type=range] { flex: 1; min-width: 0 }
+.wanted { flex: 1 1 20rem }
+.choices { display: flex; flex-wrap: wrap; gap: 0.25rem 1rem }
+.choice { display: flex; align-items: center; gap: 0.4rem; font-size: 0.875rem; overflow-wrap: anywhere }
+.choice input { margin: 0 }

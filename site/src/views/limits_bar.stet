@@ -1,5 +1,6 @@
 import ../rules/offer { Budget, Limits }
 import ../shopping
+import ../store
 
 // The slider covers the usual budgets, and a larger one can be typed.
 const slider_max = 20_000
@@ -38,6 +39,7 @@ pub view LimitsBar() {
         <PartsButton max_parts={2} label="One or two"/>
       </div>
     </div>
+    if not store.cafe.games.is_empty() { <WantedGames/> }
   </div>
 }
 
@@ -48,4 +50,22 @@ view PartsButton(max_parts: Int, label: Str) {
   >
     {label}
   </button>
+}
+
+view WantedGames() {
+  <div class="limit wanted" role="group" aria-labelledby="wanted">
+    <span id="wanted">"Games that customers ask for"</span>
+    <div class="choices">
+      for game in store.cafe.games {
+        <label class="choice">
+          <input
+            type="checkbox"
+            checked={game.is_wanted}
+            on.change={store.change(cafe => cafe.set_wanted(game.id, checked))}
+          />
+          {game.name}
+        </label>
+      }
+    </div>
+  </div>
 }

@@ -3,6 +3,7 @@ import ../rules/offer { Offer }
 import ../rules/story { Story }
 import ./common { GameName, PartName, pesos }
 import ./floor_plan { FloorPlan }
+import ./plan_buttons { PlanButtons }
 import ./swap_list { SwapList }
 
 pub view PlanDetails(offer: Offer, story: Story) {
@@ -16,6 +17,7 @@ pub view PlanDetails(offer: Offer, story: Story) {
           "{story.steps.size.with_noun("swap", "swaps")} in {@computers.with_noun("computer", "computers")}. No seat loses a game."
         </p>
       </hgroup>
+      <PlanButtons offer={offer} story={story}/>
     </header>
     <FloorPlan story={story}/>
     <div class="details">

@@ -63,3 +63,12 @@ test "an empty ranking says why" {
 
   expect open_with(cafe).has_text(css(".empty"), reason)
 }
+
+test "a game that's unticked stops counting" {
+  tab = open_with(ladder())
+  tab.click("Light")
+  tab.click("Medium")
+  wait(1s)
+  expect tab.texts(css(".offer .price")) == ["₱5,600", "₱7,850"]
+  expect tab.texts(css(".offer .gain")) == ["+1 seat", "+1 seat"]
+}
