@@ -23,3 +23,14 @@ h1 { font-size: clamp(1.4rem, 3vw, 1.9rem); font-weight: 800; letter-spacing: -0
 .kind-card { --kind: light-dark(#0873b5, #5fd4ff) }
 .kind-memory { --kind: light-dark(#0b8457, #5be6a8) }
 .kind-supply { --kind: light-dark(#b26a00, #ffc94d) }
+
+/* Computers and games are both shown as a grid of cards, and edited in a dialog. */
+.cards { display: grid; grid-template-columns: repeat(auto-fill, minmax(min(100%, var(--card-width, 16rem)), 1fr)); gap: 1rem; padding: 0; list-style: none; outline: none }
+.cards > .card { display: flex; flex-direction: column; margin: 0; padding: 1rem; overflow: hidden }
+.card-title { display: flex; align-items: center; margin-right: -0.5rem }
+.card-title h2 { flex: 1; margin: 0; font-size: 1.0625rem; overflow-wrap: anywhere }
+
+dialog.editor { width: 38rem; overflow-wrap: anywhere }
+.editor .pair { display: grid; grid-template-columns: repeat(auto-fit, minmax(13rem, 1fr)); gap: 0.75rem }
+.editor select { width: 100%; min-width: 0 }
+.verdict p { margin: 0 }

@@ -1,5 +1,6 @@
 // Each screen gives its own address, so importing it is enough.
 import calls { CallError }
+import ./views/computers
 import ./views/layout { Layout }
 import ./views/upgrades
 

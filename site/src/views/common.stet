@@ -47,3 +47,7 @@ pub view GameName(game: Game) {
     {game.name}
   </span>
 }
+
+pub view IconButton(icon: icons.Drawing, label: Str, ...button) {
+  <button class="ghost icon" aria-label={label} data-tip={label} ...><Icon name={icon}/></button>
+}

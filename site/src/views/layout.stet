@@ -1,32 +1,32 @@
 import icons { Icon }
+import router
 import widgets/dialog
 import widgets/toasts
 import widgets/tooltips
 import ../store
+import ./common { IconButton }
 
 pub view Layout(children: view()) {
   <div class="shell">
     <header>
       <a class="brand" href="/"><Icon name={icons.route}/>"Hand-Me-Downs"</a>
+      <nav>
+        <Link to="/" icon={icons.trending_up} label="Upgrades"/>
+        <Link to="/computers" icon={icons.monitor} label="Computers"/>
+      </nav>
       <div class="row">
-        <button
-          class="ghost icon"
-          aria-label="Undo"
-          data-tip="Undo"
+        <IconButton
+          icon={icons.undo_2}
+          label="Undo"
           disabled={not store.can_undo}
           on.click={store.undo()}
-        >
-          <Icon name={icons.undo_2}/>
-        </button>
-        <button
-          class="ghost icon"
-          aria-label="Redo"
-          data-tip="Redo"
+        />
+        <IconButton
+          icon={icons.redo_2}
+          label="Redo"
           disabled={not store.can_redo}
           on.click={store.redo()}
-        >
-          <Icon name={icons.redo_2}/>
-        </button>
+        />
       </div>
     </header>
     <main class="flow">children()</main>
@@ -34,4 +34,10 @@ pub view Layout(children: view()) {
     <toasts.ToastList/>
     <tooltips.Tooltips/>
   </div>
+}
+
+view Link(to: Href, icon: icons.Drawing, label: Str) {
+  <a href={to} aria-current={if "/{router.segments().join("/")}" == "{to}" { "page" }}>
+    <Icon name={icon}/>{label}
+  </a>
 }

@@ -44,6 +44,7 @@ view NoOffers() {
   <div class="empty">
     if store.cafe.machines.is_empty() {
       <p>"There are no computers to upgrade yet."</p>
+      <a class="button" href="/computers">"List your computers"</a>
     } else if not store.cafe.games.any(game => game.is_wanted) {
       <p>"Choose at least one game that customers ask for."</p>
     } else if store.cafe.is_satisfied() {

@@ -1,0 +1,39 @@
+// Sentences about parts and builds, which the editor and the catalog share.
+import unicode
+import ../rules/build { Build, Fault, safe_watts }
+import ../rules/parts { Part }
+
+pub fn specs(part: Part) -> Text {
+  match part {
+    :processor(it) => {
+      graphics = if it.graphics == 0 { "no graphics" } else { "graphics {it.graphics}" }
+      "socket {it.socket.label}, speed {it.speed}, {graphics}, {it.watts} W"
+    }
+    :card(it) =>
+      "graphics {it.graphics}, {it.mm} mm, {it.slots.with_noun("slot", "slots")}, {it.watts} W"
+    :stick(it) => "one {it.memory_type.label} stick"
+    :supply(it) => "safe up to {safe_watts(it)} W"
+  }
+}
+
+pub fn explain(fault: Fault, build: Build) -> Text {
+  (board, case) = (build.board, build.case)
+  match fault {
+    :wrong_socket => "The processor needs socket {build.processor.socket.label}, and the board has {board.socket.label}."
+    :wrong_memory_type => "The board only takes {board.memory_type.label}."
+    :too_many_sticks => "The board only has {board.memory_slots} memory slots."
+    :card_too_long => "The card is longer than the {case.card_mm} mm that the case allows."
+    :card_too_thick =>
+      "The card is thicker than the case's {case.card_slots.with_noun("slot", "slots")}."
+    :no_memory => "It needs at least one stick of memory."
+    :no_graphics => "The processor has no graphics, so it needs a card."
+    :too_little_power => "It would draw {build.watts()} W, and its supply is only safe up to {safe_watts(build.supply)} W."
+  }
+}
+
+// Plans refer to computers and games by name, so two can't share one.
+pub fn name_problem(name: Str, taken: [Text]) -> Text? {
+  if unicode.trim(name).is_empty() { return "Give it a name." }
+  twin = try taken.first_where(other => unicode.name_key(other) == unicode.name_key(name))
+  "The name {twin} is taken."
+}
