@@ -9,6 +9,7 @@ import ./common { IconButton, PartName }
 import ./layout { Layout }
 import ./machine_editor { MachineDraft, MachineEditor }
 import ./monitor { Monitor }
+import ./shelf { Shelf }
 import ./wording { name_problem }
 
 const plain_build = build_of(:yakal_mini, :mid, :agila_200g, [:ddr4_4], none, :lakas_250)
@@ -46,6 +47,7 @@ view Computers() at "/computers" in Layout {
       />
     }
   </ul>
+  <Shelf/>
   if @draft is some(draft) { <MachineEditor draft={draft} on.close={@draft = none}/> }
 }
 
