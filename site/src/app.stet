@@ -1,6 +1,7 @@
 // Each screen gives its own address, so importing it is enough.
 import calls { CallError }
 import ./views/computers
+import ./views/games
 import ./views/layout { Layout }
 import ./views/upgrades
 

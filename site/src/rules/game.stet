@@ -1,5 +1,6 @@
 // What a game needs from a computer.
 import ./build { Build }
+import ./parts { Kind }
 
 pub type Amount = Int where it >= 0, "Enter 0 or more."
 
@@ -12,6 +13,17 @@ pub fn Needs.are_met_by(self, build: Build) -> Bool {
   build.processor.speed >= @speed
     and build.graphics() >= @graphics
     and build.memory_gb() >= @memory_gb
+}
+
+// Returns the kinds of part that keep a build from running the game.
+pub fn Needs.shortfalls(self, build: Build) -> List<Kind> {
+  claim result.is_empty() == @are_met_by(build)
+
+  var kinds = List<Kind>()
+  if build.processor.speed < @speed { kinds.push(:processor) }
+  if build.graphics() < @graphics { kinds.push(:card) }
+  if build.memory_gb() < @memory_gb { kinds.push(:memory) }
+  kinds
 }
 
 test "a game runs when every need is met, even just" {

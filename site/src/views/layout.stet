@@ -13,6 +13,7 @@ pub view Layout(children: view()) {
       <nav>
         <Link to="/" icon={icons.trending_up} label="Upgrades"/>
         <Link to="/computers" icon={icons.monitor} label="Computers"/>
+        <Link to="/games" icon={icons.gamepad_2} label="Games"/>
       </nav>
       <div class="row">
         <IconButton

@@ -47,6 +47,7 @@ view NoOffers() {
       <a class="button" href="/computers">"List your computers"</a>
     } else if not store.cafe.games.any(game => game.is_wanted) {
       <p>"Choose at least one game that customers ask for."</p>
+      <a class="button" href="/games">"List the games"</a>
     } else if store.cafe.is_satisfied() {
       <p>"Every seat already runs every game that's asked for. Keep your money."</p>
     } else if shopping.cheapest is some(offer) {

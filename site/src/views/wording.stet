@@ -1,6 +1,8 @@
-// Sentences about parts and builds, which the editor and the catalog share.
+// Sentences about parts, builds and games, which several screens share.
 import unicode
 import ../rules/build { Build, Fault, safe_watts }
+import ../rules/cafe { Cafe }
+import ../rules/game { Needs }
 import ../rules/parts { Part }
 
 pub fn specs(part: Part) -> Text {
@@ -29,6 +31,10 @@ pub fn explain(fault: Fault, build: Build) -> Text {
     :no_graphics => "The processor has no graphics, so it needs a card."
     :too_little_power => "It would draw {build.watts()} W, and its supply is only safe up to {safe_watts(build.supply)} W."
   }
+}
+
+pub fn reach(needs: Needs, cafe: Cafe) -> Text {
+  "Runs on {cafe.seats_for(needs)} of {cafe.machines.size.with_noun("seat", "seats")}"
 }
 
 // Plans refer to computers and games by name, so two can't share one.
