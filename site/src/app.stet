@@ -1,5 +1,6 @@
 // Each screen gives its own address, so importing it is enough.
 import calls { CallError }
+import ./views/catalog
 import ./views/computers
 import ./views/games
 import ./views/layout { Layout }

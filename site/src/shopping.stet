@@ -19,6 +19,9 @@ var chosen_purchases: List<Part>? = none
 
 pub live limits = @saved_limits.value
 pub live is_searching = @found?.cafe != store.cafe
+pub live current_offers: List<Offer> = if @is_searching { [] } else { @found?.offers else [] }
+
+// These stay as they were during a search, so that the ranking doesn't blink.
 pub live offers = shortlist(@found?.offers else [], @limits)
 
 pub live chosen: Offer? =

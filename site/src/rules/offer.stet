@@ -1,6 +1,7 @@
 // An offer is a plan that has been checked against a cafe, with what it costs and what it gains.
 import json { Json }
 import ./cafe { Cafe }
+import ./parts { Part }
 import ./plan { Plan }
 
 // `seats` counts a machine once for each wanted game that it can newly run.
@@ -68,4 +69,9 @@ pub fn shortlist(offers: [Offer], limits: Limits) -> List<Offer> {
   claim every offer in result { offer.price <= limits.budget }
 
   ranked(offers.filter(offer => limits.allow(offer)))
+}
+
+// Returns the best value among the offers that buy this part and no other, apart from supplies.
+pub fn best_for(part: Part, offers: [Offer]) -> Offer? {
+  ranked(offers.filter(offer => offer.plan.main_purchases() == [part])).first()
 }

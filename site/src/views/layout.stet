@@ -14,6 +14,7 @@ pub view Layout(children: view()) {
         <Link to="/" icon={icons.trending_up} label="Upgrades"/>
         <Link to="/computers" icon={icons.monitor} label="Computers"/>
         <Link to="/games" icon={icons.gamepad_2} label="Games"/>
+        <Link to="/catalog" icon={icons.store} label="Catalog"/>
       </nav>
       <div class="row">
         <IconButton

@@ -1,0 +1,43 @@
+import test_tabs { css }
+import ../rules/fixtures { ladder }
+import ./opening { open_with }
+
+with test_tabs
+
+test "parts are listed by their chain's value, with its supply counted" {
+  tab = open_with(ladder(), "/catalog")
+  expect tab.texts(css("tbody .part"))[..4]
+    == ["Amihan 15", "Habagat 40 Mini", "Bagyo 60", "Habagat 45"]
+  tab.type(css("[type=search]"), "270 mm")
+  expect tab.texts(css("tbody :is(th, td)")).filter(text => text != "") == [
+    "Bagyo 60",
+    "Graphics card",
+    "graphics 60, 270 mm, 2 slots, 185 W",
+    "₱4,200",
+    "1 PC",
+    "3 seats",
+    "₱1,867",
+  ]
+}
+
+test "the catalog is filtered to what would upgrade one computer" {
+  tab = open_with(ladder(), "/catalog")
+  tab.type("Computer", "Upgrades for PC 3")
+  expect tab.texts(css("tbody .kind-card")) == ["Amihan 15", "Amihan 30 Slim"]
+  expect tab.texts(css("tbody .kind-processor")) == ["Kalabaw Quad", "Kalabaw Max"]
+  expect tab.texts(css("tbody .kind-memory"))
+    == ["Tanda 2 GB DDR3", "Tanda 4 GB DDR3", "Tanda 8 GB DDR3"]
+}
+
+test "a part says why it won't go in each computer, and leads to its chain" {
+  tab = open_with(ladder(), "/catalog")
+  tab.click("Kidlat 80")
+  expect tab.texts(css(".fit .badge")) == ["Needs a supply", "Won't work", "Won't work"]
+  expect tab.texts(css(".fit small")) == [
+    "It would draw 258 W, and its supply is only safe up to 200 W.",
+    "The card is longer than the 200 mm that the case allows.",
+    "The card is longer than the 180 mm that the case allows.",
+  ]
+  tab.click("Raise the budget to ₱10,750 and see its chain")
+  expect tab.texts(css(".plan h2")) == ["3 more seats for ₱10,750"]
+}
