@@ -10,6 +10,8 @@ var history = History<Cafe>.new(max_steps: 100)
 live saved = storage.slot("cafe", sample.cafe(), on.outside_change: @history.clear())
 
 pub live cafe: Cafe = @saved.value
+pub live is_sample = @cafe == sample.cafe()
+pub live is_unreadable = @saved.is_unreadable
 pub live can_undo = @history.can_undo()
 pub live can_redo = @history.can_redo()
 

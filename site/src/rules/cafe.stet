@@ -8,16 +8,25 @@ pub data Machine { key id: Int, name: Text, build: Build }
 
 // A seat is a machine's position in `machines`.
 pub type Cafe {
-  pub readonly machines: List<Machine> = [],
-  pub readonly shelf: List<Part> = [],
-  pub readonly games: List<Game> = [],
-  next_id: Int = 1,
+  pub readonly machines: List<Machine>,
+  pub readonly shelf: List<Part>,
+  pub readonly games: List<Game>,
+  next_id: Int,
 }
   claim every machine in @machines { machine.build.works() }
+  // Ids rise, so no two are the same. A backup is tested against all of these as it's read.
+  // allow(slow-guard): A room only holds a few dozen machines.
+  claim every i, machine in @machines {
+    machine.id < @next_id and every earlier in 0..i { @machines[earlier].id < machine.id }
+  }
+  // allow(slow-guard): Games are typed in by hand.
+  claim every i, game in @games {
+    game.id < @next_id and every earlier in 0..i { @games[earlier].id < game.id }
+  }
 
 pub Cafe is Json
 
-pub fn Cafe.new() -> Cafe { Cafe {} }
+pub fn Cafe.new() -> Cafe { Cafe { machines: [], shelf: [], games: [], next_id: 1 } }
 
 // How many of this model of part the cafe owns, wherever they are.
 pub spec fn Cafe.count_of(self, model: Part) -> Int {

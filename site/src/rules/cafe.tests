@@ -6,7 +6,7 @@ test "the sample's seats are counted for each game" {
 }
 
 test "saving changes a machine in place, and brings back one that has gone under a new id" {
-  var cafe = Cafe {}
+  var cafe = Cafe()
   build = sample.cafe().machines[0].build
   expect cafe.save_machine(none, "Door", build) and cafe.save_machine(none, "Window", build)
   expect cafe.save_machine(1, "Counter", build)
@@ -26,7 +26,8 @@ test "changing a game keeps whether it's wanted" {
 }
 
 test "discarding a spare leaves its twin" {
-  var cafe = Cafe { shelf: [:stick(:ddr3_2), :card(:amihan_15), :stick(:ddr3_2)] }
+  var cafe = Cafe()
+  cafe.shelve([:stick(:ddr3_2), :card(:amihan_15), :stick(:ddr3_2)])
   cafe.discard(:stick(:ddr3_2))
   expect cafe.shelf == [:card(:amihan_15), :stick(:ddr3_2)]
 }

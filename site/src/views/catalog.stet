@@ -1,7 +1,7 @@
 // Every part for sale, with where it fits and what its best chain gains.
 import fields
 import extra/data_table { DataTable }
-import ../rules/cafe { Cafe }
+import ../rules/cafe { Cafe, Machine }
 import ../rules/fit { fit }
 import ../rules/offer { Offer, best_for }
 import ../rules/parts { Part }
@@ -29,7 +29,7 @@ fn Row.part(self) -> Part { parts.catalog[@position] }
 
 // With a machine's id, only the parts that would upgrade that machine have rows.
 fn rows_for(cafe: Cafe, offers: [Offer], machine_id: Int?) -> List<Row> {
-  chosen = cafe.machines.first_where(machine => machine.id == machine_id)
+  chosen: read Machine? = cafe.machines.first_where(machine => machine.id == machine_id)
   var rows = List<Row>()
   for position, part in parts.catalog {
     if chosen is some(machine) and not fit(part, machine.build).is_upgrade() { continue }

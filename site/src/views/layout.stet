@@ -4,6 +4,7 @@ import widgets/dialog
 import widgets/toasts
 import widgets/tooltips
 import ../store
+import ./cafe_menu { CafeMenu }
 import ./common { IconButton }
 
 pub view Layout(children: view()) {
@@ -29,9 +30,15 @@ pub view Layout(children: view()) {
           disabled={not store.can_redo}
           on.click={store.redo()}
         />
+        <CafeMenu/>
       </div>
     </header>
-    <main class="flow">children()</main>
+    <main class="flow">
+      if store.is_unreadable {
+        <p class="alert warning">"Your saved cafe couldn't be read, so this is the sample."</p>
+      }
+      children()
+    </main>
     <dialog.ConfirmDialog/>
     <toasts.ToastList/>
     <tooltips.Tooltips/>

@@ -17,6 +17,9 @@ view Upgrades() at "/" in Layout {
         "Each purchase is ranked by its whole chain of hand-me-downs. A seat counts once for each game that it can newly run."
       </p>
     </hgroup>
+    if store.is_sample {
+      <p class="sample-note">"This is a sample cafe. " <a href="/computers">"Make it yours"</a></p>
+    }
   </header>
   <LimitsBar/>
   if shopping.found is some(found) and shopping.chosen is some(chosen) {

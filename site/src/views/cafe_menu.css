@@ -1,0 +1,2 @@
+.choices { display: grid; gap: 0.5rem }
+.choices :global(button) { width: 100% }

@@ -1,0 +1,53 @@
+import test_tabs { BrowserTab, css, open_tab }
+import ../rules/fixtures { ladder }
+import ./opening { open_with }
+
+with test_tabs
+
+const menu = "Backups and starting over"
+
+fn open_backup(tab: BrowserTab, text: Str) {
+  tab.add_file("cafe.json", "application/json", text.bytes)
+  tab.click(menu)
+  tab.type(css("[type=file]"), "cafe.json")
+}
+
+test "the sample says that it's one, and can be cleared and loaded again" {
+  tab = open_tab("/")
+  tab.click("Make it yours")
+  tab.click(menu)
+  tab.click("Start with an empty cafe")
+  expect tab.count(css(".machine")) == 0
+  tab.click("Upgrades")
+  expect not tab.is_visible("Make it yours")
+  tab.click(menu)
+  tab.click("Load the sample cafe")
+  expect tab.is_visible("Make it yours")
+}
+
+test "a backup carries the cafe to another browser" {
+  tab = open_with(ladder())
+  tab.click(menu)
+  tab.click("Download a backup")
+  phone = open_tab("/computers", browser: "phone")
+  open_backup(phone, tab.downloads()[0].text())
+  expect phone.texts(css(".machine .kind-processor")) == ["Agila 600", "Tamaraw 2", "Kalabaw Duo"]
+}
+
+test "a file that isn't a sound cafe changes nothing" {
+  sound = json.encode(ladder())
+  tab = open_tab("/computers")
+  open_backup(
+    tab,
+    each("hello", `{}`, sound.replace("tamaraw_2", "agila_600"), sound.replace(`"id":5`, `"id":4`)),
+  )
+  expect tab.has_text(css(".toast"), "isn't a backup")
+  expect tab.count(css(".machine")) == 8
+}
+
+test "a saved cafe that can't be read is reported" {
+  tab = open_tab("/")
+  tab.store(:local, "cafe", "[")
+  tab.reload()
+  expect tab.has_text(css(".alert"), "couldn't be read")
+}
