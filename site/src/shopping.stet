@@ -3,7 +3,7 @@ import storage
 import worker
 import ./rules/cafe { Cafe }
 import ./rules/offer { Limits, Offer, shortlist }
-import ./rules/parts { Part }
+import ./rules/plan { Plan }
 import ./rules/search { find_offers }
 import ./store
 
@@ -14,8 +14,7 @@ live saved_limits = storage.slot("limits", Limits { budget: 8000, max_parts: 2 }
 
 pub var found: Found? = none
 
-// The choice is kept as a shopping list, so that it outlasts a new search.
-var chosen_purchases: List<Part>? = none
+var choice: Plan? = none
 
 pub live limits = @saved_limits.value
 pub live is_searching = @found?.cafe != store.cafe
@@ -24,9 +23,7 @@ pub live current_offers: List<Offer> = if @is_searching { [] } else { @found?.of
 // These stay as they were during a search, so that the ranking doesn't blink.
 pub live offers = shortlist(@found?.offers else [], @limits)
 
-pub live chosen: Offer? =
-  @offers.get(@offers.find_where(offer => offer.plan.purchases == @chosen_purchases) else 0)
-
+pub live chosen = closest_to(@choice, @offers)
 pub live cheapest: Offer? = (@found?.offers else []).min_by(offer => offer.price)
 
 task search {
@@ -42,7 +39,15 @@ task search {
 
 pub fn set_limits(limits: Limits) { @saved_limits.set(limits) }
 
-pub fn choose(offer: Offer) { @chosen_purchases = offer.plan.purchases }
+pub fn choose(offer: Offer) { @choice = offer.plan }
+
+pub fn choose_best() { @choice = none }
+
+// After a new search, the same purchases may have other swaps, or may not be offered at all.
+fn closest_to(plan: Plan?, among: [Offer]) -> Offer? {
+  if among.first_where(offer => offer.plan == plan) is some(same) { return same }
+  among.get(among.find_where(offer => offer.plan.purchases == plan?.purchases) else 0)
+}
 
 // Chooses an offer, and raises the limits if it's beyond them.
 pub fn stretch_to(offer: Offer) {

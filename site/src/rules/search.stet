@@ -17,28 +17,50 @@ pub fn find_offers(cafe: Cafe) -> List<Offer> {
   find_chains(cafe).filter_map(chain => appraise(chain.plan, cafe))
 }
 
+// A supply gains nothing by itself. The weakest parts go first, so that by the time one is
+// displaced, its promise is known.
+const starters = catalog.filter(part => part is not :supply(_)).sorted_by(part => part.strength())
+
 fn find_chains(cafe: Cafe) -> List<Chain> {
-  // A supply gains nothing by itself. The weakest parts go first, so that by the time one is
-  // displaced, its promise is known.
-  starters = catalog.filter(part => part is not :supply(_)).sorted_by(part => part.strength())
-  var promise = Promise(), singles = List<Chain>(), pairs = List<Chain>()
+  var promise = Promise(), alone = Map<Part, List<Chain>>(), pairs = List<Chain>()
   for part in starters {
-    best = best_chains(cafe, [part], promise)
-    promise[part] = best.last()?.seats else 0
-    singles.append(best)
+    alone[part] = best_chains(cafe, [part], promise)
+    promise[part] = alone[part].last()?.seats else 0
   }
 
   for at, first in starters {
     for second in starters[at..] {
-      // A purchase gets no credit for what a spare would have gained without it.
-      has_spare = cafe.shelf.has(first) or cafe.shelf.has(second)
-      to_beat = if has_spare { promise[first] + promise[second] } else { 0 }
-      pairs.append(best_chains(cafe, [first, second], promise).filter(it => it.seats > to_beat))
+      var together = best_chains(cafe, [first, second], promise)
+
+      // A purchase is only paired with a spare if the two gain more together than apart.
+      if cafe.shelf.has(first) or cafe.shelf.has(second) {
+        together.retain(pair => {
+          price = pair.plan.price()
+          pair.seats > seats_within(alone[first], price) + seats_within(alone[second], price)
+        })
+      }
+
+      pairs.append(together)
     }
   }
 
-  // There are hundreds of pairs, so one is only offered if nothing does as well for the money.
-  singles + unbeaten(pairs).filter(pair => not singles.any(single => is_as_good(single, pair)))
+  with_best_pairs(alone.values().flat_map(chains => chains), pairs)
+}
+
+fn seats_within(chains: [Chain], price: Int) -> Int {
+  chains.filter(chain => chain.plan.price() <= price).map(chain => chain.seats).max() else 0
+}
+
+// There are hundreds of pairs, so one is only offered if nothing does as well for the money without
+// buying more parts.
+fn with_best_pairs(take offered: List<Chain>, pairs: [Chain]) -> List<Chain> {
+  for bought in 0..=2 {
+    for pair in unbeaten(pairs.filter(it => it.plan.main_purchases().size == bought)) {
+      if not offered.any(other => is_as_good(other, pair)) { offered.push(pair) }
+    }
+  }
+
+  offered
 }
 
 fn is_as_good(chain: Chain, other: Chain) -> Bool {

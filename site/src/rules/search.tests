@@ -48,6 +48,17 @@ test "a spare that helps by itself is a free offer, and flatters no purchase" {
     == [1]
 }
 
+test "one purchase and a spare are still offered when two purchases would cost less" {
+  other = build_of(:molave_d4, :mid, :tamaraw_2, [:ddr4_4], none, :lakas_350)
+  var cafe = cafe_of(
+    [Build { ..short_of_two, board: :narra_plus, sticks: [:ddr3_8] }, other],
+    [("Light", needs(20, 15, 10))],
+  )
+  cafe.shelve([:card(:habagat_45)])
+  expect summaries(cafe)
+    == ["Tanda 2 GB DDR3 + Amihan 15: 1 for 1550", "Tanda 8 GB DDR4: 1 for 1950"]
+}
+
 test "there's nothing to offer without machines, or without games" {
   expect find_offers(cafe_of([], [("Light", needs(20, 15, 4))])).is_empty()
   expect find_offers(cafe_of([short_of_two], [])).is_empty()
@@ -66,11 +77,11 @@ fn explore(chain: Chain, cafe: Cafe, edit most_seats: Map<Int, Int>) {
 
 // Returns each price and gain that some chain reaches, and no offer matches.
 fn missed(cafe: Cafe) -> List<(Int, Int)> {
-  starters = catalog.filter(part => part is not :supply(_))
+  parts = catalog.filter(part => part is not :supply(_))
   var most_seats = Map<Int, Int>()
-  for at, first in starters {
+  for at, first in parts {
     explore(Chain(cafe, [first]), cafe, edit most_seats)
-    for second in starters[at..] { explore(Chain(cafe, [first, second]), cafe, edit most_seats) }
+    for second in parts[at..] { explore(Chain(cafe, [first, second]), cafe, edit most_seats) }
   }
 
   offers = find_offers(cafe)

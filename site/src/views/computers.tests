@@ -1,6 +1,6 @@
-import test_tabs { css, wait }
+import test_tabs { css, open_tab, wait }
 import ../rules/fixtures { ladder }
-import ./opening { open_with }
+import ./opening { choose_rank, open_with }
 
 with test_tabs
 
@@ -73,4 +73,16 @@ test "a copy gets a free name, and the ranking follows the room" {
   tab.click("Upgrades")
   wait(1s)
   expect tab.texts(css(".offer .part, .offer .route")) == ["Habagat 40 Mini", "PC 4"]
+}
+
+test "an open editor can't put back a part that another tab has handed down" {
+  tab = open_with(ladder(), "/computers")
+  tab.click("Edit PC 2")
+  other = open_tab("/")
+  wait(1s)
+  choose_rank(other, 2)
+  other.click("Mark as done")
+  other.click("Update my computers")
+  wait(1s)
+  expect tab.has_text(css(".verdict"), "changed in another tab") and tab.is_disabled("Save")
 }

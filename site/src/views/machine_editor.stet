@@ -12,7 +12,13 @@ pub view MachineEditor(draft: MachineDraft, on.close) {
   var name = draft.name
   var build = draft.build
   live other_names = store.cafe.machines.filter(it => it.id != draft.id).map(it => it.name)
-  live problems = problems_with(@name, @build, @other_names)
+  live is_outdated = store.cafe.machines.any(it => it.id == draft.id and it.build != draft.build)
+  live problems: List<Text> = if @is_outdated {
+    ["Its parts were changed in another tab. Cancel, and open it again."]
+  } else {
+    problems_with(@name, @build, @other_names)
+  }
+
   live title = if draft.id is none { "Add a computer" } else { "Edit {draft.name}" }
 
   fn save() {

@@ -3,6 +3,7 @@ import widgets/dialog
 import widgets/toasts
 import ../rules/offer { Offer }
 import ../rules/story { Story }
+import ../shopping
 import ../store
 import ./common { pesos }
 
@@ -35,6 +36,7 @@ action mark_done(story: Story) {
   // Another tab may have changed the cafe while the question was open.
   store.change(cafe => if cafe == story.before { cafe = story.after })
   if store.cafe == story.after {
+    shopping.choose_best()
     toasts.show("Your computers are up to date.", kind: :success)
   } else {
     toasts.show(

@@ -47,3 +47,12 @@ test "a spare that helps comes first, for nothing" {
   expect tab.texts(css(".move")) == ["Put in Amihan 30 Slim from the shelf"]
   expect tab.texts(css(".receipt dd")) == ["₱0"]
 }
+
+test "two free plans can be told apart, and each can be chosen" {
+  var cafe = ladder()
+  cafe.shelve([:card(:amihan_15), :card(:amihan_30)])
+  tab = open_with(cafe)
+  expect tab.texts(css(".offer .spare"))[..2] == ["Amihan 15 (spare)", "Amihan 30 Slim (spare)"]
+  choose_rank(tab, 2)
+  expect tab.texts(css(".move")) == ["Put in Amihan 30 Slim from the shelf"]
+}

@@ -1,7 +1,6 @@
-import icons { Icon }
 import ../rules/cafe { Cafe }
 import ../rules/offer { Offer }
-import ../rules/story { tell }
+import ../rules/story { Story, tell }
 import ./common { PartName, pesos }
 
 pub view Ranking(offers: List<Offer>, cafe: Cafe, chosen: Offer, on.choose: Offer) {
@@ -9,12 +8,13 @@ pub view Ranking(offers: List<Offer>, cafe: Cafe, chosen: Offer, on.choose: Offe
 
   <ol class="ranking" aria-label="Purchases, best value first">
     for at, offer in offers key at {
+      story = tell(offer.plan, cafe) else continue
       <li>
         <button class="plain offer" aria-pressed={offer == chosen} on.click={on.choose(offer)}>
           <span class="rank">"{at + 1}"</span>
-          <span class="about"><Purchases offer={offer}/></span>
+          <span class="about"><Basket offer={offer} story={story}/></span>
           <Figures offer={offer}/>
-          for i, route in tell(offer.plan, cafe)?.routes() else [] key i {
+          for i, route in story.routes() key i {
             <small class="route">{route}</small>
           }
           if at == 0 or at == @most_seats {
@@ -41,9 +41,9 @@ view Figures(offer: Offer) {
   </span>
 }
 
-view Purchases(offer: Offer) {
+view Basket(offer: Offer, story: Story) {
   for at, part in offer.plan.purchases key at { <PartName part={part}/> }
-  if offer.plan.purchases.is_empty() {
-    <strong class="row"><Icon name={icons.archive}/>"Use your spares"</strong>
+  for at, trip in story.departures(:shelf) key at {
+    <span class="spare"><PartName part={trip.part}/><small class="muted">" (spare)"</small></span>
   }
 }
