@@ -33,4 +33,4 @@ h1 { font-size: clamp(1.4rem, 3vw, 1.9rem); font-weight: 800; letter-spacing: -0
 dialog.editor { width: 38rem; overflow-wrap: anywhere }
 .editor .pair { display: grid; grid-template-columns: repeat(auto-fit, minmax(13rem, 1fr)); gap: 0.75rem }
 .editor select { width: 100%; min-width: 0 }
-.verdict p { margin: 0 }
+.verdict, .verdict p { margin: 0 }

@@ -1,4 +1,6 @@
 import test_tabs { css, open_tab, wait }
+import ./rules/fixtures { ladder, random_cafe }
+import ./views/opening { open_with }
 
 with test_tabs
 
@@ -13,4 +15,32 @@ test "an unknown address leads back to the upgrades" {
   tab = open_tab("/nowhere")
   tab.click("See the upgrades")
   expect tab.address() == "/"
+}
+
+test "a room of thirty machines is ranked and drawn" {
+  set_time_limit(120s)
+  tab = open_with(random_cafe(1, 30))
+  expect tab.count(css(".desk")) == 30
+  tab.click("Jeepney Rush")
+  wait(1s)
+  expect tab.count(css(".desk")) == 30
+}
+
+test "every screen fits a phone, even with long names" {
+  set_time_limit(120s)
+  var cafe = ladder()
+  long = "Pinakamalakas".repeat(5)
+  expect cafe.save_machine(cafe.machines[2].id, long, cafe.machines[2].build)
+  cafe.save_game(cafe.games[0].id, long, cafe.games[0].needs)
+  tab = open_with(cafe)
+  tab.resize(360, 740)
+  for screen in ["Computers", "Games", "Catalog", "Upgrades"] {
+    tab.click(screen)
+    expect not tab.overflows_horizontally(css("html"))
+  }
+}
+
+test "random use doesn't break the page" {
+  set_time_limit(120s)
+  open_with(ladder(), each("/", "/computers", "/games")).run_random_steps(40)
 }

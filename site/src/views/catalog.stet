@@ -55,7 +55,7 @@ view Catalog() at "/catalog" in Layout {
   live columns = [
     data_table.column("name", "Part"),
     data_table.column("kind", "Kind", filter: true, cell_class: "wide-only"),
-    data_table.column("specs", "Details", sortable: false, cell_class: "wrap"),
+    data_table.column("specs", "Details", sortable: false, width: 360, cell_class: "wrap"),
     data_table.column("price", "Price"),
     data_table.column("upgrades", "Upgrade for"),
     data_table.column("seats", "Chain adds"),

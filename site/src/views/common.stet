@@ -21,7 +21,7 @@ pub view PartName(part: Part) {
 }
 
 // Steps of this size round the color wheel keep games that were added together far apart.
-pub fn hue_of(game: Game) -> Int { game.id % 360 * 139 % 360 }
+pub fn hue_of(game: Game) -> Int { game.id % 360 * 155 % 360 }
 
 pub fn initials_of(game: Game) -> Text {
   var initials = ""

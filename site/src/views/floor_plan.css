@@ -24,7 +24,9 @@ text { fill: currentColor; text-anchor: middle }
 .cable polyline { fill: none; stroke-linejoin: round }
 .cable path { fill: var(--kind) }
 .wire { stroke: var(--kind); stroke-width: 3 }
-.pulse { stroke: white; stroke-width: 5; stroke-linecap: round; stroke-dasharray: 0 48; animation: travel 1.2s linear infinite }
+
+/* The pulses come to rest after a while, to spare an old machine. */
+.pulse { stroke: white; stroke-width: 5; stroke-linecap: round; stroke-dasharray: 0 48; animation: travel 1.2s linear 8 }
 .leftover { opacity: 0.6 }
 .leftover .wire { stroke-width: 2; stroke-dasharray: 5 4 }
 .leftover .pulse { display: none }

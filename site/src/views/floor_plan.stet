@@ -52,7 +52,9 @@ pub view FloorPlan(story: Story) {
         icon={icons.archive}
         is_used={story.trips.any(trip => trip.from == :shelf or trip.to == :shelf)}
       />
-      for at, trip in story.trips key at { <Cable trip={trip} points={@cables[at]}/> }
+      for at, trip in story.trips key at {
+        <Cable key={trip.part.label()} trip={trip} points={@cables[at]}/>
+      }
     </svg>
     <figcaption>
       for kind in Kind.all if story.trips.any(trip => trip.part.kind() == kind) {
@@ -89,7 +91,6 @@ view Desk(at: Point, seat: Int, story: Story) {
     if @arrivals.first() is some(trip) {
       <text class="gets kind-{trip.part.kind().name}" x={spot_width / 2} y="107">
         {trip.part.label()}
-        if @arrivals.size > 1 { " +{@arrivals.size - 1}" }
       </text>
     }
     if story.steps.find_where(step => step.seat == seat) is some(step) {

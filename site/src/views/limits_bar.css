@@ -6,6 +6,6 @@
 .budget .input { flex: none; width: 7rem; font-weight: 600 }
 .budget [type=range] { flex: 1; min-width: 0 }
 .wanted { flex: 1 1 20rem }
-.choices { display: flex; flex-wrap: wrap; gap: 0.25rem 1rem }
+.choices { display: grid; grid-template-columns: repeat(auto-fill, minmax(10.75rem, 1fr)); gap: 0.3rem 0.5rem }
 .choice { display: flex; align-items: center; gap: 0.4rem; font-size: 0.875rem; overflow-wrap: anywhere }
 .choice input { margin: 0 }

@@ -1,6 +1,7 @@
 import ../rules/offer { Budget, Limits }
 import ../shopping
 import ../store
+import ./common { GameName }
 
 // The slider covers the usual budgets, and a larger one can be typed.
 const slider_max = 20_000
@@ -63,7 +64,7 @@ view WantedGames() {
             checked={game.is_wanted}
             on.change={store.change(cafe => cafe.set_wanted(game.id, checked))}
           />
-          {game.name}
+          <GameName game={game}/>
         </label>
       }
     </div>

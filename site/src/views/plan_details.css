@@ -20,7 +20,7 @@ h3 { margin-bottom: 0.75rem; font-size: 0.75rem; letter-spacing: 0.06em; text-tr
 .receipt { display: grid; grid-template-columns: 1fr; gap: 0.4rem; padding: 0.875rem; border-radius: 0.6rem; background: var(--muted) }
 .receipt div { display: flex; justify-content: space-between; gap: 1rem }
 .receipt dt { color: inherit; font: inherit }
-.receipt dd { font-variant-numeric: tabular-nums }
+.receipt dd { margin: 0; font-variant-numeric: tabular-nums }
 .total { font-weight: 800 }
 div + .total { padding-top: 0.5rem; border-top: 1px dashed var(--input) }
 

@@ -35,13 +35,12 @@
 .rank { font-weight: 700; color: var(--muted-foreground) }
 .about, .figures { display: grid; gap: 0.125rem }
 .figures { grid-template-columns: auto auto; column-gap: 0.6rem; justify-items: end; font-variant-numeric: tabular-nums }
-.rate { grid-column: 1 / -1 }
+.rate { flex: none }
 .gain { color: var(--success) }
-.route, .rate { color: var(--muted-foreground); overflow-wrap: anywhere }
-.route, .honors { grid-column: 2 / -1 }
-.honors { display: flex; gap: 0.25rem; margin-top: 0.25rem }
+.small-print { display: flex; grid-column: 2 / -1; justify-content: space-between; gap: 0.5rem; font-size: 0.8rem; color: var(--muted-foreground); overflow-wrap: anywhere }
+.honors { grid-column: 2 / -1; display: flex; gap: 0.25rem; margin-top: 0.25rem }
 
 /* With no room beside the plan, the ranking is a strip above it that scrolls sideways. */
 @media (width < 60rem) {
-  .ranking { position: static; grid-auto-flow: column; grid-auto-columns: 18.5rem; padding-bottom: 0.5rem }
+  .ranking { position: static; grid-auto-flow: column; grid-auto-columns: 20.5rem; padding-bottom: 0.5rem }
 }

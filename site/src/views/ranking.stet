@@ -6,17 +6,25 @@ import ./common { PartName, pesos }
 pub view Ranking(offers: List<Offer>, cafe: Cafe, chosen: Offer, on.choose: Offer) {
   live most_seats = offers.find_where(offer => offers.all(other => other.seats <= offer.seats))
 
+  // Someone who comes from the catalog may have chosen an offer that's far down the list.
+  task reveal_choice {
+    if offers.find(chosen) is some(at) and at > 0 { Window.scroll_into_view("offer-{at}") }
+  }
+
   <ol class="ranking" aria-label="Purchases, best value first">
     for at, offer in offers key at {
       story = tell(offer.plan, cafe) else continue
-      <li>
+      <li id="offer-{at}">
         <button class="plain offer" aria-pressed={offer == chosen} on.click={on.choose(offer)}>
           <span class="rank">"{at + 1}"</span>
           <span class="about"><Basket offer={offer} story={story}/></span>
           <Figures offer={offer}/>
-          for i, route in story.routes() key i {
-            <small class="route">{route}</small>
-          }
+          <small class="small-print">
+            <span class="route">{story.routes().join(" & ")}</span>
+            if offer.price > 0 {
+              <span class="rate">"{pesos(offer.price_per_seat())} a seat"</span>
+            }
+          </small>
           if at == 0 or at == @most_seats {
             <span class="honors">
               if at == 0 { <span class="badge success">"Best value"</span> }
@@ -35,9 +43,6 @@ view Figures(offer: Offer) {
     <span class="price">
       if offer.price == 0 { "Free" } else { {pesos(offer.price)} }
     </span>
-    if offer.price > 0 {
-      <small class="rate">"{pesos(offer.price_per_seat())} a seat"</small>
-    }
   </span>
 }
 
