@@ -6,7 +6,7 @@ const base_watts = 50
 const stick_watts = 3
 
 // A cafe's machines run all day in the heat, so no supply is loaded past this share of its rating.
-pub const max_load_percent = 80
+const max_load_percent = 80
 
 pub data Build {
   board: Board,
@@ -75,6 +75,11 @@ pub fn Build.faults(self) -> List<Fault> { Fault.all.filter(fault => @has(fault)
 
 pub fn Build.works(self) -> Bool {
   claim result == is_complete_and_compatible(self)
+
+  // Whatever the rule says, no customer gets a dark screen, or a supply that's run at its limit.
+  claim if result {
+    @graphics() > 0 and @processor.watts + (@card?.watts else 0) < @supply.watts
+  }
 
   not Fault.all.any(fault => @has(fault))
 }

@@ -6,6 +6,13 @@ import ./parts { Part }
 
 pub data Machine { key id: Int, name: Text, build: Build }
 
+pub spec fn Machine.is_same_box_as(self, other: Machine) -> Bool {
+  @id == other.id
+    and @name == other.name
+    and @build.board == other.build.board
+    and @build.case == other.build.case
+}
+
 // A seat is a machine's position in `machines`.
 pub type Cafe {
   pub readonly machines: List<Machine>,
@@ -95,11 +102,14 @@ pub fn Cafe.discard(edit self, part: Part) {
 pub fn Cafe.refit(edit self, seat: Size, parts: [Part]) -> Bool {
   claim every model: Part { @count_of(model) == (old self).count_of(model) }
   claim @games == old @games and @machines.size == old @machines.size
+  claim every at, machine in old @machines { @machines[at].is_same_box_as(machine) }
   claim if not result { identical(self, old self) }
 
   if seat >= @machines.size { return false }
   var build = @machines[seat].build, shelf = @shelf
   for part in parts {
+    invariant build.board == @machines[seat].build.board
+      and build.case == @machines[seat].build.case
     invariant every model: Part {
       build.count_of(model) + shelf.count_of(model)
         == @machines[seat].build.count_of(model) + @shelf.count_of(model)

@@ -33,7 +33,11 @@ pub spec fn keeps_the_rules(before: Cafe, purchases: [Part], after: Cafe) -> Boo
     }
   }
 
-  every_machine_works and parts_add_up and no_game_is_lost
+  boxes_stay_put = every seat, machine in before.machines {
+    seat < after.machines.size and after.machines[seat].is_same_box_as(machine)
+  }
+
+  every_machine_works and boxes_stay_put and parts_add_up and no_game_is_lost
 }
 
 // Returns the cafe as the plan would leave it, or none if the plan breaks a rule.

@@ -98,7 +98,7 @@ test "in the sample, no chain beats the offers at any budget" {
   expect missed(sample.cafe()) == []
 }
 
-test "in small rooms, no chain beats the offers at any budget" {
+test "in rooms of ten, no chain beats the offers at any budget" {
   set_time_limit(120s)
-  expect missed(random_cafe(each(0..30), 4)) == []
+  expect missed(random_cafe(each(0..30), 10)) == []
 }

@@ -4,7 +4,7 @@ import ./build { Build }
 import ./cafe { Cafe }
 import ./game { Game }
 import ./parts { Part }
-import ./plan { Plan, Swap }
+import ./plan { Plan, Swap, keeps_the_rules }
 
 // A step is known by its position in the story's `steps`.
 pub type Place = shop | shelf | step(Size)
@@ -19,6 +19,10 @@ pub data Story { before: Cafe, after: Cafe, steps: List<Step>, trips: List<Trip>
 
 // Returns none if the plan breaks a rule in this cafe.
 pub fn tell(plan: Plan, before: Cafe) -> Story? {
+  claim if result is some(story) {
+    story.before == before and keeps_the_rules(before, plan.purchases, story.after)
+  }
+
   // Every part is bound for the shelf until a step takes it.
   trips = plan.purchases.map(part => Trip { part, from: :shop, to: :shelf })
   var story = Story { before, after: try plan.carry_out(before), steps: [], trips }
