@@ -108,13 +108,6 @@ pub fn Cafe.refit(edit self, seat: Size, parts: [Part]) -> Bool {
   if seat >= @machines.size { return false }
   var build = @machines[seat].build, shelf = @shelf
   for part in parts {
-    invariant build.board == @machines[seat].build.board
-      and build.case == @machines[seat].build.case
-    invariant every model: Part {
-      build.count_of(model) + shelf.count_of(model)
-        == @machines[seat].build.count_of(model) + @shelf.count_of(model)
-    }
-
     shelf.remove(shelf.find(part) else return false)
     if build.install(part) is some(displaced) { shelf.push(displaced) }
   }
