@@ -53,20 +53,20 @@ view Catalog() at "/catalog" in Layout {
   var machine_id: Int? = none
   var opened: Part? = none
   live columns = [
-    data_table.column("name", "Part"),
-    data_table.column("kind", "Kind", filter: true, cell_class: "wide-only"),
-    data_table.column("specs", "Details", sortable: false, width: 360, cell_class: "wrap"),
-    data_table.column("price", "Price"),
-    data_table.column("upgrades", "Upgrade for"),
-    data_table.column("seats", "Chain adds"),
-    data_table.column("price_per_seat", "Per seat"),
+    data_table.column("name", "Part", width: 185),
+    data_table.column("kind", "Kind", filter: true, width: 125, cell_class: "wide-only"),
+    data_table.column("specs", "Details", sortable: false, width: 290, cell_class: "wrap"),
+    data_table.column("price", "Price", width: 90),
+    data_table.column("upgrades", "Upgrade for", width: 120),
+    data_table.column("seats", "Chain adds", width: 115),
+    data_table.column("price_per_seat", "Per seat", width: 105),
   ]
   live rows = rows_for(store.cafe, shopping.current_offers, @machine_id)
   live table = data_table.table(
     @rows,
     row => row.name,
     @columns,
-    default_sort: "price_per_seat,-seats",
+    default_sort: "price_per_seat",
     is_paged: false,
   )
 

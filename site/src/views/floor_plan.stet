@@ -88,7 +88,7 @@ view Desk(at: Point, seat: Int, story: Story) {
         before={before.build}
       />
     </g>
-    if @arrivals.first() is some(trip) {
+    if @arrivals.first_where(it => it.part is not :supply(_)) is some(trip) {
       <text class="gets kind-{trip.part.kind().name}" x={spot_width / 2} y="107">
         {trip.part.label()}
       </text>

@@ -1,5 +1,6 @@
 import test_tabs { css }
 import ../rules/fixtures { ladder }
+import ../rules/sample
 import ./opening { choose_rank, open_with }
 
 with test_tabs
@@ -18,4 +19,11 @@ test "the floor plan lights the new games, and runs each cable between the right
   expect tab.attribute(css("[data-tip='Habagat 40 Mini'] .wire"), "points")
     == "89,48 89,24 417,24 417,48"
   expect tab.attribute(css("[data-tip='Amihan 15'] .wire"), "points") == "492,106 524,106"
+}
+
+test "a desk is labeled with its upgrade, and not with the supply that was bought for it" {
+  tab = open_with(sample.cafe())
+  choose_rank(tab, 11)
+  expect tab.texts(css(".move")).has("Put in Lakas 350 W from the shop")
+  expect tab.texts(css(".desk .gets"))[..2] == ["Bagyo 65 Eco", "Habagat 45"]
 }
