@@ -55,3 +55,23 @@ test "a faster processor that has no graphics only goes in together with a card"
   both = Chain(cafe, [:processor(:agila_600), :card(:amihan_30)]).continuations(cafe.games)
   expect both.filter(chain => chain.can_stop()).map(chain => chain.seats) == [1]
 }
+
+test "a part isn't handed down for a game that nobody wants" {
+  var cafe = ladder()
+  cafe.set_wanted(cafe.games[0].id, false)
+  chain = only_continuation(Chain(cafe, [:card(:habagat_40)]), cafe)
+  expect chain.continuations(cafe.games).is_empty()
+}
+
+test "one part doesn't lead to buying two supplies" {
+  cafe = cafe_of(
+    [
+      build_of(:yakal_pro, :tower, :agila_600, [:ddr4_8], :habagat_40, :lakas_250),
+      build_of(:narra_mini, :cube, :kalabaw_max, [:ddr3_8], none, :lakas_250),
+    ],
+    [("Medium", needs(35, 40, 8))],
+  )
+
+  chain = only_continuation(Chain(cafe, [:card(:bagyo_60)]), cafe)
+  expect chain.continuations(cafe.games).is_empty()
+}

@@ -27,3 +27,12 @@ test "a desk is labeled with its upgrade, and not with the supply that was bough
   expect tab.texts(css(".move")).has("Put in Lakas 350 W from the shop")
   expect tab.texts(css(".desk .gets"))[..2] == ["Bagyo 65 Eco", "Habagat 45"]
 }
+
+test "a part that's left over goes to the shelf" {
+  tab = open_with(ladder())
+  choose_rank(tab, 3)
+  expect tab.attribute(css(".leftover"), "data-tip") == "Lakas 250 W"
+
+  // PC 1 spans 196 to 328, and the shelf spans 688 to 820.
+  expect tab.attribute(css(".leftover .wire"), "points") == "253,48 253,24 745,24 745,48"
+}

@@ -1,6 +1,6 @@
 import json
 import test_tabs { css, wait }
-import ../rules/fixtures { ladder }
+import ../rules/fixtures { cafe_of, ladder, needs }
 import ./opening { choose_rank, open_with }
 
 with test_tabs
@@ -62,4 +62,15 @@ test "a plan is copied in full" {
     Put in Amihan 15 from PC 2
     Now runs Light
     """
+}
+
+test "after a plan is done, the best buy is shown, even if the same part would help again" {
+  build = ladder().machines[2].build
+  tab = open_with(cafe_of([build, build], [("Light", needs(20, 15, 4))]))
+  choose_rank(tab, 3)
+  expect tab.texts(css(".receipt .part")) == ["Amihan 30 Slim"]
+  tab.click("Mark as done")
+  tab.click("Update my computers")
+  wait(1s)
+  expect tab.texts(css("[aria-pressed=true] .rank")) == ["1"]
 }

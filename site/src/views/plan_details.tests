@@ -56,3 +56,12 @@ test "two free plans can be told apart, and each can be chosen" {
   choose_rank(tab, 2)
   expect tab.texts(css(".move")) == ["Put in Amihan 30 Slim from the shelf"]
 }
+
+test "an unticked game that a swap brings along is marked as not counted" {
+  var cafe = ladder()
+  cafe.save_game(none, "Extra", cafe.games[0].needs)
+  cafe.set_wanted(cafe.games[3].id, false)
+  tab = open_with(cafe)
+  expect tab.texts(css(".plan h2")) == ["1 more seat for ₱1,200"]
+  expect tab.texts(css(".games > span")) == ["Light", "Extra (not counted)"]
+}
