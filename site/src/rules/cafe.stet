@@ -1,7 +1,7 @@
 // The room: its machines, its shelf of spare parts and the games that its customers ask for.
 import json { Json }
 import ./build { Build }
-import ./game { Game, Needs }
+import ./game { Game, Needs, can_play }
 import ./parts { Part }
 
 pub data Machine { key id: Int, name: Text, build: Build }
@@ -41,6 +41,8 @@ pub spec fn Cafe.count_of(self, model: Part) -> Int {
 }
 
 pub fn Cafe.seats_for(self, needs: Needs) -> Int {
+  claim result == @machines.count(machine => can_play(machine.build, needs))
+
   @machines.count(machine => needs.are_met_by(machine.build))
 }
 
@@ -50,6 +52,10 @@ pub fn Cafe.game_seats(self) -> Int {
 }
 
 pub fn Cafe.is_satisfied(self) -> Bool {
+  claim result == every game in @games {
+    every machine in @machines { not game.is_wanted or can_play(machine.build, game.needs) }
+  }
+
   @games.all(game => not game.is_wanted or @seats_for(game.needs) == @machines.size)
 }
 

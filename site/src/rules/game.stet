@@ -9,7 +9,22 @@ pub data Needs { speed: Amount, graphics: Amount, memory_gb: Amount }
 // Only the games that are wanted count toward a purchase's rank, but no machine may lose any game.
 pub data Game { key id: Int, name: Text, needs: Needs, is_wanted: Bool = true }
 
+// What it means to run a game. The claims use this, so it reads the catalog's figures for itself,
+// and calls none of the code that they judge.
+pub spec fn can_play(build: Build, needs: Needs) -> Bool {
+  has_graphics = match build.card {
+    some(card) => card.graphics >= needs.graphics
+    none => build.processor.graphics >= needs.graphics
+  }
+
+  has_graphics
+    and build.processor.speed >= needs.speed
+    and build.sticks.sum(stick => stick.gb) >= needs.memory_gb
+}
+
 pub fn Needs.are_met_by(self, build: Build) -> Bool {
+  claim result == can_play(build, self)
+
   build.processor.speed >= @speed
     and build.graphics() >= @graphics
     and build.memory_gb() >= @memory_gb
@@ -17,7 +32,7 @@ pub fn Needs.are_met_by(self, build: Build) -> Bool {
 
 // Returns the kinds of part that keep a build from running the game.
 pub fn Needs.shortfalls(self, build: Build) -> List<Kind> {
-  claim result.is_empty() == @are_met_by(build)
+  claim result.is_empty() == can_play(build, self)
 
   var kinds = List<Kind>()
   if build.processor.speed < @speed { kinds.push(:processor) }

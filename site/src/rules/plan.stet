@@ -1,6 +1,8 @@
 // A plan is a shopping list and the swaps that follow it. The search may propose any plan, since
 // only those that pass `carry_out` are shown or saved.
+import ./build { is_complete_and_compatible }
 import ./cafe { Cafe }
+import ./game { can_play }
 import ./parts { Part }
 
 // One machine is opened, and these parts go in.
@@ -18,7 +20,7 @@ pub fn Plan.parts_moved(self) -> Int { @swaps.sum(swap => swap.parts.size) }
 // The rules that a chain of swaps has to keep.
 pub spec fn keeps_the_rules(before: Cafe, purchases: [Part], after: Cafe) -> Bool {
   every_machine_works = after.machines.size == before.machines.size
-    and every machine in after.machines { machine.build.works() }
+    and every machine in after.machines { is_complete_and_compatible(machine.build) }
 
   // No part is lost or is in two places, and none appears that wasn't bought, not even a supply.
   parts_add_up = every model: Part {
@@ -27,8 +29,8 @@ pub spec fn keeps_the_rules(before: Cafe, purchases: [Part], after: Cafe) -> Boo
 
   no_game_is_lost = after.games == before.games and every seat, machine in before.machines {
     every game in before.games {
-      if game.needs.are_met_by(machine.build) {
-        seat < after.machines.size and game.needs.are_met_by(after.machines[seat].build)
+      if can_play(machine.build, game.needs) {
+        seat < after.machines.size and can_play(after.machines[seat].build, game.needs)
       }
     }
   }
