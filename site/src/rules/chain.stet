@@ -74,10 +74,11 @@ fn handfuls(loose: [Loose]) -> List<List<Loose>> {
 fn Chain.after_swap(self, seat: Size, handful: [Loose], games: [Game]) -> Chain? {
   var build: Build = @builds[seat]
   var parts = handful.map(it => it.part)
-  displaced = parts.filter_map(part => build.install(part))
 
-  // The second of two sticks may have pushed the first back out.
-  if parts.size == 2 and displaced.last() == parts[0] { return none }
+  // The larger of two sticks goes in first, or it might push the smaller one back out.
+  if parts is [:stick(first), :stick(second)] and first.gb < second.gb { parts.swap(0, 1) }
+  displaced = parts.filter_map(part => build.install(part))
+  if displaced.any(part => parts.has(part)) { return none }
 
   // A new part may go where it gains nothing, to free the old one. A hand-me-down has to help.
   gained = try seats_gained(@builds[seat], build, games)

@@ -1,4 +1,5 @@
-import ./fixtures { cafe_of, ladder, needs }
+import ./fixtures { cafe_of, ladder, needs, varied_cafe }
+import ./model
 import ./sample { build_of }
 
 fn only_continuation(chain: Chain, cafe: Cafe) -> Chain {
@@ -74,4 +75,51 @@ test "one part doesn't lead to buying two supplies" {
 
   chain = only_continuation(Chain(cafe, [:card(:bagyo_60)]), cafe)
   expect chain.continuations(cafe.games).is_empty()
+}
+
+test "a large stick replaces a smaller one, while a stick that's smaller still fills the free slot" {
+  cafe = cafe_of(
+    [build_of(:yakal_mini, :mid, :agila_400g, [:ddr4_8], none, :lakas_250)],
+    [("Huge", needs(0, 0, 20))],
+  )
+
+  basket: List<Part> =
+    each([:stick(:ddr4_4), :stick(:ddr4_16)], [:stick(:ddr4_16), :stick(:ddr4_4)])
+  both = Chain(cafe, basket).continuations(cafe.games).filter(chain => chain.can_stop())
+  expect both.map(chain => chain.loose.map(it => it.part)) == [[:stick(:ddr4_8)]]
+}
+
+// For each room that a basket can lead to, this has the lowest price and the seats that it gains.
+// Rooms count as one if they only differ in their supplies, or in which stick is in which slot.
+type Reach = Map<List<Build>, (Int, Int)>
+
+fn record(edit reach: Reach, builds: [Build], price: Int, seats: Int) {
+  room = builds.map(it => Build {
+    ..it,
+    sticks: it.sticks.sorted_by(stick => stick.gb),
+    supply: :lakas_550,
+  })
+
+  edit best = reach.get_or_insert(room, (price, seats))
+  best = min(best, (price, seats))
+}
+
+fn follow(chain: Chain, cafe: Cafe, edit reach: Reach) {
+  if chain.can_stop() {
+    record(edit reach, chain.builds.map(it => Build { ..it }), chain.plan.price(), chain.seats)
+  }
+
+  for next in chain.continuations(cafe.games) { follow(next, cafe, edit reach) }
+}
+
+// This notices a swap that's wrongly allowed or ruled out, even if no best chain has it.
+test "every basket leads to just the rooms that the model says, and as cheaply" {
+  set_time_limit(120s)
+  cafe = varied_cafe(each(0..300), 4)
+  for basket in model.baskets() {
+    var found = Reach(), expected = Reach()
+    follow(Chain(cafe, basket), cafe, edit found)
+    for it in model.endings(cafe, basket) { record(edit expected, it.builds, it.price, it.seats) }
+    expect (basket, found) == (basket, expected)
+  }
 }

@@ -2,7 +2,7 @@ import random
 import ./build { Build }
 import ./cafe { Cafe }
 import ./game { Needs }
-import ./parts { Board, Card, Case, Processor, Stick, Supply }
+import ./parts { Board, Card, Case, Part, Processor, Stick, Supply, catalog }
 import ./sample { build_of }
 
 pub fn cafe_of(builds: [Build], games: [(Str, Needs)]) -> Cafe {
@@ -47,6 +47,44 @@ pub fn random_cafe(seed: Int, machines: Int) -> Cafe {
 
   games = sample.cafe().games
   cafe_of(builds, games.map(game => (game.name[..], game.needs)))
+}
+
+// A room that has spares and games of its own, some of them unticked. Its boards may have any
+// number of their slots filled, and most of its supplies have little to spare, so that chains need
+// others.
+pub fn varied_cafe(seed: Int, machines: Int) -> Cafe {
+  var rng = random.new(seed), cafe = Cafe()
+  while cafe.machines.size < machines {
+    board = pick(edit rng, Board.all)
+    sticks = Stick.all.filter(stick => stick.memory_type == board.memory_type)
+    var build = Build {
+      board,
+      case: pick(edit rng, Case.all),
+      processor: pick(edit rng, Processor.all.filter(it => it.socket == board.socket)),
+      sticks: List.filled_by(1 + rng.below(board.memory_slots), _ => pick(edit rng, sticks)),
+      card: if rng.below(4) == 0 { none } else { pick(edit rng, Card.all) },
+      supply: pick(edit rng, Supply.all),
+    }
+
+    if rng.below(4) > 0 {
+      build.supply = Supply.all.first_where(it => build.can_run_on(it)) else continue
+    }
+
+    _ = cafe.save_machine(none, "PC {cafe.machines.size + 1}", build)
+  }
+
+  // Each need is often just what some part gives, where being off by one would show.
+  for number in 1..=2 + rng.below(6) {
+    speed = pick(edit rng, [0, pick(edit rng, Processor.all).speed])
+    graphics = pick(edit rng, [0, 5, 25] + Card.all.map(card => card.graphics))
+    memory_gb = pick(edit rng, [0, 2, 4, 6, 8, 10, 12, 16, 20, 24])
+    cafe.save_game(none, "Game {number}", needs(speed, graphics, memory_gb))
+    cafe.set_wanted(cafe.games[number - 1].id, rng.below(4) > 0)
+  }
+
+  cafe.shelve(List.filled_by(rng.below(4), _ => pick(edit rng, catalog)))
+  cafe.shelve(List.filled_by(rng.below(3), _ => Part.supply(pick(edit rng, Supply.all))))
+  cafe
 }
 
 fn pick<T: Copy>(edit rng: random.Rng, choices: [T]) -> T { choices[rng.below(choices.size)] }

@@ -1,5 +1,6 @@
 import ./build { Build }
-import ./fixtures { cafe_of, ladder, needs, random_cafe }
+import ./fixtures { cafe_of, ladder, needs, random_cafe, varied_cafe }
+import ./model
 import ./offer { ranked }
 import ./sample { build_of }
 
@@ -64,41 +65,38 @@ test "there's nothing to offer without machines, or without games" {
   expect find_offers(cafe_of([short_of_two], [])).is_empty()
 }
 
-// A slow model of the search, which follows every chain to its end. For each price, it records the
-// most seats that a chain gained.
-fn explore(chain: Chain, cafe: Cafe, edit most_seats: Map<Int, Int>) {
-  if chain.can_stop() {
-    edit most = most_seats.get_or_insert(chain.plan.price(), 0)
-    most = max(most, chain.seats)
-  }
-
-  for next in chain.continuations(cafe.games) { explore(next, cafe, edit most_seats) }
-}
-
-// Returns each price and gain that some chain reaches, and no offer matches.
-fn missed(cafe: Cafe) -> List<(Int, Int)> {
-  parts = catalog.filter(part => part is not :supply(_))
-  var most_seats = Map<Int, Int>()
-  for at, first in parts {
-    explore(Chain(cafe, [first]), cafe, edit most_seats)
-    for second in parts[at..] { explore(Chain(cafe, [first, second]), cafe, edit most_seats) }
-  }
-
-  offers = find_offers(cafe)
-  most_seats
-    .map((price, seats) => (price, seats))
-    .filter(
-      ((price, seats)) => seats > 0
-        and not offers.any(it => it.price <= price and it.seats >= seats)
+// Each part's own best chains have to be there, whatever other offers do for the same money.
+fn differences_from_model(cafe: Cafe) -> List<Text> {
+  var offers = find_offers(cafe), differences = List<Text>()
+  for listing in model.listings(cafe) {
+    at = offers.find_where(
+      offer => (offer.price, offer.seats) == (listing.price, listing.seats)
+        and offer.plan.main_purchases().size == listing.bought.size
+        and (listing.basket.size == 2 or offer.plan.swaps[0].parts[0] == listing.basket[0])
     )
+    if at is some(found) {
+      offers.remove(found)
+    } else {
+      names = listing.basket.map(part => part.label()).join(" + ")
+      differences.push("missed {names}: {listing.seats} for {listing.price}")
+    }
+  }
+
+  differences + offers.map(offer => "didn't expect {summary(offer)}")
 }
 
-test "in the sample, no chain beats the offers at any budget" {
+test "in the sample, the offers are the best that any chain can do" {
   set_time_limit(120s)
-  expect missed(sample.cafe()) == []
+  expect differences_from_model(sample.cafe()) == []
 }
 
-test "in rooms of ten, no chain beats the offers at any budget" {
+test "in rooms of ten, the offers are the best that any chain can do" {
   set_time_limit(120s)
-  expect missed(random_cafe(each(0..30), 10)) == []
+  expect differences_from_model(random_cafe(each(0..30), 10)) == []
+}
+
+test "with spares and other games, the offers are the best that any chain can do" {
+  set_time_limit(120s)
+  seed = each(0..300)
+  expect differences_from_model(varied_cafe(seed, 2 + seed % 11)) == []
 }

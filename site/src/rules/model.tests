@@ -1,0 +1,234 @@
+// A slow model of the chains that README.md allows, which tries every one of them. It reads the
+// catalog's figures and the cafe's fields, and must never call the code that it checks.
+import ./build { Build }
+import ./cafe { Cafe }
+import ./game { Game }
+import ./parts { Part, Stick, Supply, catalog }
+
+// How the room stands between two swaps.
+data Position {
+  builds: List<Build>,
+  basket: List<Part>,
+  hand_me_downs: List<Part>,
+  spare_supplies: List<Supply>,
+  supplies_to_buy: Int,
+  price: Int,
+}
+
+pub data Ending { builds: List<Build>, price: Int, seats: Int }
+
+// `bought` leaves out supplies.
+pub data Listing { basket: List<Part>, bought: List<Part>, price: Int, seats: Int }
+
+// Returns what the ranking should list. Of several pairs that tie, it has just one.
+pub fn listings(cafe: Cafe) -> List<Listing> {
+  var alone = List<Listing>(), pairs = List<Listing>()
+  for basket in baskets() {
+    (bought, ends) = (to_buy(cafe, basket), endings(cafe, basket))
+    var most = 0
+    for end in ends.sorted_by(end => (end.price, -end.seats)) {
+      if end.seats <= most { continue }
+      most = end.seats
+      listing = Listing { basket, bought, price: end.price, seats: end.seats }
+      if basket.size == 1 { alone.push(listing) } else { pairs.push(listing) }
+    }
+  }
+
+  var listed = copy alone
+  for pair in pairs.sorted_by(pair => (pair.bought.size, pair.price, -pair.seats)) {
+    apart = pair.basket.sum(part => {
+      affordable = alone.filter(it => it.basket == [part] and it.price <= pair.price)
+      affordable.map(it => it.seats).max() else 0
+    })
+
+    if pair.bought.size < 2 and pair.seats <= apart { continue }
+    if not listed.any(it => it.price <= pair.price and it.seats >= pair.seats) { listed.push(pair) }
+  }
+
+  listed
+}
+
+// Returns each part that isn't a supply, alone and with each other, and with a second of itself.
+pub fn baskets() -> List<List<Part>> {
+  parts = catalog.filter(part => part is not :supply(_))
+  var all = parts.map(part => List.filled(1, part))
+  for at, first in parts {
+    for second in parts[at..] { all.push([first, second]) }
+  }
+
+  all
+}
+
+// Returns every way in which a chain that starts with these parts can end.
+pub fn endings(cafe: Cafe, basket: [Part]) -> List<Ending> {
+  start = Position {
+    builds: cafe.machines.map(machine => machine.build),
+    basket,
+    hand_me_downs: [],
+    spare_supplies: cafe.shelf.filter_map(part => if part is :supply(it) { it } else { none }),
+    supplies_to_buy: basket.size,
+    price: to_buy(cafe, basket).sum(price_of),
+  }
+
+  var seen = Set<Position>(), waiting: List<Position> = [start], found = List<Ending>()
+  while waiting.pop() is some(position) {
+    if position.basket.is_empty() {
+      var seats = 0
+      for seat, build in position.builds { seats += gain(start.builds[seat], build, cafe.games) }
+      found.push(Ending { builds: position.builds, price: position.price, seats })
+    }
+
+    for next in after_one_swap(position, cafe.games) {
+      if seen.has(next) { continue }
+      seen.add(next)
+      waiting.push(next)
+    }
+  }
+
+  found
+}
+
+fn to_buy(cafe: Cafe, basket: [Part]) -> List<Part> { without(basket, cafe.shelf) }
+
+fn after_one_swap(position: Position, games: [Game]) -> List<Position> {
+  var found = List<Position>()
+  for from_basket in subsets(position.basket) {
+    for handed_down in subsets(position.hand_me_downs) {
+      parts = from_basket + handed_down
+      if parts.is_empty() { continue }
+      for seat, opened in position.builds {
+        (closed, taken_out) = refitted(opened, parts) else continue
+        if not fits_together(closed) or taken_out.any(part => parts.has(part)) { continue }
+        if games.any(game => runs(opened, game) and not runs(closed, game)) { continue }
+        if not handed_down.is_empty() and gain(opened, closed, games) == 0 { continue }
+
+        var next = position
+        next.builds[seat] = closed
+        next.basket = without(position.basket, from_basket)
+        next.hand_me_downs = without(position.hand_me_downs, handed_down) + taken_out
+        found.append(powered(next, seat))
+      }
+    }
+  }
+
+  found
+}
+
+// An overloaded machine may have any spare supply that will do, or else the cheapest new one.
+fn powered(position: Position, seat: Size) -> List<Position> {
+  build = position.builds[seat]
+  if is_enough(build.supply, build) { return [position] }
+  var paid = position, choices = position.spare_supplies.filter(spare => is_enough(spare, build))
+  if choices.is_empty() and position.supplies_to_buy > 0 {
+    cheapest = cheapest_supply(build)
+    paid.supplies_to_buy -= 1
+    paid.price += cheapest.price
+    choices.push(cheapest)
+  }
+
+  choices.map(supply => {
+    var next = paid
+    next.builds[seat].supply = supply
+    next.spare_supplies = without(paid.spare_supplies, [supply]) + [build.supply]
+    next
+  })
+}
+
+fn cheapest_supply(build: Build) -> Supply {
+  enough = Supply.all.filter(supply => is_enough(supply, build))
+  enough.min_by(supply => supply.price) else panic("no supply will do")
+}
+
+// Returns the build and the parts that came out, or none unless each part replaces a weaker one of
+// those that were inside, or fills an empty slot.
+fn refitted(opened: Build, parts: [Part]) -> (Build, List<Part>)? {
+  var closed = opened, taken_out = List<Part>(), sticks = List<Stick>()
+  if parts.count(part => part is :processor(_)) > 1 or parts.count(part => part is :card(_)) > 1 {
+    return none
+  }
+
+  for part in parts {
+    match part {
+      :processor(processor) => {
+        if processor.speed <= opened.processor.speed { return none }
+        closed.processor = processor
+        taken_out.push(:processor(opened.processor))
+      }
+      :card(card) => {
+        if card.graphics <= graphics_of(opened) { return none }
+        closed.card = card
+        if opened.card is some(old_card) { taken_out.push(:card(old_card)) }
+      }
+      :stick(stick) => sticks.push(stick)
+      :supply(_) => panic("a supply doesn't start a chain")
+    }
+  }
+
+  // The free slots are filled first. The smallest sticks make way for the largest of the new ones.
+  old_sticks = opened.sticks.sorted_by(stick => stick.gb)
+  sticks.sort_by(stick => stick.gb)
+  surplus = max(0, old_sticks.size + sticks.size - opened.board.memory_slots)
+  for at in 0..surplus {
+    if sticks[sticks.size - surplus + at].gb <= old_sticks[at].gb { return none }
+    taken_out.push(:stick(old_sticks[at]))
+  }
+
+  closed.sticks = (old_sticks[surplus..] + sticks).sorted_by(stick => stick.gb)
+  (closed, taken_out)
+}
+
+// This is all but the power.
+fn fits_together(build: Build) -> Bool {
+  if build.card is some(card) {
+    if card.mm > build.case.card_mm or card.slots > build.case.card_slots { return false }
+  }
+
+  graphics_of(build) > 0
+    and build.processor.socket == build.board.socket
+    and 1 <= build.sticks.size <= build.board.memory_slots
+    and build.sticks.all(stick => stick.memory_type == build.board.memory_type)
+}
+
+fn is_enough(supply: Supply, build: Build) -> Bool {
+  drawn = 50 + build.processor.watts + 3 * build.sticks.size + (build.card?.watts else 0)
+  drawn * 5 <= supply.watts * 4
+}
+
+fn graphics_of(build: Build) -> Int {
+  if build.card is some(card) { card.graphics } else { build.processor.graphics }
+}
+
+fn runs(build: Build, game: Game) -> Bool {
+  game.needs.speed <= build.processor.speed
+    and game.needs.graphics <= graphics_of(build)
+    and game.needs.memory_gb <= build.sticks.sum(stick => stick.gb)
+}
+
+fn gain(before: Build, after: Build, games: [Game]) -> Int {
+  games.count(game => game.is_wanted and runs(after, game) and not runs(before, game))
+}
+
+fn price_of(part: Part) -> Int {
+  match part {
+    :processor(it) => it.price
+    :card(it) => it.price
+    :stick(it) => it.price
+    :supply(it) => it.price
+  }
+}
+
+fn subsets(parts: [Part]) -> List<List<Part>> {
+  var all: List<List<Part>> = [[]]
+  for part in parts { all.append(all.map(subset => subset + [part])) }
+  all
+}
+
+// Leaves out one item for each of `others`, if there's one like it.
+fn without<T: Copy + Equal>(items: [T], others: [T]) -> List<T> {
+  var left: List<T> = items
+  for other in others {
+    if left.find(other) is some(at) { left.remove(at) }
+  }
+
+  left
+}
