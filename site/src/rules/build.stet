@@ -37,12 +37,15 @@ pub spec fn is_complete_and_compatible(build: Build) -> Bool {
     none => build.processor.graphics > 0
   }
 
-  drawn = 50 + build.processor.watts + 3 * build.sticks.size + (build.card?.watts else 0)
-
   has_memory
     and has_graphics
     and build.processor.socket == build.board.socket
-    and drawn * 5 <= build.supply.watts * 4
+    and can_power(build.supply, build)
+}
+
+pub spec fn can_power(supply: Supply, build: Build) -> Bool {
+  drawn = 50 + build.processor.watts + 3 * build.sticks.size + (build.card?.watts else 0)
+  drawn * 5 <= supply.watts * 4
 }
 
 pub fn Build.memory_gb(self) -> Int { @sticks.sum(stick => stick.gb) }
@@ -56,7 +59,11 @@ pub fn Build.watts(self) -> Int {
 
 pub fn safe_watts(supply: Supply) -> Int { supply.watts * max_load_percent / 100 }
 
-pub fn Build.can_run_on(self, supply: Supply) -> Bool { @watts() <= safe_watts(supply) }
+pub fn Build.can_run_on(self, supply: Supply) -> Bool {
+  claim result == can_power(supply, self)
+
+  @watts() <= safe_watts(supply)
+}
 
 fn Build.has(self, fault: Fault) -> Bool {
   match fault {

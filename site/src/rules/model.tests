@@ -11,11 +11,12 @@ data Position {
   basket: List<Part>,
   hand_me_downs: List<Part>,
   spare_supplies: List<Supply>,
+  bought_supplies: List<Supply>,
   supplies_to_buy: Int,
   price: Int,
 }
 
-pub data Ending { builds: List<Build>, price: Int, seats: Int }
+pub data Ending { builds: List<Build>, price: Int, seats: Int, wastes_a_supply: Bool }
 
 // `bought` leaves out supplies.
 pub data Listing { basket: List<Part>, bought: List<Part>, price: Int, seats: Int }
@@ -27,7 +28,7 @@ pub fn listings(cafe: Cafe) -> List<Listing> {
     (bought, ends) = (to_buy(cafe, basket), endings(cafe, basket))
     var most = 0
     for end in ends.sorted_by(end => (end.price, -end.seats)) {
-      if end.seats <= most { continue }
+      if end.seats <= most or end.wastes_a_supply { continue }
       most = end.seats
       listing = Listing { basket, bought, price: end.price, seats: end.seats }
       if basket.size == 1 { alone.push(listing) } else { pairs.push(listing) }
@@ -66,6 +67,7 @@ pub fn endings(cafe: Cafe, basket: [Part]) -> List<Ending> {
     basket,
     hand_me_downs: [],
     spare_supplies: cafe.shelf.filter_map(part => if part is :supply(it) { it } else { none }),
+    bought_supplies: [],
     supplies_to_buy: basket.size,
     price: to_buy(cafe, basket).sum(price_of),
   }
@@ -75,7 +77,12 @@ pub fn endings(cafe: Cafe, basket: [Part]) -> List<Ending> {
     if position.basket.is_empty() {
       var seats = 0
       for seat, build in position.builds { seats += gain(start.builds[seat], build, cafe.games) }
-      found.push(Ending { builds: position.builds, price: position.price, seats })
+      found.push(Ending {
+        builds: position.builds,
+        price: position.price,
+        seats,
+        wastes_a_supply: wastes_a_supply(start, position),
+      })
     }
 
     for next in after_one_swap(position, cafe.games) {
@@ -86,6 +93,19 @@ pub fn endings(cafe: Cafe, basket: [Part]) -> List<Ending> {
   }
 
   found
+}
+
+fn wastes_a_supply(start: Position, end: Position) -> Bool {
+  for seat, build in end.builds {
+    had = start.builds[seat].supply
+    if build.supply == had { continue }
+    if is_enough(had, build) { return true }
+    if not end.bought_supplies.has(build.supply) { continue }
+    if build.supply != cheapest_supply(build) { return true }
+    if end.spare_supplies.any(spare => is_enough(spare, build)) { return true }
+  }
+
+  end.bought_supplies.any(supply => end.spare_supplies.has(supply))
 }
 
 fn to_buy(cafe: Cafe, basket: [Part]) -> List<Part> { without(basket, cafe.shelf) }
@@ -121,6 +141,7 @@ fn powered(position: Position, seat: Size) -> List<Position> {
   var paid = position, choices = position.spare_supplies.filter(spare => is_enough(spare, build))
   if choices.is_empty() and position.supplies_to_buy > 0 {
     cheapest = cheapest_supply(build)
+    paid.bought_supplies.push(cheapest)
     paid.supplies_to_buy -= 1
     paid.price += cheapest.price
     choices.push(cheapest)

@@ -3,6 +3,7 @@
 import ./build { is_complete_and_compatible }
 import ./cafe { Cafe }
 import ./game { can_play }
+import ./power { wastes_a_supply, wastes_no_supply }
 import ./parts { Part }
 
 // One machine is opened, and these parts go in.
@@ -39,7 +40,11 @@ pub spec fn keeps_the_rules(before: Cafe, purchases: [Part], after: Cafe) -> Boo
     seat < after.machines.size and after.machines[seat].is_same_box_as(machine)
   }
 
-  every_machine_works and boxes_stay_put and parts_add_up and no_game_is_lost
+  every_machine_works
+    and boxes_stay_put
+    and parts_add_up
+    and no_game_is_lost
+    and wastes_no_supply(before, purchases, after)
 }
 
 // Returns the cafe as the plan would leave it, or none if the plan breaks a rule.
@@ -61,5 +66,6 @@ pub fn Plan.carry_out(self, before: Cafe) -> Cafe? {
     }
   }
 
+  if wastes_a_supply(before, @purchases, after) { return none }
   after
 }

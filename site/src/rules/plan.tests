@@ -1,4 +1,5 @@
 import ./fixtures { ladder }
+import ./parts { Supply }
 
 const card = Part.card(:bagyo_60)
 const supply = Part.supply(:lakas_450)
@@ -26,6 +27,39 @@ fn is_refused(purchases: List<Part>, swaps: List<Swap>) -> Bool {
 test "a supply that's needed can't be left out, or left unpaid for" {
   expect is_refused([card], [Swap { seat: 0, parts: [card] }])
   expect is_refused([card], [Swap { seat: 0, parts: [card, supply] }])
+}
+
+// Puts the card in PC 1 with one supply, after buying these supplies and finding those on the
+// shelf.
+fn is_allowed(put_in: Supply, bought: [Supply], spare: [Supply]) -> Bool {
+  var cafe = ladder()
+  cafe.shelve(spare.map(it => Part.supply(it)))
+  purchases = [card] + bought.map(it => Part.supply(it))
+  Plan { purchases, swaps: [Swap { seat: 0, parts: [card, :supply(put_in)] }] }.carry_out(cafe)
+    is not none
+}
+
+test "a supply is only bought if no spare would do, and then it's the cheapest that will" {
+  expect is_allowed(:lakas_450, [:lakas_450], [:lakas_350])
+  expect is_allowed(:lakas_550, [], [:lakas_550])
+  expect not is_allowed(:lakas_450, [:lakas_450], [:lakas_450])
+  expect not is_allowed(:lakas_450, [:lakas_450], [:lakas_550])
+  expect not is_allowed(:lakas_550, [:lakas_550], [])
+  expect not is_allowed(:lakas_450, [:lakas_450, :lakas_350], [])
+}
+
+test "a supply isn't bought for a machine whose own will do" {
+  small = Part.card(:amihan_15)
+  expect not is_refused([small], [Swap { seat: 2, parts: [small] }])
+  larger = Part.supply(:lakas_350)
+  expect is_refused([small, larger], [Swap { seat: 2, parts: [small, larger] }])
+}
+
+test "a spare supply isn't hidden in another machine, so that one like it can be bought" {
+  var cafe = ladder()
+  cafe.shelve([supply])
+  swaps: List<Swap> = [Swap { seat: 1, parts: [supply] }, Swap { seat: 0, parts: [card, supply] }]
+  expect Plan { purchases: [card, supply], swaps }.carry_out(cafe) is none
 }
 
 test "a card can't go in a case that's too short, or a seat that isn't there" {

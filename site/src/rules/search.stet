@@ -44,7 +44,7 @@ fn find_chains(cafe: Cafe) -> List<Chain> {
     }
   }
 
-  with_best_pairs(alone.values().flat_map(chains => chains), pairs)
+  with_best_pairs(alone.values().flat_map(chains => chains), pairs, cafe)
 }
 
 fn seats_within(chains: [Chain], price: Int) -> Int {
@@ -53,9 +53,9 @@ fn seats_within(chains: [Chain], price: Int) -> Int {
 
 // There are hundreds of pairs, so one is only offered if nothing does as well for the money without
 // buying more parts.
-fn with_best_pairs(take offered: List<Chain>, pairs: [Chain]) -> List<Chain> {
+fn with_best_pairs(take offered: List<Chain>, pairs: [Chain], cafe: Cafe) -> List<Chain> {
   for bought in 0..=2 {
-    for pair in unbeaten(pairs.filter(it => it.plan.main_purchases().size == bought)) {
+    for pair in unbeaten(pairs.filter(it => it.plan.main_purchases().size == bought), cafe) {
       if not offered.any(other => is_as_good(other, pair)) { offered.push(pair) }
     }
   }
@@ -72,7 +72,7 @@ fn best_chains(cafe: Cafe, basket: [Part], promise: Promise) -> List<Chain> {
   var beam: List<Chain> = [Chain(cafe, basket)], best = List<Chain>()
   while not beam.is_empty() {
     longer = beam.flat_map(chain => chain.continuations(cafe.games))
-    best = unbeaten(best + longer.filter(chain => chain.can_stop()))
+    best = unbeaten(best + longer.filter(chain => chain.can_stop()), cafe)
     beam = most_promising(longer, promise)
   }
 
@@ -80,14 +80,16 @@ fn best_chains(cafe: Cafe, basket: [Part], promise: Promise) -> List<Chain> {
 }
 
 // Keeps the chains that gain more than any that's as cheap, from the cheapest up. Of two that tie,
-// it keeps the one that's less work.
-fn unbeaten(take chains: List<Chain>) -> List<Chain> {
+// it keeps the one that's less work. A chain that the check would refuse beats no other.
+fn unbeaten(take chains: List<Chain>, cafe: Cafe) -> List<Chain> {
   chains.sort_by(
     chain => (chain.plan.price(), -chain.seats, chain.plan.parts_moved(), chain.plan.swaps.size)
   )
   var kept = List<Chain>()
   for chain in take chains {
-    if chain.seats > (kept.last()?.seats else 0) { kept.push(chain) }
+    if chain.seats > (kept.last()?.seats else 0) and chain.plan.carry_out(cafe) is not none {
+      kept.push(chain)
+    }
   }
 
   kept

@@ -60,6 +60,22 @@ test "one purchase and a spare are still offered when two purchases would cost l
     == ["Tanda 2 GB DDR3 + Amihan 15: 1 for 1550", "Tanda 8 GB DDR4: 1 for 1950"]
 }
 
+// With a new card and processor in PC 1, its old processor would go to PC 2. Each would need a new
+// supply, and PC 1's would be just like the one that PC 2 then gives up.
+test "a supply isn't bought only for its twin to end up on the shelf" {
+  cafe = cafe_of(
+    [
+      build_of(:yakal_mini, :mid, :agila_400g, [:ddr4_16, :ddr4_16], none, :lakas_250),
+      build_of(:yakal_pro, :tower, :agila_200g, [:ddr4_16], :kidlat_100, :lakas_450),
+    ],
+    [("Fast", needs(95, 0, 20)), ("Pretty", needs(50, 65, 8))],
+  )
+
+  expect not summaries(cafe)
+    .has("Bagyo 65 Eco + Agila 800X + Lakas 450 W + Lakas 550 W: 3 for 18600")
+  expect differences_from_model(cafe) == []
+}
+
 test "there's nothing to offer without machines, or without games" {
   expect find_offers(cafe_of([], [("Light", needs(20, 15, 4))])).is_empty()
   expect find_offers(cafe_of([short_of_two], [])).is_empty()
