@@ -3,6 +3,7 @@ import json { Json }
 import ./build { Build }
 import ./game { Game, Needs, can_play }
 import ./parts { Part }
+import ./step { Step, ins, outs, try_swap }
 
 pub data Machine { key id: Int, name: Text, build: Build }
 
@@ -103,23 +104,45 @@ pub fn Cafe.discard(edit self, part: Part) {
   if @shelf.find(part) is some(at) { @shelf.remove(at) }
 }
 
-// Moves parts from the shelf into one machine, and shelves those that come out. Returns false, and
-// changes nothing, if a part isn't on the shelf or the machine wouldn't work.
-pub fn Cafe.refit(edit self, seat: Size, parts: [Part]) -> Bool {
+// Moves parts from the shelf into one machine, and shelves those that come out. Returns none, and
+// changes nothing, if a part isn't on the shelf or the swap can't be made.
+pub fn Cafe.refit(edit self, seat: Size, parts: [Part]) -> Step? {
   claim every model: Part { @count_of(model) == (old self).count_of(model) }
   claim @games == old @games and @machines.size == old @machines.size
   claim every at, machine in old @machines { @machines[at].is_same_box_as(machine) }
-  claim if not result { identical(self, old self) }
-
-  if seat >= @machines.size { return false }
-  var build = @machines[seat].build, shelf = @shelf
-  for part in parts {
-    shelf.remove(shelf.find(part) else return false)
-    if build.install(part) is some(displaced) { shelf.push(displaced) }
+  claim if result is none { identical(self, old self) }
+  claim if result is some(step) {
+    step.seat == seat
+      and seat < @machines.size
+      and step.opened == (old @machines)[seat].build
+      and (every at, machine in old @machines {
+        @machines[at].build == if at == seat { step.build } else { machine.build }
+      })
+      and every model: Part {
+        ins(step.exchanges, model) == parts.count_of(model)
+          and @shelf.count_of(model)
+            == (old @shelf).count_of(model)
+              - ins(step.exchanges, model)
+              + outs(step.exchanges, model)
+      }
   }
 
-  if not build.works() { return false }
-  @machines[seat].build = build
+  if seat >= @machines.size { return none }
+  step = try try_swap(seat, @machines[seat].build, parts)
+  var shelf = @shelf
+  for done, exchange in step.exchanges {
+    invariant every model: Part {
+      shelf.count_of(model)
+        == @shelf.count_of(model)
+          - ins(step.exchanges[..done], model)
+          + outs(step.exchanges[..done], model)
+    }
+
+    shelf.remove(shelf.find(exchange.put_in) else return none)
+    if exchange.taken_out is some(displaced) { shelf.push(displaced) }
+  }
+
+  @machines[seat].build = step.build
   @shelf = shelf
-  true
+  step
 }

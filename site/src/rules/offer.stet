@@ -28,7 +28,7 @@ spec fn newly_able(before: [Machine], after: [Machine], needs: Needs) -> Int {
 
 // Returns none if the plan breaks a rule or gains nothing.
 pub fn appraise(plan: Plan, before: Cafe) -> Offer? {
-  claim match plan.carry_out(before) {
+  claim match plan.carry_out(before)?.after {
     some(after) if new_seats(before, after) > 0 => result is some(offer)
       and offer.plan == plan
       and offer.price == plan.purchases.sum(part => part.price())
@@ -36,7 +36,7 @@ pub fn appraise(plan: Plan, before: Cafe) -> Offer? {
     else => result is none
   }
 
-  after = try plan.carry_out(before)
+  after = try plan.carry_out(before)?.after
   proof totals_differ_by_new_seats(before, after, before.games)
   seats = after.game_seats() - before.game_seats()
   if seats <= 0 { return none }

@@ -1,10 +1,11 @@
 // A plan is a shopping list and the swaps that follow it. The search may propose any plan, since
 // only those that pass `carry_out` are shown or saved.
-import ./build { is_complete_and_compatible }
+import ./build { Build, is_complete_and_compatible }
 import ./cafe { Cafe }
 import ./game { can_play }
 import ./power { wastes_a_supply, wastes_no_supply }
 import ./parts { Part }
+import ./step { Step, ins, outs }
 
 // One machine is opened, and these parts go in.
 pub data Swap { seat: Size, parts: List<Part> }
@@ -20,52 +21,126 @@ pub fn Plan.parts_moved(self) -> Int { @swaps.sum(swap => swap.parts.size) }
 
 // The rules that a chain of swaps has to keep.
 pub spec fn keeps_the_rules(before: Cafe, purchases: [Part], after: Cafe) -> Bool {
-  every_machine_works = after.machines.size == before.machines.size
-    and every machine in after.machines { is_complete_and_compatible(machine.build) }
+  (every machine in after.machines { is_complete_and_compatible(machine.build) })
+    and only_moves_parts(before, purchases, after)
+    and keeps_every_game(before, after)
+    and wastes_no_supply(before, purchases, after)
+}
 
+spec fn only_moves_parts(before: Cafe, purchases: [Part], after: Cafe) -> Bool {
   // No part is lost or is in two places, and none appears that wasn't bought, not even a supply.
   parts_add_up = every model: Part {
     after.count_of(model) == before.count_of(model) + purchases.count_of(model)
   }
 
-  no_game_is_lost = after.games == before.games and every seat, machine in before.machines {
+  boxes_stay_put = after.machines.size == before.machines.size
+    and every seat, machine in before.machines { after.machines[seat].is_same_box_as(machine) }
+
+  parts_add_up and boxes_stay_put and after.games == before.games
+}
+
+spec fn keeps_every_game(before: Cafe, after: Cafe) -> Bool {
+  every seat, machine in before.machines {
     every game in before.games {
       if can_play(machine.build, game.needs) {
         seat < after.machines.size and can_play(after.machines[seat].build, game.needs)
       }
     }
   }
-
-  boxes_stay_put = every seat, machine in before.machines {
-    seat < after.machines.size and after.machines[seat].is_same_box_as(machine)
-  }
-
-  every_machine_works
-    and boxes_stay_put
-    and parts_add_up
-    and no_game_is_lost
-    and wastes_no_supply(before, purchases, after)
 }
 
-// Returns the cafe as the plan would leave it, or none if the plan breaks a rule.
-pub fn Plan.carry_out(self, before: Cafe) -> Cafe? {
-  claim if result is some(after) { keeps_the_rules(before, @purchases, after) }
+// The machine at a seat, once these steps are done.
+pub spec fn build_after(steps: [Step], seat: Int, first: Build) -> Build {
+  last = steps.last() else return first
+  if last.seat == seat { last.build } else { build_after(steps[..steps.size - 1], seat, first) }
+}
 
-  var after = before
-  after.shelve(@purchases)
-  for swap in @swaps {
-    if not after.refit(swap.seat, swap.parts) { return none }
+// How many more of a model are outside the machines, once these steps are done.
+pub spec fn freed(steps: [Step], model: Part) -> Int {
+  steps.sum(step => outs(step.exchanges, model) - ins(step.exchanges, model))
+}
+
+// Each step makes its swap in the machine as the earlier ones left it, with parts that are at hand.
+pub spec fn are_in_turn(steps: [Step], plan: Plan, before: Cafe) -> Bool {
+  every at, step in steps {
+    at < plan.swaps.size
+      and step.seat == plan.swaps[at].seat
+      and step.seat < before.machines.size
+      and step.opened == build_after(steps[..at], step.seat, before.machines[step.seat].build)
+      and every model: Part {
+        ins(step.exchanges, model) == plan.swaps[at].parts.count_of(model)
+          and before.shelf.count_of(model)
+              + plan.purchases.count_of(model)
+              + freed(steps[..at + 1], model)
+            >= 0
+      }
   }
+}
+
+pub spec fn lead_to(after: Cafe, steps: [Step], purchases: [Part], before: Cafe) -> Bool {
+  after.machines.size == before.machines.size
+    and (every seat, machine in before.machines {
+      after.machines[seat].build == build_after(steps, seat, machine.build)
+    })
+    and every model: Part {
+      after.shelf.count_of(model)
+        == before.shelf.count_of(model) + purchases.count_of(model) + freed(steps, model)
+    }
+}
+
+pub data Outcome { after: Cafe, steps: List<Step> }
+
+// Returns the cafe as the plan would leave it and the steps that lead there, or none if the plan
+// breaks a rule.
+pub fn Plan.carry_out(self, before: Cafe) -> Outcome? {
+  claim if result is some(it) { keeps_the_rules(before, @purchases, it.after) }
+  claim if result is some(it) {
+    it.steps.size == @swaps.size
+      and are_in_turn(it.steps, self, before)
+      and lead_to(it.after, it.steps, @purchases, before)
+  }
+
+  outcome = try @make_swaps(before)
+  if loses_a_game(before, outcome.after) or wastes_a_supply(before, @purchases, outcome.after) {
+    return none
+  }
+
+  outcome
+}
+
+fn Plan.make_swaps(self, before: Cafe) -> Outcome? {
+  claim if result is some(it) { only_moves_parts(before, @purchases, it.after) }
+  claim if result is some(it) {
+    it.steps.size == @swaps.size
+      and are_in_turn(it.steps, self, before)
+      and lead_to(it.after, it.steps, @purchases, before)
+  }
+
+  var after = before, steps = List<Step>()
+  after.shelve(@purchases)
+  for done, swap in @swaps {
+    invariant steps.size == done and only_moves_parts(before, @purchases, after)
+    invariant are_in_turn(steps, self, before)
+    invariant lead_to(after, steps, @purchases, before)
+
+    steps.push(try after.refit(swap.seat, swap.parts))
+  }
+
+  Outcome { after, steps }
+}
+
+fn loses_a_game(before: Cafe, after: Cafe) -> Bool {
+  proved require after.machines.size == before.machines.size
+  claim result == not keeps_every_game(before, after)
 
   for seat, machine in before.machines {
     build = after.machines[seat].build
     if before.games.any(
       game => game.needs.are_met_by(machine.build) and not game.needs.are_met_by(build)
     ) {
-      return none
+      return true
     }
   }
 
-  if wastes_a_supply(before, @purchases, after) { return none }
-  after
+  false
 }

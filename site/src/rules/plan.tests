@@ -14,7 +14,7 @@ test "a chain hands each card down, and shelves what's left over" {
     ],
   }
 
-  after = plan.carry_out(ladder()) else panic("the plan was refused")
+  after = plan.carry_out(ladder())?.after else panic("the plan was refused")
   expect after.machines.map(it => it.build.graphics()) == [60, 40, 15]
   expect after.shelf == [:supply(:lakas_250)]
   expect plan.price() == 5600
@@ -65,6 +65,21 @@ test "a spare supply isn't hidden in another machine, so that one like it can be
 test "a card can't go in a case that's too short, or a seat that isn't there" {
   expect is_refused([card, supply], [Swap { seat: 1, parts: [card, supply] }])
   expect is_refused([card, supply], [Swap { seat: 3, parts: [card, supply] }])
+}
+
+test "a swap can't take out a part that it has only just put in" {
+  (first, second) = (Part.card(:amihan_15), Part.card(:amihan_30))
+  expect is_refused([first, second], [Swap { seat: 2, parts: [first, second] }])
+  expect not is_refused(
+    [first, second],
+    [Swap { seat: 2, parts: [first] }, Swap { seat: 2, parts: [second] }],
+  )
+}
+
+test "a part can't be used before the swap that frees it" {
+  bought = Part.card(:habagat_40)
+  (frees, uses) = (Swap { seat: 1, parts: [bought] }, Swap { seat: 2, parts: [:card(:amihan_15)] })
+  expect is_refused([bought], [uses, frees]) and not is_refused([bought], [frees, uses])
 }
 
 test "one part can't go in two machines" {

@@ -1,10 +1,10 @@
 // A plan as it's told to the person with the screwdriver: where each part comes from, where the one
 // that it displaces ends up, and what each machine gains.
-import ./build { Build }
 import ./cafe { Cafe }
-import ./game { Game }
+import ./game { Game, can_play }
 import ./parts { Part }
-import ./plan { Plan, Swap, keeps_the_rules }
+import ./plan { Plan, keeps_the_rules }
+import ./step { Exchange, Step }
 
 // A step is known by its position in the story's `steps`.
 pub type Place = shop | shelf | step(Size)
@@ -12,42 +12,49 @@ pub type Place = shop | shelf | step(Size)
 // `next` is the position of the trip that this one sets off, by displacing another part.
 pub data Trip { part: Part, from: Place, to: Place, next: Size? = none }
 
-// `build` is the machine as this step leaves it.
-pub data Step { seat: Size, name: Text, build: Build, new_games: List<Game> }
-
 pub data Story { before: Cafe, after: Cafe, steps: List<Step>, trips: List<Trip> }
 
 // Returns none if the plan breaks a rule in this cafe.
 pub fn tell(plan: Plan, before: Cafe) -> Story? {
-  claim if result is some(story) {
-    story.before == before and keeps_the_rules(before, plan.purchases, story.after)
+  claim match plan.carry_out(before) {
+    some(it) => result is some(story)
+      and story.before == before
+      and story.after == it.after
+      and story.steps == it.steps
+    none => result is none
   }
+
+  claim if result is some(story) { keeps_the_rules(before, plan.purchases, story.after) }
+
+  outcome = try plan.carry_out(before)
 
   // Every part is bound for the shelf until a step takes it.
-  trips = plan.purchases.map(part => Trip { part, from: :shop, to: :shelf })
-  var story = Story { before, after: try plan.carry_out(before), steps: [], trips }
-  for swap in plan.swaps { story.add(swap) }
-  story
+  var trips = plan.purchases.map(part => Trip { part, from: :shop, to: :shelf })
+  for at, step in outcome.steps { add_trips(edit trips, :step(at), step.exchanges) }
+  Story { before, after: outcome.after, steps: outcome.steps, trips }
 }
 
-fn Story.add(edit self, swap: Swap) {
-  machine = @before.machines[swap.seat]
-  opened = @steps.last_where(step => step.seat == swap.seat)?.build else machine.build
-  here = Place.step(@steps.size)
-  var build = opened
-  for part in swap.parts {
-    at = @trips.find_where(trip => trip.part == part and trip.to == :shelf) else @trips.size
-    if at == @trips.size { @trips.push(Trip { part, from: :shelf, to: :shelf }) }
-    @trips[at].to = here
-    if build.install(part) is some(displaced) {
-      @trips[at].next = @trips.size
-      @trips.push(Trip { part: displaced, from: here, to: :shelf })
+fn add_trips(edit trips: List<Trip>, here: Place, exchanges: [Exchange]) {
+  for exchange in exchanges {
+    part = exchange.put_in
+    at = trips.find_where(trip => trip.part == part and trip.to == :shelf) else trips.size
+    if at == trips.size { trips.push(Trip { part, from: :shelf, to: :shelf }) }
+    trips[at].to = here
+    if exchange.taken_out is some(displaced) {
+      trips[at].next = trips.size
+      trips.push(Trip { part: displaced, from: here, to: :shelf })
     }
   }
+}
 
-  new_games =
-    @before.games.filter(game => game.needs.are_met_by(build) and not game.needs.are_met_by(opened))
-  @steps.push(Step { seat: swap.seat, name: machine.name, build, new_games })
+pub fn Story.new_games(self, step: Step) -> List<Game> {
+  claim result == @before.games.filter(
+    game => can_play(step.build, game.needs) and not can_play(step.opened, game.needs)
+  )
+
+  @before.games.filter(
+    game => game.needs.are_met_by(step.build) and not game.needs.are_met_by(step.opened)
+  )
 }
 
 pub fn Story.arrivals(self, place: Place) -> List<Trip> {
@@ -62,7 +69,7 @@ pub fn Story.name_of(self, place: Place) -> Text {
   match place {
     :shop => "the shop"
     :shelf => "the shelf"
-    :step(at) => @steps[at].name
+    :step(at) => @before.machines[@steps[at].seat].name
   }
 }
 

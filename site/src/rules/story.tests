@@ -1,5 +1,6 @@
 import ./fixtures { ladder, random_cafe }
 import ./parts { catalog }
+import ./plan { Swap }
 import ./search { find_offers }
 
 test "each part's trip is told, from the shop or the shelf to where it stays" {
@@ -24,7 +25,7 @@ test "each part's trip is told, from the shop or the shelf to where it stays" {
       "Lakas 250 W: PC 1 > the shelf",
       "Amihan 15: PC 2 > the shelf",
     ]
-  expect story.steps.map(step => step.new_games.map(it => it.name).join(", "))
+  expect story.steps.map(step => story.new_games(step).map(it => it.name).join(", "))
     == ["Heavy", "Medium"]
   expect story.routes() == ["PC 1 → PC 2"]
   expect tell(plan, ladder()) is none
@@ -67,6 +68,6 @@ test "someone who carries the parts as they're told ends up with the cafe that w
     expect carried.map(pile => pile.sorted()) == piles(story.after).map(pile => pile.sorted())
     expect story.departures(:shop).sum(trip => trip.part.price()) == offer.price
     expect story.departures(:shop).all(trip => trip.to != :shelf)
-    expect story.steps.sum(step => step.new_games.size) == offer.seats
+    expect story.steps.sum(step => story.new_games(step).size) == offer.seats
   }
 }

@@ -60,7 +60,7 @@ fn as_message(offer: Offer, story: Story) -> Text {
   var lines = offer.plan.purchases.map(part => "Buy {part.label()}: {pesos(part.price())}")
   lines.push("Total: {pesos(offer.price)}")
   for at, step in story.steps {
-    lines.push("\n{at + 1}. Open {step.name}")
+    lines.push("\n{at + 1}. Open {story.name_of(:step(at))}")
     for trip in story.departures(:step(at)) {
       lines.push("Take out {trip.part.label()} for {story.name_of(trip.to)}")
     }
@@ -69,7 +69,7 @@ fn as_message(offer: Offer, story: Story) -> Text {
       lines.push("Put in {trip.part.label()} from {story.name_of(trip.from)}")
     }
 
-    for game in step.new_games { lines.push("Now runs {game.name}") }
+    for game in story.new_games(step) { lines.push("Now runs {game.name}") }
   }
 
   lines.join("\n")

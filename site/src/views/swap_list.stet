@@ -5,9 +5,10 @@ import ./common { GameName, PartName }
 pub view SwapList(story: Story) {
   <ol class="swaps">
     for at, step in story.steps key at {
+      new_games = story.new_games(step)
       <li class="swap">
         <div class="heading">
-          <h4>"Open {step.name}"</h4>
+          <h4>"Open {story.name_of(:step(at))}"</h4>
           <small class="load">
             "Will draw {step.build.watts()} W of a safe {safe_watts(step.build.supply)} W"
           </small>
@@ -18,13 +19,13 @@ pub view SwapList(story: Story) {
         for i, trip in story.arrivals(:step(at)) key i {
           <Move verb="Put in" trip={trip} place="from {story.name_of(trip.from)}"/>
         }
-        if step.new_games.is_empty() {
+        if new_games.is_empty() {
           <p class="outcome muted">"No new game yet. This makes way for a later swap."</p>
         } else {
           <p class="line outcome">
             <span class="verb success">"Now runs "</span>
             <span class="games">
-              for game in step.new_games {
+              for game in new_games {
                 <span>
                   <GameName game={game}/>if not game.is_wanted { <small>" (not counted)"</small> }
                 </span>

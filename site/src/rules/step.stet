@@ -1,0 +1,54 @@
+// The record of one swap. A plan's check makes these, and the owner is shown the very same ones.
+import ./build { Build, is_complete_and_compatible }
+import ./parts { Part }
+
+pub data Exchange { put_in: Part, taken_out: Part? }
+
+// `opened` is the machine as this step finds it, and `build` as it leaves it.
+pub type Step {
+  pub readonly seat: Size,
+  pub readonly opened: Build,
+  pub readonly build: Build,
+  pub readonly exchanges: List<Exchange>,
+}
+  claim is_complete_and_compatible(@build)
+  claim @build.board == @opened.board and @build.case == @opened.case
+  claim every model: Part {
+    @build.count_of(model)
+      == @opened.count_of(model) - outs(@exchanges, model) + ins(@exchanges, model)
+  }
+  // So all that comes out can be taken out first, as the owner is told to.
+  claim every model: Part { ins(@exchanges, model) == 0 or outs(@exchanges, model) == 0 }
+
+pub spec fn ins(exchanges: [Exchange], model: Part) -> Int {
+  exchanges.count(it => it.put_in == model)
+}
+
+pub spec fn outs(exchanges: [Exchange], model: Part) -> Int {
+  exchanges.count(it => it.taken_out == model)
+}
+
+// Returns none if the machine wouldn't work, or if one model of part would both go in and come out.
+pub fn try_swap(seat: Size, opened: Build, parts: [Part]) -> Step? {
+  claim if result is some(step) {
+    step.seat == seat
+      and step.opened == opened
+      and every model: Part { ins(step.exchanges, model) == parts.count_of(model) }
+  }
+
+  var build = opened, exchanges = List<Exchange>()
+  for done, part in parts {
+    invariant build.board == opened.board and build.case == opened.case
+    invariant every model: Part {
+      ins(exchanges, model) == parts[..done].count_of(model)
+        and build.count_of(model)
+          == opened.count_of(model) - outs(exchanges, model) + ins(exchanges, model)
+    }
+
+    exchanges.push(Exchange { put_in: part, taken_out: build.install(part) })
+  }
+
+  if exchanges.any(it => it.taken_out is some(part) and parts.has(part)) { return none }
+  if not build.works() { return none }
+  Step { seat, opened, build, exchanges }
+}
