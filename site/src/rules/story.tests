@@ -1,4 +1,6 @@
-import ./fixtures { ladder, random_cafe }
+import ./build { Build }
+import ./fixtures { ladder, random_cafe, varied_cafe }
+import ./offer { Offer }
 import ./parts { catalog }
 import ./plan { Swap }
 import ./search { find_offers }
@@ -31,43 +33,80 @@ test "each part's trip is told, from the shop or the shelf to where it stays" {
   expect tell(plan, ladder()) is none
 }
 
-// Returns the labels of the parts in each machine, and then of those on the shelf.
-fn piles(cafe: Cafe) -> List<List<Text>> {
-  var all = List<List<Text>>()
-  for machine in cafe.machines {
-    var pile: List<Text> = [machine.build.processor.label, machine.build.supply.label]
-    for stick in machine.build.sticks { pile.push(stick.label) }
-    if machine.build.card is some(card) { pile.push(card.label) }
-    all.push(pile)
+test "a machine that's opened twice is told as the first step left it, and each part has its route" {
+  (card, stick) = (Part.card(:amihan_30), Part.stick(:ddr3_8))
+  var cafe = ladder()
+  cafe.shelve([stick])
+  plan = Plan {
+    purchases: [card],
+    swaps: [
+      Swap { seat: 2, parts: [stick] },
+      Swap { seat: 1, parts: [card] },
+      Swap { seat: 2, parts: [:card(:amihan_15)] },
+    ],
   }
 
-  all.push(cafe.shelf.map(part => part.label()))
-  all
+  story = tell(plan, cafe) else panic("the plan was refused")
+  expect story.steps.map(step => (step.build.memory_gb(), step.build.graphics()))
+    == [(12, 5), (8, 30), (12, 15)]
+  expect story.routes() == ["PC 2 → PC 3", "PC 3"]
 }
 
-fn Story.pile_at(self, place: Place) -> Size {
-  if place is :step(at) { @steps[at].seat } else { @before.machines.size }
+// Returns the labels of the parts in each machine, and then of those on the shelf.
+pub fn piles(cafe: Cafe) -> List<List<Text>> {
+  cafe.machines.map(machine => pile_in(machine.build))
+    + [cafe.shelf.map(part => part.label()).sorted()]
 }
 
-test "someone who carries the parts as they're told ends up with the cafe that was checked" {
+fn pile_in(build: Build) -> List<Text> {
+  var pile: List<Text> = [build.processor.label, build.supply.label]
+  for stick in build.sticks { pile.push(stick.label) }
+  if build.card is some(card) { pile.push(card.label) }
+  pile.sorted()
+}
+
+fn pick_up(edit pile: List<Text>, trip: Trip) {
+  pile.remove(pile.find(trip.part.label()) else panic("the part isn't there"))
+}
+
+fn carry_in_turn(offer: Offer, cafe: Cafe) {
+  story = tell(offer.plan, cafe) else panic("an offer was refused")
+  var carried = piles(cafe), bag = offer.plan.purchases.map(part => part.label())
+  var taken_out = List.filled(story.steps.size, List<Text>())
+  shelf = cafe.machines.size
+  for at, step in story.steps {
+    for trip in story.departures(:step(at)) {
+      pick_up(edit carried[step.seat], trip)
+      taken_out[at].push(trip.part.label())
+    }
+
+    for trip in story.arrivals(:step(at)) {
+      match trip.from {
+        :shop => pick_up(edit bag, trip)
+        :shelf => pick_up(edit carried[shelf], trip)
+        :step(earlier) => pick_up(edit taken_out[earlier], trip)
+      }
+
+      carried[step.seat].push(trip.part.label())
+    }
+
+    expect carried[step.seat].sorted() == pile_in(step.build)
+  }
+
+  left_over = taken_out.flat_map(pile => pile).sorted()
+  expect story.arrivals(:shelf).map(trip => trip.part.label()).sorted() == left_over
+  carried[shelf].append(left_over)
+  expect carried.map(pile => pile.sorted()) == piles(story.after)
+  expect bag.is_empty()
+  expect story.departures(:shop).sum(trip => trip.part.price()) == offer.price
+  expect story.steps.sum(step => story.new_games(step).count(game => game.is_wanted)) == offer.seats
+}
+
+test "someone who does each step in its turn ends up with the cafe that was checked" {
   seed = each(0..40)
   var cafe = random_cafe(seed, 6)
   cafe.shelve([catalog[seed % catalog.size], :supply(:lakas_350)])
-  for offer in find_offers(cafe) {
-    story = tell(offer.plan, cafe) else panic("an offer was refused")
-    var carried = piles(cafe)
-    for trip in story.trips {
-      if trip.from != :shop {
-        edit pile = carried[story.pile_at(trip.from)]
-        pile.remove(pile.find(trip.part.label()) else panic("the part isn't there"))
-      }
-
-      carried[story.pile_at(trip.to)].push(trip.part.label())
-    }
-
-    expect carried.map(pile => pile.sorted()) == piles(story.after).map(pile => pile.sorted())
-    expect story.departures(:shop).sum(trip => trip.part.price()) == offer.price
-    expect story.departures(:shop).all(trip => trip.to != :shelf)
-    expect story.steps.sum(step => story.new_games(step).size) == offer.seats
+  for room in [cafe, varied_cafe(seed, 8)] {
+    for offer in find_offers(room) { carry_in_turn(offer, room) }
   }
 }
