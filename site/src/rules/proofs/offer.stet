@@ -19,25 +19,5 @@ proof fn totals_differ_by_new_seats(before: Cafe, after: Cafe, games: [Game]) {
 
   if games.last() is some(game) {
     totals_differ_by_new_seats(before, after, games[..games.size - 1])
-    counts_differ_by_newly_able(before.machines, after.machines, game.needs, before.machines.size)
   }
-}
-
-proof fn counts_differ_by_newly_able(
-  before: [Machine],
-  after: [Machine],
-  needs: Needs,
-  seats: Int,
-) {
-  require 0 <= seats <= before.size and after.size == before.size
-  require every seat, machine in before {
-    if can_play(machine.build, needs) { can_play(after[seat].build, needs) }
-  }
-
-  claim after[..seats].count(machine => can_play(machine.build, needs))
-      - before[..seats].count(machine => can_play(machine.build, needs))
-    == range_list(0, seats)
-      .count(seat => can_play(after[seat].build, needs) and not can_play(before[seat].build, needs))
-
-  if seats > 0 { counts_differ_by_newly_able(before, after, needs, seats - 1) }
 }

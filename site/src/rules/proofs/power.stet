@@ -13,21 +13,5 @@ proof fn bought_supplies_go_somewhere(before: Cafe, purchases: [Part], after: Ca
         after.machines[seat].build.supply == bought and before.machines[seat].build.supply != bought
       }
     }
-  } by {
-    one_more_is_somewhere(before.machines, after.machines, bought)
-  }
-}
-
-proof fn one_more_is_somewhere(before: [Machine], after: [Machine], supply: Supply) {
-  require after.size == before.size
-  claim if after.sum(machine => machine.build.count_of(:supply(supply)))
-      > before.sum(machine => machine.build.count_of(:supply(supply))) {
-    any seat in 0..before.size {
-      after[seat].build.supply == supply and before[seat].build.supply != supply
-    }
-  }
-
-  if before.size > 0 {
-    one_more_is_somewhere(before[..before.size - 1], after[..after.size - 1], supply)
   }
 }
