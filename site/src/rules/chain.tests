@@ -64,6 +64,16 @@ test "a part isn't handed down for a game that nobody wants" {
   expect chain.continuations(cafe.games).is_empty()
 }
 
+// With today's catalog, no working swap of stronger parts loses a game, so no chain can show this.
+test "a swap that would lose a game gains nothing, even if that game is unticked" {
+  before = build_of(:yakal_mini, :mid, :agila_400g, [:ddr4_8], none, :lakas_250)
+  after = Build { ..before, processor: :agila_600, card: :amihan_15 }
+  var cafe = cafe_of([before], [("Chess", needs(70, 0, 1)), ("Racing", needs(0, 25, 1))])
+  cafe.set_wanted(cafe.games[1].id, false)
+  expect seats_gained(before, after, cafe.games[..1]) == 1
+  expect seats_gained(before, after, cafe.games) is none
+}
+
 test "one part doesn't lead to buying two supplies" {
   cafe = cafe_of(
     [

@@ -73,6 +73,8 @@ test "a supply isn't bought only for its twin to end up on the shelf" {
 
   expect not summaries(cafe)
     .has("Bagyo 65 Eco + Agila 800X + Lakas 450 W + Lakas 550 W: 3 for 18600")
+  kept = best_chains(cafe, [:card(:bagyo_65), :processor(:agila_800x)], Promise())
+  expect kept.last()?.seats == 2
   expect differences_from_model(cafe) == []
 }
 

@@ -1,0 +1,150 @@
+#!/usr/bin/env python3
+"""Plants mistakes in a copy of the project, one at a time, and fails if any goes unnoticed.
+
+Run it from the project's top. With a word, it only plants those whose names have that word.
+"""
+import shutil
+import subprocess
+import sys
+import tempfile
+from pathlib import Path
+
+# A mistake has a name, a file, the code that it replaces, its own code, and the check that has to
+# catch it. That's PROOF, or the tests of one file that have a word in their titles.
+PROOF = None
+
+MISTAKES = [
+    # These got past the tests when the page was first built.
+    ("an unticked game justifies a hand-me-down", "rules/chain.stet",
+     " and game.is_wanted {", " {", ("rules/chain.tests", "nobody wants")),
+    ("one part leads to two supplies", "rules/chain.stet",
+     "  @supplies_allowed -= 1\n", "", ("rules/chain.tests", "two supplies")),
+    ("a leftover's cable ends at the last desk", "views/floor_plan.stet",
+     ":shelf => story.before.machines.size + 1", ":shelf => story.before.machines.size",
+     ("views/floor_plan.tests", "left over")),
+    ("the old choice outlasts a plan that's done", "views/plan_buttons.stet",
+     "shopping.choose_best()", "_ = shopping.limits", ("views/plan_buttons.tests", "best buy")),
+    ("an unticked game isn't marked", "views/swap_list.stet",
+     "if not game.is_wanted {", "if game.id < 0 {", ("views/plan_details.tests", "not counted")),
+    ("the search lets a machine lose a game", "rules/chain.stet",
+     "    if ran and not runs { return none }\n", "", ("rules/chain.tests", "lose a game")),
+
+    # Games and seats.
+    ("memory has to exceed the need", "rules/game.stet",
+     "build.memory_gb() >= @memory_gb", "build.memory_gb() > @memory_gb", PROOF),
+    ("the better of two graphics counts", "rules/build.stet",
+     "{ @card?.graphics else @processor.graphics }",
+     "{ max(@card?.graphics else 0, @processor.graphics) }", PROOF),
+    ("only the largest stick counts", "rules/build.stet",
+     "@sticks.sum(stick => stick.gb)", "@sticks.map(stick => stick.gb).max() else 0", PROOF),
+    ("unticked games count as seats", "rules/cafe.stet",
+     "if game.is_wanted { @seats_for(game.needs) } else { 0 }", "@seats_for(game.needs)", PROOF),
+    ("an unticked game may be lost", "rules/plan.stet",
+     "game => game.needs.are_met_by(machine.build)",
+     "game => game.is_wanted and game.needs.are_met_by(machine.build)", PROOF),
+    ("a supply counts as one of the parts", "rules/plan.stet",
+     "part => part is not :supply(_)", "part => part.price() > 0", PROOF),
+
+    # The search.
+    ("a card that just fills its slots is ruled out", "rules/build.stet",
+     ":card(card) => card.mm <= @case.card_mm and card.slots <= @case.card_slots",
+     ":card(card) => card.mm <= @case.card_mm and card.slots < @case.card_slots",
+     ("rules/chain.tests", "model")),
+    ("a stick has to beat every other", "rules/fit.stet",
+     "build.sticks.any(other", "build.sticks.all(other", ("rules/chain.tests", "model")),
+    ("the smaller of two sticks goes in first", "rules/chain.stet",
+     "first.gb < second.gb", "first.gb > second.gb", ("rules/chain.tests", "model")),
+    ("a displaced supply isn't handed down", "rules/chain.stet",
+     "next.spare_supplies.push(replace(edit build.supply, supply))", "build.supply = supply",
+     ("rules/chain.tests", "model")),
+    ("a part on the shelf is bought", "rules/chain.stet",
+     "if shelf.find(part) is some(at) {",
+     "if shelf.find(part) is some(at) and part is not :processor(_) {",
+     ("rules/search.tests", "with spares")),
+    ("the dearest card's own chain is cut short", "rules/search.stet",
+     "beam = most_promising(longer, promise)",
+     "beam = if basket == [:card(:kidlat_100)] { [] } else { most_promising(longer, promise) }",
+     ("rules/search.tests", "rooms of ten")),
+    ("a part is never paired with its twin", "rules/search.stet",
+     "starters[at..]", "starters[at + 1..]", ("rules/search.tests", "with spares")),
+    ("a chain that's refused hides the next best", "rules/search.stet",
+     " and chain.plan.carry_out(cafe) is not none", " and cafe.machines.size >= 0",
+     ("rules/search.tests", "twin")),
+
+    # Power supplies.
+    ("the check doesn't look for waste", "rules/plan.stet",
+     " or wastes_a_supply(before, @purchases, outcome.after)", "", PROOF),
+    ("a supply is changed though the old one would do", "rules/power.stet",
+     "  if after.can_run_on(before.supply) { return true }\n", "", PROOF),
+    ("a supply is bought though a spare would do", "rules/power.stet",
+     " or shelf.has(:supply(other))", "", PROOF),
+    ("a supply is bought for the shelf", "rules/power.stet",
+     "and after.shelf.has(:supply(supply))", "and before.shelf.has(:supply(supply))", PROOF),
+
+    # The swaps that the owner reads.
+    ("a part goes in and comes out in one step", "rules/step.stet",
+     "and parts.has(part)", "and parts.has(part) and part is :card(_)", PROOF),
+    ("the steps are told backward", "rules/story.stet",
+     "steps: outcome.steps, trips", "steps: outcome.steps.reversed(), trips", PROOF),
+    ("a part is taken from a step that has used it", "rules/story.stet",
+     "trip.part == part and trip.to == :shelf", "trip.part == part", PROOF),
+    ("a spare is said to come from the shop", "rules/story.stet",
+     "Trip { part, from: :shelf, to: :shelf }", "Trip { part, from: :shop, to: :shelf }", PROOF),
+    ("a step is named for the wrong machine", "rules/story.stet",
+     "@before.machines[@steps[at].seat].name", "@before.machines[at].name",
+     ("views/swap_list.tests", "swaps")),
+    ("the page leaves out what's shelved", "views/swap_list.stet",
+     "story.departures(:step(at))", "story.departures(:step(at)).filter(it => it.to != :shelf)",
+     ("views/swap_list.tests", "swaps")),
+    ("the message leaves out spares", "views/plan_buttons.stet",
+     "story.arrivals(:step(at))", "story.arrivals(:step(at)).filter(it => it.from != :shelf)",
+     ("views/swap_list.tests", "swaps")),
+]
+
+
+def passes(folder, *arguments):
+    return subprocess.run(["stet", *arguments], cwd=folder, capture_output=True).returncode == 0
+
+
+def command_for(check):
+    if check is PROOF:
+        return ("prove", "--time-limit", "60")
+    return ("test", "--thorough", f"site/src/{check[0]}", "--only", check[1])
+
+
+def try_mistake(folder, file, right, wrong, check):
+    path = folder / "site/src" / file
+    original = path.read_text()
+    if original.count(right) != 1:
+        return "OUT OF DATE"
+    path.write_text(original.replace(right, wrong))
+    try:
+        if not passes(folder, "check", "--fix"):
+            return "NOT COMPILED"
+        return "MISSED" if passes(folder, *command_for(check)) else "caught"
+    finally:
+        path.write_text(original)
+
+
+def main():
+    chosen = [it for it in MISTAKES if " ".join(sys.argv[1:]) in it[0]]
+    with tempfile.TemporaryDirectory() as temporary:
+        folder = Path(temporary) / "project"
+        shutil.copytree(".", folder, ignore=shutil.ignore_patterns(".git", "tmp", "dist"))
+
+        # A check that fails anyway would seem to catch everything.
+        for command in dict.fromkeys(command_for(it[-1]) for it in chosen):
+            if not passes(folder, *command):
+                sys.exit(f"`stet {' '.join(command)}` fails with nothing planted.")
+
+        caught = 0
+        for name, *mistake in chosen:
+            verdict = try_mistake(folder, *mistake)
+            print(f"{verdict}: {name}", flush=True)
+            caught += verdict == "caught"
+
+    print(f"{caught} of {len(chosen)} were caught.")
+    sys.exit(0 if chosen and caught == len(chosen) else 1)
+
+
+main()
