@@ -1,11 +1,16 @@
 // The filter: whether one part is worth putting in one machine, and if not, why.
-import ./build { Build, Fault }
+import ./build { Build, Fault, is_complete_and_compatible }
 import ./parts { Part }
 
 pub type Fit = upgrade | upgrade_with_supply | no_better | misfit(Fault)
 
 pub fn fit(part: Part, build: Build) -> Fit {
   claim if result is :upgrade { with_part(build, part).works() }
+  claim if result is :upgrade_with_supply {
+    tried = with_part(build, part)
+    not tried.works() and is_complete_and_compatible(Build { ..tried, supply: :lakas_550 })
+  }
+
   claim if result is :misfit(_) { not with_part(build, part).works() }
 
   faults = with_part(build, part).faults()

@@ -33,6 +33,9 @@ pub fn Needs.are_met_by(self, build: Build) -> Bool {
 // Returns the kinds of part that keep a build from running the game.
 pub fn Needs.shortfalls(self, build: Build) -> List<Kind> {
   claim result.is_empty() == can_play(build, self)
+  claim result.has(:processor) == not can_play(build, Needs { ..self, graphics: 0, memory_gb: 0 })
+  claim result.has(:card) == not can_play(build, Needs { ..self, speed: 0, memory_gb: 0 })
+  claim result.has(:memory) == not can_play(build, Needs { ..self, speed: 0, graphics: 0 })
 
   var kinds = List<Kind>()
   if build.processor.speed < @speed { kinds.push(:processor) }

@@ -99,5 +99,8 @@ pub fn shortlist(offers: [Offer], limits: Limits) -> List<Offer> {
 
 // Returns the best value among the offers that buy this part and no other, apart from supplies.
 pub fn best_for(part: Part, offers: [Offer]) -> Offer? {
+  claim (result is none) == every offer in offers { offer.plan.main_purchases() != [part] }
+  claim if result is some(best) { offers.has(best) and best.plan.main_purchases() == [part] }
+
   ranked(offers.filter(offer => offer.plan.main_purchases() == [part])).first()
 }
