@@ -70,6 +70,8 @@ MISTAKES = [
     ("a chain that's refused hides the next best", "rules/search.stet",
      " and chain.plan.carry_out(cafe) is not none", " and cafe.machines.size >= 0",
      ("rules/search.tests", "twin")),
+    ("chains that are alike fill the beam", "rules/search.stet",
+     "max_alike = 2", "max_alike = 8", ("rules/search.tests", "crowd")),
 
     # Power supplies.
     ("the check doesn't look for waste", "rules/plan.stet",

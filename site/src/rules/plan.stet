@@ -3,8 +3,8 @@
 import ./build { Build, is_complete_and_compatible }
 import ./cafe { Cafe }
 import ./game { can_play }
-import ./power { wastes_a_supply, wastes_no_supply }
 import ./parts { Part }
+import ./power { wastes_a_supply, wastes_no_supply }
 import ./step { Step, ins, outs }
 
 // One machine is opened, and these parts go in.

@@ -8,6 +8,9 @@ import ./parts { Part, catalog }
 // of the most promising go on, for each price that they've come to.
 const beam_width = 8
 
+// Chains that have the same parts loose tend to go on alike, and mustn't crowd out all the others.
+const max_alike = 2
+
 // For each part, the most seats that it can gain by itself.
 type Promise = Map<Part, Int>
 
@@ -67,12 +70,17 @@ fn is_as_good(chain: Chain, other: Chain) -> Bool {
   chain.seats >= other.seats and chain.plan.price() <= other.plan.price()
 }
 
+fn is_better(chain: Chain, other: Chain) -> Bool {
+  chain.seats > other.seats and is_as_good(chain, other)
+}
+
 // One basket can have several best chains, since buying a supply may let it go further.
 fn best_chains(cafe: Cafe, basket: [Part], promise: Promise) -> List<Chain> {
   var beam: List<Chain> = [Chain(cafe, basket)], best = List<Chain>()
   while not beam.is_empty() {
     longer = beam.flat_map(chain => chain.continuations(cafe.games))
-    best = unbeaten(best + longer.filter(chain => chain.can_stop()), cafe)
+    rivals = longer.filter(chain => chain.can_stop() and not best.any(it => is_better(it, chain)))
+    best = unbeaten(best + rivals, cafe)
     beam = most_promising(longer, promise)
   }
 
@@ -103,8 +111,11 @@ fn most_promising(take chains: List<Chain>, promise: Promise) -> List<Chain> {
 
   var kept = List<Chain>(), counts = Map<Int, Int>()
   for chain in take chains {
-    edit count = counts.get_or_insert(chain.plan.price(), 0)
-    if count == beam_width or kept.any(other => other.ends_like(chain)) { continue }
+    price = chain.plan.price()
+    edit count = counts.get_or_insert(price, 0)
+    if count == beam_width { continue }
+    alike = kept.count(other => other.loose == chain.loose and other.plan.price() == price)
+    if alike == max_alike or kept.any(other => other.ends_like(chain)) { continue }
     count += 1
     kept.push(chain)
   }

@@ -118,3 +118,10 @@ test "with spares and other games, the offers are the best that any chain can do
   seed = each(0..300)
   expect differences_from_model(varied_cafe(seed, 2 + seed % 11)) == []
 }
+
+// The search once missed a best chain in each of these rooms.
+test "chains that are alike don't crowd out the best one" {
+  set_time_limit(120s)
+  (seed, machines) = each((19139, 8), (19103, 10), (23683, 11), (22475, 19))
+  expect differences_from_model(varied_cafe(seed, machines)) == []
+}
