@@ -25,6 +25,14 @@ pub fn fit(part: Part, build: Build) -> Fit {
 pub fn Fit.is_upgrade(self) -> Bool { self is :upgrade | :upgrade_with_supply }
 
 pub fn with_part(take build: Build, part: Part) -> Build {
+  // The claims on `fit` rely on this function, so it says what it does to the machine.
+  claim result.count_of(part) >= 1
+    and result.board == old build.board
+    and result.case == old build.case
+  claim every model: Part {
+    if model.kind() != part.kind() { result.count_of(model) == (old build).count_of(model) }
+  }
+
   _ = build.install(part)
   build
 }
