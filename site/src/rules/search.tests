@@ -78,6 +78,32 @@ test "a supply isn't bought only for its twin to end up on the shelf" {
   expect differences_from_model(cafe) == []
 }
 
+// PC 1 needs a supply for its new card, and PC 2 needs another for PC 1's old one.
+test "a chain that needs two supplies is offered, with no needless part to go with it" {
+  cafe = cafe_of(
+    [
+      build_of(:yakal_pro, :tower, :agila_600, [:ddr4_8], :habagat_40, :lakas_250),
+      build_of(:narra_mini, :cube, :kalabaw_max, [:ddr3_8], none, :lakas_250),
+    ],
+    [("Medium", needs(35, 40, 8)), ("Heavy", needs(70, 60, 8))],
+  )
+
+  expect summaries(cafe)[0] == "Bagyo 60 + Lakas 450 W + Lakas 350 W: 2 for 6550"
+}
+
+test "a part isn't bought just to free one whose twin is on the shelf" {
+  var cafe = cafe_of(
+    [
+      build_of(:yakal_pro, :tower, :agila_600, [:ddr4_8], :amihan_15, :lakas_350),
+      build_of(:narra_mini, :slim, :kalabaw_duo, [:ddr3_4], none, :lakas_250),
+    ],
+    [("Light", needs(20, 15, 4))],
+  )
+
+  cafe.shelve([:card(:amihan_15)])
+  expect summaries(cafe) == [": 1 for 0", "Amihan 30 Slim: 1 for 2400"]
+}
+
 test "there's nothing to offer without machines, or without games" {
   expect find_offers(cafe_of([], [("Light", needs(20, 15, 4))])).is_empty()
   expect find_offers(cafe_of([short_of_two], [])).is_empty()
