@@ -87,4 +87,19 @@ pub fn varied_cafe(seed: Int, machines: Int) -> Cafe {
   cafe
 }
 
+// A room whose supplies are all the smallest, and whose processors leave little power for a card.
+pub fn underpowered_cafe(seed: Int, machines: Int) -> Cafe {
+  var rng = random.new(seed), builds = List<Build>()
+  while builds.size < machines {
+    processor = pick(edit rng, Processor.all.filter(it => it.watts >= 65))
+    board = pick(edit rng, Board.all.filter(it => it.socket == processor.socket))
+    stick = pick(edit rng, Stick.all.filter(it => it.memory_type == board.memory_type))
+    card = if rng.below(4) == 0 { none } else { pick(edit rng, Card.all) }
+    build = build_of(board, pick(edit rng, Case.all), processor, [stick], card, :lakas_250)
+    if build.works() { builds.push(build) }
+  }
+
+  cafe_of(builds, sample.cafe().games.map(game => (game.name[..], game.needs)))
+}
+
 fn pick<T: Copy>(edit rng: random.Rng, choices: [T]) -> T { choices[rng.below(choices.size)] }

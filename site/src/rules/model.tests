@@ -12,11 +12,10 @@ data Position {
   hand_me_downs: List<Part>,
   spare_supplies: List<Supply>,
   bought_supplies: List<Supply>,
-  supplies_to_buy: Int,
   price: Int,
 }
 
-pub data Ending { builds: List<Build>, price: Int, seats: Int, wastes_a_supply: Bool }
+pub data Ending { builds: List<Build>, price: Int, seats: Int, is_wasteful: Bool }
 
 // `bought` leaves out supplies.
 pub data Listing { basket: List<Part>, bought: List<Part>, price: Int, seats: Int }
@@ -28,7 +27,7 @@ pub fn listings(cafe: Cafe) -> List<Listing> {
     (bought, ends) = (to_buy(cafe, basket), endings(cafe, basket))
     var most = 0
     for end in ends.sorted_by(end => (end.price, -end.seats)) {
-      if end.seats <= most or end.wastes_a_supply { continue }
+      if end.seats <= most or end.is_wasteful { continue }
       most = end.seats
       listing = Listing { basket, bought, price: end.price, seats: end.seats }
       if basket.size == 1 { alone.push(listing) } else { pairs.push(listing) }
@@ -68,7 +67,6 @@ pub fn endings(cafe: Cafe, basket: [Part]) -> List<Ending> {
     hand_me_downs: [],
     spare_supplies: cafe.shelf.filter_map(part => if part is :supply(it) { it } else { none }),
     bought_supplies: [],
-    supplies_to_buy: basket.size,
     price: to_buy(cafe, basket).sum(price_of),
   }
 
@@ -81,7 +79,7 @@ pub fn endings(cafe: Cafe, basket: [Part]) -> List<Ending> {
         builds: position.builds,
         price: position.price,
         seats,
-        wastes_a_supply: wastes_a_supply(start, position),
+        is_wasteful: wastes_a_supply(start, position) or wastes_a_part(cafe, basket, position),
       })
     }
 
@@ -106,6 +104,39 @@ fn wastes_a_supply(start: Position, end: Position) -> Bool {
   }
 
   end.bought_supplies.any(supply => end.spare_supplies.has(supply))
+}
+
+// Whether a part that was bought is left over, or a machine would do as well with one of its changes
+// undone, using only what's left over.
+fn wastes_a_part(cafe: Cafe, basket: [Part], end: Position) -> Bool {
+  left_over = without(cafe.shelf, basket) + end.hand_me_downs
+  if to_buy(cafe, basket).any(part => left_over.has(part)) { return true }
+  for seat, build in end.builds {
+    had = cafe.machines[seat].build
+    var undone = List<Build>()
+    if build.processor != had.processor and left_over.has(:processor(had.processor)) {
+      undone.push(Build { ..build, processor: had.processor })
+    }
+
+    if build.card != had.card and (had.card.map(card => left_over.has(:card(card))) else true) {
+      undone.push(Build { ..build, card: had.card })
+    }
+
+    for added in without(build.sticks, had.sticks) {
+      rest = without(build.sticks, [added])
+      undone.push(Build { ..build, sticks: rest })
+      for removed in without(had.sticks, build.sticks).filter(it => left_over.has(:stick(it))) {
+        undone.push(Build { ..build, sticks: rest + [removed] })
+      }
+    }
+
+    for other in undone.filter(it => fits_together(it) and is_enough(it.supply, it)) {
+      keeps_its_games = cafe.games.all(game => runs(other, game) or not runs(had, game))
+      if keeps_its_games and gain(other, build, cafe.games) == 0 { return true }
+    }
+  }
+
+  false
 }
 
 fn to_buy(cafe: Cafe, basket: [Part]) -> List<Part> { without(basket, cafe.shelf) }
@@ -139,10 +170,9 @@ fn powered(position: Position, seat: Size) -> List<Position> {
   build = position.builds[seat]
   if is_enough(build.supply, build) { return [position] }
   var paid = position, choices = position.spare_supplies.filter(spare => is_enough(spare, build))
-  if choices.is_empty() and position.supplies_to_buy > 0 {
+  if choices.is_empty() {
     cheapest = cheapest_supply(build)
     paid.bought_supplies.push(cheapest)
-    paid.supplies_to_buy -= 1
     paid.price += cheapest.price
     choices.push(cheapest)
   }

@@ -1,7 +1,8 @@
 import ./build { Build }
-import ./fixtures { cafe_of, ladder, needs, random_cafe, varied_cafe }
+import ./fixtures { cafe_of, ladder, needs, random_cafe, underpowered_cafe, varied_cafe }
 import ./model
 import ./offer { ranked }
+import ./plan { Plan }
 import ./sample { build_of }
 
 fn summary(offer: Offer) -> Text {
@@ -109,6 +110,33 @@ test "there's nothing to offer without machines, or without games" {
   expect find_offers(cafe_of([short_of_two], [])).is_empty()
 }
 
+// For each part that a plan puts in, this gives the plan without it.
+fn shorter_plans(plan: Plan) -> List<Plan> {
+  var plans = List<Plan>()
+  for at, swap in plan.swaps {
+    for slot, part in swap.parts {
+      var shorter = plan
+      _ = shorter.swaps[at].parts.remove(slot)
+      if plan.purchases.find(part) is some(bought) { _ = shorter.purchases.remove(bought) }
+      plans.push(shorter)
+    }
+  }
+
+  plans
+}
+
+test "no offer has a part that it would gain as many seats without" {
+  set_time_limit(120s)
+  seed = each(0..200)
+  cafe = each(varied_cafe(seed, 2 + seed % 11), underpowered_cafe(seed, 2 + seed % 5))
+  for offer in find_offers(cafe) {
+    shorter = shorter_plans(offer.plan).filter_map(plan => appraise(plan, cafe))
+    expect (summary(offer), shorter.count(it => it.seats >= offer.seats)) == (summary(offer), 0)
+    shelf = offer.plan.carry_out(cafe)?.after.shelf else panic("the plan was refused")
+    expect offer.plan.purchases.filter(part => shelf.has(part)) == []
+  }
+}
+
 // Each part's own best chains have to be there, whatever other offers do for the same money.
 fn differences_from_model(cafe: Cafe) -> List<Text> {
   var offers = find_offers(cafe), differences = List<Text>()
@@ -143,6 +171,12 @@ test "with spares and other games, the offers are the best that any chain can do
   set_time_limit(120s)
   seed = each(0..300)
   expect differences_from_model(varied_cafe(seed, 2 + seed % 11)) == []
+}
+
+test "where power is short, the offers are the best that any chain can do" {
+  set_time_limit(120s)
+  seed = each(0..100)
+  expect differences_from_model(underpowered_cafe(seed, 2 + seed % 5)) == []
 }
 
 // The search once missed a best chain in each of these rooms.
