@@ -17,8 +17,6 @@ MISTAKES = [
     # These got past the tests when the page was first built.
     ("an unticked game justifies a hand-me-down", "rules/chain.stet",
      " and game.is_wanted {", " {", ("rules/chain.tests", "nobody wants")),
-    ("one part leads to two supplies", "rules/chain.stet",
-     "  @supplies_allowed -= 1\n", "", ("rules/chain.tests", "two supplies")),
     ("a leftover's cable ends at the last desk", "views/floor_plan.stet",
      ":shelf => story.before.machines.size + 1", ":shelf => story.before.machines.size",
      ("views/floor_plan.tests", "left over")),
@@ -68,8 +66,10 @@ MISTAKES = [
     ("a part is never paired with its twin", "rules/search.stet",
      "starters[at..]", "starters[at + 1..]", ("rules/search.tests", "with spares")),
     ("a chain that's refused hides the next best", "rules/search.stet",
-     " and chain.plan.carry_out(cafe) is not none", " and cafe.machines.size >= 0",
-     ("rules/search.tests", "twin")),
+     "plan.carry_out(cafe) is some(it) and not", "plan.carry_out(cafe) is not some(it) or not",
+     ("rules/search.tests", "its twin")),
+    ("a part that does nothing is offered", "rules/thrift.stet",
+     "if had == build {", "if had.supply == build.supply {", ("rules/search.tests", "seats without")),
     ("chains that are alike fill the beam", "rules/search.stet",
      "max_alike = 2", "max_alike = 8", ("rules/search.tests", "crowd")),
 

@@ -16,11 +16,9 @@ pub type Chain {
   pub readonly loose: List<Loose>,
   builds: List<Frozen<Build>>,
   spare_supplies: List<Supply>,
-  supplies_allowed: Int,
 }
 
-// Each part in the basket comes off the shelf if it's there, and is bought if it isn't. Each may
-// also call for one new supply, somewhere along its chain.
+// Each part in the basket comes off the shelf if it's there, and is bought if it isn't.
 pub fn Chain.new(cafe: Cafe, basket: [Part]) -> Chain {
   var shelf = copy cafe.shelf, purchases = List<Part>()
   for part in basket {
@@ -33,7 +31,6 @@ pub fn Chain.new(cafe: Cafe, basket: [Part]) -> Chain {
     loose: basket.map(part => Loose { part, is_from_basket: true }),
     builds: cafe.machines.map(machine => Frozen.of(machine.build)),
     spare_supplies: shelf.filter_map(part => if part is :supply(supply) { supply } else { none }),
-    supplies_allowed: basket.size,
   }
 }
 
@@ -122,9 +119,7 @@ fn Chain.find_supply(edit self, build: Build) -> Supply? {
     return spare
   }
 
-  if @supplies_allowed == 0 { return none }
   cheapest = try Supply.all.filter(it => build.can_run_on(it)).min_by(it => it.price)
-  @supplies_allowed -= 1
   @plan.purchases.push(:supply(cheapest))
   cheapest
 }

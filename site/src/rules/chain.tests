@@ -74,7 +74,7 @@ test "a swap that would lose a game gains nothing, even if that game is unticked
   expect seats_gained(before, after, cafe.games) is none
 }
 
-test "one part doesn't lead to buying two supplies" {
+test "a chain buys a supply for each machine that needs one" {
   cafe = cafe_of(
     [
       build_of(:yakal_pro, :tower, :agila_600, [:ddr4_8], :habagat_40, :lakas_250),
@@ -84,7 +84,8 @@ test "one part doesn't lead to buying two supplies" {
   )
 
   chain = only_continuation(Chain(cafe, [:card(:bagyo_60)]), cafe)
-  expect chain.continuations(cafe.games).is_empty()
+  expect only_continuation(chain, cafe).plan.purchases
+    == [:card(:bagyo_60), :supply(:lakas_450), :supply(:lakas_350)]
 }
 
 test "a large stick replaces a smaller one, while a stick that's smaller still fills the free slot" {

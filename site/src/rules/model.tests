@@ -106,8 +106,8 @@ fn wastes_a_supply(start: Position, end: Position) -> Bool {
   end.bought_supplies.any(supply => end.spare_supplies.has(supply))
 }
 
-// Whether a part that was bought is left over, or a machine would do as well with one of its changes
-// undone, using only what's left over.
+// Whether a part that was bought is left over, or a machine would do as well with one of its
+// changes undone, using only what's left over.
 fn wastes_a_part(cafe: Cafe, basket: [Part], end: Position) -> Bool {
   left_over = without(cafe.shelf, basket) + end.hand_me_downs
   if to_buy(cafe, basket).any(part => left_over.has(part)) { return true }

@@ -3,6 +3,8 @@ import ./cafe { Cafe }
 import ./chain { Chain }
 import ./offer { Offer, appraise }
 import ./parts { Part, catalog }
+import ./plan { Plan }
+import ./thrift { has_needless_part }
 
 // There are far too many chains to try them all in a large room. So after each swap, only this many
 // of the most promising go on, for each price that they've come to.
@@ -88,19 +90,23 @@ fn best_chains(cafe: Cafe, basket: [Part], promise: Promise) -> List<Chain> {
 }
 
 // Keeps the chains that gain more than any that's as cheap, from the cheapest up. Of two that tie,
-// it keeps the one that's less work. A chain that the check would refuse beats no other.
+// it keeps the one that's less work. A chain that can't be offered beats no other.
 fn unbeaten(take chains: List<Chain>, cafe: Cafe) -> List<Chain> {
   chains.sort_by(
     chain => (chain.plan.price(), -chain.seats, chain.plan.parts_moved(), chain.plan.swaps.size)
   )
   var kept = List<Chain>()
   for chain in take chains {
-    if chain.seats > (kept.last()?.seats else 0) and chain.plan.carry_out(cafe) is not none {
+    if chain.seats > (kept.last()?.seats else 0) and can_be_offered(chain.plan, cafe) {
       kept.push(chain)
     }
   }
 
   kept
+}
+
+fn can_be_offered(plan: Plan, cafe: Cafe) -> Bool {
+  plan.carry_out(cafe) is some(it) and not has_needless_part(cafe, plan.purchases, it.after)
 }
 
 fn most_promising(take chains: List<Chain>, promise: Promise) -> List<Chain> {

@@ -2,7 +2,6 @@ import ./build { Build }
 import ./fixtures { cafe_of, ladder, needs, random_cafe, underpowered_cafe, varied_cafe }
 import ./model
 import ./offer { ranked }
-import ./plan { Plan }
 import ./sample { build_of }
 
 fn summary(offer: Offer) -> Text {
