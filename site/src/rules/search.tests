@@ -31,6 +31,16 @@ test "two parts that gain nothing alone are offered together" {
   expect summaries(cafe) == ["Tanda 2 GB DDR3 + Amihan 15: 1 for 1550"]
 }
 
+// The Amihan 15 is weaker than the old processor's graphics, but the new processor has none.
+test "the cheapest card that will do goes with a processor that has no graphics" {
+  cafe = cafe_of(
+    [build_of(:yakal_mini, :mid, :agila_400g, [:ddr4_8], none, :lakas_250)],
+    [("Chess", needs(70, 10, 1))],
+  )
+
+  expect summaries(cafe) == ["Amihan 15 + Agila 600: 1 for 5500"]
+}
+
 test "a spare joins a purchase that needs it" {
   var cafe = cafe_of([short_of_two], [("Light", needs(20, 15, 4))])
   cafe.shelve([:card(:amihan_15)])
