@@ -206,7 +206,7 @@ fn refitted(opened: Build, parts: [Part]) -> (Build, List<Part>)? {
         taken_out.push(:processor(opened.processor))
       }
       :card(card) => {
-        if card.graphics <= graphics_of(opened) { return none }
+        if opened.card is some(inside) and card.graphics <= inside.graphics { return none }
         closed.card = card
         if opened.card is some(old_card) { taken_out.push(:card(old_card)) }
       }

@@ -2,6 +2,7 @@ import ./build { Build }
 import ./fixtures { cafe_of, ladder, needs, random_cafe, underpowered_cafe, varied_cafe }
 import ./model
 import ./offer { ranked }
+import ./parts { Supply }
 import ./sample { build_of }
 
 fn summary(offer: Offer) -> Text {
@@ -186,6 +187,52 @@ test "where power is short, the offers are the best that any chain can do" {
   set_time_limit(120s)
   seed = each(0..100)
   expect differences_from_model(underpowered_cafe(seed, 2 + seed % 5)) == []
+}
+
+// Returns each build that a part could make of this one. No plan puts in a slower processor, even
+// to save power.
+fn builds_with(part: Part, build: Build) -> List<Build> {
+  match part {
+    :processor(processor) => if processor.speed > build.processor.speed {
+      [Build { ..build, processor }]
+    } else {
+      []
+    }
+    :card(card) => [Build { ..build, card }]
+    :supply(supply) => [Build { ..build, supply }]
+    :stick(stick) => {
+      added = Build { ..build, sticks: build.sticks + [stick] }
+      if build.sticks.size < build.board.memory_slots { return [added] }
+      List.filled_by(build.sticks.size, slot => {
+        var swapped = added
+        _ = swapped.sticks.remove(slot)
+        swapped
+      })
+    }
+  }
+}
+
+// Unlike the model, this doesn't follow chains, or ask which parts are worth trying.
+test "for one machine, no one or two parts do better than what's offered" {
+  set_time_limit(120s)
+  var cafe = varied_cafe(each(0..1000), 1)
+  for part in copy cafe.shelf { cafe.discard(part) }
+  (had, offers) = (cafe.machines[0].build, find_offers(cafe))
+  for basket in model.baskets() {
+    var builds: List<Build> = [had]
+    for part in basket { builds = builds.flat_map(build => builds_with(part, build)) }
+    for build in builds {
+      supply = Supply.all.first_where(it => it.watts >= had.supply.watts and build.can_run_on(it))
+        else continue
+      if not Build { ..build, supply }.works() { continue }
+      changed = cafe.games.filter(it => it.needs.are_met_by(build) != it.needs.are_met_by(had))
+      if changed.any(game => game.needs.are_met_by(had)) { continue }
+      seats = changed.count(game => game.is_wanted)
+      price = basket.sum(it => it.price()) + (if supply == had.supply { 0 } else { supply.price })
+      is_matched = seats == 0 or offers.any(offer => offer.seats >= seats and offer.price <= price)
+      expect (basket, build, is_matched) == (basket, build, true)
+    }
+  }
 }
 
 // The search once missed a best chain in each of these rooms.
