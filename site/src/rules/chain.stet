@@ -47,15 +47,19 @@ pub fn Chain.continuations(self, games: [Game]) -> List<Chain> {
   var longer = List<Chain>()
   for handful in handfuls(@loose) {
     for seat, build in @builds {
-      if not handful.all(it => build.has_place_for(it.part) and is_stronger(it.part, build)) {
-        continue
-      }
-
+      if not handful.all(it => is_worth_trying(it.part, build)) { continue }
       if @after_swap(seat, handful, games) is some(next) { longer.push(next) }
     }
   }
 
   longer
+}
+
+// A card that's no better than the processor's own graphics still lets in a processor that has
+// none.
+fn is_worth_trying(part: Part, build: Build) -> Bool {
+  build.has_place_for(part)
+    and (is_stronger(part, build) or (part is :card(_) and build.card is none))
 }
 
 // A basket has at most two parts, and each displaces at most one, so these are all the choices.

@@ -64,7 +64,6 @@ test "a part isn't handed down for a game that nobody wants" {
   expect chain.continuations(cafe.games).is_empty()
 }
 
-// With today's catalog, no working swap of stronger parts loses a game, so no chain can show this.
 test "a swap that would lose a game gains nothing, even if that game is unticked" {
   before = build_of(:yakal_mini, :mid, :agila_400g, [:ddr4_8], none, :lakas_250)
   after = Build { ..before, processor: :agila_600, card: :amihan_15 }
