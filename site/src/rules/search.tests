@@ -238,6 +238,18 @@ test "for one machine, no one or two parts do better than what's offered" {
 // The search once missed a best chain in each of these rooms.
 test "chains that are alike don't crowd out the best one" {
   set_time_limit(120s)
-  (seed, machines) = each((19139, 8), (19103, 10), (23683, 11), (22475, 19))
+  (seed, machines) = each(
+    (19139, 8),
+    (19103, 10),
+    (23683, 11),
+    (22475, 19),
+    (20207, 20),
+    (21465, 17),
+    (21731, 10),
+    (21852, 14),
+    (21917, 14),
+    (22143, 19),
+  )
+
   expect differences_from_model(varied_cafe(seed, machines)) == []
 }
