@@ -60,8 +60,8 @@ MISTAKES = [
      "if shelf.find(part) is some(at) and part is not :processor(_) {",
      ("rules/search.tests", "with spares")),
     ("the dearest card's own chain is cut short", "rules/search.stet",
-     "beam = most_promising(longer, promise)",
-     "beam = if basket == [:card(:kidlat_100)] { [] } else { most_promising(longer, promise) }",
+     "most_promising(longer, promise, limits)",
+     "if basket == [:card(:kidlat_100)] { [] } else { most_promising(longer, promise, limits) }",
      ("rules/search.tests", "rooms of ten")),
     ("a part is never paired with its twin", "rules/search.stet",
      "starters[at..]", "starters[at + 1..]", ("rules/search.tests", "with spares")),
@@ -71,7 +71,7 @@ MISTAKES = [
     ("a part that does nothing is offered", "rules/thrift.stet",
      "if had == build {", "if had.supply == build.supply {", ("rules/search.tests", "seats without")),
     ("chains that are alike fill the beam", "rules/search.stet",
-     "max_alike = 2", "max_alike = 8", ("rules/search.tests", "crowd")),
+     "max_alike: 3", "max_alike: 12", ("rules/search.tests", "crowd")),
 
     # Power supplies.
     ("the check doesn't look for waste", "rules/plan.stet",

@@ -6,12 +6,20 @@ import ./parts { Part, catalog }
 import ./plan { Plan }
 import ./thrift { has_needless_part }
 
-// There are far too many chains to try them all in a large room. So after each swap, only this many
-// of the most promising go on, for each price that they've come to.
-const beam_width = 8
+// There are far too many chains to try them all in a large room. So after each swap, only `width`
+// of the most promising go on, for each price that they've come to. Chains that have the same parts
+// loose tend to go on alike, and `max_alike` keeps them from crowding out all the others.
+data BeamLimits { width: Int, max_alike: Int }
 
-// Chains that have the same parts loose tend to go on alike, and mustn't crowd out all the others.
-const max_alike = 2
+// Few baskets have one part, or only sticks, so a wide beam costs little there. Sticks need it
+// most.
+fn beam_limits(basket: [Part]) -> BeamLimits {
+  if basket.size == 1 or basket.all(part => part is :stick(_)) {
+    BeamLimits { width: 32, max_alike: 8 }
+  } else {
+    BeamLimits { width: 12, max_alike: 3 }
+  }
+}
 
 // For each part, the most seats that it can gain by itself.
 type Promise = Map<Part, Int>
@@ -78,12 +86,13 @@ fn is_better(chain: Chain, other: Chain) -> Bool {
 
 // One basket can have several best chains, since buying a supply may let it go further.
 fn best_chains(cafe: Cafe, basket: [Part], promise: Promise) -> List<Chain> {
+  limits = beam_limits(basket)
   var beam: List<Chain> = [Chain(cafe, basket)], best = List<Chain>()
   while not beam.is_empty() {
     longer = beam.flat_map(chain => chain.continuations(cafe.games))
     rivals = longer.filter(chain => chain.can_stop() and not best.any(it => is_better(it, chain)))
     best = unbeaten(best + rivals, cafe)
-    beam = most_promising(longer, promise)
+    beam = most_promising(longer, promise, limits)
   }
 
   best
@@ -109,7 +118,8 @@ fn can_be_offered(plan: Plan, cafe: Cafe) -> Bool {
   plan.carry_out(cafe) is some(it) and not has_needless_part(cafe, plan.purchases, it.after)
 }
 
-fn most_promising(take chains: List<Chain>, promise: Promise) -> List<Chain> {
+fn most_promising(take chains: List<Chain>, promise: Promise, limits: BeamLimits) -> List<Chain> {
+  chains.retain(chain => not chain.loose.is_empty())
   chains.sort_by(chain => {
     hoped_for = chain.seats + chain.loose.sum(loose => promise.get(loose.part) else 0)
     (-hoped_for, -chain.seats, chain.plan.parts_moved())
@@ -119,9 +129,9 @@ fn most_promising(take chains: List<Chain>, promise: Promise) -> List<Chain> {
   for chain in take chains {
     price = chain.plan.price()
     edit count = counts.get_or_insert(price, 0)
-    if count == beam_width { continue }
+    if count == limits.width { continue }
     alike = kept.count(other => other.loose == chain.loose and other.plan.price() == price)
-    if alike == max_alike or kept.any(other => other.ends_like(chain)) { continue }
+    if alike == limits.max_alike or kept.any(other => other.ends_like(chain)) { continue }
     count += 1
     kept.push(chain)
   }
