@@ -23,6 +23,12 @@ test "an equal part is no better, unless it's a stick for a free slot" {
   expect fit(:stick(:ddr4_4), tower) == :upgrade
 }
 
+test "a stick only needs a supply if there's no smaller one for it to replace" {
+  build = build_of(:narra_plus, :mid, :kalabaw_quad, [:ddr3_2], :habagat_40, :lakas_250)
+  expect fit(:stick(:ddr3_4), build) == :upgrade
+  expect fit(:stick(:ddr3_2), build) == :upgrade_with_supply
+}
+
 test "the catalog has a supply for any build that only lacks power" (build: Build) {
   if build.faults() == [:too_little_power] {
     expect Supply.all.any(supply => build.can_run_on(supply))

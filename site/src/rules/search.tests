@@ -42,6 +42,21 @@ test "the cheapest card that will do goes with a processor that has no graphics"
   expect summaries(cafe) == ["Amihan 15 + Agila 600: 1 for 5500"]
 }
 
+test "a stick is handed down from a machine that has a free slot" {
+  cafe = cafe_of(
+    [Build { ..short_of_two, sticks: [:ddr3_4] }, Build { ..short_of_two, sticks: [:ddr3_4] }],
+    [("Large", needs(0, 0, 8))],
+  )
+
+  expect summaries(cafe).has("Tanda 8 GB DDR3: 2 for 1400")
+}
+
+// The machine draws 198 W of a safe 200, and a second stick would add 3.
+test "a supply isn't bought to power a stick that could have come out" {
+  build = build_of(:narra_plus, :mid, :kalabaw_quad, [:ddr3_2], :habagat_40, :lakas_250)
+  expect summaries(cafe_of([build], [("Light", needs(0, 0, 4))]))[0] == "Tanda 4 GB DDR3: 1 for 700"
+}
+
 test "a spare joins a purchase that needs it" {
   var cafe = cafe_of([short_of_two], [("Light", needs(20, 15, 4))])
   cafe.shelve([:card(:amihan_15)])
