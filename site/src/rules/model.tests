@@ -148,16 +148,17 @@ fn after_one_swap(position: Position, games: [Game]) -> List<Position> {
       parts = from_basket + handed_down
       if parts.is_empty() { continue }
       for seat, opened in position.builds {
-        (closed, taken_out) = refitted(opened, parts) else continue
-        if not fits_together(closed) or taken_out.any(part => parts.has(part)) { continue }
-        if games.any(game => runs(opened, game) and not runs(closed, game)) { continue }
-        if not handed_down.is_empty() and gain(opened, closed, games) == 0 { continue }
+        for (closed, taken_out) in refits(opened, parts) {
+          if not fits_together(closed) or taken_out.any(part => parts.has(part)) { continue }
+          if games.any(game => runs(opened, game) and not runs(closed, game)) { continue }
+          if not handed_down.is_empty() and gain(opened, closed, games) == 0 { continue }
 
-        var next = position
-        next.builds[seat] = closed
-        next.basket = without(position.basket, from_basket)
-        next.hand_me_downs = without(position.hand_me_downs, handed_down) + taken_out
-        found.append(powered(next, seat))
+          var next = position
+          next.builds[seat] = closed
+          next.basket = without(position.basket, from_basket)
+          next.hand_me_downs = without(position.hand_me_downs, handed_down) + taken_out
+          found.append(powered(next, seat))
+        }
       }
     }
   }
@@ -190,42 +191,39 @@ fn cheapest_supply(build: Build) -> Supply {
   enough.min_by(supply => supply.price) else panic("no supply will do")
 }
 
-// Returns the build and the parts that came out, or none unless each part replaces a weaker one of
-// those that were inside, or fills an empty slot.
-fn refitted(opened: Build, parts: [Part]) -> (Build, List<Part>)? {
-  var closed = opened, taken_out = List<Part>(), sticks = List<Stick>()
-  if parts.count(part => part is :processor(_)) > 1 or parts.count(part => part is :card(_)) > 1 {
-    return none
-  }
-
-  for part in parts {
+// Returns the build and the parts that came out, for every way in which each part can replace a
+// weaker one of those that were inside, or go in an empty slot.
+fn refits(opened: Build, parts: [Part]) -> List<(Build, List<Part>)> {
+  part = parts.last() else return [(opened, [])]
+  var found = List<(Build, List<Part>)>()
+  for (build, taken_out) in refits(opened, parts[..parts.size - 1]) {
     match part {
-      :processor(processor) => {
-        if processor.speed <= opened.processor.speed { return none }
-        closed.processor = processor
-        taken_out.push(:processor(opened.processor))
+      :processor(processor) => if processor.speed > build.processor.speed {
+        found.push((Build { ..build, processor }, taken_out + [:processor(build.processor)]))
       }
-      :card(card) => {
-        if opened.card is some(inside) and card.graphics <= inside.graphics { return none }
-        closed.card = card
-        if opened.card is some(old_card) { taken_out.push(:card(old_card)) }
+      :card(card) => match build.card {
+        none => found.push((Build { ..build, card }, taken_out))
+        some(inside) => if card.graphics > inside.graphics {
+          found.push((Build { ..build, card }, taken_out + [:card(inside)]))
+        }
       }
-      :stick(stick) => sticks.push(stick)
+      :stick(stick) => {
+        if stick.memory_type != build.board.memory_type { continue }
+        found.push((with_sticks(build, build.sticks + [stick]), taken_out))
+        for inside in build.sticks.filter(it => it.gb < stick.gb) {
+          sticks = without(build.sticks, [inside]) + [stick]
+          found.push((with_sticks(build, sticks), taken_out + [:stick(inside)]))
+        }
+      }
       :supply(_) => panic("a supply doesn't start a chain")
     }
   }
 
-  // The free slots are filled first. The smallest sticks make way for the largest of the new ones.
-  old_sticks = opened.sticks.sorted_by(stick => stick.gb)
-  sticks.sort_by(stick => stick.gb)
-  surplus = max(0, old_sticks.size + sticks.size - opened.board.memory_slots)
-  for at in 0..surplus {
-    if sticks[sticks.size - surplus + at].gb <= old_sticks[at].gb { return none }
-    taken_out.push(:stick(old_sticks[at]))
-  }
+  found
+}
 
-  closed.sticks = (old_sticks[surplus..] + sticks).sorted_by(stick => stick.gb)
-  (closed, taken_out)
+fn with_sticks(build: Build, sticks: [Stick]) -> Build {
+  Build { ..build, sticks: sticks.sorted_by(stick => stick.gb) }
 }
 
 // This is all but the power.

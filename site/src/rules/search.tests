@@ -217,8 +217,7 @@ fn builds_with(part: Part, build: Build) -> List<Build> {
     :supply(supply) => [Build { ..build, supply }]
     :stick(stick) => {
       added = Build { ..build, sticks: build.sticks + [stick] }
-      if build.sticks.size < build.board.memory_slots { return [added] }
-      List.filled_by(build.sticks.size, slot => {
+      [added] + List.filled_by(build.sticks.size, slot => {
         var swapped = added
         _ = swapped.sticks.remove(slot)
         swapped
