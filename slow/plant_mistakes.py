@@ -51,7 +51,9 @@ MISTAKES = [
     ("a stick has to beat every other", "rules/fit.stet",
      "build.sticks.any(other", "build.sticks.all(other", ("rules/chain.tests", "model")),
     ("the smaller of two sticks goes in first", "rules/chain.stet",
-     "first.gb < second.gb", "first.gb > second.gb", ("rules/chain.tests", "model")),
+     "-part.strength()", "part.strength()", ("rules/chain.tests", "model")),
+    ("a stick is taken out for nothing", "rules/search.stet",
+     "plan.memory_taken_out())", "-plan.memory_taken_out())", ("rules/search.tests", "no use")),
     ("a displaced supply isn't handed down", "rules/chain.stet",
      "next.spare_supplies.push(replace(edit build.supply, supply))", "build.supply = supply",
      ("rules/chain.tests", "model")),
@@ -71,7 +73,7 @@ MISTAKES = [
     ("a part that does nothing is offered", "rules/thrift.stet",
      "if had == build {", "if had.supply == build.supply {", ("rules/search.tests", "seats without")),
     ("chains that are alike fill the beam", "rules/search.stet",
-     "max_alike: 3", "max_alike: 12", ("rules/search.tests", "crowd")),
+     "max_alike: 4", "max_alike: 16", ("rules/search.tests", "crowd")),
 
     # Power supplies.
     ("the check doesn't look for waste", "rules/plan.stet",

@@ -111,8 +111,8 @@ pub spec fn Build.count_of(self, model: Part) -> Int {
   }
 }
 
-// Puts a part in, whether or not it fits, and returns the one that had to come out for it.
-pub fn Build.install(edit self, part: Part) -> Part? {
+// Puts a part in, whether or not it fits, and returns the one that came out for it.
+pub fn Build.install(edit self, part: Part, stick_out: Stick? = none) -> Part? {
   claim @board == old @board and @case == old @case
   claim every model: Part {
     @count_of(model) + Int(result == model) == (old self).count_of(model) + Int(part == model)
@@ -121,13 +121,18 @@ pub fn Build.install(edit self, part: Part) -> Part? {
   match part {
     :processor(processor) => Part.processor(replace(edit @processor, processor))
     :card(card) => Part.card(try replace(edit @card, card))
-    :stick(stick) => Part.stick(try @install_stick(stick))
+    :stick(stick) => Part.stick(try @install_stick(stick, stick_out))
     :supply(supply) => Part.supply(replace(edit @supply, supply))
   }
 }
 
-// A stick takes a free slot, or else the place of the smallest stick.
-fn Build.install_stick(edit self, stick: Stick) -> Stick? {
+// A stick takes the place of the one that's named, or else a free slot, or else the smallest's
+// place.
+fn Build.install_stick(edit self, stick: Stick, stick_out: Stick?) -> Stick? {
+  if @sticks.find_where(other => other == stick_out) is some(slot) {
+    return replace(edit @sticks[slot], stick)
+  }
+
   if @sticks.size < @board.memory_slots {
     @sticks.push(stick)
     return none

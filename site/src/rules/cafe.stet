@@ -2,7 +2,7 @@
 import json { Json }
 import ./build { Build }
 import ./game { Game, Needs, can_play }
-import ./parts { Part }
+import ./parts { Part, Stick }
 import ./step { Step, ins, outs, try_swap }
 
 pub data Machine { key id: Int, name: Text, build: Build }
@@ -106,7 +106,7 @@ pub fn Cafe.discard(edit self, part: Part) {
 
 // Moves parts from the shelf into one machine, and shelves those that come out. Returns none, and
 // changes nothing, if a part isn't on the shelf or the swap can't be made.
-pub fn Cafe.refit(edit self, seat: Size, parts: [Part]) -> Step? {
+pub fn Cafe.refit(edit self, seat: Size, parts: [Part], sticks_out: [Stick]) -> Step? {
   claim every model: Part { @count_of(model) == (old self).count_of(model) }
   claim @games == old @games and @machines.size == old @machines.size
   claim every at, machine in old @machines { @machines[at].is_same_box_as(machine) }
@@ -128,7 +128,7 @@ pub fn Cafe.refit(edit self, seat: Size, parts: [Part]) -> Step? {
   }
 
   if seat >= @machines.size { return none }
-  step = try try_swap(seat, @machines[seat].build, parts)
+  step = try try_swap(seat, @machines[seat].build, parts, sticks_out)
   var shelf = @shelf
   for done, exchange in step.exchanges {
     invariant every model: Part {

@@ -3,7 +3,7 @@ import ./build { Build }
 import ./cafe { Cafe }
 import ./fit { is_stronger }
 import ./game { Game }
-import ./parts { Part, Supply }
+import ./parts { Part, Stick, Supply }
 import ./plan { Plan, Swap }
 
 // A part that's looking for a machine. It's either from the basket that began the chain, or it's a
@@ -48,7 +48,9 @@ pub fn Chain.continuations(self, games: [Game]) -> List<Chain> {
   for handful in handfuls(@loose) {
     for seat, build in @builds {
       if not handful.all(it => is_worth_trying(it.part, build)) { continue }
-      if @after_swap(seat, handful, games) is some(next) { longer.push(next) }
+      for swap in swaps_for(seat, build, handful) {
+        if @after_swap(swap, handful, games) is some(next) { longer.push(next) }
+      }
     }
   }
 
@@ -72,24 +74,48 @@ fn handfuls(loose: [Loose]) -> List<List<Loose>> {
   }
 }
 
-fn Chain.after_swap(self, seat: Size, handful: [Loose], games: [Game]) -> Chain? {
-  var build: Build = @builds[seat]
-  var parts = handful.map(it => it.part)
+// A stick may take a free slot, or free any smaller stick for another machine. The sticks are
+// listed first, and the larger before the smaller, since it can replace all that the smaller can.
+fn swaps_for(seat: Size, build: Build, handful: [Loose]) -> List<Swap> {
+  parts = handful.map(it => it.part).sorted_by(part => (part is not :stick(_), -part.strength()))
+  sticks = parts.filter_map(part => if part is :stick(stick) { stick } else { none })
+  free_slots = build.board.memory_slots - build.sticks.size
+  choices_of_sticks_out(sticks, build.sticks)
+    .filter(sticks_out => sticks.size <= free_slots + sticks_out.size)
+    .map(sticks_out => Swap { seat, parts, sticks_out })
+}
 
-  // The larger of two sticks goes in first, or it might push the smaller one back out.
-  if parts is [:stick(first), :stick(second)] and first.gb < second.gb { parts.swap(0, 1) }
-  displaced = parts.filter_map(part => build.install(part))
-  if displaced.any(part => parts.has(part)) { return none }
+// The first stick replaces nothing, or else a smaller one, and then so does the next.
+fn choices_of_sticks_out(sticks_in: [Stick], inside: [Stick]) -> List<List<Stick>> {
+  var choices: List<List<Stick>> = [[]]
+  first = sticks_in.first() else return choices
+  for smaller in Stick.all.filter(it => it.gb < first.gb) {
+    at = inside.find(smaller) else continue
+    for rest in choices_of_sticks_out(sticks_in[1..], inside[..at] + inside[at + 1..]) {
+      choices.push([smaller] + rest)
+    }
+  }
+
+  choices
+}
+
+fn Chain.after_swap(self, take swap: Swap, handful: [Loose], games: [Game]) -> Chain? {
+  var build: Build = @builds[swap.seat], displaced = List<Part>()
+  for at, part in swap.parts {
+    if build.install(part, stick_out: swap.sticks_out.get(at)) is some(it) { displaced.push(it) }
+  }
+
+  if displaced.any(part => swap.parts.has(part)) { return none }
 
   // A new part may go where it gains nothing, to free the old one. A hand-me-down has to help.
-  gained = try seats_gained(@builds[seat], build, games)
+  gained = try seats_gained(@builds[swap.seat], build, games)
   if gained == 0 and not handful.all(it => it.is_from_basket) { return none }
 
   var next = self
   if not build.can_run_on(build.supply) {
     supply = try next.find_supply(build)
     next.spare_supplies.push(replace(edit build.supply, supply))
-    parts.push(:supply(supply))
+    swap.parts.push(:supply(supply))
   }
 
   if not build.works() { return none }
@@ -98,8 +124,8 @@ fn Chain.after_swap(self, seat: Size, handful: [Loose], games: [Game]) -> Chain?
   }
 
   for part in displaced { next.loose.push(Loose { part, is_from_basket: false }) }
-  next.builds[seat] = Frozen.of(build)
-  next.plan.swaps.push(Swap { seat, parts })
+  next.builds[swap.seat] = Frozen.of(build)
+  next.plan.swaps.push(swap)
   next.seats += gained
   next
 }

@@ -1,6 +1,6 @@
 // The filter: whether one part is worth putting in one machine, and if not, why.
 import ./build { Build, Fault, is_complete_and_compatible }
-import ./parts { Part }
+import ./parts { Part, Stick }
 
 pub type Fit = upgrade | upgrade_with_supply | no_better | misfit(Fault)
 
@@ -33,8 +33,16 @@ pub fn with_part(take build: Build, part: Part) -> Build {
     if model.kind() != part.kind() { result.count_of(model) == (old build).count_of(model) }
   }
 
-  _ = build.install(part)
+  stick_out = stick_out_to_save_power(part, build)
+  _ = build.install(part, stick_out: stick_out)
   build
+}
+
+// Where one more stick would overload the supply, it can replace a smaller one instead.
+fn stick_out_to_save_power(part: Part, build: Build) -> Stick? {
+  :stick(stick) = part else return none
+  if Build { ..build, sticks: build.sticks + [stick] }.can_run_on(build.supply) { return none }
+  build.sticks.filter(it => it.gb < stick.gb).min_by(it => it.gb)
 }
 
 // Whether the part beats the one whose place it would take. Any stick beats an empty slot.

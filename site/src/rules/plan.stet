@@ -3,12 +3,13 @@
 import ./build { Build, is_complete_and_compatible }
 import ./cafe { Cafe }
 import ./game { can_play }
-import ./parts { Part }
+import ./parts { Part, Stick }
 import ./power { wastes_a_supply, wastes_no_supply }
 import ./step { Step, ins, outs }
 
-// One machine is opened, and these parts go in.
-pub data Swap { seat: Size, parts: List<Part> }
+// One machine is opened, and these parts go in. The first of them takes the place of the first of
+// `sticks_out`, if there's one, and so on.
+pub data Swap { seat: Size, parts: List<Part>, sticks_out: List<Stick> = [] }
 
 pub data Plan { purchases: List<Part>, swaps: List<Swap> }
 
@@ -18,6 +19,10 @@ pub fn Plan.price(self) -> Int { @purchases.sum(part => part.price()) }
 pub fn Plan.main_purchases(self) -> List<Part> { @purchases.filter(part => part is not :supply(_)) }
 
 pub fn Plan.parts_moved(self) -> Int { @swaps.sum(swap => swap.parts.size) }
+
+pub fn Plan.memory_taken_out(self) -> Int {
+  @swaps.sum(swap => swap.sticks_out.sum(stick => stick.gb))
+}
 
 // The rules that a chain of swaps has to keep.
 pub spec fn keeps_the_rules(before: Cafe, purchases: [Part], after: Cafe) -> Bool {
@@ -123,7 +128,7 @@ fn Plan.make_swaps(self, before: Cafe) -> Outcome? {
     invariant are_in_turn(steps, self, before)
     invariant lead_to(after, steps, @purchases, before)
 
-    steps.push(try after.refit(swap.seat, swap.parts))
+    steps.push(try after.refit(swap.seat, swap.parts, swap.sticks_out))
   }
 
   Outcome { after, steps }

@@ -12,12 +12,12 @@ import ./thrift { has_needless_part }
 data BeamLimits { width: Int, max_alike: Int }
 
 // Few baskets have one part, or only sticks, so a wide beam costs little there. Sticks need it
-// most.
+// most, since a machine that has given one up may take another back.
 fn beam_limits(basket: [Part]) -> BeamLimits {
   if basket.size == 1 or basket.all(part => part is :stick(_)) {
     BeamLimits { width: 32, max_alike: 8 }
   } else {
-    BeamLimits { width: 12, max_alike: 3 }
+    BeamLimits { width: 16, max_alike: 4 }
   }
 }
 
@@ -101,9 +101,7 @@ fn best_chains(cafe: Cafe, basket: [Part], promise: Promise) -> List<Chain> {
 // Keeps the chains that gain more than any that's as cheap, from the cheapest up. Of two that tie,
 // it keeps the one that's less work. A chain that can't be offered beats no other.
 fn unbeaten(take chains: List<Chain>, cafe: Cafe) -> List<Chain> {
-  chains.sort_by(
-    chain => (chain.plan.price(), -chain.seats, chain.plan.parts_moved(), chain.plan.swaps.size)
-  )
+  chains.sort_by(chain => (chain.plan.price(), -chain.seats, work_of(chain.plan)))
   var kept = List<Chain>()
   for chain in take chains {
     if chain.seats > (kept.last()?.seats else 0) and can_be_offered(chain.plan, cafe) {
@@ -114,6 +112,11 @@ fn unbeaten(take chains: List<Chain>, cafe: Cafe) -> List<Chain> {
   kept
 }
 
+// Other things being equal, a stick fills a free slot, or else replaces the smallest.
+fn work_of(plan: Plan) -> (Int, Int, Int) {
+  (plan.parts_moved(), plan.swaps.size, plan.memory_taken_out())
+}
+
 fn can_be_offered(plan: Plan, cafe: Cafe) -> Bool {
   plan.carry_out(cafe) is some(it) and not has_needless_part(cafe, plan.purchases, it.after)
 }
@@ -122,7 +125,7 @@ fn most_promising(take chains: List<Chain>, promise: Promise, limits: BeamLimits
   chains.retain(chain => not chain.loose.is_empty())
   chains.sort_by(chain => {
     hoped_for = chain.seats + chain.loose.sum(loose => promise.get(loose.part) else 0)
-    (-hoped_for, -chain.seats, chain.plan.parts_moved())
+    (-hoped_for, -chain.seats, work_of(chain.plan))
   })
 
   var kept = List<Chain>(), counts = Map<Int, Int>()

@@ -51,6 +51,12 @@ test "a stick is handed down from a machine that has a free slot" {
   expect summaries(cafe).has("Tanda 8 GB DDR3: 2 for 1400")
 }
 
+test "a stick stays in its machine if there's room, and no use for it elsewhere" {
+  cafe = cafe_of([Build { ..short_of_two, sticks: [:ddr3_4] }], [("Large", needs(0, 0, 8))])
+  rooms = find_offers(cafe).filter_map(offer => offer.plan.carry_out(cafe)?.after)
+  expect rooms.map(room => room.machines[0].build.memory_gb()) == [8, 12]
+}
+
 // The machine draws 198 W of a safe 200, and a second stick would add 3.
 test "a supply isn't bought to power a stick that could have come out" {
   build = build_of(:narra_plus, :mid, :kalabaw_quad, [:ddr3_2], :habagat_40, :lakas_250)

@@ -1,6 +1,6 @@
 // The record of one swap. A plan's check makes these, and the owner is shown the very same ones.
 import ./build { Build, is_complete_and_compatible }
-import ./parts { Part }
+import ./parts { Part, Stick }
 
 pub data Exchange { put_in: Part, taken_out: Part? }
 
@@ -29,7 +29,7 @@ pub spec fn outs(exchanges: [Exchange], model: Part) -> Int {
 }
 
 // Returns none if the machine wouldn't work, or if one model of part would both go in and come out.
-pub fn try_swap(seat: Size, opened: Build, parts: [Part]) -> Step? {
+pub fn try_swap(seat: Size, opened: Build, parts: [Part], sticks_out: [Stick]) -> Step? {
   claim if result is some(step) {
     step.seat == seat
       and step.opened == opened
@@ -45,7 +45,8 @@ pub fn try_swap(seat: Size, opened: Build, parts: [Part]) -> Step? {
           == opened.count_of(model) - outs(exchanges, model) + ins(exchanges, model)
     }
 
-    exchanges.push(Exchange { put_in: part, taken_out: build.install(part) })
+    taken_out = build.install(part, stick_out: sticks_out.get(done))
+    exchanges.push(Exchange { put_in: part, taken_out })
   }
 
   if exchanges.any(it => it.taken_out is some(part) and parts.has(part)) { return none }
