@@ -1,6 +1,6 @@
 import test_tabs { css, open_tab, wait }
 import ./rules/fixtures { ladder, random_cafe }
-import ./views/opening { open_with }
+import ./views/opening { open_with, saved_cafe }
 
 with test_tabs
 
@@ -38,6 +38,34 @@ test "every screen fits a phone, even with long names" {
     tab.click(screen)
     expect not tab.overflows_horizontally(css("html"))
   }
+}
+
+test "no editor undoes what another tab has saved, in any field" {
+  (address, button, field, text) = each(
+    ("/computers", "Edit PC 1", "Name", "Counter"),
+    ("/computers", "Edit PC 1", "Board", "yakal_mini"),
+    ("/computers", "Edit PC 1", "Case", "mid"),
+    ("/computers", "Edit PC 1", "Processor", "agila_400g"),
+    ("/computers", "Edit PC 1", "Graphics card", "amihan_30"),
+    ("/computers", "Edit PC 1", "Memory slot 2", "ddr4_4"),
+    ("/computers", "Edit PC 1", "Power supply", "lakas_550"),
+    ("/games", "Edit Heavy", "Name", "Heavier"),
+    ("/games", "Edit Heavy", "Processor speed", "1"),
+    ("/games", "Edit Heavy", "Graphics", "1"),
+    ("/games", "Edit Heavy", "Memory in GB", "1"),
+  )
+
+  tab = open_with(ladder(), address)
+  tab.click(button)
+  other = open_tab(address)
+  other.click(button)
+  other.type(field, text)
+  other.click("Save")
+  wait(1s)
+  saved = saved_cafe(other)
+  expect saved != ladder()
+  tab.press_in("Name", "enter")
+  expect saved_cafe(tab) == saved
 }
 
 test "random use doesn't break the page" {

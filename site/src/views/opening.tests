@@ -10,6 +10,10 @@ pub fn open_with(cafe: Cafe, address: Str = "/") -> BrowserTab {
   tab
 }
 
+pub fn saved_cafe(tab: BrowserTab) -> Cafe {
+  json.try_decode<Cafe>(tab.stored(:local, "cafe") else "") else panic("no cafe is saved")
+}
+
 pub fn choose_rank(tab: BrowserTab, rank: Int) {
   tab.click(css(".ranking li:nth-child({rank}) button"))
 }
