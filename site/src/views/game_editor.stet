@@ -3,7 +3,7 @@ import widgets/dialog
 import ../rules/game { Amount, Needs }
 import ../rules/parts { Kind, catalog }
 import ../store
-import ./wording { name_problem, reach }
+import ./wording { changed_elsewhere, name_problem, reach }
 
 // A game that hasn't been saved yet has no id.
 pub data GameDraft { id: Int?, name: Text, needs: Needs }
@@ -19,7 +19,15 @@ pub view GameEditor(draft: GameDraft, on.close) {
   var memory_gb: Amount? = draft.needs.memory_gb
   live needs = needs_of(@speed, @graphics, @memory_gb)
   live other_names = store.cafe.games.filter(it => it.id != draft.id).map(it => it.name)
-  live problem = name_problem(@name, @other_names)
+  live is_outdated = store.cafe.games.any(
+    it => it.id == draft.id and (it.name != draft.name or it.needs != draft.needs)
+  )
+  live problem: Text? = if @is_outdated {
+    changed_elsewhere
+  } else {
+    name_problem(@name, @other_names)
+  }
+
   live title = if draft.id is none { "Add a game" } else { "Edit {draft.name}" }
 
   fn save() {

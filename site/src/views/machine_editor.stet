@@ -3,7 +3,7 @@ import widgets/dialog
 import ../rules/build { Build }
 import ../rules/parts { Board, Card, Case, Processor, Stick, Supply }
 import ../store
-import ./wording { explain, name_problem, specs }
+import ./wording { changed_elsewhere, explain, name_problem, specs }
 
 // A machine that hasn't been saved yet has no id.
 pub data MachineDraft { id: Int?, name: Text, build: Build }
@@ -12,9 +12,11 @@ pub view MachineEditor(draft: MachineDraft, on.close) {
   var name = draft.name
   var build = draft.build
   live other_names = store.cafe.machines.filter(it => it.id != draft.id).map(it => it.name)
-  live is_outdated = store.cafe.machines.any(it => it.id == draft.id and it.build != draft.build)
+  live is_outdated = store.cafe.machines.any(
+    it => it.id == draft.id and (it.name != draft.name or it.build != draft.build)
+  )
   live problems: List<Text> = if @is_outdated {
-    ["Its parts were changed in another tab. Cancel, and open it again."]
+    [changed_elsewhere]
   } else {
     problems_with(@name, @build, @other_names)
   }

@@ -37,6 +37,8 @@ pub fn reach(needs: Needs, cafe: Cafe) -> Text {
   "Runs on {cafe.seats_for(needs)} of {cafe.machines.size.with_noun("seat", "seats")}"
 }
 
+pub const changed_elsewhere = "It was changed in another tab. Cancel, and open it again."
+
 // Plans refer to computers and games by name, so two can't share one.
 pub fn name_problem(name: Str, taken: [Text]) -> Text? {
   if unicode.trim(name).is_empty() { return "Give it a name." }
