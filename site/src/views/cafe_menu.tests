@@ -45,6 +45,21 @@ test "a file that isn't a sound cafe changes nothing" {
   expect tab.count(css(".machine")) == 8
 }
 
+test "a backup in which two computers share a name is refused" {
+  tab = open_tab("/computers")
+  open_backup(tab, json.encode(ladder()).replace("PC 2", "PC 1"))
+  expect tab.count(css(".machine")) == 8
+  expect tab.has_text(css(".toast"), "a name of its own")
+}
+
+test "a backup that has run out of ids is refused" {
+  tab = open_tab("/computers")
+  open_backup(tab, json.encode(ladder()).replace(`"next_id":7`, `"next_id":9223372036854775807`))
+  tab.click("Add computer")
+  tab.click("Save")
+  expect tab.count(css(".machine")) == 9
+}
+
 test "a saved cafe that can't be read is reported" {
   tab = open_tab("/")
   tab.store(:local, "cafe", "[")
