@@ -52,6 +52,14 @@ test "a backup in which two computers share a name is refused" {
   expect tab.has_text(css(".toast"), "a name of its own")
 }
 
+test "a backup is refused for any name that an editor would refuse" {
+  (taken, name) = each(("PC 1", "PC 3"), ("Heavy", "Light"))
+  bad = each(taken, " {taken.lower_ascii()} ", "", " ")
+  tab = open_tab("/computers")
+  open_backup(tab, json.encode(ladder()).replace(name, bad))
+  expect tab.count(css(".machine")) == 8
+}
+
 test "a backup that has run out of ids is refused" {
   tab = open_tab("/computers")
   open_backup(tab, json.encode(ladder()).replace(`"next_id":7`, `"next_id":9223372036854775807`))
