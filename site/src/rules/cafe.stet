@@ -36,6 +36,9 @@ pub Cafe is Json
 
 pub fn Cafe.new() -> Cafe { Cafe { machines: [], shelf: [], games: [], next_id: 1 } }
 
+// Only a backup that was edited by hand could have used up half of them.
+pub fn Cafe.has_ids_left(self) -> Bool { @next_id < Int.max_value() / 2 }
+
 // How many of this model of part the cafe owns, wherever they are.
 pub spec fn Cafe.count_of(self, model: Part) -> Int {
   @shelf.count_of(model) + @machines.sum(machine => machine.build.count_of(model))

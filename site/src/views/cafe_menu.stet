@@ -8,6 +8,7 @@ import widgets/toasts
 import ../rules/cafe { Cafe }
 import ../rules/sample
 import ../store
+import ./wording { name_problem }
 
 pub view CafeMenu() {
   <menus.Popover class="ghost icon" aria-label="Backups and starting over" popup_label="Your cafe">
@@ -42,9 +43,21 @@ action restore(file: File) {
 
   text = await Files.read_text(file)
   match json.try_decode<Cafe>(text else "") {
-    some(cafe) => replace_with(cafe, "Opened the backup.")
-    none => toasts.show("That file isn't a backup of a working cafe.", kind: :error)
+    some(cafe) if has_bad_name(cafe) =>
+      toasts.show("Each computer and each game in a backup needs a name of its own.", kind: :error)
+    some(cafe) if cafe.has_ids_left() => replace_with(cafe, "Opened the backup.")
+    else => toasts.show("That file isn't a backup of a working cafe.", kind: :error)
   }
+}
+
+fn has_bad_name(cafe: Cafe) -> Bool {
+  for names in [cafe.machines.map(it => it.name), cafe.games.map(it => it.name)] {
+    for at, name in names {
+      if name_problem(name, names[..at]) is not none { return true }
+    }
+  }
+
+  false
 }
 
 fn replace_with(replacement: Cafe, news: Str) {

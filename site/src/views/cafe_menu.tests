@@ -63,6 +63,8 @@ test "a backup is refused for any name that an editor would refuse" {
 test "a backup that has run out of ids is refused" {
   tab = open_tab("/computers")
   open_backup(tab, json.encode(ladder()).replace(`"next_id":7`, `"next_id":9223372036854775807`))
+  expect tab.has_text(css(".toast"), "isn't a backup")
+  tab.click(menu)
   tab.click("Add computer")
   tab.click("Save")
   expect tab.count(css(".machine")) == 9
