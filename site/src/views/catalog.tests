@@ -41,3 +41,14 @@ test "a part says why it won't go in each computer, and leads to its chain" {
   tab.click("Raise the budget to ₱10,750 and see its chain")
   expect tab.texts(css(".plan h2")) == ["3 more seats for ₱10,750"]
 }
+
+test "the filter goes back to all parts when its computer has gone" {
+  tab = open_with(ladder(), "/computers")
+  tab.click("Add computer")
+  tab.click("Save")
+  tab.click("Catalog")
+  tab.type("Computer", "Upgrades for PC 4")
+  tab.click("Undo")
+  expect tab.texts(css("select[aria-label=Computer] option:checked")) == ["All parts"]
+  expect tab.count(css("tbody .part")) == 28
+}
