@@ -70,6 +70,13 @@ view Catalog() at "/catalog" in Layout {
     is_paged: false,
   )
 
+  // Undo, or another tab, can remove the computer that's chosen.
+  task forget_removed_machine {
+    restart on store.cafe
+
+    if not store.cafe.machines.any(machine => machine.id == @machine_id) { @machine_id = none }
+  }
+
   <title>"Catalog · Hand-Me-Downs"</title>
   <header>
     <hgroup>
