@@ -1,4 +1,6 @@
+import json
 import test_tabs { css, open_tab, wait }
+import ./rules/cafe { Cafe }
 import ./rules/fixtures { ladder, random_cafe }
 import ./views/opening { open_with, saved_cafe }
 
@@ -38,6 +40,13 @@ test "every screen fits a phone, even with long names" {
     tab.click(screen)
     expect not tab.overflows_horizontally(css("html"))
   }
+}
+
+// A test can't kill the browser, so this asks for the one area that outlasts that.
+test "the cafe is saved where a power cut can't take it back" {
+  tab = open_tab("/computers")
+  tab.click("Remove PC 1")
+  expect json.try_decode<Cafe>(tab.stored(:unsent, "cafe") else "")?.machines.size == 7
 }
 
 test "no editor undoes what another tab has saved, in any field" {
