@@ -49,6 +49,15 @@ test "the cafe is saved where a power cut can't take it back" {
   expect json.try_decode<Cafe>(tab.stored(:unsent, "cafe") else "")?.machines.size == 7
 }
 
+test "a cafe that an earlier version saved is carried over" {
+  tab = open_tab("/computers")
+  tab.store(:local, "cafe", json.encode(ladder()))
+  tab.reload()
+  tab.click("Remove PC 1")
+  tab.reload()
+  expect tab.texts(css(".machine h2")) == ["PC 2", "PC 3"]
+}
+
 test "no editor undoes what another tab has saved, in any field" {
   (address, button, field, text) = each(
     ("/computers", "Edit PC 1", "Name", "Counter"),

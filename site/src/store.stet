@@ -6,12 +6,16 @@ import ./rules/sample
 
 var history = History<Cafe>.new(max_steps: 100)
 
-// Once another tab has saved, an Undo here would erase its work.
-live saved = storage.slot("cafe", sample.cafe(), on.outside_change: @history.clear())
+// Only this area outlasts a crash. Once another tab has saved, an Undo here would erase its work.
+live saved = storage.slot("cafe", sample.cafe(), area: :unsent, on.outside_change: @history.clear())
 
-pub live cafe: Cafe = @saved.value
+// Earlier versions of the page saved here, so this stands in until the first change.
+live earlier = storage.slot("cafe", sample.cafe())
+live has_saved = @saved.found is not none or @saved.is_unreadable
+
+pub live cafe: Cafe = if @has_saved { @saved.value } else { @earlier.value }
 pub live is_sample = @cafe == sample.cafe()
-pub live is_unreadable = @saved.is_unreadable
+pub live is_unreadable = if @has_saved { @saved.is_unreadable } else { @earlier.is_unreadable }
 pub live can_undo = @history.can_undo()
 pub live can_redo = @history.can_redo()
 
@@ -33,5 +37,5 @@ pub fn redo() {
 
 fn newest() -> Cafe {
   @saved.read_again()
-  @saved.value
+  @cafe
 }

@@ -72,7 +72,7 @@ test "a backup that has run out of ids is refused" {
 
 test "a saved cafe that can't be read is reported" {
   tab = open_tab("/")
-  tab.store(:local, "cafe", "[")
+  tab.store(each(:unsent, :local), "cafe", "[")
   tab.reload()
   expect tab.has_text(css(".alert"), "couldn't be read")
 }

@@ -5,13 +5,13 @@ import ../rules/cafe { Cafe }
 // Opens the page with a cafe already saved, and waits for its search.
 pub fn open_with(cafe: Cafe, address: Str = "/") -> BrowserTab {
   tab = open_tab(address)
-  tab.store(:local, "cafe", json.encode(cafe))
+  tab.store(:unsent, "cafe", json.encode(cafe))
   wait(1s)
   tab
 }
 
 pub fn saved_cafe(tab: BrowserTab) -> Cafe {
-  json.try_decode<Cafe>(tab.stored(:local, "cafe") else "") else panic("no cafe is saved")
+  json.try_decode<Cafe>(tab.stored(:unsent, "cafe") else "") else panic("no cafe is saved")
 }
 
 pub fn choose_rank(tab: BrowserTab, rank: Int) {

@@ -38,10 +38,10 @@ test "another tab's change isn't overwritten by a plan, or by Undo" {
   tab.click("Mark as done")
   var elsewhere = ladder()
   elsewhere.remove_machine(elsewhere.machines[0].id)
-  tab.store(:local, "cafe", json.encode(elsewhere))
+  tab.store(:unsent, "cafe", json.encode(elsewhere))
   tab.click("Update my computers")
   expect tab.has_text(css(".toast"), "it wasn't applied")
-  expect tab.stored(:local, "cafe") == json.encode(elsewhere)
+  expect tab.stored(:unsent, "cafe") == json.encode(elsewhere)
   expect tab.is_disabled("Undo")
 }
 

@@ -1,9 +1,8 @@
-import json
 import test_tabs { css, wait }
 import ../rules/cafe { Cafe }
 import ../rules/fixtures { varied_cafe }
 import ../rules/story { piles }
-import ./opening { choose_rank, open_with }
+import ./opening { choose_rank, open_with, saved_cafe }
 
 with test_tabs
 
@@ -72,7 +71,7 @@ test "the swaps on the page can be done as they're read, and lead to the cafe th
 
     tab.click("Mark as done")
     tab.click("Update my computers")
-    expect piles(json.decode<Cafe>(tab.stored(:local, "cafe") else "")) == carried
+    expect piles(saved_cafe(tab)) == carried
     tab.click("Undo")
     wait(1s)
   }
