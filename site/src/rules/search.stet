@@ -27,7 +27,7 @@ type Promise = Map<Part, Int>
 pub fn find_offers(cafe: Cafe) -> List<Offer> {
   claim every offer in result { appraise(offer.plan, cafe) == offer }
 
-  find_chains(cafe).filter_map(chain => appraise(chain.plan, cafe))
+  find_chains(cafe).map(chain => appraise(chain.plan, cafe) else panic("a chain wasn't checked"))
 }
 
 // A supply gains nothing by itself. The weakest parts go first, so that by the time one is

@@ -13,7 +13,7 @@ pub view Ranking(offers: List<Offer>, cafe: Cafe, chosen: Offer, on.choose: Offe
 
   <ol class="ranking" aria-label="Purchases, best value first">
     for at, offer in offers key at {
-      story = tell(offer.plan, cafe) else continue
+      story = tell(offer.plan, cafe) else panic("the offer was found for another cafe")
       <li id="offer-{at}">
         <button class="plain offer" aria-pressed={offer == chosen} on.click={on.choose(offer)}>
           <span class="rank">"{at + 1}"</span>

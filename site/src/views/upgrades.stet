@@ -30,9 +30,8 @@ view Upgrades() at "/" in Layout {
         chosen={chosen}
         on.choose={shopping.choose(value)}
       />
-      if tell(chosen.plan, found.cafe) is some(story) {
-        <PlanDetails offer={chosen} story={story}/>
-      }
+      story = tell(chosen.plan, found.cafe) else panic("the offer was found for another cafe")
+      <PlanDetails offer={chosen} story={story}/>
     </div>
   } else if shopping.is_searching {
     <div class="empty" role="status">
