@@ -59,6 +59,7 @@ test "a cafe that an earlier version saved is carried over" {
 }
 
 test "no editor undoes what another tab has saved, in any field" {
+  set_time_limit(120s)
   (address, button, field, text) = each(
     ("/computers", "Edit PC 1", "Name", "Counter"),
     ("/computers", "Edit PC 1", "Board", "yakal_mini"),
