@@ -58,6 +58,17 @@ test "a cafe that an earlier version saved is carried over" {
   expect tab.texts(css(".machine h2")) == ["PC 2", "PC 3"]
 }
 
+test "changes that can't be saved stay on the page, and are saved once there's room" {
+  tab = open_tab("/computers")
+  tab.set_storage_full(true)
+  tab.click("Remove PC 1")
+  tab.click("Remove PC 2")
+  expect tab.count(css(".machine")) == 6 and tab.has_text(css("body"), "couldn't be saved")
+  tab.set_storage_full(false)
+  tab.click("Remove PC 3")
+  expect saved_cafe(tab).machines.size == 5
+}
+
 test "no editor undoes what another tab has saved, in any field" {
   set_time_limit(120s)
   (address, button, field, text) = each(
