@@ -29,6 +29,24 @@ pub fn ladder() -> Cafe {
   )
 }
 
+// A room that has the sample's games.
+pub fn room_of(builds: [Build], spares: [Part]) -> Cafe {
+  var cafe = cafe_of(builds, sample.cafe().games.map(game => (game.name[..], game.needs)))
+  cafe.shelve(spares)
+  cafe
+}
+
+// The spare gives PC 1 two seats for nothing, and a third once it has more memory.
+pub fn room_with_useful_spare() -> Cafe {
+  room_of(
+    [
+      build_of(:molave_d3, :mid, :tamaraw_2, [:ddr3_4, :ddr3_2], none, :lakas_250),
+      build_of(:yakal_mini, :mid, :agila_400g, [:ddr4_4], :habagat_45, :lakas_350),
+    ],
+    [:card(:habagat_40)],
+  )
+}
+
 // Generated builds seldom work, so this draws them until it has enough that do.
 pub fn random_cafe(seed: Int, machines: Int) -> Cafe {
   var rng = random.new(seed), builds = List<Build>()

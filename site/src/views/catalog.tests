@@ -1,5 +1,5 @@
-import test_tabs { css }
-import ../rules/fixtures { ladder }
+import test_tabs { BrowserTab, css, wait }
+import ../rules/fixtures { ladder, room_with_useful_spare }
 import ./opening { open_with }
 
 with test_tabs
@@ -18,6 +18,26 @@ test "parts are listed by their chain's value, with its supply counted" {
     "3 seats",
     "₱1,867",
   ]
+}
+
+// Returns a part's "Chain adds" and "Per seat".
+fn chain_figures(tab: BrowserTab, part: Str) -> List<Text> {
+  cells = tab.texts(css("tbody :is(th, td)")).filter(text => text != "")
+  row = cells.find(part) else panic("the part has no row")
+  cells[row + 5..row + 7]
+}
+
+test "a part adds as much before its spare's free plan is done as after" {
+  tab = open_with(room_with_useful_spare(), "/catalog")
+  expect chain_figures(tab, "Tanda 4 GB DDR3") == ["1 seat", "₱700"]
+  expect tab.texts(css("tbody .part"))[0] == "Tanda 4 GB DDR4"
+  tab.click("Upgrades")
+  expect tab.texts(css(".plan h2")) == ["2 more seats for free"]
+  tab.click("Mark as done")
+  tab.click("Update my computers")
+  tab.click("Catalog")
+  wait(1s)
+  expect chain_figures(tab, "Tanda 4 GB DDR3") == ["1 seat", "₱700"]
 }
 
 test "the catalog is filtered to what would upgrade one computer" {

@@ -1,5 +1,5 @@
 import test_tabs { css, wait }
-import ../rules/fixtures { cafe_of, ladder, needs }
+import ../rules/fixtures { cafe_of, ladder, needs, room_with_useful_spare }
 import ./opening { open_with }
 
 with test_tabs
@@ -14,6 +14,24 @@ test "the ranking shows each purchase's chain, seats and price" {
   expect tab.texts(css(".offer .route"))[..3] == ["PC 3", "PC 2 → PC 3", "PC 1 → PC 2 → PC 3"]
   expect tab.texts(css(".ranking li:nth-child(1) .badge")) == ["Best value"]
   expect tab.texts(css(".ranking li:nth-child(3) .badge")) == ["Most seats"]
+}
+
+test "a purchase is ranked and priced without the seats that its spare would give" {
+  tab = open_with(room_with_useful_spare())
+  expect tab.texts(css(".offer .part"))[..7] == [
+    "Habagat 40 Mini",
+    "Tanda 4 GB DDR4",
+    "Tanda 4 GB DDR4",
+    "Amihan 15",
+    "Tanda 8 GB DDR4",
+    "Tanda 4 GB DDR3",
+    "Habagat 40 Mini",
+  ]
+  expect tab.texts(css(".offer .gain"))[..5]
+    == ["+2 seats", "+3 seats", "+4 seats", "+3 seats", "+3 seats"]
+  expect tab.texts(css(".offer .price"))[..5] == ["Free", "₱1,150", "₱2,350", "₱1,950", "₱700"]
+  expect tab.texts(css(".offer .rate"))[..4]
+    == ["₱383 a seat", "₱588 a seat", "₱650 a seat", "₱700 a seat"]
 }
 
 test "the budget has to cover the power supply too, and is remembered" {
