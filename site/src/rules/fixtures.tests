@@ -105,6 +105,13 @@ pub fn varied_cafe(seed: Int, machines: Int) -> Cafe {
   cafe
 }
 
+// A varied room that has up to twelve more spares, so that many of its offers use one or two.
+pub fn well_stocked_cafe(seed: Int, machines: Int) -> Cafe {
+  var rng = random.new(-seed), cafe = varied_cafe(seed, machines)
+  cafe.shelve(List.filled_by(1 + rng.below(12), _ => pick(edit rng, catalog)))
+  cafe
+}
+
 // A room whose supplies are all the smallest, and whose processors leave little power for a card.
 pub fn underpowered_cafe(seed: Int, machines: Int) -> Cafe {
   var rng = random.new(seed), builds = List<Build>()

@@ -48,6 +48,12 @@ pub fn listings(cafe: Cafe) -> List<Listing> {
   listed
 }
 
+// The most that these spares, or some of them, could gain with nothing bought.
+pub fn free_seats(cafe: Cafe, spares: [Part]) -> Int {
+  ends = subsets(spares).flat_map(some_spares => endings(cafe, some_spares))
+  ends.filter(end => end.price == 0).map(end => end.seats).max() else 0
+}
+
 // Returns each part that isn't a supply, alone and with each other, and with a second of itself.
 pub fn baskets() -> List<List<Part>> {
   parts = catalog.filter(part => part is not :supply(_))

@@ -1,9 +1,12 @@
 import ./build { Build }
-import ./fixtures { cafe_of, ladder, needs, random_cafe, underpowered_cafe, varied_cafe }
+import ./fixtures {
+  cafe_of, ladder, needs, random_cafe, underpowered_cafe, varied_cafe, well_stocked_cafe,
+}
 import ./model
-import ./offer { ranked }
+import ./offer { best_for, ranked }
 import ./parts { Supply }
 import ./sample { build_of }
+import ./story { tell }
 
 fn summary(offer: Offer) -> Text {
   "{offer.plan.purchases.map(part => part.label()).join(" + ")}: {offer.seats} for {offer.price}"
@@ -208,6 +211,37 @@ test "where power is short, the offers are the best that any chain can do" {
   set_time_limit(120s)
   seed = each(0..100)
   expect differences_from_model(underpowered_cafe(seed, 2 + seed % 5)) == []
+}
+
+// The seats that the owner couldn't have had from the same spares without paying.
+fn seats_bought(offer: Offer, cafe: Cafe) -> Int {
+  trips = tell(offer.plan, cafe)?.trips else panic("the plan was refused")
+  from_shelf = trips.filter(trip => trip.from == :shelf).map(trip => trip.part)
+  max(0, offer.seats - model.free_seats(cafe, from_shelf.filter(part => part is not :supply(_))))
+}
+
+test "no purchase is ranked or priced by seats that its spares would give for nothing" {
+  set_time_limit(120s)
+  seed = each(0..300)
+  cafe = well_stocked_cafe(seed, 2 + seed % 11)
+  offers = ranked(find_offers(cafe))
+  purchases = offers[offers.count(offer => offer.price == 0)..]
+  expect purchases.all(offer => offer.price > 0)
+
+  bought = purchases.map(offer => seats_bought(offer, cafe))
+  order = List.filled_by(purchases.size, at => {
+    (F64(bought[at]) / F64(purchases[at].price), purchases[at].seats)
+  })
+
+  for at, offer in purchases {
+    expect at == 0 or order[at - 1] >= order[at]
+    rate = if bought[at] > 0 { (F64(offer.price) / F64(bought[at])).round().to_int() } else { none }
+    expect (summary(offer), some(offer.price_per_seat())) == (summary(offer), rate)
+    if offer.plan.main_purchases() is [part] {
+      expect best_for(part, offers)
+        == purchases.first_where(it => it.plan.main_purchases() == [part])
+    }
+  }
 }
 
 // Returns each build that a part could make of this one. No plan puts in a slower processor, even
