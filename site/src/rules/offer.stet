@@ -7,9 +7,17 @@ import ./plan { Plan }
 
 part proofs/offer
 
-// `seats` counts a machine once for each wanted game that it can newly run.
-pub type Offer { pub readonly plan: Plan, pub readonly price: Int, pub readonly seats: Int }
-  where seats > 0
+// `seats` counts a machine once for each wanted game that it can newly run. `free_seats` is how
+// many of those a purchase takes no credit for, since its spares would give them with nothing
+// bought.
+pub type Offer {
+  pub readonly plan: Plan,
+  pub readonly price: Int,
+  pub readonly seats: Int,
+  pub readonly free_seats: Int,
+} where seats > 0
+  claim @price >= 0 and 0 <= @free_seats <= @seats
+  claim if @price == 0 { @free_seats == 0 }
 
 // The brief's "seats newly able to run those games", counted a seat at a time. The code subtracts
 // one total from another, which only comes to the same because no machine loses a game.
@@ -26,13 +34,16 @@ spec fn newly_able(before: [Machine], after: [Machine], needs: Needs) -> Int {
     .count(seat => can_play(after[seat].build, needs) and not can_play(before[seat].build, needs))
 }
 
-// Returns none if the plan breaks a rule or gains nothing.
-pub fn appraise(plan: Plan, before: Cafe) -> Offer? {
+// Returns none if the plan breaks a rule or gains nothing. `spares_give` is the most seats that the
+// plan's spares could gain with nothing bought. That may be in other machines, and so may be more
+// than the plan itself gains.
+pub fn appraise(plan: Plan, before: Cafe, spares_give: Size) -> Offer? {
   claim match plan.carry_out(before)?.after {
     some(after) if new_seats(before, after) > 0 => result is some(offer)
       and offer.plan == plan
       and offer.price == plan.purchases.sum(part => part.price())
       and offer.seats == new_seats(before, after)
+      and (offer.price == 0 or offer.free_seats == min(spares_give, offer.seats))
     else => result is none
   }
 
@@ -40,26 +51,47 @@ pub fn appraise(plan: Plan, before: Cafe) -> Offer? {
   proof totals_differ_by_new_seats(before, after, before.games)
   seats = after.game_seats() - before.game_seats()
   if seats <= 0 { return none }
-  Offer { plan, price: plan.price(), seats }
+  price = plan.price()
+  Offer { plan, price, seats, free_seats: if price > 0 { min(spares_give, seats) } else { 0 } }
 }
 
-// This is rounded to the nearest peso, so it's for showing and not for ranking.
-pub fn Offer.price_per_seat(self) -> Int {
-  claim if @price >= 0 { -@seats < 2 * (result * @seats - @price) <= @seats }
+pub fn Offer.paid_seats(self) -> Int {
+  claim result + @free_seats == @seats
 
-  (@price * 2 + @seats) / (@seats * 2)
+  @seats - @free_seats
 }
 
-// Two ratios are compared by multiplying across, which is exact, and allows a price of nothing.
-spec fn is_best_value_first(offers: [Offer]) -> Bool {
-  every i in 1..offers.size {
-    offers[i - 1].seats * offers[i].price >= offers[i].seats * offers[i - 1].price
+// This is rounded to the nearest peso, so it's for showing and not for ranking. It's none if the
+// price buys no seat.
+pub fn Offer.price_per_seat(self) -> Int? {
+  spec paid = @seats - @free_seats
+  claim match result {
+    some(rate) => -paid < 2 * (rate * paid - @price) <= paid
+    none => paid == 0
   }
+
+  seats = @paid_seats()
+  if seats == 0 { return none }
+  (@price * 2 + seats) / (seats * 2)
 }
 
-// Of two offers that are equally good value, the larger goes first.
+// A free plan goes before any that costs something. Two ratios are compared by multiplying across,
+// which is exact.
+spec fn may_go_before(first: Offer, second: Offer) -> Bool {
+  first_value = (first.seats - first.free_seats) * second.price
+  second_value = (second.seats - second.free_seats) * first.price
+  (first.price == 0 or second.price > 0)
+    and first_value >= second_value
+    and (first_value > second_value or first.seats >= second.seats)
+}
+
+spec fn is_best_value_first(offers: [Offer]) -> Bool {
+  every i in 1..offers.size { may_go_before(offers[i - 1], offers[i]) }
+}
+
+// Of two offers that are equally good value, the one with more seats in all goes first.
 fn Offer.outranks(self, other: Offer) -> Bool {
-  (mine, theirs) = (@seats * other.price, other.seats * @price)
+  (mine, theirs) = (@paid_seats() * other.price, other.paid_seats() * @price)
   mine > theirs or (mine == theirs and @seats > other.seats)
 }
 
@@ -101,6 +133,13 @@ pub fn shortlist(offers: [Offer], limits: Limits) -> List<Offer> {
 pub fn best_for(part: Part, offers: [Offer]) -> Offer? {
   claim (result is none) == every offer in offers { offer.plan.main_purchases() != [part] }
   claim if result is some(best) { offers.has(best) and best.plan.main_purchases() == [part] }
+  claim if result is some(best) {
+    every offer in offers {
+      if offer.plan.main_purchases() == [part] { may_go_before(best, offer) }
+    }
+  }
 
-  ranked(offers.filter(offer => offer.plan.main_purchases() == [part])).first()
+  rivals = ranked(offers.filter(offer => offer.plan.main_purchases() == [part]))
+  proof first_may_go_before_all(rivals)
+  rivals.first()
 }

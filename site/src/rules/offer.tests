@@ -1,8 +1,8 @@
 import ./fixtures { ladder }
 import ./plan { Swap }
 
-fn offer(price: Int, seats: Int) -> Offer {
-  Offer { plan: Plan { purchases: [], swaps: [] }, price, seats }
+fn offer(price: Int, seats: Int, free_seats: Int = 0) -> Offer {
+  Offer { plan: Plan { purchases: [], swaps: [] }, price, seats, free_seats }
 }
 
 test "offers are ranked by seats for the money, exactly, and then by size" {
@@ -12,6 +12,22 @@ test "offers are ranked by seats for the money, exactly, and then by size" {
   expect ranked([]).is_empty()
 }
 
+test "only paid seats count for value, but all seats break a tie" {
+  offers = [
+    offer(100, 9, free_seats: 9),
+    offer(700, 1),
+    offer(700, 3, free_seats: 2),
+    offer(1400, 2),
+    offer(1150, 3),
+    offer(0, 1),
+  ]
+
+  expect ranked(offers).map(it => (it.price, it.seats))
+    == [(0, 1), (1150, 3), (700, 3), (1400, 2), (700, 1), (100, 9)]
+}
+
+expect offer(1001, 3, free_seats: 1).price_per_seat() == 501
+expect offer(1000, 3, free_seats: 3).price_per_seat() is none
 expect offer(1000, 3).price_per_seat() == 333 and offer(2000, 3).price_per_seat() == 667
 
 test "only the games that are wanted count" {
@@ -24,9 +40,9 @@ test "only the games that are wanted count" {
     ],
   }
 
-  expect appraise(plan, cafe)?.seats == 2
+  expect appraise(plan, cafe, 0)?.seats == 2
   cafe.set_wanted(cafe.games[0].id, false)
-  expect appraise(plan, cafe)?.seats == 1
+  expect appraise(plan, cafe, 0)?.seats == 1
   cafe.set_wanted(cafe.games[1].id, false)
-  expect appraise(plan, cafe) is none
+  expect appraise(plan, cafe, 0) is none
 }

@@ -4,6 +4,7 @@ import ./chain { Chain }
 import ./offer { Offer, appraise }
 import ./parts { Part, catalog }
 import ./plan { Plan }
+import ./story { tell }
 import ./thrift { has_needless_part }
 
 // There are far too many chains to try them all in a large room. So after each swap, only `width`
@@ -25,17 +26,53 @@ fn beam_limits(basket: [Part]) -> BeamLimits {
 type Promise = Map<Part, Int>
 
 pub fn find_offers(cafe: Cafe) -> List<Offer> {
-  claim every offer in result { appraise(offer.plan, cafe) == offer }
+  claim every offer in result { appraise(offer.plan, cafe, offer.free_seats) == offer }
 
-  find_chains(cafe).map(chain => appraise(chain.plan, cafe) else panic("a chain wasn't checked"))
+  var promise = Promise()
+  chains = find_chains(cafe, edit promise)
+  chains.map(chain => {
+    is_free = chain.plan.purchases.is_empty()
+    spares_give = if is_free {
+      0
+    } else {
+      most_for_free(cafe, spares_in(chain.plan, cafe), promise)
+    }
+
+    appraise(chain.plan, cafe, spares_give) else panic("a chain wasn't checked")
+  })
+}
+
+// These are the spares that the offer's card lists, other than supplies.
+fn spares_in(plan: Plan, cafe: Cafe) -> List<Part> {
+  story = tell(plan, cafe) else panic("a chain wasn't checked")
+  story.departures(:shelf).map(trip => trip.part).filter(part => part is not :supply(_))
+}
+
+// The most seats that these spares, or just one of them, can gain with nothing bought. A chain
+// counts even if it wouldn't be offered, as when a spare only frees the twin of another spare.
+fn most_for_free(cafe: Cafe, spares: [Part], promise: Promise) -> Int {
+  var most = 0, beam: List<Chain> = [Chain(cafe, spares)]
+  if spares is [first, second] {
+    most = max(most_for_free(cafe, [first], promise), most_for_free(cafe, [second], promise))
+  }
+
+  while not beam.is_empty() {
+    longer = beam
+      .flat_map(chain => chain.continuations(cafe.games))
+      .filter(chain => chain.plan.purchases.is_empty())
+    for chain in longer { most = max(most, chain.seats) }
+    beam = most_promising(longer, promise, beam_limits(spares))
+  }
+
+  most
 }
 
 // A supply gains nothing by itself. The weakest parts go first, so that by the time one is
 // displaced, its promise is known.
 const starters = catalog.filter(part => part is not :supply(_)).sorted_by(part => part.strength())
 
-fn find_chains(cafe: Cafe) -> List<Chain> {
-  var promise = Promise(), alone = Map<Part, List<Chain>>(), pairs = List<Chain>()
+fn find_chains(cafe: Cafe, edit promise: Promise) -> List<Chain> {
+  var alone = Map<Part, List<Chain>>(), pairs = List<Chain>()
   for part in starters {
     alone[part] = best_chains(cafe, [part], promise)
     promise[part] = alone[part].last()?.seats else 0

@@ -6,7 +6,6 @@ import ./model
 import ./offer { best_for, ranked }
 import ./parts { Supply }
 import ./sample { build_of }
-import ./story { tell }
 
 fn summary(offer: Offer) -> Text {
   "{offer.plan.purchases.map(part => part.label()).join(" + ")}: {offer.seats} for {offer.price}"
@@ -82,6 +81,43 @@ test "a spare that helps by itself is a free offer, and flatters no purchase" {
       .filter(it => it.plan.purchases == [:card(:amihan_15)])
       .map(it => it.seats)
     == [1]
+}
+
+// Returns the seats and the free seats of each offer that buys just these parts.
+fn seats_and_free(cafe: Cafe, purchases: [Part]) -> List<(Int, Int)> {
+  find_offers(cafe)
+    .filter(offer => offer.plan.purchases == purchases)
+    .map(offer => (offer.seats, offer.free_seats))
+}
+
+// By itself, the Habagat could only free PC 1's Amihan for PC 2. That isn't offered, since the
+// spare Amihan does the same, but it still isn't the stick that gains PC 2's seat.
+test "seats are free even if the spare's own chain isn't offered" {
+  var cafe = cafe_of(
+    [
+      build_of(:molave_d3, :mid, :tamaraw_2, [:ddr3_4], :amihan_15, :lakas_250),
+      Build { ..short_of_two, sticks: [:ddr3_4] },
+    ],
+    [("Light", needs(20, 15, 4)), ("Medium", needs(35, 40, 6))],
+  )
+
+  cafe.shelve([:card(:habagat_40), :card(:amihan_15)])
+  expect seats_and_free(cafe, []) == [(1, 0)]
+  expect seats_and_free(cafe, [:stick(:ddr3_2)]) == [(2, 1)]
+}
+
+// The Habagat overloads either machine. It gains one seat in PC 1, with the spare supply, and two
+// in PC 2, which needs a larger one.
+test "a spare supply helps with the free seats, even if the offer leaves it on the shelf" {
+  var cafe = cafe_of(
+    [
+      build_of(:narra_mini, :mid, :kalabaw_duo, [:ddr3_4], none, :lakas_250),
+      build_of(:yakal_pro, :mid, :agila_800x, [:ddr4_4, :ddr4_4], :amihan_15, :lakas_250),
+    ],
+    [("Medium", needs(20, 40, 4)), ("Heavy", needs(70, 40, 8))],
+  )
+  cafe.shelve([:card(:habagat_45), :supply(:lakas_350)])
+  expect seats_and_free(cafe, [:supply(:lakas_450)]) == [(2, 1)]
 }
 
 test "one purchase and a spare are still offered when two purchases would cost less" {
@@ -164,7 +200,7 @@ test "no offer has a part that it would gain as many seats without" {
   seed = each(0..200)
   cafe = each(varied_cafe(seed, 2 + seed % 11), underpowered_cafe(seed, 2 + seed % 5))
   for offer in find_offers(cafe) {
-    shorter = shorter_plans(offer.plan).filter_map(plan => appraise(plan, cafe))
+    shorter = shorter_plans(offer.plan).filter_map(plan => appraise(plan, cafe, 0))
     expect (summary(offer), shorter.count(it => it.seats >= offer.seats)) == (summary(offer), 0)
     shelf = offer.plan.carry_out(cafe)?.after.shelf else panic("the plan was refused")
     expect offer.plan.purchases.filter(part => shelf.has(part)) == []
@@ -236,7 +272,7 @@ test "no purchase is ranked or priced by seats that its spares would give for no
   for at, offer in purchases {
     expect at == 0 or order[at - 1] >= order[at]
     rate = if bought[at] > 0 { (F64(offer.price) / F64(bought[at])).round().to_int() } else { none }
-    expect (summary(offer), some(offer.price_per_seat())) == (summary(offer), rate)
+    expect (summary(offer), offer.price_per_seat()) == (summary(offer), rate)
     if offer.plan.main_purchases() is [part] {
       expect best_for(part, offers)
         == purchases.first_where(it => it.plan.main_purchases() == [part])

@@ -41,7 +41,7 @@ fn rows_for(cafe: Cafe, offers: [Offer], machine_id: Int?) -> List<Row> {
       specs: specs(part),
       price: part.price(),
       upgrades: cafe.machines.count(machine => fit(part, machine.build).is_upgrade()),
-      seats: best?.seats,
+      seats: best?.paid_seats(),
       price_per_seat: best?.price_per_seat(),
     })
   }
@@ -82,7 +82,7 @@ view Catalog() at "/catalog" in Layout {
     <hgroup>
       <h1>"The catalog"</h1>
       <p>
-        "The price per seat includes any power supply that the chain needs. Open a part to see where it fits. They're all made up."
+        "The price per seat includes any power supply that the chain needs. Seats that its spares would give for nothing aren't counted. Open a part to see where it fits. They're all made up."
       </p>
     </hgroup>
   </header>

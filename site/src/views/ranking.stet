@@ -21,8 +21,8 @@ pub view Ranking(offers: List<Offer>, cafe: Cafe, chosen: Offer, on.choose: Offe
           <Figures offer={offer}/>
           <small class="small-print">
             <span class="route">{story.routes().join(" & ")}</span>
-            if offer.price > 0 {
-              <span class="rate">"{pesos(offer.price_per_seat())} a seat"</span>
+            if offer.price > 0 and offer.price_per_seat() is some(rate) {
+              <span class="rate">"{pesos(rate)} a seat"</span>
             }
           </small>
           if at == 0 or at == @most_seats {

@@ -21,3 +21,20 @@ proof fn totals_differ_by_new_seats(before: Cafe, after: Cafe, games: [Game]) {
     totals_differ_by_new_seats(before, after, games[..games.size - 1])
   }
 }
+
+// The order only compares neighbors, and this carries it down the whole list.
+proof fn first_may_go_before_all(offers: [Offer]) {
+  require is_best_value_first(offers)
+  claim every offer in offers { may_go_before(offers[0], offer) }
+
+  if offers.size > 1 {
+    last = offers.size - 1
+    first_may_go_before_all(offers[..last])
+    order_carries_over(offers[0], offers[last - 1], offers[last])
+  }
+}
+
+proof fn order_carries_over(first: Offer, second: Offer, third: Offer) {
+  require may_go_before(first, second) and may_go_before(second, third)
+  claim may_go_before(first, third)
+}
