@@ -5,6 +5,7 @@ import ./common { GameName, PartName, pesos }
 import ./floor_plan { FloorPlan }
 import ./plan_buttons { PlanButtons }
 import ./swap_list { SwapList }
+import ./wording { free_seats_note }
 
 pub view PlanDetails(offer: Offer, story: Story) {
   live computers = Set.of(story.steps.map(step => step.seat)).size
@@ -16,6 +17,7 @@ pub view PlanDetails(offer: Offer, story: Story) {
         <p>
           "{story.steps.size.with_noun("swap", "swaps")} in {@computers.with_noun("computer", "computers")}. No seat loses a game."
         </p>
+        if free_seats_note(offer) is some(note) { <p class="free-seats">{note}</p> }
       </hgroup>
       <PlanButtons offer={offer} story={story}/>
     </header>

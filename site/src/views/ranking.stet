@@ -2,6 +2,7 @@ import ../rules/cafe { Cafe }
 import ../rules/offer { Offer }
 import ../rules/story { Story, tell }
 import ./common { PartName, pesos }
+import ./wording { free_seats_note }
 
 pub view Ranking(offers: List<Offer>, cafe: Cafe, chosen: Offer, on.choose: Offer) {
   live most_seats = offers.find_where(offer => offers.all(other => other.seats <= offer.seats))
@@ -25,6 +26,7 @@ pub view Ranking(offers: List<Offer>, cafe: Cafe, chosen: Offer, on.choose: Offe
               <span class="rate">"{pesos(rate)} a seat"</span>
             }
           </small>
+          if free_seats_note(offer) is some(note) { <small class="small-print free-seats">{note}</small> }
           if at == 0 or at == @most_seats {
             <span class="honors">
               if at == 0 { <span class="badge success">"Best value"</span> }

@@ -1,6 +1,7 @@
 import test_tabs { css, wait }
-import ../rules/fixtures { cafe_of, ladder, needs, room_with_useful_spare }
-import ./opening { open_with }
+import ../rules/fixtures { cafe_of, ladder, needs, room_of, room_with_useful_spare }
+import ../rules/sample { build_of }
+import ./opening { choose_rank, open_with }
 
 with test_tabs
 
@@ -32,6 +33,68 @@ test "a purchase is ranked and priced without the seats that its spare would giv
   expect tab.texts(css(".offer .price"))[..5] == ["Free", "₱1,150", "₱2,350", "₱1,950", "₱700"]
   expect tab.texts(css(".offer .rate"))[..4]
     == ["₱383 a seat", "₱588 a seat", "₱650 a seat", "₱700 a seat"]
+}
+
+test "an offer's card and its plan count all its seats, and say how many are free" {
+  tab = open_with(room_with_useful_spare())
+  note = "2 seats are free: the spares would give that many without buying anything."
+  expect tab.texts(css(".ranking li:nth-child(5) .free-seats")) == [note]
+  expect tab.count(css(".free-seats")) == 1
+  choose_rank(tab, 5)
+  expect tab.texts(css(".plan h2, .plan .free-seats")) == ["3 more seats for ₱700", note]
+  tab.type("Budget slider", "700")
+  expect tab.texts(css(".ranking li:nth-child(2) :is(.price, .badge)")) == ["₱700", "Most seats"]
+}
+
+test "a spare that's no use alone gives no free seats" {
+  build = build_of(:molave_d3, :mid, :tamaraw_2, [:ddr3_2], none, :lakas_250)
+  tab = open_with(room_of([build], [:card(:amihan_15)]))
+  expect tab.texts(css(".ranking li:nth-child(1) :is(.part, .gain, .price, .rate)"))
+    == ["Tanda 2 GB DDR3", "Amihan 15", "+1 seat", "₱350", "₱350 a seat"]
+  expect tab.count(css(".ranking li:nth-child(1) .free-seats, .plan .free-seats")) == 0
+}
+
+test "the free seats may be in another computer, and the purchase may be just a supply" {
+  builds = [
+    build_of(:narra_mini, :mid, :kalabaw_duo, [:ddr3_2, :ddr3_2], none, :lakas_350),
+    build_of(:molave_d3, :mid, :tamaraw_2, [:ddr3_4, :ddr3_4], none, :lakas_250),
+  ]
+
+  tab = open_with(room_of(builds, [:card(:habagat_45)]))
+  figures = ":is(.part, .gain, .price, .route, .rate, .free-seats, .badge)"
+  expect tab.texts(css(".ranking li:nth-child(1) {figures}"))
+    == ["Habagat 45", "+1 seat", "Free", "PC 1", "Best value"]
+  expect tab.texts(css(".ranking li:nth-child(2) {figures}")) == [
+    "Lakas 350 W",
+    "Habagat 45",
+    "+3 seats",
+    "₱950",
+    "PC 2",
+    "₱475 a seat",
+    "1 seat is free: the spares would give that many without buying anything.",
+  ]
+}
+
+// With nothing bought, the spare Habagat could free PC 1's Amihan for PC 2.
+test "an offer whose seats are all free goes last, and has no price a seat" {
+  var cafe = cafe_of(
+    [
+      build_of(:molave_d3, :mid, :tamaraw_2, [:ddr3_4], :amihan_15, :lakas_250),
+      build_of(:narra_mini, :cube, :kalabaw_max, [:ddr3_4], none, :lakas_250),
+    ],
+    [("Light", needs(20, 15, 4))],
+  )
+
+  cafe.shelve([:card(:habagat_40), :card(:amihan_15)])
+  expect open_with(cafe)
+      .texts(css(".ranking li:last-child :is(.part, .gain, .price, .rate, .free-seats)"))
+    == [
+      "Lakas 350 W",
+      "Habagat 40 Mini",
+      "+1 seat",
+      "₱950",
+      "1 seat is free: the spares would give that many without buying anything.",
+    ]
 }
 
 test "the budget has to cover the power supply too, and is remembered" {

@@ -3,6 +3,7 @@ import unicode
 import ../rules/build { Build, Fault, safe_watts }
 import ../rules/cafe { Cafe }
 import ../rules/game { Needs }
+import ../rules/offer { Offer }
 import ../rules/parts { Part }
 
 pub fn specs(part: Part) -> Text {
@@ -35,6 +36,12 @@ pub fn explain(fault: Fault, build: Build) -> Text {
 
 pub fn reach(needs: Needs, cafe: Cafe) -> Text {
   "Runs on {cafe.seats_for(needs)} of {cafe.machines.size.with_noun("seat", "seats")}"
+}
+
+pub fn free_seats_note(offer: Offer) -> Text? {
+  if offer.free_seats == 0 { return none }
+  seats = offer.free_seats.with_noun("seat is", "seats are")
+  "{seats} free: the spares would give that many without buying anything."
 }
 
 pub const changed_elsewhere = "It was changed in another tab. Cancel, and open it again."
