@@ -1,5 +1,5 @@
 import test_tabs { BrowserTab, css, open_tab }
-import ../rules/fixtures { ladder }
+import ../rules/fixtures { ladder, room_with_useful_spare }
 import ./opening { open_with }
 
 with test_tabs
@@ -23,6 +23,14 @@ test "the sample says that it's one, and can be cleared and loaded again" {
   tab.click(menu)
   tab.click("Load the sample cafe")
   expect tab.is_visible("Make it yours")
+}
+
+test "one click doesn't lose the cafe" {
+  tab = open_with(room_with_useful_spare(), "/computers")
+  tab.click(menu)
+  tab.click("Load the sample cafe")
+  tab.reload()
+  expect tab.count(css(".machine")) == 2
 }
 
 test "a backup carries the cafe to another browser" {
