@@ -1,6 +1,7 @@
 import test_tabs { BrowserTab, css, open_tab }
-import ../rules/fixtures { ladder, room_with_useful_spare }
-import ./opening { open_with }
+import ../rules/fixtures { cafe_of, ladder, room_of, room_with_useful_spare }
+import ../rules/sample { build_of }
+import ./opening { open_with, saved_cafe }
 
 with test_tabs
 
@@ -10,6 +11,68 @@ fn open_backup(tab: BrowserTab, text: Str) {
   tab.add_file("cafe.json", "application/json", text.bytes)
   tab.click(menu)
   tab.type(css("[type=file]"), "cafe.json")
+}
+
+type Way = start_over | load_sample | open_backup
+
+fn replacement_by(way: Way) -> Cafe {
+  match way {
+    :start_over => Cafe()
+    :load_sample => sample.cafe()
+    :open_backup => room_of(
+      [build_of(:molave_d3, :mid, :tamaraw_2, [:ddr3_2], none, :lakas_250)],
+      [:card(:amihan_15)],
+    )
+  }
+}
+
+fn try_to_replace(tab: BrowserTab, way: Way) {
+  if way == :open_backup { return open_backup(tab, json.encode(replacement_by(way))) }
+  tab.click(menu)
+  tab.click(if way == :start_over { "Start with an empty cafe" } else { "Load the sample cafe" })
+}
+
+// Each of these is one small change away from a cafe that has nothing to lose.
+fn changed_cafes() -> List<Cafe> {
+  first = sample.cafe()
+  (machine, game) = (first.machines[0], first.games[0])
+  var cafes = List.filled(8, first) + List.filled(3, Cafe())
+  expect cafes[0].save_machine(machine.id, "Counter", machine.build)
+  expect cafes[1].save_machine(machine.id, machine.name, first.machines[1].build)
+  cafes[2].remove_machine(machine.id)
+  cafes[3].save_game(game.id, "Chess", game.needs)
+  cafes[4].save_game(game.id, game.name, first.games[1].needs)
+  cafes[5].set_wanted(game.id, false)
+  cafes[6].discard(first.shelf[0])
+  cafes[7].shelve(first.shelf)
+  expect cafes[8].save_machine(none, machine.name, machine.build)
+  cafes[9].save_game(none, game.name, game.needs)
+  cafes[10].shelve(first.shelf)
+  cafes
+}
+
+// The change may come from another tab, so lately that this one hasn't heard of it.
+test "a cafe that's changed in any way is only replaced once the owner agrees" {
+  set_time_limit(120s)
+  (way, cafe) = (each(Way.all), each(changed_cafes()))
+  tab = open_tab("/games")
+  tab.store(:unsent, "cafe", json.encode(cafe), is_heard: each(true, false))
+  try_to_replace(tab, way)
+  expect saved_cafe(tab) == cafe
+  tab.click("Replace my cafe")
+  expect saved_cafe(tab) == replacement_by(way)
+}
+
+test "agreeing to lose one cafe never loses another" {
+  set_time_limit(120s)
+  way = each(Way.all)
+  elsewhere = each(changed_cafes()[1..] + [replacement_by(way)])
+  tab = open_with(changed_cafes()[0], "/games")
+  try_to_replace(tab, way)
+  tab.store(:unsent, "cafe", json.encode(elsewhere), is_heard: each(true, false))
+  tab.click("Replace my cafe")
+  expect saved_cafe(tab) == elsewhere
+  expect tab.has_text(css(".toast"), "it wasn't replaced")
 }
 
 test "the sample says that it's one, and can be cleared and loaded again" {
