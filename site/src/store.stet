@@ -25,6 +25,13 @@ pub fn change(make_change: fn(edit Cafe)) {
   @saved.set(changed)
 }
 
+// Returns false, and changes nothing, if the cafe is no longer the one that's expected.
+pub fn replace_cafe(expected: Cafe, replacement: Cafe) -> Bool {
+  if newest() != expected { return false }
+  change(cafe => cafe = replacement)
+  true
+}
+
 pub fn undo() {
   var changed = newest()
   if @history.undo(edit changed) { @saved.set(changed) }
@@ -35,7 +42,8 @@ pub fn redo() {
   if @history.redo(edit changed) { @saved.set(changed) }
 }
 
-fn newest() -> Cafe {
+// This has another tab's change even if this tab hasn't yet heard of it.
+pub fn newest() -> Cafe {
   @saved.read_again()
   @cafe
 }

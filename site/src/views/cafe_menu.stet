@@ -3,9 +3,11 @@ import browser
 import icons { Icon }
 import json
 import uploads
+import widgets/dialog
 import widgets/menus
 import widgets/toasts
 import ../rules/cafe { Cafe }
+import ../rules/loss { has_nothing_to_lose }
 import ../rules/sample
 import ../store
 import ./wording { name_problem }
@@ -60,8 +62,32 @@ fn has_bad_name(cafe: Cafe) -> Bool {
   false
 }
 
-fn replace_with(replacement: Cafe, news: Str) {
-  store.change(cafe => cafe = replacement)
+action replace_with(replacement: Cafe, news: Text) {
+  queue if running
+
   menus.close_popover()
-  toasts.show("{news} Undo is at the top.")
+  cafe = store.newest()
+  if not has_nothing_to_lose(cafe, replacement) {
+    is_agreed = await dialog.confirm(
+      "Replace your cafe?",
+      detail: what_would_go(cafe),
+      accept: "Replace my cafe",
+      is_destructive: true,
+    )
+    if not is_agreed { return }
+  }
+
+  // Another tab may have changed the cafe while the question was open.
+  if store.replace_cafe(cafe, replacement) {
+    toasts.show("{news} Undo is at the top.")
+  } else {
+    toasts.show("The cafe has changed since you were asked, so it wasn't replaced.", kind: :warning)
+  }
+}
+
+fn what_would_go(cafe: Cafe) -> Text {
+  computers = cafe.machines.size.with_noun("computer", "computers")
+  games = cafe.games.size.with_noun("game", "games")
+  spares = cafe.shelf.size.with_noun("spare", "spares")
+  "Its {computers}, {games} and {spares} would go. A backup keeps them, so download one first if you may want them back."
 }

@@ -1,4 +1,4 @@
-import test_tabs { BrowserTab, css, open_tab }
+import test_tabs { BrowserTab, css, open_tab, wait }
 import ../rules/fixtures { cafe_of, ladder, room_of, room_with_useful_spare }
 import ../rules/sample { build_of }
 import ./opening { open_with, saved_cafe }
@@ -80,12 +80,12 @@ test "the sample says that it's one, and can be cleared and loaded again" {
   tab.click("Make it yours")
   tab.click(menu)
   tab.click("Start with an empty cafe")
-  expect tab.count(css(".machine")) == 0
+  expect tab.count(css("dialog")) == 0 and tab.count(css(".machine")) == 0
   tab.click("Upgrades")
   expect not tab.is_visible("Make it yours")
   tab.click(menu)
   tab.click("Load the sample cafe")
-  expect tab.is_visible("Make it yours")
+  expect tab.count(css("dialog")) == 0 and tab.is_visible("Make it yours")
 }
 
 test "one click doesn't lose the cafe" {
@@ -94,6 +94,70 @@ test "one click doesn't lose the cafe" {
   tab.click("Load the sample cafe")
   tab.reload()
   expect tab.count(css(".machine")) == 2
+}
+
+test "the question says what would go, and can be declined, or accepted and undone" {
+  (way, room) = (each(Way.all), room_with_useful_spare())
+  tab = open_with(room, "/computers")
+  try_to_replace(tab, way)
+  expect tab.has_text(
+    css("dialog"),
+    "Its 2 computers, 6 games and 1 spare would go. A backup keeps them",
+  )
+  if each(true, false) { tab.click("Cancel") } else { tab.press("escape") }
+  expect tab.count(css("dialog")) == 0 and tab.is_disabled("Undo")
+  if each(true, false) { tab.reload() }
+  expect saved_cafe(tab) == room
+
+  try_to_replace(tab, way)
+  tab.click("Replace my cafe")
+  expect saved_cafe(tab) == replacement_by(way)
+  tab.click("Undo")
+  expect saved_cafe(tab) == room
+}
+
+test "nothing is asked if the cafe is the sample, is empty or is like its replacement" {
+  way = each(Way.all)
+  var cafe = each(sample.cafe(), Cafe(), replacement_by(way))
+  if each(true, false) {
+    cafe.save_game(none, "Chess", ladder().games[0].needs)
+    cafe.remove_game(cafe.games[cafe.games.size - 1].id)
+  }
+
+  tab = open_with(cafe, "/games")
+  try_to_replace(tab, way)
+  expect tab.count(css("dialog")) == 0 and saved_cafe(tab) == replacement_by(way)
+}
+
+test "nothing is asked about a backup of the same cafe, or one that's refused" {
+  room = room_with_useful_spare()
+  (text, news) = each(
+    (json.encode(room), "Opened the backup"),
+    ("hello", "isn't a backup"),
+    (json.encode(room).replace("PC 2", "PC 1"), "a name of its own"),
+  )
+
+  tab = open_with(room, "/computers")
+  open_backup(tab, text)
+  expect tab.has_text(css(".toast"), news)
+  expect tab.count(css("dialog")) == 0 and saved_cafe(tab) == room
+}
+
+test "a change in another tab, while the question is open, stays in both" {
+  tab = open_with(room_with_useful_spare(), "/computers")
+  try_to_replace(tab, :start_over)
+  other = open_tab("/computers")
+  other.click("Remove PC 2")
+  wait(1s)
+  tab.click("Replace my cafe")
+  expect tab.has_text(
+    css(".toast"),
+    "The cafe has changed since you were asked, so it wasn't replaced.",
+  )
+  for it in [tab, other] {
+    expect it.texts(css(".machine h2, .shelf .part")) == ["PC 1", "Habagat 40 Mini"]
+    expect saved_cafe(it).games.size == 6
+  }
 }
 
 test "a backup carries the cafe to another browser" {

@@ -26,7 +26,9 @@ pub view Ranking(offers: List<Offer>, cafe: Cafe, chosen: Offer, on.choose: Offe
               <span class="rate">"{pesos(rate)} a seat"</span>
             }
           </small>
-          if free_seats_note(offer) is some(note) { <small class="small-print free-seats">{note}</small> }
+          if free_seats_note(offer) is some(note) {
+            <small class="small-print free-seats">{note}</small>
+          }
           if at == 0 or at == @most_seats {
             <span class="honors">
               if at == 0 { <span class="badge success">"Best value"</span> }
