@@ -30,11 +30,5 @@ proof fn first_may_go_before_all(offers: [Offer]) {
   if offers.size > 1 {
     last = offers.size - 1
     first_may_go_before_all(offers[..last])
-    order_carries_over(offers[0], offers[last - 1], offers[last])
   }
-}
-
-proof fn order_carries_over(first: Offer, second: Offer, third: Offer) {
-  require may_go_before(first, second) and may_go_before(second, third)
-  claim may_go_before(first, third)
 }
