@@ -75,6 +75,25 @@ MISTAKES = [
     ("chains that are alike fill the beam", "rules/search.stet",
      "max_alike: 4", "max_alike: 16", ("rules/search.tests", "crowd")),
 
+    # Free seats and paid seats.
+    ("offers are ranked by all their seats", "rules/offer.stet",
+     "(@paid_seats() * other.price, other.paid_seats() * @price)",
+     "(@seats * other.price, other.seats * @price)", PROOF),
+    ("two spares are only tried one at a time", "rules/search.stet",
+     "    most = max(most_for_free(", "    return max(most_for_free(",
+     ("rules/search.tests", "for nothing")),
+    ("a seat that needs a new supply counts as free", "rules/search.stet",
+     ".filter(chain => chain.plan.purchases.is_empty())", "", ("rules/search.tests", "for nothing")),
+
+    # Replacing the cafe.
+    ("a no replaces the cafe", "views/cafe_menu.stet",
+     "if not is_agreed {", "if is_agreed {", PROOF),
+    ("a change that hasn't been heard of isn't asked about", "views/cafe_menu.stet",
+     "store.newest()", "copy store.cafe", ("views/cafe_menu.tests", "in any way")),
+    ("a yes replaces whatever cafe is there", "views/cafe_menu.stet",
+     "store.replace_cafe(cafe,", "store.replace_cafe(store.newest(),",
+     ("views/cafe_menu.tests", "stays in both")),
+
     # Power supplies.
     ("the check doesn't look for waste", "rules/plan.stet",
      " or wastes_a_supply(before, @purchases, outcome.after)", "", PROOF),
