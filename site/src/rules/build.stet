@@ -111,6 +111,24 @@ pub spec fn Build.count_of(self, model: Part) -> Int {
   }
 }
 
+// Returns the parts that would have to come out to make the other build, in the catalog's order.
+pub fn Build.parts_not_in(self, other: Build) -> List<Part> {
+  claim every model: Part {
+    result.count_of(model) == max(0, @count_of(model) - other.count_of(model))
+  }
+
+  var parts = List<Part>(), sticks = @sticks.sorted_by(stick => Int(stick))
+  for stick in other.sticks {
+    if sticks.find(stick) is some(at) { sticks.remove(at) }
+  }
+
+  if @processor != other.processor { parts.push(:processor(@processor)) }
+  if @card != other.card and @card is some(card) { parts.push(:card(card)) }
+  for stick in sticks { parts.push(:stick(stick)) }
+  if @supply != other.supply { parts.push(:supply(@supply)) }
+  parts
+}
+
 // Puts a part in, whether or not it fits, and returns the one that came out for it.
 pub fn Build.install(edit self, part: Part, stick_out: Stick? = none) -> Part? {
   claim @board == old @board and @case == old @case

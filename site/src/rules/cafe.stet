@@ -4,6 +4,7 @@ import ./build { Build }
 import ./game { Game, Needs, can_play }
 import ./parts { Part, Stick }
 import ./step { Step, ins, outs, try_swap }
+import ./trade { Trade }
 
 pub data Machine { key id: Int, name: Text, build: Build }
 
@@ -105,6 +106,16 @@ pub fn Cafe.shelve(edit self, parts: [Part]) { @shelf.extend(parts) }
 // Takes one such part off the shelf, and leaves any others like it.
 pub fn Cafe.discard(edit self, part: Part) {
   if @shelf.find(part) is some(at) { @shelf.remove(at) }
+}
+
+// Returns false, and changes nothing, unless both machines are as the trade expects to find them.
+pub fn Cafe.make_trade(edit self, trade: Trade) -> Bool {
+  (first, second) = (trade.first, trade.second)
+  if @machines.get(first.seat)?.build != first.opened { return false }
+  if @machines.get(second.seat)?.build != second.opened { return false }
+  @machines[first.seat].build = first.build
+  @machines[second.seat].build = second.build
+  true
 }
 
 // Moves parts from the shelf into one machine, and shelves those that come out. Returns none, and

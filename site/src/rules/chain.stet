@@ -2,7 +2,7 @@
 import ./build { Build }
 import ./cafe { Cafe }
 import ./fit { is_stronger }
-import ./game { Game }
+import ./game { Game, seats_gained }
 import ./parts { Part, Stick, Supply }
 import ./plan { Plan, Swap }
 
@@ -128,18 +128,6 @@ fn Chain.after_swap(self, take swap: Swap, handful: [Loose], games: [Game]) -> C
   next.plan.swaps.push(swap)
   next.seats += gained
   next
-}
-
-// Returns none if the machine would lose a game.
-fn seats_gained(before: Build, after: Build, games: [Game]) -> Int? {
-  var gained = 0
-  for game in games {
-    (ran, runs) = (game.needs.are_met_by(before), game.needs.are_met_by(after))
-    if ran and not runs { return none }
-    if runs and not ran and game.is_wanted { gained += 1 }
-  }
-
-  gained
 }
 
 // Takes the smallest spare supply that will do, or else buys the cheapest.

@@ -47,6 +47,14 @@ pub fn room_with_useful_spare() -> Cafe {
   )
 }
 
+// PC 1 has too little memory to use its card, and PC 2 needs both that card and PC 1's supply.
+pub fn room_b(spares: [Part] = []) -> Cafe { room_of(room_b_builds, spares) }
+
+pub const room_b_builds: List<Build> = [
+  build_of(:yakal_mini, :mid, :agila_400g, [:ddr4_4], :habagat_45, :lakas_350),
+  build_of(:molave_d3, :mid, :tamaraw_2, [:ddr3_4, :ddr3_4], none, :lakas_250),
+]
+
 // Generated builds seldom work, so this draws them until it has enough that do.
 pub fn random_cafe(seed: Int, machines: Int) -> Cafe {
   var rng = random.new(seed), builds = List<Build>()

@@ -44,6 +44,18 @@ pub fn Needs.shortfalls(self, build: Build) -> List<Kind> {
   kinds
 }
 
+// Returns none if the machine would lose a game.
+pub fn seats_gained(before: Build, after: Build, games: [Game]) -> Int? {
+  var gained = 0
+  for game in games {
+    (ran, runs) = (game.needs.are_met_by(before), game.needs.are_met_by(after))
+    if ran and not runs { return none }
+    if runs and not ran and game.is_wanted { gained += 1 }
+  }
+
+  gained
+}
+
 test "a game runs when every need is met, even just" {
   build = Build {
     board: :yakal_mini,

@@ -1,0 +1,141 @@
+// A trade opens two computers, and each gets just the parts that the other gives up. The search may
+// propose any trades, since only those that pass `make_trades` are shown or saved.
+import ./build { Build, can_power, is_complete_and_compatible }
+import ./cafe { Cafe }
+import ./game { Game, can_play, seats_gained }
+import ./parts { Part }
+
+// `opened` is the machine as the trade finds it, and `build` as it leaves it.
+pub data Side { seat: Size, opened: Build, build: Build, gives: List<Part> }
+
+pub type Trade { pub readonly first: Side, pub readonly second: Side }
+  claim @first.seat != @second.seat
+  claim can_be_done(@first, @second) and can_be_done(@second, @first)
+  claim @first.build.supply == @first.opened.supply
+      and @second.build.supply == @second.opened.supply
+    or not can_power(@first.opened.supply, @first.build)
+    or not can_power(@second.opened.supply, @second.build)
+
+// What's to be taken out is inside, and with the other's parts in its place, the machine works.
+spec fn can_be_done(side: Side, other: Side) -> Bool {
+  is_complete_and_compatible(side.build)
+    and side.build.board == side.opened.board
+    and side.build.case == side.opened.case
+    and every model: Part {
+      side.gives.count_of(model) <= side.opened.count_of(model)
+        and side.build.count_of(model)
+          == side.opened.count_of(model) - side.gives.count_of(model) + other.gives.count_of(model)
+    }
+}
+
+pub fn Side.new(seat: Size, opened: Build, build: Build) -> Side {
+  Side { seat, opened, build, gives: opened.parts_not_in(build) }
+}
+
+// Returns none if a machine wouldn't work, a part wouldn't add up, or a supply moves needlessly.
+pub fn try_trade(take first: Side, take second: Side) -> Trade? {
+  claim if result is some(trade) { trade.first == first and trade.second == second }
+
+  if first.seat == second.seat or not first.goes_with(second) or not second.goes_with(first) {
+    return none
+  }
+
+  if first.build.supply != first.opened.supply or second.build.supply != second.opened.supply {
+    if first.build.can_run_on(first.opened.supply)
+        and second.build.can_run_on(second.opened.supply) {
+      return none
+    }
+  }
+
+  Trade { first, second }
+}
+
+fn Side.goes_with(self, other: Side) -> Bool {
+  claim if result { can_be_done(self, other) }
+
+  @build.works()
+    and (@build.board, @build.case) == (@opened.board, @opened.case)
+    and @gives == @opened.parts_not_in(@build)
+    and other.gives == @build.parts_not_in(@opened)
+}
+
+pub fn Trade.sides(self) -> List<Side> { [@first, @second] }
+
+// The machine at a seat, once these trades are done.
+pub spec fn build_after_trades(trades: [Trade], seat: Int, first: Build) -> Build {
+  last = trades.last() else return first
+  if last.first.seat == seat { return last.first.build }
+  if last.second.seat == seat { return last.second.build }
+  build_after_trades(trades[..trades.size - 1], seat, first)
+}
+
+spec fn keeps_its_games(had: Build, build: Build, games: [Game]) -> Bool {
+  every game in games { can_play(build, game.needs) or not can_play(had, game.needs) }
+}
+
+spec fn is_worth_making(trade: Trade, games: [Game]) -> Bool {
+  (first, second) = (trade.first, trade.second)
+  keeps_its_games(first.opened, first.build, games)
+    and keeps_its_games(second.opened, second.build, games)
+    and any game in games {
+      game.is_wanted
+        and (can_play(first.build, game.needs) and not can_play(first.opened, game.needs)
+          or can_play(second.build, game.needs) and not can_play(second.opened, game.needs))
+    }
+}
+
+spec fn finds_it_as_left(side: Side, earlier: [Trade], before: Cafe) -> Bool {
+  side.seat < before.machines.size
+    and side.opened == build_after_trades(earlier, side.seat, before.machines[side.seat].build)
+}
+
+// Each trade finds its machines as the earlier ones left them, gains a seat and loses no game.
+pub spec fn trades_lead_to(traded: Cafe, trades: [Trade], before: Cafe) -> Bool {
+  are_in_turn = every at, trade in trades {
+    finds_it_as_left(trade.first, trades[..at], before)
+      and finds_it_as_left(trade.second, trades[..at], before)
+      and is_worth_making(trade, before.games)
+  }
+
+  are_in_turn
+    and traded.shelf == before.shelf
+    and traded.games == before.games
+    and traded.machines.size == before.machines.size
+    and every seat, machine in before.machines {
+      traded.machines[seat].is_same_box_as(machine)
+        and traded.machines[seat].build == build_after_trades(trades, seat, machine.build)
+    }
+}
+
+// An owner who stops in this room has every machine working, with all its games. He has the parts
+// that he had, and none of them is left over.
+pub spec fn is_safe_stop(room: Cafe, before: Cafe) -> Bool {
+  room.shelf == before.shelf
+    and (every model: Part { room.count_of(model) == before.count_of(model) })
+    and room.machines.size == before.machines.size
+    and every seat, machine in before.machines {
+      is_complete_and_compatible(room.machines[seat].build)
+        and keeps_its_games(machine.build, room.machines[seat].build, before.games)
+    }
+}
+
+// Returns the cafe as the trades would leave it, or none if one of them breaks a rule.
+pub fn make_trades(trades: [Trade], before: Cafe) -> Cafe? {
+  claim if result is some(room) { trades_lead_to(room, trades, before) }
+  claim if result is some(room) { is_safe_stop(room, before) }
+  claim if trades.is_empty() { result == before }
+
+  var room = before
+  for trade in trades {
+    gained = try trade.seats_gained(before.games)
+    if gained == 0 or not room.make_trade(trade) { return none }
+  }
+
+  room
+}
+
+// Returns none if either machine would lose a game.
+pub fn Trade.seats_gained(self, games: [Game]) -> Int? {
+  (try seats_gained(@first.opened, @first.build, games))
+    + (try seats_gained(@second.opened, @second.build, games))
+}
