@@ -55,6 +55,18 @@ pub const room_b_builds: List<Build> = [
   build_of(:molave_d3, :mid, :tamaraw_2, [:ddr3_4, :ddr3_4], none, :lakas_250),
 ]
 
+// PC 1 can't have PC 2's card until it has one to give back.
+pub fn room_with_two_trades() -> Cafe {
+  room_of(
+    [
+      build_of(:molave_d4, :mid, :tamaraw_2, [:ddr4_4, :ddr4_4], none, :lakas_250),
+      build_of(:narra_mini, :mid, :kalabaw_duo, [:ddr3_4, :ddr3_2], :amihan_30, :lakas_250),
+      build_of(:yakal_mini, :mid, :agila_200g, [:ddr4_4, :ddr4_4], :amihan_15, :lakas_250),
+    ],
+    [],
+  )
+}
+
 // Generated builds seldom work, so this draws them until it has enough that do.
 pub fn random_cafe(seed: Int, machines: Int) -> Cafe {
   var rng = random.new(seed), builds = List<Build>()

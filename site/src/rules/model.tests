@@ -1,4 +1,4 @@
-// A slow model of the chains that README.md allows, which tries every one of them. It reads the
+// A slow model of the trades and chains that README.md allows, which tries every one. It reads the
 // catalog's figures and the cafe's fields, and must never call the code that it checks.
 import ./build { Build }
 import ./cafe { Cafe }
@@ -63,6 +63,64 @@ pub fn baskets() -> List<List<Part>> {
   }
 
   all
+}
+
+// Returns the room after each of the trades that could be made first. There's more than one only
+// where README.md doesn't say how a tie is broken, and none if no trade gains a seat.
+pub fn best_trades(builds: [Build], games: [Game]) -> List<List<Build>> {
+  var found = List<((Int, Int, Int, Int, Bool), List<Build>)>()
+  for a, one in builds {
+    for b, other in builds {
+      if b <= a { continue }
+      for (mine, theirs) in trades_between(one, other) {
+        if games.any(game => runs(one, game) and not runs(mine, game)) { continue }
+        if games.any(game => runs(other, game) and not runs(theirs, game)) { continue }
+        seats = gain(one, mine, games) + gain(other, theirs, games)
+        if seats == 0 { continue }
+        moved = without(parts_in(one), parts_in(mine)) + without(parts_in(other), parts_in(theirs))
+        var room = builds.map(it => with_sticks(it, it.sticks))
+        (room[a], room[b]) = (mine, theirs)
+        found.push(((-seats, moved.size, a, b, mine.processor == one.processor), room))
+      }
+    }
+  }
+
+  best = found.map(it => it.0).min()
+  found.filter(it => it.0 == best).map(it => it.1)
+}
+
+// Each processor, card and stick is tried in both machines.
+fn trades_between(one: Build, other: Build) -> List<(Build, Build)> {
+  var found = List<(Build, Build)>()
+  all_sticks = one.sticks + other.sticks
+  for processors in [(one.processor, other.processor), (other.processor, one.processor)] {
+    for cards in [(one.card, other.card), (other.card, one.card)] {
+      for sticks in subsets(all_sticks) {
+        var mine = with_sticks(Build { ..one, processor: processors.0, card: cards.0 }, sticks)
+        var theirs = with_sticks(
+          Build { ..other, processor: processors.1, card: cards.1 },
+          without(all_sticks, sticks),
+        )
+
+        if not is_enough(one.supply, mine) or not is_enough(other.supply, theirs) {
+          (mine.supply, theirs.supply) = (other.supply, one.supply)
+        }
+
+        if [mine, theirs].all(it => fits_together(it) and is_enough(it.supply, it)) {
+          found.push((mine, theirs))
+        }
+      }
+    }
+  }
+
+  found
+}
+
+fn parts_in(build: Build) -> List<Part> {
+  var parts = build.sticks.map(stick => Part.stick(stick))
+  parts.extend([:processor(build.processor), :supply(build.supply)])
+  if build.card is some(card) { parts.push(:card(card)) }
+  parts
 }
 
 // Returns every way in which a chain that starts with these parts can end.
@@ -272,9 +330,9 @@ fn price_of(part: Part) -> Int {
   }
 }
 
-fn subsets(parts: [Part]) -> List<List<Part>> {
-  var all: List<List<Part>> = [[]]
-  for part in parts { all.append(all.map(subset => subset + [part])) }
+fn subsets<T: Copy>(items: [T]) -> List<List<T>> {
+  var all: List<List<T>> = [[]]
+  for item in items { all.append(all.map(subset => subset + [item])) }
   all
 }
 
