@@ -7,17 +7,18 @@ import ./plan { Plan }
 
 part proofs/offer
 
-// `seats` counts a machine once for each wanted game that it can newly run. `free_seats` is how
-// many of those a purchase takes no credit for, since its spares would give them with nothing
-// bought.
+// `seats` counts a machine once for each wanted game that it can newly run, and `trade_seats` of
+// those come from its trades. `free_seats` is how many a purchase takes no credit for, since the
+// trades and its spares would give them with nothing bought.
 pub type Offer {
   pub readonly plan: Plan,
   pub readonly price: Int,
   pub readonly seats: Int,
+  pub readonly trade_seats: Int,
   pub readonly free_seats: Int,
 } where seats > 0
   claim @price >= 0 and 0 <= @free_seats <= @seats
-  claim if @price == 0 { @free_seats == 0 }
+  claim if @price == 0 { @free_seats == 0 } else { @free_seats >= @trade_seats }
 
 // The brief's "seats newly able to run those games", counted a seat at a time. The code subtracts
 // one total from another, which only comes to the same because no machine loses a game.
@@ -34,25 +35,39 @@ spec fn newly_able(before: [Machine], after: [Machine], needs: Needs) -> Int {
     .count(seat => can_play(after[seat].build, needs) and not can_play(before[seat].build, needs))
 }
 
-// Returns none if the plan breaks a rule or gains nothing. `spares_give` is the most seats that the
-// plan's spares could gain with nothing bought. That may be in other machines, and so may be more
-// than the plan itself gains.
+// Returns none if the plan breaks a rule, or gains nothing, or has a chain that adds nothing to its
+// trades. `spares_give` is the most seats that the plan's spares could gain after the trades, with
+// nothing bought. That may be in other machines, and so may be more than the chain itself gains.
 pub fn appraise(plan: Plan, before: Cafe, spares_give: Size) -> Offer? {
-  claim match plan.carry_out(before)?.after {
-    some(after) if new_seats(before, after) > 0 => result is some(offer)
+  claim match plan.carry_out(before) {
+    some(it) if new_seats(if plan.has_chain() { it.traded } else { before }, it.after) > 0 => result
+        is some(offer)
       and offer.plan == plan
       and offer.price == plan.purchases.sum(part => part.price())
-      and offer.seats == new_seats(before, after)
-      and (offer.price == 0 or offer.free_seats == min(spares_give, offer.seats))
+      and offer.seats == new_seats(before, it.after)
+      and offer.trade_seats == new_seats(before, it.traded)
+      and (offer.price == 0
+        or offer.free_seats == min(offer.trade_seats + spares_give, offer.seats))
     else => result is none
   }
 
-  after = try plan.carry_out(before)?.after
+  // Whatever the spares would give, a purchase is credited with no more than it adds to the trades.
+  claim if result is some(offer) and offer.price > 0 and plan.carry_out(before) is some(it) {
+    offer.seats - offer.free_seats <= new_seats(it.traded, it.after)
+  }
+
+  outcome = try plan.carry_out(before)
+  (traded, after) = (outcome.traded, outcome.after)
   proof totals_differ_by_new_seats(before, after, before.games)
-  seats = after.game_seats() - before.game_seats()
-  if seats <= 0 { return none }
+  proof totals_differ_by_new_seats(before, traded, before.games)
+  proof totals_differ_by_new_seats(traded, after, before.games)
+  trade_seats = traded.game_seats() - before.game_seats()
+  chain_seats = after.game_seats() - traded.game_seats()
+  seats = trade_seats + chain_seats
+  if seats <= 0 or (plan.has_chain() and chain_seats <= 0) { return none }
   price = plan.price()
-  Offer { plan, price, seats, free_seats: if price > 0 { min(spares_give, seats) } else { 0 } }
+  free_seats = if price > 0 { trade_seats + min(spares_give, chain_seats) } else { 0 }
+  Offer { plan, price, seats, trade_seats, free_seats }
 }
 
 pub fn Offer.paid_seats(self) -> Int {

@@ -1,8 +1,9 @@
-import ./fixtures { ladder }
+import ./fixtures { ladder, room_b }
 import ./plan { Swap }
+import ./trade_search { find_trades }
 
 fn offer(price: Int, seats: Int, free_seats: Int = 0) -> Offer {
-  Offer { plan: Plan { purchases: [], swaps: [] }, price, seats, free_seats }
+  Offer { plan: Plan { purchases: [], swaps: [] }, price, seats, trade_seats: 0, free_seats }
 }
 
 test "offers are ranked by seats for the money, exactly, and then by size" {
@@ -45,4 +46,16 @@ test "only the games that are wanted count" {
   expect appraise(plan, cafe, 0)?.seats == 1
   cafe.set_wanted(cafe.games[1].id, false)
   expect appraise(plan, cafe, 0) is none
+}
+
+test "a chain has to add to its trades, and takes no credit for their seats" {
+  (cafe, stick) = (room_b(), Part.stick(:ddr4_4))
+  trades = find_trades(cafe)
+  alone = appraise(Plan { trades, purchases: [], swaps: [] }, cafe, 0)
+  expect (alone?.seats, alone?.trade_seats, alone?.free_seats) == (some(3), some(3), some(0))
+
+  plan = Plan { trades, purchases: [stick], swaps: [Swap { seat: 0, parts: [stick] }] }
+  expect appraise(plan, cafe, 0)?.seats == 4 and appraise(plan, cafe, 0)?.free_seats == 3
+  expect appraise(plan, cafe, 9)?.free_seats == 4
+  expect appraise(Plan { ..plan, swaps: [] }, cafe, 0) is none
 }

@@ -1,22 +1,25 @@
-// A plan is a shopping list and the swaps that follow it. The search may propose any plan, since
-// only those that pass `carry_out` are shown or saved.
+// A plan is any trades, and then a shopping list and the chain of swaps that follows it. The search
+// may propose any plan, since only those that pass `carry_out` are shown or saved.
 import ./build { Build, is_complete_and_compatible }
 import ./cafe { Cafe }
 import ./game { can_play }
 import ./parts { Part, Stick }
 import ./power { wastes_a_supply, wastes_no_supply }
 import ./step { Step, ins, outs }
+import ./trade { Trade, make_trades, trades_lead_to }
 
 // One machine is opened, and these parts go in. The first of them takes the place of the first of
 // `sticks_out`, if there's one, and so on.
 pub data Swap { seat: Size, parts: List<Part>, sticks_out: List<Stick> = [] }
 
-pub data Plan { purchases: List<Part>, swaps: List<Swap> }
+pub data Plan { trades: List<Trade> = [], purchases: List<Part>, swaps: List<Swap> }
 
 pub fn Plan.price(self) -> Int { @purchases.sum(part => part.price()) }
 
 // A power supply is in the price, but isn't one of the parts that the owner set out to buy.
 pub fn Plan.main_purchases(self) -> List<Part> { @purchases.filter(part => part is not :supply(_)) }
+
+pub fn Plan.has_chain(self) -> Bool { not @purchases.is_empty() or not @swaps.is_empty() }
 
 pub fn Plan.parts_moved(self) -> Int { @swaps.sum(swap => swap.parts.size) }
 
@@ -24,12 +27,15 @@ pub fn Plan.memory_taken_out(self) -> Int {
   @swaps.sum(swap => swap.sticks_out.sum(stick => stick.gb))
 }
 
-// The rules that a chain of swaps has to keep.
-pub spec fn keeps_the_rules(before: Cafe, purchases: [Part], after: Cafe) -> Bool {
+// The rules that a plan has to keep. `traded` is the cafe as its trades leave it. Each trade
+// answers for its own supplies, so the chain's are judged from there.
+pub spec fn keeps_the_rules(plan: Plan, before: Cafe, traded: Cafe, after: Cafe) -> Bool {
   (every machine in after.machines { is_complete_and_compatible(machine.build) })
-    and only_moves_parts(before, purchases, after)
+    and trades_lead_to(traded, plan.trades, before)
+    and only_moves_parts(before, plan.purchases, after)
     and keeps_every_game(before, after)
-    and wastes_no_supply(before, purchases, after)
+    and keeps_every_game(traded, after)
+    and wastes_no_supply(traded, plan.purchases, after)
 }
 
 spec fn only_moves_parts(before: Cafe, purchases: [Part], after: Cafe) -> Bool {
@@ -93,32 +99,31 @@ pub spec fn lead_to(after: Cafe, steps: [Step], purchases: [Part], before: Cafe)
     }
 }
 
-pub data Outcome { after: Cafe, steps: List<Step> }
+pub data Outcome { traded: Cafe, after: Cafe, steps: List<Step> }
 
 // Returns the cafe as the plan would leave it and the steps that lead there, or none if the plan
 // breaks a rule.
 pub fn Plan.carry_out(self, before: Cafe) -> Outcome? {
-  claim if result is some(it) { keeps_the_rules(before, @purchases, it.after) }
+  claim if result is some(it) { keeps_the_rules(self, before, it.traded, it.after) }
+  claim if result is some(it) { make_trades(@trades, before) == it.traded }
   claim if result is some(it) {
     it.steps.size == @swaps.size
-      and are_in_turn(it.steps, self, before)
-      and lead_to(it.after, it.steps, @purchases, before)
+      and are_in_turn(it.steps, self, it.traded)
+      and lead_to(it.after, it.steps, @purchases, it.traded)
   }
 
-  outcome = try @make_swaps(before)
-  if loses_a_game(before, outcome.after) or wastes_a_supply(before, @purchases, outcome.after) {
-    return none
-  }
-
-  outcome
+  traded = try make_trades(@trades, before)
+  (after, steps) = try @make_swaps(traded)
+  if loses_a_game(traded, after) or wastes_a_supply(traded, @purchases, after) { return none }
+  Outcome { traded, after, steps }
 }
 
-fn Plan.make_swaps(self, before: Cafe) -> Outcome? {
-  claim if result is some(it) { only_moves_parts(before, @purchases, it.after) }
-  claim if result is some(it) {
-    it.steps.size == @swaps.size
-      and are_in_turn(it.steps, self, before)
-      and lead_to(it.after, it.steps, @purchases, before)
+fn Plan.make_swaps(self, before: Cafe) -> (Cafe, List<Step>)? {
+  claim if result is some((room, made)) {
+    only_moves_parts(before, @purchases, room)
+      and made.size == @swaps.size
+      and are_in_turn(made, self, before)
+      and lead_to(room, made, @purchases, before)
   }
 
   var after = before, steps = List<Step>()
@@ -131,7 +136,7 @@ fn Plan.make_swaps(self, before: Cafe) -> Outcome? {
     steps.push(try after.refit(swap.seat, swap.parts, swap.sticks_out))
   }
 
-  Outcome { after, steps }
+  (after, steps)
 }
 
 fn loses_a_game(before: Cafe, after: Cafe) -> Bool {

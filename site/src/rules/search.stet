@@ -6,6 +6,8 @@ import ./parts { Part, catalog }
 import ./plan { Plan }
 import ./story { tell }
 import ./thrift { has_needless_part }
+import ./trade { Trade, make_trades }
+import ./trade_search { find_trades }
 
 // There are far too many chains to try them all in a large room. So after each swap, only `width`
 // of the most promising go on, for each price that they've come to. Chains that have the same parts
@@ -25,20 +27,29 @@ fn beam_limits(basket: [Part]) -> BeamLimits {
 // For each part, the most seats that it can gain by itself.
 type Promise = Map<Part, Int>
 
-pub fn find_offers(cafe: Cafe) -> List<Offer> {
-  claim every offer in result { appraise(offer.plan, cafe, offer.free_seats) == offer }
+pub fn find_offers(cafe: Cafe, is_trading: Bool = false) -> List<Offer> {
+  claim every offer in result {
+    appraise(offer.plan, cafe, max(0, offer.free_seats - offer.trade_seats)) == offer
+  }
 
+  claim every offer in result {
+    offer.plan.trades == result[0].plan.trades and (is_trading or offer.plan.trades.is_empty())
+  }
+
+  trades: List<Trade> = if is_trading { find_trades(cafe) } else { [] }
+  traded = make_trades(trades, cafe) else panic("a trade breaks a rule")
   var promise = Promise()
-  chains = find_chains(cafe, edit promise)
+  var chains = find_chains(traded, edit promise).map(chain => chain.plan)
+  if not trades.is_empty() { chains.insert(0, Plan { purchases: [], swaps: [] }) }
   chains.map(chain => {
-    is_free = chain.plan.purchases.is_empty()
-    spares_give = if is_free {
+    spares_give = if chain.purchases.is_empty() {
       0
     } else {
-      most_for_free(cafe, spares_in(chain.plan, cafe), promise)
+      most_for_free(traded, spares_in(chain, traded), promise)
     }
 
-    appraise(chain.plan, cafe, spares_give) else panic("a chain wasn't checked")
+    appraise(Plan { ..chain, trades: copy trades }, cafe, spares_give)
+      else panic("a chain wasn't checked")
   })
 }
 

@@ -1,6 +1,6 @@
 import ./build { Build }
 import ./fixtures {
-  cafe_of, ladder, needs, random_cafe, underpowered_cafe, varied_cafe, well_stocked_cafe,
+  cafe_of, ladder, needs, random_cafe, room_b, underpowered_cafe, varied_cafe, well_stocked_cafe,
 }
 import ./model
 import ./offer { best_for, ranked }
@@ -342,4 +342,31 @@ test "chains that are alike don't crowd out the best one" {
   )
 
   expect differences_from_model(varied_cafe(seed, machines)) == []
+}
+
+// Returns each offer in its rank, with the seats that come from trades and those that are free.
+fn trading_summaries(cafe: Cafe) -> List<Text> {
+  ranked(find_offers(cafe, is_trading: true))
+    .map(offer => "{summary(offer)}, {offer.trade_seats} traded, {offer.free_seats} free")
+}
+
+test "the trades are a free plan, and every other plan begins with them" {
+  cafe = sample.cafe()
+  expect trading_summaries(cafe)[..2]
+    == [": 3 for 0, 3 traded, 0 free", "Amihan 15: 4 for 1200, 3 traded, 3 free"]
+  expect find_offers(cafe).any(offer => offer.plan.purchases.has(:processor(:agila_400g)))
+  for offer in find_offers(cafe, is_trading: true) {
+    expect offer.plan.trades == find_trades(cafe)
+    expect not offer.plan.purchases.has(:processor(:agila_400g))
+  }
+}
+
+test "a spare's seats are found after the trades, and are free along with theirs" {
+  offers = trading_summaries(room_b(spares: [:stick(:ddr4_4)]))
+  expect offers[..2] == [": 4 for 0, 3 traded, 0 free", ": 3 for 0, 3 traded, 0 free"]
+  expect offers.has("Habagat 45 + Lakas 350 W: 6 for 4650, 3 traded, 4 free")
+}
+
+test "where there's no trade, there's no free plan for it" {
+  expect trading_summaries(ladder())[0] == "Amihan 15: 1 for 1200, 0 traded, 0 free"
 }

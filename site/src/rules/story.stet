@@ -5,6 +5,7 @@ import ./game { Game, can_play }
 import ./parts { Part }
 import ./plan { Plan, build_after, freed, keeps_the_rules, lead_to }
 import ./step { Exchange, Step, ins, outs }
+import ./trade { Trade, trades_lead_to }
 
 part proofs/story
 
@@ -14,7 +15,15 @@ pub type Place = shop | shelf | step(Size)
 // `next` is the position of the trip that this one sets off, by displacing another part.
 pub data Trip { part: Part, from: Place, to: Place, next: Size? = none }
 
-pub data Story { before: Cafe, after: Cafe, steps: List<Step>, trips: List<Trip> }
+// The trades lead from `before` to `traded`, and the chain's steps and trips go on from there.
+pub data Story {
+  before: Cafe,
+  trades: List<Trade>,
+  traded: Cafe,
+  after: Cafe,
+  steps: List<Step>,
+  trips: List<Trip>,
+}
 
 spec fn leaving(trips: [Trip], place: Place, model: Part) -> Int {
   trips.count(trip => trip.from == place and trip.part == model)
@@ -34,9 +43,10 @@ spec fn goes_forward(trip: Trip, steps: Int) -> Bool {
   }
 }
 
-// Someone who does as the trips say never lacks a part, and ends up with the cafe that's saved.
+// Someone who makes the trades, and then does as the trips say, never lacks a part, and ends up
+// with the cafe that's saved.
 pub spec fn can_be_followed(story: Story, purchases: [Part]) -> Bool {
-  (before, trips) = (story.before, story.trips)
+  (before, trips) = (story.traded, story.trips)
   are_in_order = every trip in trips { goes_forward(trip, story.steps.size) }
 
   // What's to be taken out is inside, and the machine is then just as the check left it.
@@ -61,7 +71,8 @@ pub spec fn can_be_followed(story: Story, purchases: [Part]) -> Bool {
           + reaching(trips, :shelf, model)
   }
 
-  are_in_order
+  trades_lead_to(story.traded, story.trades, story.before)
+    and are_in_order
     and steps_can_be_done
     and stock_adds_up
     and lead_to(story.after, story.steps, purchases, before)
@@ -72,12 +83,14 @@ pub fn tell(plan: Plan, before: Cafe) -> Story? {
   claim match plan.carry_out(before) {
     some(it) => result is some(story)
       and story.before == before
+      and story.trades == plan.trades
+      and story.traded == it.traded
       and story.after == it.after
       and story.steps == it.steps
     none => result is none
   }
 
-  claim if result is some(story) { keeps_the_rules(before, plan.purchases, story.after) }
+  claim if result is some(story) { keeps_the_rules(plan, before, story.traded, story.after) }
   claim if result is some(story) { can_be_followed(story, plan.purchases) }
 
   outcome = try plan.carry_out(before)
@@ -103,7 +116,14 @@ pub fn tell(plan: Plan, before: Cafe) -> Story? {
     add_trips(edit trips, at, step.exchanges)
   }
 
-  Story { before, after: outcome.after, steps: outcome.steps, trips }
+  Story {
+    before,
+    trades: plan.trades,
+    traded: outcome.traded,
+    after: outcome.after,
+    steps: outcome.steps,
+    trips,
+  }
 }
 
 fn add_trips(edit trips: List<Trip>, at: Size, exchanges: [Exchange]) {
