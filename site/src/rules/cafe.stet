@@ -2,7 +2,8 @@
 import json { Json }
 import ./build { Build }
 import ./game { Game, Needs, can_play }
-import ./parts { Part, Stick }
+import ./parts { Part }
+import ./plan { Swap }
 import ./step { Step, ins, outs, try_swap }
 import ./trade { Trade }
 
@@ -118,45 +119,60 @@ pub fn Cafe.make_trade(edit self, trade: Trade) -> Bool {
   true
 }
 
-// Moves parts from the shelf into one machine, and shelves those that come out. Returns none, and
-// changes nothing, if a part isn't on the shelf or the swap can't be made.
-pub fn Cafe.refit(edit self, seat: Size, parts: [Part], sticks_out: [Stick]) -> Step? {
-  claim every model: Part { @count_of(model) == (old self).count_of(model) }
+// Puts a swap's parts in its machine, and shelves those that come out. It's for the caller to take
+// the new ones off the shelf. Returns none, and changes nothing, if the swap can't be made.
+pub fn Cafe.refit(edit self, swap: Swap) -> Step? {
   claim @games == old @games and @machines.size == old @machines.size
   claim every at, machine in old @machines { @machines[at].is_same_box_as(machine) }
   claim if result is none { identical(self, old self) }
   claim if result is some(step) {
-    step.seat == seat
-      and seat < @machines.size
-      and step.opened == (old @machines)[seat].build
+    step.seat == swap.seat
+      and step.seat < @machines.size
+      and step.is_with_next == swap.is_with_next
+      and step.opened == (old @machines)[step.seat].build
       and (every at, machine in old @machines {
-        @machines[at].build == if at == seat { step.build } else { machine.build }
+        @machines[at].build == if at == step.seat { step.build } else { machine.build }
       })
       and every model: Part {
-        ins(step.exchanges, model) == parts.count_of(model)
-          and @shelf.count_of(model)
-            == (old @shelf).count_of(model)
-              - ins(step.exchanges, model)
-              + outs(step.exchanges, model)
+        ins(step.exchanges, model) == swap.parts.count_of(model)
+          and @count_of(model) == (old self).count_of(model) + swap.parts.count_of(model)
+          and @shelf.count_of(model) == (old @shelf).count_of(model) + outs(step.exchanges, model)
       }
   }
 
-  if seat >= @machines.size { return none }
-  step = try try_swap(seat, @machines[seat].build, parts, sticks_out)
-  var shelf = @shelf
+  if swap.seat >= @machines.size { return none }
+  step = try try_swap(swap, @machines[swap.seat].build)
   for done, exchange in step.exchanges {
     invariant every model: Part {
-      shelf.count_of(model)
-        == @shelf.count_of(model)
-          - ins(step.exchanges[..done], model)
-          + outs(step.exchanges[..done], model)
+      @shelf.count_of(model) == (old @shelf).count_of(model) + outs(step.exchanges[..done], model)
     }
 
-    shelf.remove(shelf.find(exchange.put_in) else return none)
-    if exchange.taken_out is some(displaced) { shelf.push(displaced) }
+    if exchange.taken_out is some(displaced) { @shelf.push(displaced) }
   }
 
-  @machines[seat].build = step.build
-  @shelf = shelf
+  @machines[swap.seat].build = step.build
   step
+}
+
+// Takes these parts off the shelf. Returns false, and changes nothing, unless they're all there.
+pub fn Cafe.use_up(edit self, parts: [Part]) -> Bool {
+  claim @machines == old @machines and @games == old @games
+  claim if not result { identical(self, old self) }
+  claim if result {
+    every model: Part {
+      @shelf.count_of(model) == (old @shelf).count_of(model) - parts.count_of(model)
+    }
+  }
+
+  var shelf = @shelf
+  for done, part in parts {
+    invariant every model: Part {
+      shelf.count_of(model) == @shelf.count_of(model) - parts[..done].count_of(model)
+    }
+
+    shelf.remove(shelf.find(part) else return false)
+  }
+
+  @shelf = shelf
+  true
 }

@@ -5,12 +5,18 @@ import ./cafe { Cafe }
 import ./game { can_play }
 import ./parts { Part, Stick }
 import ./power { wastes_a_supply, wastes_no_supply }
-import ./step { Step, ins, outs }
+import ./step { Step, are_together, are_whole_jobs, ins, outs }
 import ./trade { Trade, make_trades, trades_lead_to }
 
 // One machine is opened, and these parts go in. The first of them takes the place of the first of
-// `sticks_out`, if there's one, and so on.
-pub data Swap { seat: Size, parts: List<Part>, sticks_out: List<Stick> = [] }
+// `sticks_out`, if there's one, and so on. Machines that need each other's parts are opened
+// together.
+pub data Swap {
+  seat: Size,
+  parts: List<Part>,
+  sticks_out: List<Stick> = [],
+  is_with_next: Bool = false,
+}
 
 pub data Plan { trades: List<Trade> = [], purchases: List<Part>, swaps: List<Swap> }
 
@@ -71,19 +77,22 @@ pub spec fn freed(steps: [Step], model: Part) -> Int {
   steps.sum(step => outs(step.exchanges, model) - ins(step.exchanges, model))
 }
 
-// Each step makes its swap in the machine as the earlier ones left it, with parts that are at hand.
+// Each step makes its swap in the machine as the earlier ones left it, with parts that are at hand
+// once its job has taken everything out.
 pub spec fn are_in_turn(steps: [Step], plan: Plan, before: Cafe) -> Bool {
   every at, step in steps {
     at < plan.swaps.size
       and step.seat == plan.swaps[at].seat
+      and step.is_with_next == plan.swaps[at].is_with_next
       and step.seat < before.machines.size
       and step.opened == build_after(steps[..at], step.seat, before.machines[step.seat].build)
       and every model: Part {
         ins(step.exchanges, model) == plan.swaps[at].parts.count_of(model)
-          and before.shelf.count_of(model)
-              + plan.purchases.count_of(model)
-              + freed(steps[..at + 1], model)
-            >= 0
+          and (step.is_with_next
+            or before.shelf.count_of(model)
+                + plan.purchases.count_of(model)
+                + freed(steps[..at + 1], model)
+              >= 0)
       }
   }
 }
@@ -108,6 +117,7 @@ pub fn Plan.carry_out(self, before: Cafe) -> Outcome? {
   claim if result is some(it) { make_trades(@trades, before) == it.traded }
   claim if result is some(it) {
     it.steps.size == @swaps.size
+      and are_whole_jobs(it.steps)
       and are_in_turn(it.steps, self, it.traded)
       and lead_to(it.after, it.steps, @purchases, it.traded)
   }
@@ -122,20 +132,37 @@ fn Plan.make_swaps(self, before: Cafe) -> (Cafe, List<Step>)? {
   claim if result is some((room, made)) {
     only_moves_parts(before, @purchases, room)
       and made.size == @swaps.size
+      and are_whole_jobs(made)
       and are_in_turn(made, self, before)
       and lead_to(room, made, @purchases, before)
   }
 
-  var after = before, steps = List<Step>()
+  // The job that's under way began with the step at `start`, and has put in the parts that are
+  // owed.
+  var after = before, steps = List<Step>(), start = 0, owed = List<Part>()
   after.shelve(@purchases)
   for done, swap in @swaps {
-    invariant steps.size == done and only_moves_parts(before, @purchases, after)
+    invariant steps.size == done and only_moves_parts(before, @purchases + owed, after)
     invariant are_in_turn(steps, self, before)
-    invariant lead_to(after, steps, @purchases, before)
+    invariant lead_to(after, steps, @purchases + owed, before)
+    invariant are_together(steps, start, done) and (start < done or owed.is_empty())
+    invariant start == 0 or not steps[start - 1].is_with_next
+    invariant every at, step in steps {
+      every earlier in 0..at {
+        if are_together(steps, earlier, at) { steps[earlier].seat != step.seat }
+      }
+    }
 
-    steps.push(try after.refit(swap.seat, swap.parts, swap.sticks_out))
+    if steps[start..].any(step => step.seat == swap.seat) { return none }
+    steps.push(try after.refit(swap))
+    owed.extend(swap.parts)
+    if swap.is_with_next { continue }
+    if not after.use_up(owed) { return none }
+    owed.clear()
+    start = done + 1
   }
 
+  if start < steps.size { return none }
   (after, steps)
 }
 

@@ -82,6 +82,22 @@ test "a part can't be used before the swap that frees it" {
   expect is_refused([bought], [uses, frees]) and not is_refused([bought], [frees, uses])
 }
 
+test "machines that are opened together can use each other's parts, in either order" {
+  bought = Part.card(:habagat_40)
+  (frees, uses) = (Swap { seat: 1, parts: [bought] }, Swap { seat: 2, parts: [:card(:amihan_15)] })
+  expect not is_refused([bought], [Swap { ..uses, is_with_next: true }, frees])
+  expect is_refused([], [Swap { ..uses, is_with_next: true }, frees])
+  expect is_refused([], [Swap { ..uses, is_with_next: true }])
+}
+
+test "one job can't open a machine twice" {
+  (first, second) = (Part.card(:amihan_15), Part.card(:amihan_30))
+  expect is_refused(
+    [first, second],
+    [Swap { seat: 2, parts: [first], is_with_next: true }, Swap { seat: 2, parts: [second] }],
+  )
+}
+
 test "one part can't go in two machines" {
   stick = Part.stick(:ddr3_4)
   swaps: List<Swap> = [Swap { seat: 1, parts: [stick] }, Swap { seat: 2, parts: [stick] }]

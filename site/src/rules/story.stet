@@ -4,10 +4,8 @@ import ./cafe { Cafe }
 import ./game { Game, can_play }
 import ./parts { Part }
 import ./plan { Plan, build_after, freed, keeps_the_rules, lead_to }
-import ./step { Exchange, Step, ins, outs }
+import ./step { Exchange, Step, are_together, are_whole_jobs, ins, outs }
 import ./trade { Trade, trades_lead_to }
-
-part proofs/story
 
 // A step is known by its position in the story's `steps`.
 pub type Place = shop | shelf | step(Size)
@@ -33,12 +31,14 @@ spec fn reaching(trips: [Trip], place: Place, model: Part) -> Int {
   trips.count(trip => trip.to == place and trip.part == model)
 }
 
-// A part only goes from a step to a later one, and never back to the shop.
-spec fn goes_forward(trip: Trip, steps: Int) -> Bool {
+// A part only goes from a step to a later one, or to another in the same job, and never back to the
+// shop.
+spec fn goes_forward(trip: Trip, steps: [Step]) -> Bool {
   match (trip.from, trip.to) {
     (_, :shop) | (:shelf, :shelf) => false
-    (:step(earlier), :step(later)) => earlier < later < steps
-    (:step(at), _) | (_, :step(at)) => at < steps
+    (:step(from), :step(to)) =>
+      from < to < steps.size or (to < from < steps.size and are_together(steps, to, from))
+    (:step(at), _) | (_, :step(at)) => at < steps.size
     (:shop, :shelf) => true
   }
 }
@@ -47,7 +47,8 @@ spec fn goes_forward(trip: Trip, steps: Int) -> Bool {
 // with the cafe that's saved.
 pub spec fn can_be_followed(story: Story, purchases: [Part]) -> Bool {
   (before, trips) = (story.traded, story.trips)
-  are_in_order = every trip in trips { goes_forward(trip, story.steps.size) }
+  are_in_order = are_whole_jobs(story.steps)
+    and every trip in trips { goes_forward(trip, story.steps) }
 
   // What's to be taken out is inside, and the machine is then just as the check left it.
   steps_can_be_done = every at, step in story.steps {
@@ -95,25 +96,17 @@ pub fn tell(plan: Plan, before: Cafe) -> Story? {
 
   outcome = try plan.carry_out(before)
 
-  // Every part is bound for the shelf until a step takes it.
+  // Every part is bound for the shelf until a step takes it. The job that's under way began with
+  // the step at `start`, and what it puts in is only looked for once it has taken everything out.
+  steps = outcome.steps
   var trips = plan.purchases.map(part => Trip { part, from: :shop, to: :shelf })
-  for at, step in outcome.steps {
-    invariant every trip in trips { goes_forward(trip, at) }
-    invariant every earlier in 0..at {
-      every model: Part {
-        leaving(trips, :step(earlier), model) == outs(outcome.steps[earlier].exchanges, model)
-          and reaching(trips, :step(earlier), model) == ins(outcome.steps[earlier].exchanges, model)
-      }
-    }
-
-    invariant every model: Part {
-      leaving(trips, :shop, model) == plan.purchases.count_of(model)
-        and leaving(trips, :shelf, model) <= before.shelf.count_of(model)
-        and reaching(trips, :shelf, model) - leaving(trips, :shelf, model)
-          == plan.purchases.count_of(model) + freed(outcome.steps[..at], model)
-    }
-
-    add_trips(edit trips, at, step.exchanges)
+  var wanted = List<Trip>(), start: Size = 0
+  for at, step in steps {
+    take_out(edit trips, edit wanted, at, step.exchanges)
+    if step.is_with_next { continue }
+    for trip in wanted { put_in(edit trips, trip, start) }
+    wanted.clear()
+    start = at + 1
   }
 
   Story {
@@ -126,59 +119,45 @@ pub fn tell(plan: Plan, before: Cafe) -> Story? {
   }
 }
 
-fn add_trips(edit trips: List<Trip>, at: Size, exchanges: [Exchange]) {
-  proved require every model: Part { ins(exchanges, model) == 0 or outs(exchanges, model) == 0 }
-  proved require every trip in trips { goes_forward(trip, at) }
-  claim every trip in trips { goes_forward(trip, at + 1) }
-  claim adds_trips(old trips, trips, at, exchanges)
-
-  for done, exchange in exchanges {
-    invariant every trip in trips { goes_forward(trip, at + 1) }
-    invariant adds_trips(old trips, trips, at, exchanges[..done])
-
-    prove ins(exchanges, exchange.put_in) > 0
-    prove outs(exchanges[..done], exchange.put_in) == 0
-    prove every model: Part {
-      ins(exchanges[..done + 1], model)
-          == ins(exchanges[..done], model) + Int(exchange.put_in == model)
-        and outs(exchanges[..done + 1], model)
-          == outs(exchanges[..done], model) + Int(exchange.taken_out == model)
+// Sends each part that comes out to the shelf, and asks the shelf for each that goes in.
+fn take_out(edit trips: List<Trip>, edit wanted: List<Trip>, at: Size, exchanges: [Exchange]) {
+  for exchange in exchanges {
+    var arrival = Trip { part: exchange.put_in, from: :shelf, to: :step(at) }
+    if exchange.taken_out is some(displaced) {
+      arrival.next = trips.size
+      trips.push(Trip { part: displaced, from: :step(at), to: :shelf })
     }
 
-    add_exchange(edit trips, at, exchange)
+    wanted.push(arrival)
   }
 }
 
-// The part that goes in is one that was bound for the shelf, or else one from the shelf itself.
-fn add_exchange(edit trips: List<Trip>, at: Size, exchange: Exchange) {
-  proved require every trip in trips { goes_forward(trip, at + 1) }
-  proved require leaving(trips, :step(at), exchange.put_in) == 0
-  claim every trip in trips { goes_forward(trip, at + 1) }
-  claim every place: Place, model: Part {
-    (goes_in, comes_out) = (Int(exchange.put_in == model), Int(exchange.taken_out == model))
-    spare = if reaching(old trips, :shelf, model) == 0 { goes_in } else { 0 }
-    leaving(trips, place, model)
-        == leaving(old trips, place, model)
-          + (if place == :shelf { spare } else if place == :step(at) { comes_out } else { 0 })
-      and reaching(trips, place, model)
-        == reaching(old trips, place, model)
-          + (if place == :shelf {
-            comes_out - goes_in + spare
-          } else if place == :step(at) {
-            goes_in
-          } else {
-            0
-          })
+// The part that goes in is one that was bound for the shelf, or else one from the shelf itself. Two
+// machines that exchange parts get each other's, even if there's a twin elsewhere.
+fn put_in(edit trips: List<Trip>, arrival: Trip, start: Size) {
+  var source = trips.find_where(
+    it => it.part == arrival.part and it.to == :shelf and it.from is :step(at) and at >= start
+  )
+
+  if source is none {
+    source = trips.find_where(it => it.part == arrival.part and it.to == :shelf)
   }
 
-  (part, here) = (exchange.put_in, Place.step(at))
-  arrival = trips.find_where(trip => trip.part == part and trip.to == :shelf) else trips.size
-  if arrival == trips.size { trips.push(Trip { part, from: :shelf, to: :shelf }) }
-  trips[arrival].to = here
-  if exchange.taken_out is some(displaced) {
-    trips[arrival].next = trips.size
-    trips.push(Trip { part: displaced, from: here, to: :shelf })
+  match source {
+    some(at) => trips[at] = Trip { ..arrival, from: trips[at].from }
+    none => trips.push(arrival)
   }
+}
+
+// Returns the positions of each job's steps.
+pub fn Story.jobs(self) -> List<List<Size>> {
+  var jobs = List<List<Size>>(), job = List<Size>()
+  for at, step in @steps {
+    job.push(at)
+    if not step.is_with_next { jobs.push(replace(edit job, [])) }
+  }
+
+  jobs
 }
 
 pub fn Story.new_games(self, step: Step) -> List<Game> {

@@ -1,9 +1,13 @@
 import ./build { Build }
-import ./fixtures { ladder, random_cafe, varied_cafe }
+import ./fixtures { cafe_of, ladder, random_cafe, varied_cafe }
 import ./offer { Offer }
 import ./parts { catalog }
 import ./plan { Swap }
 import ./search { find_offers }
+
+fn trips_in(story: Story) -> List<Text> {
+  story.trips.map(it => "{it.part.label()}: {story.name_of(it.from)} > {story.name_of(it.to)}")
+}
 
 test "each part's trip is told, from the shop or the shelf to where it stays" {
   var cafe = ladder()
@@ -17,16 +21,13 @@ test "each part's trip is told, from the shop or the shelf to where it stays" {
   }
 
   story = tell(plan, cafe) else panic("the plan was refused")
-  expect story.trips.map(
-    it => "{it.part.label()}: {story.name_of(it.from)} > {story.name_of(it.to)}"
-  )
-    == [
-      "Bagyo 60: the shop > PC 1",
-      "Habagat 40 Mini: PC 1 > PC 2",
-      "Lakas 450 W: the shelf > PC 1",
-      "Lakas 250 W: PC 1 > the shelf",
-      "Amihan 15: PC 2 > the shelf",
-    ]
+  expect trips_in(story) == [
+    "Bagyo 60: the shop > PC 1",
+    "Habagat 40 Mini: PC 1 > PC 2",
+    "Lakas 250 W: PC 1 > the shelf",
+    "Lakas 450 W: the shelf > PC 1",
+    "Amihan 15: PC 2 > the shelf",
+  ]
   expect story.steps.map(step => story.new_games(step).map(it => it.name).join(", "))
     == ["Heavy", "Medium"]
   expect story.routes() == ["PC 1 → PC 2"]
@@ -52,6 +53,29 @@ test "a machine that's opened twice is told as the first step left it, and each 
   expect story.routes() == ["PC 2 → PC 3", "PC 3"]
 }
 
+test "machines that are opened together get each other's parts, and not a twin from elsewhere" {
+  (card, small, large) = (Part.card(:habagat_40), Part.card(:amihan_15), Part.card(:amihan_30))
+  build = ladder().machines[1].build
+  cafe = cafe_of([build, Build { ..build, card: :amihan_30 }, build], [])
+  plan = Plan {
+    purchases: [card],
+    swaps: [
+      Swap { seat: 2, parts: [card] },
+      Swap { seat: 0, parts: [large], is_with_next: true },
+      Swap { seat: 1, parts: [small] },
+    ],
+  }
+
+  story = tell(plan, cafe) else panic("the plan was refused")
+  expect story.jobs() == [[0], [1, 2]]
+  expect trips_in(story) == [
+    "Habagat 40 Mini: the shop > PC 3",
+    "Amihan 15: PC 3 > the shelf",
+    "Amihan 15: PC 1 > PC 2",
+    "Amihan 30 Slim: PC 2 > PC 1",
+  ]
+}
+
 // Returns the labels of the parts in each machine, and then of those on the shelf.
 pub fn piles(cafe: Cafe) -> List<List<Text>> {
   cafe.machines.map(machine => pile_in(machine.build))
@@ -74,23 +98,28 @@ fn carry_in_turn(offer: Offer, cafe: Cafe) {
   var carried = piles(cafe), bag = offer.plan.purchases.map(part => part.label())
   var taken_out = List.filled(story.steps.size, List<Text>())
   shelf = cafe.machines.size
-  for at, step in story.steps {
-    for trip in story.departures(:step(at)) {
-      pick_up(edit carried[step.seat], trip)
-      taken_out[at].push(trip.part.label())
+  for job in story.jobs() {
+    for at in job {
+      for trip in story.departures(:step(at)) {
+        pick_up(edit carried[story.steps[at].seat], trip)
+        taken_out[at].push(trip.part.label())
+      }
     }
 
-    for trip in story.arrivals(:step(at)) {
-      match trip.from {
-        :shop => pick_up(edit bag, trip)
-        :shelf => pick_up(edit carried[shelf], trip)
-        :step(earlier) => pick_up(edit taken_out[earlier], trip)
+    for at in job {
+      step = story.steps[at]
+      for trip in story.arrivals(:step(at)) {
+        match trip.from {
+          :shop => pick_up(edit bag, trip)
+          :shelf => pick_up(edit carried[shelf], trip)
+          :step(other) => pick_up(edit taken_out[other], trip)
+        }
+
+        carried[step.seat].push(trip.part.label())
       }
 
-      carried[step.seat].push(trip.part.label())
+      expect carried[step.seat].sorted() == pile_in(step.build)
     }
-
-    expect carried[step.seat].sorted() == pile_in(step.build)
   }
 
   left_over = taken_out.flat_map(pile => pile).sorted()
