@@ -2,31 +2,35 @@
 import ./build { Build }
 import ./cafe { Cafe }
 import ./fit { is_stronger }
-import ./game { Game, seats_gained }
+import ./game { seats_gained }
 import ./parts { Part, Stick, Supply }
 import ./plan { Plan, Swap }
+import ./supply_search { with_exchanges }
 
 // A part that's looking for a machine. It's either from the basket that began the chain, or it's a
 // hand-me-down.
 pub data Loose { part: Part, is_from_basket: Bool }
 
+// A later swap can spoil an exchange of supplies. So where `plan` has any, the chain goes on from
+// `without_exchanges`, which is also what `builds` and `spare_supplies` follow.
 pub type Chain {
   pub readonly plan: Plan,
   pub readonly seats: Int,
   pub readonly loose: List<Loose>,
+  without_exchanges: Plan? = none,
   builds: List<Frozen<Build>>,
   spare_supplies: List<Supply>,
 }
 
 // Each part in the basket comes off the shelf if it's there, and is bought if it isn't.
-pub fn Chain.new(cafe: Cafe, basket: [Part]) -> Chain {
+pub fn Chain.new(cafe: Cafe, basket: [Part], may_exchange_supplies: Bool = false) -> Chain {
   var shelf = copy cafe.shelf, purchases = List<Part>()
   for part in basket {
     if shelf.find(part) is some(at) { shelf.remove(at) } else { purchases.push(part) }
   }
 
   Chain {
-    plan: Plan { purchases, swaps: [] },
+    plan: Plan { purchases, swaps: [], may_exchange_supplies },
     seats: 0,
     loose: basket.map(part => Loose { part, is_from_basket: true }),
     builds: cafe.machines.map(machine => Frozen.of(machine.build)),
@@ -43,13 +47,13 @@ pub fn Chain.ends_like(self, other: Chain) -> Bool {
 }
 
 // Returns every chain that's one swap longer.
-pub fn Chain.continuations(self, games: [Game]) -> List<Chain> {
+pub fn Chain.continuations(self, cafe: Cafe) -> List<Chain> {
   var longer = List<Chain>()
   for handful in handfuls(@loose) {
     for seat, build in @builds {
       if not handful.all(it => is_worth_trying(it.part, build)) { continue }
       for swap in swaps_for(seat, build, handful) {
-        if @after_swap(swap, handful, games) is some(next) { longer.push(next) }
+        if @after_swap(swap, handful, cafe) is some(next) { longer.push(next) }
       }
     }
   }
@@ -99,7 +103,7 @@ fn choices_of_sticks_out(sticks_in: [Stick], inside: [Stick]) -> List<List<Stick
   choices
 }
 
-fn Chain.after_swap(self, take swap: Swap, handful: [Loose], games: [Game]) -> Chain? {
+fn Chain.after_swap(self, take swap: Swap, handful: [Loose], cafe: Cafe) -> Chain? {
   var build: Build = @builds[swap.seat], displaced = List<Part>()
   for at, part in swap.parts {
     if build.install(part, stick_out: swap.sticks_out.get(at)) is some(it) { displaced.push(it) }
@@ -108,10 +112,11 @@ fn Chain.after_swap(self, take swap: Swap, handful: [Loose], games: [Game]) -> C
   if displaced.any(part => swap.parts.has(part)) { return none }
 
   // A new part may go where it gains nothing, to free the old one. A hand-me-down has to help.
-  gained = try seats_gained(@builds[swap.seat], build, games)
+  gained = try seats_gained(@builds[swap.seat], build, cafe.games)
   if gained == 0 and not handful.all(it => it.is_from_basket) { return none }
 
   var next = self
+  if next.without_exchanges.take() is some(plan) { next.plan = plan }
   if not build.can_run_on(build.supply) {
     supply = try next.find_supply(build)
     next.spare_supplies.push(replace(edit build.supply, supply))
@@ -127,6 +132,10 @@ fn Chain.after_swap(self, take swap: Swap, handful: [Loose], games: [Game]) -> C
   next.builds[swap.seat] = Frozen.of(build)
   next.plan.swaps.push(swap)
   next.seats += gained
+  if @plan.may_exchange_supplies and with_exchanges(next.plan, cafe) is some(cheaper) {
+    next.without_exchanges = replace(edit next.plan, cheaper)
+  }
+
   next
 }
 

@@ -1,9 +1,9 @@
-import ./fixtures { cafe_of, ladder, needs, varied_cafe }
+import ./fixtures { cafe_of, ladder, needs, random_cafe, varied_cafe }
 import ./model
 import ./sample { build_of }
 
 fn only_continuation(chain: Chain, cafe: Cafe) -> Chain {
-  longer = chain.continuations(cafe.games)
+  longer = chain.continuations(cafe)
   expect longer.size == 1
   longer[0]
 }
@@ -17,7 +17,7 @@ test "a card is followed from machine to machine, and its supply is bought" {
     expect chain.can_stop() and chain.seats == seat + 1 and chain.plan.swaps[seat].seat == seat
   }
 
-  expect chain.continuations(cafe.games).is_empty()
+  expect chain.continuations(cafe).is_empty()
   expect chain.plan.purchases == [:card(:bagyo_60), :supply(:lakas_450)]
 }
 
@@ -52,8 +52,8 @@ test "a faster processor that has no graphics only goes in together with a card"
     [("Chess", needs(70, 0, 1))],
   )
 
-  expect Chain(cafe, [:processor(:agila_600)]).continuations(cafe.games).is_empty()
-  both = Chain(cafe, [:processor(:agila_600), :card(:amihan_30)]).continuations(cafe.games)
+  expect Chain(cafe, [:processor(:agila_600)]).continuations(cafe).is_empty()
+  both = Chain(cafe, [:processor(:agila_600), :card(:amihan_30)]).continuations(cafe)
   expect both.filter(chain => chain.can_stop()).map(chain => chain.seats) == [1]
 }
 
@@ -61,7 +61,7 @@ test "a part isn't handed down for a game that nobody wants" {
   var cafe = ladder()
   cafe.set_wanted(cafe.games[0].id, false)
   chain = only_continuation(Chain(cafe, [:card(:habagat_40)]), cafe)
-  expect chain.continuations(cafe.games).is_empty()
+  expect chain.continuations(cafe).is_empty()
 }
 
 test "a swap that would lose a game gains nothing, even if that game is unticked" {
@@ -95,7 +95,7 @@ test "a large stick replaces a smaller one, while a stick that's smaller still f
 
   basket: List<Part> =
     each([:stick(:ddr4_4), :stick(:ddr4_16)], [:stick(:ddr4_16), :stick(:ddr4_4)])
-  both = Chain(cafe, basket).continuations(cafe.games).filter(chain => chain.can_stop())
+  both = Chain(cafe, basket).continuations(cafe).filter(chain => chain.can_stop())
   expect both.map(chain => chain.loose.map(it => it.part)) == [[:stick(:ddr4_8)]]
 }
 
@@ -119,17 +119,29 @@ fn follow(chain: Chain, cafe: Cafe, edit reach: Reach) {
     record(edit reach, chain.builds.map(it => Build { ..it }), chain.plan.price(), chain.seats)
   }
 
-  for next in chain.continuations(cafe.games) { follow(next, cafe, edit reach) }
+  for next in chain.continuations(cafe) { follow(next, cafe, edit reach) }
 }
 
 // This notices a swap that's wrongly allowed or ruled out, even if no best chain has it.
-test "every basket leads to just the rooms that the model says, and as cheaply" {
-  set_time_limit(120s)
-  cafe = varied_cafe(each(0..300), 4)
+fn compare_with_model(cafe: Cafe, may_exchange: Bool) {
   for basket in model.baskets() {
     var found = Reach(), expected = Reach()
-    follow(Chain(cafe, basket), cafe, edit found)
-    for it in model.endings(cafe, basket) { record(edit expected, it.builds, it.price, it.seats) }
+    follow(Chain(cafe, basket, may_exchange_supplies: may_exchange), cafe, edit found)
+    for it in model.endings(cafe, basket, may_exchange: may_exchange) {
+      record(edit expected, it.builds, it.price, it.seats)
+    }
+
     expect (basket, found) == (basket, expected)
   }
+}
+
+test "every basket leads to just the rooms that the model says, and as cheaply" {
+  set_time_limit(120s)
+  compare_with_model(varied_cafe(each(0..300), 4), false)
+}
+
+test "with supplies exchanged, every basket leads to the model's rooms as cheaply" {
+  set_time_limit(120s)
+  seed = each(0..150)
+  compare_with_model(each(varied_cafe(seed, 4), random_cafe(seed, 4)), true)
 }

@@ -67,6 +67,17 @@ pub fn room_with_two_trades() -> Cafe {
   )
 }
 
+// The spare card does most in PC 2, which would then need the supply that PC 1 has.
+pub fn room_short_of_one_supply() -> Cafe {
+  room_of(
+    [
+      build_of(:narra_mini, :mid, :kalabaw_duo, [:ddr3_2, :ddr3_2], none, :lakas_350),
+      build_of(:molave_d3, :mid, :tamaraw_2, [:ddr3_4, :ddr3_4], none, :lakas_250),
+    ],
+    [:card(:habagat_45)],
+  )
+}
+
 // Generated builds seldom work, so this draws them until it has enough that do.
 pub fn random_cafe(seed: Int, machines: Int) -> Cafe {
   var rng = random.new(seed), builds = List<Build>()

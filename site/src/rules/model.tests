@@ -5,7 +5,8 @@ import ./cafe { Cafe }
 import ./game { Game }
 import ./parts { Part, Stick, Supply, catalog }
 
-// How the room stands between two swaps.
+// How the room stands between two swaps. `exchanged` has each seat that has got a supply in an
+// exchange, with that supply, which has to be enough for it when the chain ends.
 data Position {
   builds: List<Build>,
   basket: List<Part>,
@@ -13,6 +14,9 @@ data Position {
   spare_supplies: List<Supply>,
   bought_supplies: List<Supply>,
   price: Int,
+  may_exchange: Bool,
+  buyers: List<Size> = [],
+  exchanged: List<(Size, Supply)> = [],
 }
 
 pub data Ending { builds: List<Build>, price: Int, seats: Int, is_wasteful: Bool }
@@ -21,10 +25,10 @@ pub data Ending { builds: List<Build>, price: Int, seats: Int, is_wasteful: Bool
 pub data Listing { basket: List<Part>, bought: List<Part>, price: Int, seats: Int }
 
 // Returns what the ranking should list. Of several pairs that tie, it has just one.
-pub fn listings(cafe: Cafe) -> List<Listing> {
+pub fn listings(cafe: Cafe, may_exchange: Bool = false) -> List<Listing> {
   var alone = List<Listing>(), pairs = List<Listing>()
   for basket in baskets() {
-    (bought, ends) = (to_buy(cafe, basket), endings(cafe, basket))
+    (bought, ends) = (to_buy(cafe, basket), endings(cafe, basket, may_exchange: may_exchange))
     var most = 0
     for end in ends.sorted_by(end => (end.price, -end.seats)) {
       if end.seats <= most or end.is_wasteful { continue }
@@ -49,8 +53,8 @@ pub fn listings(cafe: Cafe) -> List<Listing> {
 }
 
 // The most that these spares, or some of them, could gain with nothing bought.
-pub fn free_seats(cafe: Cafe, spares: [Part]) -> Int {
-  ends = subsets(spares).flat_map(some_spares => endings(cafe, some_spares))
+pub fn free_seats(cafe: Cafe, spares: [Part], may_exchange: Bool = false) -> Int {
+  ends = subsets(spares).flat_map(some_spares => endings(cafe, some_spares, may_exchange: may_exchange))
   ends.filter(end => end.price == 0).map(end => end.seats).max() else 0
 }
 
@@ -124,7 +128,7 @@ fn parts_in(build: Build) -> List<Part> {
 }
 
 // Returns every way in which a chain that starts with these parts can end.
-pub fn endings(cafe: Cafe, basket: [Part]) -> List<Ending> {
+pub fn endings(cafe: Cafe, basket: [Part], may_exchange: Bool = false) -> List<Ending> {
   start = Position {
     builds: cafe.machines.map(machine => machine.build),
     basket,
@@ -132,11 +136,13 @@ pub fn endings(cafe: Cafe, basket: [Part]) -> List<Ending> {
     spare_supplies: cafe.shelf.filter_map(part => if part is :supply(it) { it } else { none }),
     bought_supplies: [],
     price: to_buy(cafe, basket).sum(price_of),
+    may_exchange,
   }
 
   var seen = Set<Position>(), waiting: List<Position> = [start], found = List<Ending>()
   while waiting.pop() is some(position) {
-    if position.basket.is_empty() {
+    are_safe = position.exchanged.all(((seat, supply)) => is_enough(supply, position.builds[seat]))
+    if position.basket.is_empty() and are_safe {
       var seats = 0
       for seat, build in position.builds { seats += gain(start.builds[seat], build, cafe.games) }
       found.push(Ending {
@@ -160,7 +166,11 @@ pub fn endings(cafe: Cafe, basket: [Part]) -> List<Ending> {
 fn wastes_a_supply(start: Position, end: Position) -> Bool {
   for seat, build in end.builds {
     had = start.builds[seat].supply
-    if build.supply == had { continue }
+    if end.may_exchange and end.buyers.has(seat) {
+      if end.builds.any(it => is_enough(it.supply, build) and is_enough(had, it)) { return true }
+    }
+
+    if build.supply == had or end.exchanged.any(it => it.0 == seat) { continue }
     if is_enough(had, build) { return true }
     if not end.bought_supplies.has(build.supply) { continue }
     if build.supply != cheapest_supply(build) { return true }
@@ -230,19 +240,30 @@ fn after_one_swap(position: Position, games: [Game]) -> List<Position> {
   found
 }
 
-// An overloaded machine may have any spare supply that will do, or else the cheapest new one.
+// An overloaded machine may have any spare supply that will do. If there's none, it may have the
+// cheapest new one, or exchange its own for any other machine's that will do.
 fn powered(position: Position, seat: Size) -> List<Position> {
   build = position.builds[seat]
   if is_enough(build.supply, build) { return [position] }
   var paid = position, choices = position.spare_supplies.filter(spare => is_enough(spare, build))
+  var exchanges = List<Position>()
   if choices.is_empty() {
+    for giver, other in position.builds {
+      if not position.may_exchange or not is_enough(other.supply, build) { continue }
+      var next = position
+      (next.builds[seat].supply, next.builds[giver].supply) = (other.supply, build.supply)
+      next.exchanged.extend([(seat, other.supply), (giver, build.supply)])
+      exchanges.push(next)
+    }
+
     cheapest = cheapest_supply(build)
+    paid.buyers.push(seat)
     paid.bought_supplies.push(cheapest)
     paid.price += cheapest.price
     choices.push(cheapest)
   }
 
-  choices.map(supply => {
+  exchanges + choices.map(supply => {
     var next = paid
     next.builds[seat].supply = supply
     next.spare_supplies = without(paid.spare_supplies, [supply]) + [build.supply]

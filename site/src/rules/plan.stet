@@ -18,7 +18,12 @@ pub data Swap {
   is_with_next: Bool = false,
 }
 
-pub data Plan { trades: List<Trade> = [], purchases: List<Part>, swaps: List<Swap> }
+pub data Plan {
+  trades: List<Trade> = [],
+  purchases: List<Part>,
+  swaps: List<Swap>,
+  may_exchange_supplies: Bool = false,
+}
 
 pub fn Plan.price(self) -> Int { @purchases.sum(part => part.price()) }
 
@@ -41,7 +46,7 @@ pub spec fn keeps_the_rules(plan: Plan, before: Cafe, traded: Cafe, after: Cafe)
     and only_moves_parts(before, plan.purchases, after)
     and keeps_every_game(before, after)
     and keeps_every_game(traded, after)
-    and wastes_no_supply(traded, plan.purchases, after)
+    and wastes_no_supply(traded, plan, after)
 }
 
 spec fn only_moves_parts(before: Cafe, purchases: [Part], after: Cafe) -> Bool {
@@ -124,7 +129,7 @@ pub fn Plan.carry_out(self, before: Cafe) -> Outcome? {
 
   traded = try make_trades(@trades, before)
   (after, steps) = try @make_swaps(traded)
-  if loses_a_game(traded, after) or wastes_a_supply(traded, @purchases, after) { return none }
+  if loses_a_game(traded, after) or wastes_a_supply(traded, self, after) { return none }
   Outcome { traded, after, steps }
 }
 

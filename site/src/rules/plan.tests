@@ -62,6 +62,35 @@ test "a spare supply isn't hidden in another machine, so that one like it can be
   expect Plan { purchases: [card, supply], swaps }.carry_out(cafe) is none
 }
 
+// The ladder, with a supply in PC 3 that's far larger than it needs.
+fn passes_with_giver(plan: Plan) -> Bool {
+  var cafe = ladder()
+  giver = copy cafe.machines[2]
+  expect cafe.save_machine(giver.id, giver.name, Build { ..giver.build, supply: :lakas_450 })
+  plan.carry_out(cafe) is not none
+}
+
+test "a machine only gives up its supply if that's allowed, and to one that needs it" {
+  gives = Swap { seat: 2, parts: [:supply(:lakas_250)] }
+  plan = Plan {
+    purchases: [card],
+    swaps: [Swap { seat: 0, parts: [card, supply], is_with_next: true }, gives],
+    may_exchange_supplies: true,
+  }
+
+  expect passes_with_giver(plan)
+  expect not passes_with_giver(Plan { ..plan, may_exchange_supplies: false })
+  needless: List<Swap> = [Swap { seat: 0, parts: [supply], is_with_next: true }, gives]
+  expect not passes_with_giver(Plan { ..plan, purchases: [], swaps: needless })
+}
+
+test "a supply isn't bought if an exchange is allowed, and would do" {
+  plan = Plan { purchases: [card, supply], swaps: [Swap { seat: 0, parts: [card, supply] }] }
+  expect passes_with_giver(plan)
+  expect not passes_with_giver(Plan { ..plan, may_exchange_supplies: true })
+  expect Plan { ..plan, may_exchange_supplies: true }.carry_out(ladder()) is not none
+}
+
 test "a card can't go in a case that's too short, or a seat that isn't there" {
   expect is_refused([card, supply], [Swap { seat: 1, parts: [card, supply] }])
   expect is_refused([card, supply], [Swap { seat: 3, parts: [card, supply] }])

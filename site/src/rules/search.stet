@@ -33,23 +33,28 @@ pub fn find_offers(cafe: Cafe, is_trading: Bool = false) -> List<Offer> {
   }
 
   claim every offer in result {
-    offer.plan.trades == result[0].plan.trades and (is_trading or offer.plan.trades.is_empty())
+    offer.plan.trades == result[0].plan.trades
+      and (is_trading or offer.plan.trades.is_empty())
+      and offer.plan.may_exchange_supplies == is_trading
   }
 
   trades: List<Trade> = if is_trading { find_trades(cafe) } else { [] }
   traded = make_trades(trades, cafe) else panic("a trade breaks a rule")
   var promise = Promise()
-  var chains = find_chains(traded, edit promise).map(chain => chain.plan)
+  var chains = find_chains(traded, is_trading, edit promise).map(chain => chain.plan)
   if not trades.is_empty() { chains.insert(0, Plan { purchases: [], swaps: [] }) }
   chains.map(chain => {
     spares_give = if chain.purchases.is_empty() {
       0
     } else {
-      most_for_free(traded, spares_in(chain, traded), promise)
+      most_for_free(traded, spares_in(chain, traded), is_trading, promise)
     }
 
-    appraise(Plan { ..chain, trades: copy trades }, cafe, spares_give)
-      else panic("a chain wasn't checked")
+    appraise(
+      Plan { ..chain, trades: copy trades, may_exchange_supplies: is_trading },
+      cafe,
+      spares_give,
+    ) else panic("a chain wasn't checked")
   })
 }
 
@@ -61,17 +66,23 @@ fn spares_in(plan: Plan, cafe: Cafe) -> List<Part> {
 
 // The most seats that these spares, or just one of them, can gain with nothing bought. A chain
 // counts even if it wouldn't be offered, as when a spare only frees the twin of another spare.
-fn most_for_free(cafe: Cafe, spares: [Part], promise: Promise) -> Int {
-  var most = 0, beam: List<Chain> = [Chain(cafe, spares)]
+fn most_for_free(cafe: Cafe, spares: [Part], is_trading: Bool, promise: Promise) -> Int {
+  var most = 0, beam: List<Chain> = [Chain(cafe, spares, may_exchange_supplies: is_trading)]
   if spares is [first, second] {
-    most = max(most_for_free(cafe, [first], promise), most_for_free(cafe, [second], promise))
+    most = max(
+      most_for_free(cafe, [first], is_trading, promise),
+      most_for_free(cafe, [second], is_trading, promise),
+    )
   }
 
   while not beam.is_empty() {
-    longer = beam
-      .flat_map(chain => chain.continuations(cafe.games))
-      .filter(chain => chain.plan.purchases.is_empty())
-    for chain in longer { most = max(most, chain.seats) }
+    var longer = beam.flat_map(chain => chain.continuations(cafe))
+    for chain in longer {
+      if chain.plan.purchases.is_empty() { most = max(most, chain.seats) }
+    }
+
+    // A chain that has to buy a supply only becomes free again if a later swap allows an exchange.
+    if not is_trading { longer.retain(chain => chain.plan.purchases.is_empty()) }
     beam = most_promising(longer, promise, beam_limits(spares))
   }
 
@@ -82,16 +93,16 @@ fn most_for_free(cafe: Cafe, spares: [Part], promise: Promise) -> Int {
 // displaced, its promise is known.
 const starters = catalog.filter(part => part is not :supply(_)).sorted_by(part => part.strength())
 
-fn find_chains(cafe: Cafe, edit promise: Promise) -> List<Chain> {
+fn find_chains(cafe: Cafe, is_trading: Bool, edit promise: Promise) -> List<Chain> {
   var alone = Map<Part, List<Chain>>(), pairs = List<Chain>()
   for part in starters {
-    alone[part] = best_chains(cafe, [part], promise)
+    alone[part] = best_chains(cafe, [part], is_trading, promise)
     promise[part] = alone[part].last()?.seats else 0
   }
 
   for at, first in starters {
     for second in starters[at..] {
-      var together = best_chains(cafe, [first, second], promise)
+      var together = best_chains(cafe, [first, second], is_trading, promise)
 
       // A purchase is only paired with a spare if the two gain more together than apart.
       if cafe.shelf.has(first) or cafe.shelf.has(second) {
@@ -133,11 +144,12 @@ fn is_better(chain: Chain, other: Chain) -> Bool {
 }
 
 // One basket can have several best chains, since buying a supply may let it go further.
-fn best_chains(cafe: Cafe, basket: [Part], promise: Promise) -> List<Chain> {
+fn best_chains(cafe: Cafe, basket: [Part], is_trading: Bool, promise: Promise) -> List<Chain> {
   limits = beam_limits(basket)
-  var beam: List<Chain> = [Chain(cafe, basket)], best = List<Chain>()
+  var beam: List<Chain> = [Chain(cafe, basket, may_exchange_supplies: is_trading)]
+  var best = List<Chain>()
   while not beam.is_empty() {
-    longer = beam.flat_map(chain => chain.continuations(cafe.games))
+    longer = beam.flat_map(chain => chain.continuations(cafe))
     rivals = longer.filter(chain => chain.can_stop() and not best.any(it => is_better(it, chain)))
     best = unbeaten(best + rivals, cafe)
     beam = most_promising(longer, promise, limits)

@@ -144,7 +144,7 @@ test "a supply isn't bought only for its twin to end up on the shelf" {
 
   expect not summaries(cafe)
     .has("Bagyo 65 Eco + Agila 800X + Lakas 450 W + Lakas 550 W: 3 for 18600")
-  kept = best_chains(cafe, [:card(:bagyo_65), :processor(:agila_800x)], Promise())
+  kept = best_chains(cafe, [:card(:bagyo_65), :processor(:agila_800x)], false, Promise())
   expect kept.last()?.seats == 2
   expect differences_from_model(cafe) == []
 }
@@ -199,7 +199,7 @@ test "no offer has a part that it would gain as many seats without" {
   set_time_limit(120s)
   seed = each(0..200)
   cafe = each(varied_cafe(seed, 2 + seed % 11), underpowered_cafe(seed, 2 + seed % 5))
-  for offer in find_offers(cafe) {
+  for offer in find_offers(cafe, is_trading: each(false, true)) {
     shorter = shorter_plans(offer.plan).filter_map(plan => appraise(plan, cafe, 0))
     expect (summary(offer), shorter.count(it => it.seats >= offer.seats)) == (summary(offer), 0)
     shelf = offer.plan.carry_out(cafe)?.after.shelf else panic("the plan was refused")
@@ -207,12 +207,18 @@ test "no offer has a part that it would gain as many seats without" {
   }
 }
 
+fn after_trades(cafe: Cafe) -> Cafe {
+  make_trades(find_trades(cafe), cafe) else panic("the trades were refused")
+}
+
 // Each part's own best chains have to be there, whatever other offers do for the same money.
-fn differences_from_model(cafe: Cafe) -> List<Text> {
-  var offers = find_offers(cafe), differences = List<Text>()
-  for listing in model.listings(cafe) {
+fn differences_from_model(cafe: Cafe, is_trading: Bool = false) -> List<Text> {
+  var offers = find_offers(cafe, is_trading: is_trading), differences = List<Text>()
+  offers.retain(offer => offer.plan.has_chain())
+  room = if is_trading { after_trades(cafe) } else { cafe }
+  for listing in model.listings(room, may_exchange: is_trading) {
     at = offers.find_where(
-      offer => (offer.price, offer.seats) == (listing.price, listing.seats)
+      offer => (offer.price, offer.seats - offer.trade_seats) == (listing.price, listing.seats)
         and offer.plan.main_purchases().size == listing.bought.size
         and (listing.basket.size == 2 or offer.plan.swaps[0].parts[0] == listing.basket[0])
     )
@@ -249,22 +255,41 @@ test "where power is short, the offers are the best that any chain can do" {
   expect differences_from_model(underpowered_cafe(seed, 2 + seed % 5)) == []
 }
 
-// The seats that the owner couldn't have had from the same spares without paying.
-fn seats_bought(offer: Offer, cafe: Cafe) -> Int {
-  trips = tell(offer.plan, cafe)?.trips else panic("the plan was refused")
-  from_shelf = trips.filter(trip => trip.from == :shelf).map(trip => trip.part)
-  max(0, offer.seats - model.free_seats(cafe, from_shelf.filter(part => part is not :supply(_))))
+test "after the trades, the offers are the best that any chain can do" {
+  set_time_limit(120s)
+  seed = each(0..100)
+  cafe = each(varied_cafe(seed, 2 + seed % 9), random_cafe(seed, 2 + seed % 7))
+  expect differences_from_model(cafe, is_trading: true) == []
+}
+
+// The seats that the owner couldn't have had from the trades and the same spares without paying.
+fn seats_bought(offer: Offer, cafe: Cafe, is_trading: Bool) -> Int {
+  story = tell(offer.plan, cafe) else panic("the plan was refused")
+  from_shelf = story.trips.filter(trip => trip.from == :shelf).map(trip => trip.part)
+  spares = from_shelf.filter(part => part is not :supply(_))
+  room = if is_trading { after_trades(cafe) } else { cafe }
+  for_nothing = room.game_seats() + model.free_seats(room, spares, may_exchange: is_trading)
+  max(0, story.after.game_seats() - for_nothing)
 }
 
 test "no purchase is ranked or priced by seats that its spares would give for nothing" {
   set_time_limit(120s)
   seed = each(0..300)
-  cafe = well_stocked_cafe(seed, 2 + seed % 11)
-  offers = ranked(find_offers(cafe))
+  check_ranking(well_stocked_cafe(seed, 2 + seed % 11), false)
+}
+
+test "no purchase is ranked or priced by seats that trades, and then its spares, would give" {
+  set_time_limit(120s)
+  seed = each(0..200)
+  check_ranking(well_stocked_cafe(seed, 2 + seed % 11), true)
+}
+
+fn check_ranking(cafe: Cafe, is_trading: Bool) {
+  offers = ranked(find_offers(cafe, is_trading: is_trading))
   purchases = offers[offers.count(offer => offer.price == 0)..]
   expect purchases.all(offer => offer.price > 0)
 
-  bought = purchases.map(offer => seats_bought(offer, cafe))
+  bought = purchases.map(offer => seats_bought(offer, cafe, is_trading))
   order = List.filled_by(purchases.size, at => {
     (F64(bought[at]) / F64(purchases[at].price), purchases[at].seats)
   })
@@ -352,8 +377,13 @@ fn trading_summaries(cafe: Cafe) -> List<Text> {
 
 test "the trades are a free plan, and every other plan begins with them" {
   cafe = sample.cafe()
-  expect trading_summaries(cafe)[..2]
-    == [": 3 for 0, 3 traded, 0 free", "Amihan 15: 4 for 1200, 3 traded, 3 free"]
+  expect trading_summaries(cafe)[..4] == [
+    ": 3 for 0, 3 traded, 0 free",
+    "Amihan 15: 4 for 1200, 3 traded, 3 free",
+    "Habagat 45: 6 for 3700, 3 traded, 3 free",
+    "Kalabaw Quad + Habagat 45: 7 for 5000, 3 traded, 3 free",
+  ]
+  expect differences_from_model(cafe, is_trading: true) == []
   expect find_offers(cafe).any(offer => offer.plan.purchases.has(:processor(:agila_400g)))
   for offer in find_offers(cafe, is_trading: true) {
     expect offer.plan.trades == find_trades(cafe)

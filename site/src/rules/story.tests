@@ -89,8 +89,8 @@ fn pile_in(build: Build) -> List<Text> {
   pile.sorted()
 }
 
-fn pick_up(edit pile: List<Text>, trip: Trip) {
-  pile.remove(pile.find(trip.part.label()) else panic("the part isn't there"))
+fn pick_up(edit pile: List<Text>, part: Part) {
+  pile.remove(pile.find(part.label()) else panic("the part isn't there"))
 }
 
 fn carry_in_turn(offer: Offer, cafe: Cafe) {
@@ -98,10 +98,25 @@ fn carry_in_turn(offer: Offer, cafe: Cafe) {
   var carried = piles(cafe), bag = offer.plan.purchases.map(part => part.label())
   var taken_out = List.filled(story.steps.size, List<Text>())
   shelf = cafe.machines.size
+  var seats = 0
+  for trade in story.trades {
+    for side in trade.sides() {
+      for part in side.gives { pick_up(edit carried[side.seat], part) }
+    }
+
+    for (side, other) in [(trade.first, trade.second), (trade.second, trade.first)] {
+      carried[side.seat].append(other.gives.map(part => part.label()))
+      expect carried[side.seat].sorted() == pile_in(side.build)
+    }
+
+    seats += trade.seats_gained(cafe.games) else panic("a game was lost")
+  }
+
+  expect seats == offer.trade_seats
   for job in story.jobs() {
     for at in job {
       for trip in story.departures(:step(at)) {
-        pick_up(edit carried[story.steps[at].seat], trip)
+        pick_up(edit carried[story.steps[at].seat], trip.part)
         taken_out[at].push(trip.part.label())
       }
     }
@@ -110,9 +125,9 @@ fn carry_in_turn(offer: Offer, cafe: Cafe) {
       step = story.steps[at]
       for trip in story.arrivals(:step(at)) {
         match trip.from {
-          :shop => pick_up(edit bag, trip)
-          :shelf => pick_up(edit carried[shelf], trip)
-          :step(other) => pick_up(edit taken_out[other], trip)
+          :shop => pick_up(edit bag, trip.part)
+          :shelf => pick_up(edit carried[shelf], trip.part)
+          :step(other) => pick_up(edit taken_out[other], trip.part)
         }
 
         carried[step.seat].push(trip.part.label())
@@ -128,7 +143,8 @@ fn carry_in_turn(offer: Offer, cafe: Cafe) {
   expect carried.map(pile => pile.sorted()) == piles(story.after)
   expect bag.is_empty()
   expect story.departures(:shop).sum(trip => trip.part.price()) == offer.price
-  expect story.steps.sum(step => story.new_games(step).count(game => game.is_wanted)) == offer.seats
+  expect story.steps.sum(step => story.new_games(step).count(game => game.is_wanted))
+    == offer.seats - seats
 }
 
 test "someone who does each step in its turn ends up with the cafe that was checked" {
@@ -136,6 +152,6 @@ test "someone who does each step in its turn ends up with the cafe that was chec
   var cafe = random_cafe(seed, 6)
   cafe.shelve([catalog[seed % catalog.size], :supply(:lakas_350)])
   for room in [cafe, varied_cafe(seed, 8)] {
-    for offer in find_offers(room) { carry_in_turn(offer, room) }
+    for offer in find_offers(room, is_trading: each(false, true)) { carry_in_turn(offer, room) }
   }
 }
