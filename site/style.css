@@ -7,6 +7,7 @@
   --font-size: 15px;
   --ranking-width: 24rem;
   --night: #171533;
+  --trade: #ffa877;
 }
 
 main.flow { --gap: 1.25rem; max-width: 84rem }

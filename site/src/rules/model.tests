@@ -54,7 +54,8 @@ pub fn listings(cafe: Cafe, may_exchange: Bool = false) -> List<Listing> {
 
 // The most that these spares, or some of them, could gain with nothing bought.
 pub fn free_seats(cafe: Cafe, spares: [Part], may_exchange: Bool = false) -> Int {
-  ends = subsets(spares).flat_map(some_spares => endings(cafe, some_spares, may_exchange: may_exchange))
+  ends =
+    subsets(spares).flat_map(some_spares => endings(cafe, some_spares, may_exchange: may_exchange))
   ends.filter(end => end.price == 0).map(end => end.seats).max() else 0
 }
 

@@ -1,5 +1,6 @@
 // A plan as it's told to the person with the screwdriver: where each part comes from, where the one
 // that it displaces ends up, and what each machine gains.
+import ./build { Build }
 import ./cafe { Cafe }
 import ./game { Game, can_play }
 import ./parts { Part }
@@ -160,14 +161,19 @@ pub fn Story.jobs(self) -> List<List<Size>> {
   jobs
 }
 
-pub fn Story.new_games(self, step: Step) -> List<Game> {
+// Returns the seats of the machines that are opened, in the room's order.
+pub fn Story.opened_seats(self) -> List<Size> {
+  opened =
+    @trades.flat_map(trade => trade.sides()).map(side => side.seat) + @steps.map(step => step.seat)
+  List.filled_by(@before.machines.size, seat => Size(seat)).filter(seat => opened.has(seat))
+}
+
+pub fn Story.new_games(self, opened: Build, build: Build) -> List<Game> {
   claim result == @before.games.filter(
-    game => can_play(step.build, game.needs) and not can_play(step.opened, game.needs)
+    game => can_play(build, game.needs) and not can_play(opened, game.needs)
   )
 
-  @before.games.filter(
-    game => game.needs.are_met_by(step.build) and not game.needs.are_met_by(step.opened)
-  )
+  @before.games.filter(game => game.needs.are_met_by(build) and not game.needs.are_met_by(opened))
 }
 
 pub fn Story.arrivals(self, place: Place) -> List<Trip> {

@@ -28,8 +28,9 @@ test "each part's trip is told, from the shop or the shelf to where it stays" {
     "Lakas 450 W: the shelf > PC 1",
     "Amihan 15: PC 2 > the shelf",
   ]
-  expect story.steps.map(step => story.new_games(step).map(it => it.name).join(", "))
-    == ["Heavy", "Medium"]
+  expect story.steps.map(
+    step => story.new_games(step.opened, step.build).map(it => it.name).join(", ")
+  ) == ["Heavy", "Medium"]
   expect story.routes() == ["PC 1 → PC 2"]
   expect tell(plan, ladder()) is none
 }
@@ -143,8 +144,9 @@ fn carry_in_turn(offer: Offer, cafe: Cafe) {
   expect carried.map(pile => pile.sorted()) == piles(story.after)
   expect bag.is_empty()
   expect story.departures(:shop).sum(trip => trip.part.price()) == offer.price
-  expect story.steps.sum(step => story.new_games(step).count(game => game.is_wanted))
-    == offer.seats - seats
+  expect story.steps.sum(
+    step => story.new_games(step.opened, step.build).count(game => game.is_wanted)
+  ) == offer.seats - seats
 }
 
 test "someone who does each step in its turn ends up with the cafe that was checked" {

@@ -6,6 +6,7 @@ import ../rules/story { Story }
 import ../shopping
 import ../store
 import ./common { pesos }
+import ./jobs { Job, chain_jobs, chain_title, trade_jobs, trades_note, trades_title }
 
 pub view PlanButtons(offer: Offer, story: Story) {
   live is_outdated = story.before != store.cafe
@@ -59,18 +60,27 @@ action copy_to_clipboard(text: Text) {
 fn as_message(offer: Offer, story: Story) -> Text {
   var lines = offer.plan.purchases.map(part => "Buy {part.label()}: {pesos(part.price())}")
   lines.push("Total: {pesos(offer.price)}")
-  for at, step in story.steps {
-    lines.push("\n{at + 1}. Open {story.name_of(:step(at))}")
-    for trip in story.departures(:step(at)) {
-      lines.push("Take out {trip.part.label()} for {story.name_of(trip.to)}")
-    }
-
-    for trip in story.arrivals(:step(at)) {
-      lines.push("Put in {trip.part.label()} from {story.name_of(trip.from)}")
-    }
-
-    for game in story.new_games(step) { lines.push("Now runs {game.name}") }
+  if not story.trades.is_empty() {
+    lines.push("\n{trades_title}. {trades_note}")
+    lines.append(trade_jobs(story).flat_map(job => lines_for(job)))
+    if not story.steps.is_empty() { lines.push("\n{chain_title}.") }
   }
 
+  lines.append(chain_jobs(story).flat_map(job => lines_for(job)))
   lines.join("\n")
+}
+
+fn lines_for(job: Job) -> List<Text> {
+  var lines: List<Text> = ["\n{job.number}. {job.title}"]
+  for move in job.moves { lines.push("{move.verb} {move.part.label()} {move.place}") }
+  if job.computers is [only] {
+    return lines + only.new_games.map(game => "Now runs {game.name}")
+  }
+
+  for computer in job.computers {
+    lines.push(computer.summary())
+    for game in computer.new_games { lines.push("{computer.name} now runs {game.name}") }
+  }
+
+  lines
 }

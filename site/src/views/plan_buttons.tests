@@ -1,6 +1,10 @@
 import json
 import test_tabs { css, wait }
 import ../rules/fixtures { cafe_of, ladder, needs }
+import ../rules/offer { best_for }
+import ../rules/sample
+import ../rules/search { find_offers }
+import ../rules/story { tell }
 import ./opening { choose_rank, open_with }
 
 with test_tabs
@@ -61,6 +65,59 @@ test "a plan is copied in full" {
     2. Open PC 3
     Put in Amihan 15 from PC 2
     Now runs Light
+    """
+}
+
+test "a message has the trades, and then the chain, with its exchange of supplies" {
+  offers = find_offers(sample.cafe(), is_trading: true)
+  offer = best_for(:card(:habagat_45), offers) else panic("it isn't offered")
+  story = tell(offer.plan, sample.cafe()) else panic("the plan was refused")
+  expect as_message(offer, story) == """
+    Buy Habagat 45: ₱3,700
+    Total: ₱3,700
+
+    First, the trades. Nothing is bought for these, and you can stop after any of them.
+
+    1. Trade between PC 3 and PC 6
+    Take out Agila 200G from PC 3, for PC 6
+    Take out Agila 400G from PC 6, for PC 3
+    Put in Agila 400G from PC 6, into PC 3
+    Put in Agila 200G from PC 3, into PC 6
+    PC 3 will draw 241 W of a safe 280 W
+    PC 3 now runs Aswang Nights
+    PC 3 now runs Island Drop
+    PC 6 will draw 98 W of a safe 200 W, with no new game
+
+    2. Trade between PC 5 and PC 8
+    Take out Kalabaw Quad from PC 5, for PC 8
+    Take out Kalabaw Duo from PC 8, for PC 5
+    Put in Kalabaw Duo from PC 8, into PC 5
+    Put in Kalabaw Quad from PC 5, into PC 8
+    PC 5 will draw 131 W of a safe 280 W, with no new game
+    PC 8 will draw 166 W of a safe 200 W
+    PC 8 now runs Tikbalang Tactics
+
+    Then, the chain.
+
+    3. Open PC 2 and PC 5
+    Take out Habagat 40 Mini from PC 2, for PC 4
+    Take out Lakas 250 W from PC 2, for PC 5
+    Take out Lakas 350 W from PC 5, for PC 2
+    Put in Habagat 45 from the shop, into PC 2
+    Put in Lakas 350 W from PC 5, into PC 2
+    Put in Lakas 250 W from PC 2, into PC 5
+    PC 2 will draw 241 W of a safe 280 W
+    PC 2 now runs Island Drop
+    PC 5 will draw 131 W of a safe 200 W, with no new game
+
+    4. Open PC 4
+    Take out Amihan 30 Slim for PC 7
+    Put in Habagat 40 Mini from PC 2
+    Now runs Aswang Nights
+
+    5. Open PC 7
+    Put in Amihan 30 Slim from PC 4
+    Now runs Barangay Ballers
     """
 }
 

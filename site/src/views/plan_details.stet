@@ -8,15 +8,11 @@ import ./swap_list { SwapList }
 import ./wording { free_seats_note }
 
 pub view PlanDetails(offer: Offer, story: Story) {
-  live computers = Set.of(story.steps.map(step => step.seat)).size
-
   <article class="plan" aria-label="The chosen plan">
     <header>
       <hgroup>
         <h2>{headline(offer)}</h2>
-        <p>
-          "{story.steps.size.with_noun("swap", "swaps")} in {@computers.with_noun("computer", "computers")}. No seat loses a game."
-        </p>
+        <p>"{extent(story)}. No seat loses a game."</p>
         if free_seats_note(offer) is some(note) { <p class="free-seats">{note}</p> }
       </hgroup>
       <PlanButtons offer={offer} story={story}/>
@@ -35,6 +31,14 @@ pub view PlanDetails(offer: Offer, story: Story) {
 fn headline(offer: Offer) -> Text {
   price = if offer.price == 0 { "free" } else { pesos(offer.price) }
   "{offer.seats.with_noun("more seat", "more seats")} for {price}"
+}
+
+fn extent(story: Story) -> Text {
+  (trades, swaps) = (story.trades.size, story.jobs().size)
+  var work = List<Text>()
+  if trades > 0 { work.push(trades.with_noun("trade", "trades")) }
+  if swaps > 0 { work.push(swaps.with_noun("swap", "swaps")) }
+  "{work.join(" and ")} in {story.opened_seats().size.with_noun("computer", "computers")}"
 }
 
 view Receipt(offer: Offer) {

@@ -1,46 +1,65 @@
-import ../rules/build { safe_watts }
-import ../rules/story { Story, Trip }
+import ../rules/game { Game }
+import ../rules/story { Story }
 import ./common { GameName, PartName }
+import ./jobs { Job, chain_jobs, chain_title, trade_jobs, trades_note, trades_title }
 
 pub view SwapList(story: Story) {
-  <ol class="swaps">
-    for at, step in story.steps key at {
-      new_games = story.new_games(step)
-      <li class="swap">
-        <div class="heading">
-          <h4>"Open {story.name_of(:step(at))}"</h4>
-          <small class="load">
-            "Will draw {step.build.watts()} W of a safe {safe_watts(step.build.supply)} W"
-          </small>
-        </div>
-        for i, trip in story.departures(:step(at)) key i {
-          <Move verb="Take out" trip={trip} place="for {story.name_of(trip.to)}"/>
-        }
-        for i, trip in story.arrivals(:step(at)) key i {
-          <Move verb="Put in" trip={trip} place="from {story.name_of(trip.from)}"/>
-        }
-        if new_games.is_empty() {
-          <p class="outcome muted">"No new game yet. This makes way for a later swap."</p>
-        } else {
-          <p class="line outcome">
-            <span class="verb success">"Now runs "</span>
-            <span class="games">
-              for game in new_games {
-                <span>
-                  <GameName game={game}/>if not game.is_wanted { <small>" (not counted)"</small> }
-                </span>
-              }
-            </span>
-          </p>
-        }
-      </li>
-    }
-  </ol>
+  if not story.trades.is_empty() {
+    <p class="stage"><strong>"{trades_title}. "</strong>{trades_note}</p>
+    <ol class="swaps trades">
+      for job in trade_jobs(story) { <JobItem job={job}/> }
+    </ol>
+  }
+  if not story.steps.is_empty() {
+    if not story.trades.is_empty() { <p class="stage"><strong>"{chain_title}."</strong></p> }
+    <ol class="swaps" start={story.trades.size + 1}>
+      for job in chain_jobs(story) { <JobItem job={job}/> }
+    </ol>
+  }
 }
 
-view Move(verb: Str, trip: Trip, place: Str) {
-  <p class="line move">
-    <span class="verb muted">"{verb} "</span>
-    <span><PartName part={trip.part}/>" {place}"</span>
-  </p>
+view JobItem(job: Job) {
+  <li class="swap">
+    <span class="step-number" aria-hidden="true">"{job.number}"</span>
+    <div class="heading">
+      <h4>{job.title}</h4>
+      if job.computers is [only] { <small class="load">"Will draw {only.load()}"</small> }
+    </div>
+    for at, move in job.moves key at {
+      <p class="line move">
+        <span class="verb muted">"{move.verb} "</span>
+        <span><PartName part={move.part}/>" {move.place}"</span>
+      </p>
+    }
+    if job.computers is [only] {
+      if only.new_games.is_empty() {
+        <p class="outcome muted">"No new game yet. This makes way for a later swap."</p>
+      } else {
+        <p class="line outcome">
+          <span class="verb success">"Now runs "</span>
+          <NewGames games={only.new_games}/>
+        </p>
+      }
+    } else {
+      for at, computer in job.computers key at {
+        <small class="load">{computer.summary()}</small>
+        if not computer.new_games.is_empty() {
+          <p class="named outcome">
+            <span class="verb success">"{computer.name} now runs "</span>
+            <NewGames games={computer.new_games}/>
+          </p>
+        }
+      }
+    }
+  </li>
+}
+
+view NewGames(games: List<Game>) {
+  <span class="games">
+    for game in games {
+      <span>
+        <GameName game={game}/>if not game.is_wanted { <small>" (not counted)"</small> }
+      </span>
+    }
+  </span>
 }
