@@ -19,6 +19,9 @@ main hgroup p { max-width: none }
 
 h1 { font-size: clamp(1.4rem, 3vw, 1.9rem); font-weight: 800; letter-spacing: -0.02em }
 
+/* This marks what a search is about to replace. The delay keeps a quick one from flickering. */
+.stale { opacity: 0.45; transition: opacity 200ms 300ms }
+
 /* Each kind of part keeps one color, in the lists and on the floor plan. */
 .kind-processor { --kind: light-dark(#c2257a, #ff8cc6) }
 .kind-card { --kind: light-dark(#0873b5, #5fd4ff) }

@@ -126,7 +126,7 @@ pub fn ranked(offers: [Offer]) -> List<Offer> {
 
 pub type Budget = Int where it >= 0, "Enter a budget of 0 or more."
 
-pub data Limits { budget: Budget, max_parts: Int }
+pub data Limits { budget: Budget, max_parts: Int, is_trading: Bool = false }
 pub Limits is Json
 
 pub fn Limits.allow(self, offer: Offer) -> Bool {

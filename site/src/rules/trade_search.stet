@@ -3,7 +3,7 @@ import ./build { Build }
 import ./cafe { Cafe }
 import ./game { Game, seats_gained }
 import ./parts { Stick }
-import ./trade { Side, Trade, try_trade }
+import ./trade { Side, Trade, make_trades, try_trade }
 
 data Candidate { trade: Trade, seats: Int }
 
@@ -41,6 +41,11 @@ pub fn find_trades(cafe: Cafe) -> List<Trade> {
 
     trades.push(best.trade)
   }
+}
+
+pub fn seats_from_trades(cafe: Cafe) -> Int {
+  traded = make_trades(find_trades(cafe), cafe) else panic("a trade breaks a rule")
+  traded.game_seats() - cafe.game_seats()
 }
 
 fn best_between(first: Size, second: Size, builds: [Build], games: [Game]) -> Candidate? {

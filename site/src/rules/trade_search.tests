@@ -3,7 +3,6 @@ import ./fixtures {
 }
 import ./model
 import ./sample { build_of }
-import ./trade { make_trades }
 
 fn told(side: Side) -> Text {
   gives = if side.gives.is_empty() {

@@ -82,7 +82,7 @@ view Catalog() at "/catalog" in Layout {
     <hgroup>
       <h1>"The catalog"</h1>
       <p>
-        "The price per seat includes any power supply that the chain needs. Seats that its spares would give for nothing aren't counted. Open a part to see where it fits. They're all made up."
+        "The price per seat includes any power supply that the chain needs. Seats that {if shopping.is_trading { "the trades or " } else { "" }}its spares would give for nothing aren't counted. Open a part to see where it fits. They're all made up."
       </p>
     </hgroup>
   </header>

@@ -1,6 +1,7 @@
 import test_tabs { BrowserTab, css, wait }
 import ../rules/fixtures { ladder, room_with_useful_spare }
-import ./opening { open_with }
+import ../rules/sample
+import ./opening { open_trading, open_with, trade_box }
 
 with test_tabs
 
@@ -38,6 +39,21 @@ test "a part adds as much before its spare's free plan is done as after" {
   tab.click("Catalog")
   wait(1s)
   expect chain_figures(tab, "Tanda 4 GB DDR3") == ["1 seat", "₱700"]
+}
+
+test "a row leaves out the trades' seats, and its verdicts are for the computers as they stand" {
+  set_time_limit(120s)
+  tab = open_trading(sample.cafe())
+  tab.type("Budget slider", "0")
+  tab.click("Catalog")
+  expect chain_figures(tab, "Habagat 45") == ["3 seats", "₱1,233"]
+  expect chain_figures(tab, "Agila 400G") == ["–", "–"]
+  tab.click("Agila 400G")
+  expect tab.texts(css(".fit .badge"))[2] == "Upgrade"
+  tab.click("Close")
+  tab.click("Habagat 45")
+  tab.click("Raise the budget to ₱3,700 and see its chain")
+  expect tab.is_checked(trade_box) and tab.texts(css(".plan h2")) == ["6 more seats for ₱3,700"]
 }
 
 test "the catalog is filtered to what would upgrade one computer" {

@@ -9,3 +9,6 @@
 .choices { display: grid; grid-template-columns: repeat(auto-fill, minmax(10.75rem, 1fr)); gap: 0.3rem 0.5rem }
 .choice { display: flex; align-items: center; gap: 0.4rem; font-size: 0.875rem; overflow-wrap: anywhere }
 .choice input { margin: 0 }
+.trading { display: flex; flex: 1 1 100%; flex-wrap: wrap; align-items: center; gap: 0.25rem 0.75rem; min-height: 1.6rem }
+.trading .choice { font-weight: 600 }
+.trade-note { padding: 0.1rem 0.7rem; border-radius: 1rem; background: var(--selected); color: inherit }

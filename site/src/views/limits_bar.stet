@@ -41,6 +41,7 @@ pub view LimitsBar() {
       </div>
     </div>
     if not store.cafe.games.is_empty() { <WantedGames/> }
+    <Trading/>
   </div>
 }
 
@@ -51,6 +52,26 @@ view PartsButton(max_parts: Int, label: Str) {
   >
     {label}
   </button>
+}
+
+view Trading() {
+  live seats = shopping.found?.trade_seats else 0
+
+  <div class="trading">
+    <label class="choice">
+      <input
+        type="checkbox"
+        checked={shopping.is_trading}
+        on.change={shopping.set_limits(Limits { ..shopping.limits, is_trading: checked })}
+      />
+      "Trade parts between computers"
+    </label>
+    if not shopping.is_trading and @seats > 0 {
+      <small class="trade-note" class.stale={shopping.is_searching}>
+        "Trades would gain {@seats.with_noun("seat", "seats")}, with nothing bought."
+      </small>
+    }
+  </div>
 }
 
 view WantedGames() {

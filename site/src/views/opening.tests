@@ -10,6 +10,15 @@ pub fn open_with(cafe: Cafe, address: Str = "/") -> BrowserTab {
   tab
 }
 
+pub const trade_box = "Trade parts between computers"
+
+pub fn open_trading(cafe: Cafe) -> BrowserTab {
+  tab = open_with(cafe)
+  tab.click(trade_box)
+  wait(1s)
+  tab
+}
+
 pub fn saved_cafe(tab: BrowserTab) -> Cafe {
   json.try_decode<Cafe>(tab.stored(:unsent, "cafe") else "") else panic("no cafe is saved")
 }

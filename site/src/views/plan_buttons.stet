@@ -9,7 +9,8 @@ import ./common { pesos }
 import ./jobs { Job, chain_jobs, chain_title, trade_jobs, trades_note, trades_title }
 
 pub view PlanButtons(offer: Offer, story: Story) {
-  live is_outdated = story.before != store.cafe
+  live is_outdated =
+    story.before != store.cafe or offer.plan.may_exchange_supplies != shopping.is_trading
 
   <div class="row plan-buttons">
     <button disabled={@is_outdated} on.click={copy_to_clipboard(as_message(offer, story))}>

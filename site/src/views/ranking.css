@@ -35,6 +35,7 @@
 .rank { font-weight: 700; color: var(--muted-foreground) }
 .about, .figures { display: grid; gap: 0.125rem }
 .figures { grid-template-columns: auto auto; column-gap: 0.6rem; justify-items: end; font-variant-numeric: tabular-nums }
+.trades { display: inline-flex; align-items: center; gap: 0.4em; font-weight: 600 }
 .rate { flex: none }
 .gain { color: var(--success) }
 .small-print { display: flex; grid-column: 2 / -1; justify-content: space-between; gap: 0.5rem; font-size: 0.8rem; color: var(--muted-foreground); overflow-wrap: anywhere }

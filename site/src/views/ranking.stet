@@ -1,3 +1,4 @@
+import icons { Icon }
 import ../rules/cafe { Cafe }
 import ../rules/offer { Offer }
 import ../rules/story { Story, tell }
@@ -21,7 +22,7 @@ pub view Ranking(offers: List<Offer>, cafe: Cafe, chosen: Offer, on.choose: Offe
           <span class="about"><Basket offer={offer} story={story}/></span>
           <Figures offer={offer}/>
           <small class="small-print">
-            <span class="route">{story.routes().join(" & ")}</span>
+            <span class="route">{route(story)}</span>
             if offer.price > 0 and offer.price_per_seat() is some(rate) {
               <span class="rate">"{pesos(rate)} a seat"</span>
             }
@@ -41,6 +42,15 @@ pub view Ranking(offers: List<Offer>, cafe: Cafe, chosen: Offer, on.choose: Offe
   </ol>
 }
 
+// Every plan has the same trades, so only the one that has nothing else names their computers.
+fn route(story: Story) -> Text {
+  if not story.steps.is_empty() { return story.routes().join(" & ") }
+  if story.trades.size > 2 { return "Among {story.opened_seats().size} computers" }
+  story.trades
+    .map(trade => trade.sides().map(side => story.before.machines[side.seat].name).join(" ↔ "))
+    .join(", ")
+}
+
 view Figures(offer: Offer) {
   <span class="figures">
     <strong class="gain">"+{offer.seats.with_noun("seat", "seats")}"</strong>
@@ -51,6 +61,11 @@ view Figures(offer: Offer) {
 }
 
 view Basket(offer: Offer, story: Story) {
+  if not offer.plan.has_chain() {
+    <span class="trades">
+      <Icon name={icons.arrow_left_right}/>{story.trades.size.with_noun("trade", "trades")}
+    </span>
+  }
   for at, part in offer.plan.purchases key at { <PartName part={part}/> }
   for at, trip in story.departures(:shelf) key at {
     <span class="spare"><PartName part={trip.part}/><small class="muted">" (spare)"</small></span>

@@ -1,8 +1,9 @@
-import test_tabs { css, wait }
+import test_tabs { BrowserTab, css, wait }
 import ../rules/cafe { Cafe }
 import ../rules/fixtures { varied_cafe }
+import ../rules/sample
 import ../rules/story { piles }
-import ./opening { choose_rank, open_with, saved_cafe }
+import ./opening { choose_rank, open_trading, open_with, saved_cafe }
 
 with test_tabs
 
@@ -13,30 +14,55 @@ fn pick_up<T: Equal>(edit pile: List<T>, item: T) {
   _ = pile.remove(pile.find(item) else panic("the part isn't there"))
 }
 
+fn names_opened_by(line: Str) -> List<Text>? {
+  names = line.strip_prefix("Open ") else try line.strip_prefix("Trade between ")
+  names.split_text(" and ").list().map(name => Text(name))
+}
+
+// A line has to name its machine if more than one is open.
+fn the_one(opened: [Text], named: Str?) -> Text {
+  name = named else opened[0]
+  expect opened.has(name) and (named is none) == (opened.size == 1)
+  name
+}
+
+fn seat_of(name: Str, cafe: Cafe) -> Size {
+  cafe.machines.find_where(it => it.name == name) else panic("there's no such machine")
+}
+
 // Does just what the lines say, from the top down, and returns the piles that it ends with.
 fn follow(lines: [Text], receipt: [Text], cafe: Cafe) -> List<List<Text>> {
   var carried = piles(cafe), bag: List<Text> = receipt, bench = List<Waiting>()
-  var seat = 0, left_over = List<Text>()
+  var opened = List<Text>(), left_over = List<Text>(), has_put_in = false
   shelf = cafe.machines.size
   for line in lines {
-    here = cafe.machines[seat].name
-    if line.strip_prefix("Open ") is some(name) {
-      seat = cafe.machines.find_where(it => it.name == name) else panic("there's no such machine")
-    } else if line.strip_prefix("Take out ")?.cut_text(" for ") is some((label, some(to))) {
-      pick_up(edit carried[seat], label)
+    if names_opened_by(line) is some(names) {
+      opened = names
+      has_put_in = false
+
+      // Nothing is left lying about by the trades before this one.
+      if line.starts_with("Trade ") { expect bench.is_empty() and left_over.is_empty() }
+    } else if line.strip_prefix("Take out ")?.cut_text(" for ") is some((what, some(to))) {
+      (label, named) = what.cut_text(" from ")
+      here = the_one(opened, named?.strip_suffix(","))
+      expect not has_put_in
+      pick_up(edit carried[seat_of(here, cafe)], label)
       if to == "the shelf" {
         left_over.push(label)
       } else {
         bench.push(Waiting { label, from: here, to })
       }
-    } else if line.strip_prefix("Put in ")?.cut_text(" from ") is some((label, some(from))) {
+    } else if line.strip_prefix("Put in ")?.cut_text(" from ") is some((label, some(places))) {
+      (from, named) = places.cut_text(", into ")
+      here = the_one(opened, named)
       match from {
         "the shop" => pick_up(edit bag, label)
         "the shelf" => pick_up(edit carried[shelf], label)
         else => pick_up(edit bench, Waiting { label, from, to: here })
       }
 
-      carried[seat].push(label)
+      carried[seat_of(here, cafe)].push(label)
+      has_put_in = true
     } else {
       panic("that isn't an instruction")
     }
@@ -50,14 +76,23 @@ fn follow(lines: [Text], receipt: [Text], cafe: Cafe) -> List<List<Text>> {
 fn instructions_in(message: Str) -> List<Text> {
   lines = message.lines().map(line => line.cut_text(". ").1 else line)
   lines
-    .filter(line => ["Open ", "Take out ", "Put in "].any(verb => line.starts_with(verb)))
+    .filter(line => ["Open ", "Trade ", "Take out ", "Put in "].any(verb => line.starts_with(verb)))
     .map(line => Text(line))
 }
 
 test "the swaps on the page can be done as they're read, and lead to the cafe that's saved" {
   set_time_limit(120s)
   cafe = varied_cafe(each(0..8), 8)
-  tab = open_with(cafe)
+  follow_each_offer(open_with(cafe), cafe)
+}
+
+test "so can trades, and the chains that come after them" {
+  set_time_limit(120s)
+  cafe = each(sample.cafe(), varied_cafe(0, 8), varied_cafe(1, 8), varied_cafe(2, 8))
+  follow_each_offer(open_trading(cafe), cafe)
+}
+
+fn follow_each_offer(tab: BrowserTab, cafe: Cafe) {
   tab.type("This month's budget", "99999")
   tab.press("enter")
   offers = tab.count(css(".offer"))

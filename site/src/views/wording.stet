@@ -39,9 +39,24 @@ pub fn reach(needs: Needs, cafe: Cafe) -> Text {
 }
 
 pub fn free_seats_note(offer: Offer) -> Text? {
-  if offer.free_seats == 0 { return none }
-  seats = offer.free_seats.with_noun("seat is", "seats are")
-  "{seats} free: the spares would give that many without buying anything."
+  (traded, from_spares) = (offer.trade_seats, offer.free_seats - offer.trade_seats)
+  if offer.free_seats == 0 {
+    return if traded == 0 {
+      none
+    } else {
+      "{traded.with_noun("seat comes", "seats come")} from trades."
+    }
+  }
+
+  source = if traded == 0 {
+    "the spares would give that many without buying anything"
+  } else if from_spares == 0 {
+    "{if traded == 1 { "it comes" } else { "they come" }} from trades"
+  } else {
+    "{traded} from trades, and {from_spares} that the spares would give without buying anything"
+  }
+
+  "{offer.free_seats.with_noun("seat is", "seats are")} free: {source}."
 }
 
 pub const changed_elsewhere = "It was changed in another tab. Cancel, and open it again."
