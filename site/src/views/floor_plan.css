@@ -18,7 +18,8 @@ text { fill: currentColor; text-anchor: middle }
 .landmark > rect { fill: var(--night); stroke: #5d59a0; stroke-dasharray: 4 4 }
 .name { font-size: 14px; font-weight: 700 }
 .gets { fill: var(--kind); font-size: 11.5px; font-weight: 600 }
-.step circle { fill: white }
+.step rect { fill: white }
+.step.trade rect { fill: var(--trade) }
 .step text { fill: var(--night); font-size: 13px; font-weight: 800 }
 
 .cable polyline { fill: none; stroke-linejoin: round }
@@ -29,7 +30,8 @@ text { fill: currentColor; text-anchor: middle }
 .pulse { stroke: white; stroke-width: 5; stroke-linecap: round; stroke-dasharray: 0 48; animation: travel 1.2s linear 8 }
 .leftover { opacity: 0.6 }
 .leftover .wire { stroke-width: 2; stroke-dasharray: 5 4 }
-.leftover .pulse { display: none }
+.traded .wire { stroke-linecap: round; stroke-dasharray: 0 6 }
+.leftover .pulse, .traded .pulse { display: none }
 
 @keyframes travel { to { stroke-dashoffset: -48 } }
 @media (prefers-reduced-motion), print { .pulse { display: none } }
@@ -38,3 +40,5 @@ figcaption { display: flex; flex-wrap: wrap; justify-content: center; gap: 0.25r
 .key { display: inline-flex; align-items: center; gap: 0.4rem }
 .key::before { content: ""; width: 1.1rem; height: 3px; border-radius: 3px; background: var(--kind) }
 .new-game::before { height: 0.75rem; border: 1.5px solid white; box-shadow: 0 0 5px #fffa }
+.trade-steps::before { width: 0.75rem; height: 0.75rem; background: var(--trade) }
+.chain-steps::before { width: 0.75rem; height: 0.75rem; border-radius: 50%; background: white }

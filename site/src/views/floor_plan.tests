@@ -1,7 +1,7 @@
 import test_tabs { css }
-import ../rules/fixtures { ladder }
+import ../rules/fixtures { ladder, room_with_two_trades }
 import ../rules/sample
-import ./opening { choose_rank, open_with }
+import ./opening { choose_rank, open_trading, open_with }
 
 with test_tabs
 
@@ -35,4 +35,32 @@ test "a part that's left over goes to the shelf" {
 
   // PC 1 spans 196 to 328, and the shelf spans 688 to 820.
   expect tab.attribute(css(".leftover .wire"), "points") == "253,48 253,24 745,24 745,48"
+}
+
+test "trades have cables and numbers of their own, and the key says where the chain begins" {
+  tab = open_trading(sample.cafe())
+  choose_rank(tab, 3)
+  expect tab.texts(css(".desk.used :is(.name, .gets, .step)")) == [
+    "PC 2", "Habagat 45", "3",
+    "PC 3", "Agila 400G", "1",
+    "PC 4", "Habagat 40 Mini", "4",
+    "PC 5", "Kalabaw Duo", "2", "3",
+    "PC 6", "Agila 200G", "1",
+    "PC 7", "Amihan 30 Slim", "5",
+    "PC 8", "Kalabaw Quad", "2",
+  ]
+  expect tab.texts(css(".step.trade")) == ["1", "2", "1", "2"]
+  expect tab.texts(css(".key"))[..2] == ["Trades, dotted: steps 1–2", "Chain: steps 3–5"]
+  expect tab.count(css(".cable.traded")) == 4 and tab.count(css(".cable")) == 9
+  expect tab.count(css(".tile.new")) == 6
+}
+
+test "a desk that only gives a part is lit too, and its cable leads away from it" {
+  tab = open_trading(room_with_two_trades())
+  expect tab.texts(css(".desk.used :is(.name, .gets, .step)"))
+    == ["PC 1", "Amihan 30 Slim", "1", "2", "PC 2", "Amihan 15", "2", "PC 3", "1"]
+
+  // PC 1 spans 196 to 328, and PC 3 spans 524 to 656.
+  expect tab.attribute(css(".desk + .landmark + .cable .wire"), "points")
+    == "581,48 581,24 253,24 253,48"
 }

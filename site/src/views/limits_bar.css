@@ -10,5 +10,5 @@
 .choice { display: flex; align-items: center; gap: 0.4rem; font-size: 0.875rem; overflow-wrap: anywhere }
 .choice input { margin: 0 }
 .trading { display: flex; flex: 1 1 100%; flex-wrap: wrap; align-items: center; gap: 0.25rem 0.75rem; min-height: 1.6rem }
-.trading .choice { font-weight: 600 }
-.trade-note { padding: 0.1rem 0.7rem; border-radius: 1rem; background: var(--selected); color: inherit }
+.trading .choice { margin: 0; font-weight: 600 }
+.trade-note { margin: 0; padding: 0.1rem 0.7rem; border-radius: 1rem; background: var(--selected); color: inherit }
