@@ -161,11 +161,14 @@ pub fn Story.jobs(self) -> List<List<Size>> {
   jobs
 }
 
-// Returns the seats of the machines that are opened, in the room's order.
+// Returns the seat of each machine that's opened, in the order that they first are.
 pub fn Story.opened_seats(self) -> List<Size> {
-  opened =
-    @trades.flat_map(trade => trade.sides()).map(side => side.seat) + @steps.map(step => step.seat)
-  List.filled_by(@before.machines.size, seat => Size(seat)).filter(seat => opened.has(seat))
+  var seats = List<Size>()
+  for seat in @trades.flat_map(it => it.sides()).map(it => it.seat) + @steps.map(it => it.seat) {
+    if not seats.has(seat) { seats.push(seat) }
+  }
+
+  seats
 }
 
 pub fn Story.new_games(self, opened: Build, build: Build) -> List<Game> {

@@ -14,7 +14,7 @@ fn Floor.is_crossed(self, spot: Int, a: Point, b: Point) -> Bool {
 type Spot = Int where 0 <= it < 14
 
 test "each cable joins its two spots, and crosses none" (pairs: List<(Spot, Spot)>) {
-  floor = Floor { spots: 14, columns: each(3, 5) }
+  floor = Floor { spots: 14, columns: each(3, 4, 5, 8) }
   for at, points in floor.cables(pairs.map(((from, to)) => (Int(from), Int(to)))) {
     expect floor.touches(pairs[at].0, points[0])
       and floor.touches(pairs[at].1, points[points.size - 1])

@@ -22,6 +22,12 @@ text { fill: currentColor; text-anchor: middle }
 .step.trade rect { fill: var(--trade) }
 .step text { fill: var(--night); font-size: 13px; font-weight: 800 }
 
+.untouched { display: flex; flex-wrap: wrap; justify-content: center; gap: 0.3rem 0.25rem; margin: 0; padding: 0 0.75rem 0.875rem; list-style: none }
+.untouched li { min-width: 2.4rem; max-width: 5rem; margin: 0; font-size: 0.6875rem; text-align: center; opacity: 0.7 }
+.untouched svg { display: block; width: 2rem; height: auto; margin: auto }
+.untouched :global(text) { display: none }
+.untouched span { display: block; overflow: hidden; text-overflow: ellipsis; white-space: nowrap }
+
 .cable polyline { fill: none; stroke-linejoin: round }
 .cable path { fill: var(--kind) }
 .wire { stroke: var(--kind); stroke-width: 3 }

@@ -1,4 +1,4 @@
-// The room, with a cable for each trip that a part makes. The shop comes first and the shelf last.
+// The room, with a cable for each trip that a part makes.
 import icons { Icon }
 import unicode
 import ../rules/parts { Kind, Part }
@@ -6,21 +6,39 @@ import ../rules/story { Place, Story }
 import ./floor_layout { Floor, Point, spot_height, spot_width }
 import ./monitor { Monitor }
 
-fn spot_of(place: Place, story: Story) -> Int {
+// With the shop and the shelf, this many desks fill three rows of a wide window.
+const max_desks_in_full = 13
+
+type Spot = shop | desk(Size) | shelf
+
+fn spot_of(place: Place, story: Story) -> Spot {
   match place {
-    :shop => 0
-    :step(at) => story.steps[at].seat + 1
-    :shelf => story.before.machines.size + 1
+    :shop => :shop
+    :step(at) => :desk(story.steps[at].seat)
+    :shelf => :shelf
   }
 }
 
+// A large room only has spots for the desks that are opened. Those follow the steps, with the shop
+// between the trades and the chain, which keeps the cables short.
+fn spots_in(story: Story) -> List<Spot> {
+  var spots = List.filled_by(story.before.machines.size, seat => Spot.desk(seat)), shop = 0
+  if spots.size > max_desks_in_full {
+    spots = story.opened_seats().map(seat => Spot.desk(seat))
+    shop = Set.of(story.trades.flat_map(trade => trade.sides()).map(side => side.seat)).size
+  }
+
+  spots.insert(shop, :shop)
+  spots + [:shelf]
+}
+
 // One part's way from one spot to another.
-data Wire { part: Part, from: Int, to: Int, is_trade: Bool = false, is_leftover: Bool = false }
+data Wire { part: Part, from: Spot, to: Spot, is_trade: Bool = false }
 
 fn wires_of(story: Story) -> List<Wire> {
   var wires = List<Wire>()
   for trade in story.trades {
-    (first, second) = (trade.first.seat + 1, trade.second.seat + 1)
+    (first, second) = (Spot.desk(trade.first.seat), Spot.desk(trade.second.seat))
     for part in trade.first.gives {
       wires.push(Wire { part, from: first, to: second, is_trade: true })
     }
@@ -34,7 +52,6 @@ fn wires_of(story: Story) -> List<Wire> {
     part: trip.part,
     from: spot_of(trip.from, story),
     to: spot_of(trip.to, story),
-    is_leftover: trip.to == :shelf,
   })
 }
 
@@ -56,20 +73,34 @@ fn steps_from(first: Int, count: Int) -> Text {
   if count == 1 { "step {first}" } else { "steps {first}–{first + count - 1}" }
 }
 
-fn columns_that_fit() -> Int {
-  if Window.size().0 < 640 { 3 } else { 5 }
+fn is_window_narrow() -> Bool { Window.size().0 < 640 }
+
+// Where many desks are opened, they're drawn smaller. An even number keeps a trade's two in a row.
+table columns_for(is_narrow: Bool, is_crowded: Bool) -> Int {
+  true  | false => 3
+  true  | true  => 4
+  false | false => 5
+  false | true  => 8
 }
 
+fn position(spot: Spot, spots: [Spot]) -> Int { spots.find(spot) else panic("it has no spot") }
+
 pub view FloorPlan(story: Story) {
-  var columns = columns_that_fit()
-  live floor = Floor { spots: story.before.machines.size + 2, columns: @columns }
+  var is_narrow = is_window_narrow()
+  live spots = spots_in(story)
+  live floor = Floor {
+    spots: @spots.size,
+    columns: columns_for(@is_narrow, @spots.size > max_desks_in_full + 2),
+  }
+
   live wires = wires_of(story)
-  live cables = @floor.cables(@wires.map(wire => (wire.from, wire.to)))
+  live cables =
+    @floor.cables(@wires.map(wire => (position(wire.from, @spots), position(wire.to, @spots))))
 
   task follow_window {
     loop {
       await Window.wait_for(["resize"])
-      @columns = columns_that_fit()
+      @is_narrow = is_window_narrow()
     }
   }
 
@@ -79,30 +110,36 @@ pub view FloorPlan(story: Story) {
       role="img"
       aria-label="The room, with the swaps that are listed below"
     >
-      <Landmark
-        at={@floor.corner(0)}
-        name="Shop"
-        icon={icons.store}
-        is_used={not story.departures(:shop).is_empty()}
-      />
-      for seat in 0..story.before.machines.size {
-        <Desk
-          at={@floor.corner(seat + 1)}
-          seat={seat}
-          arrivals={@wires.filter(wire => wire.to == seat + 1)}
-          story={story}
-        />
+      for at, spot in @spots key at {
+        corner = @floor.corner(at)
+        is_used = @wires.any(wire => wire.from == spot or wire.to == spot)
+        match spot {
+          :shop => <Landmark at={corner} name="Shop" icon={icons.store} is_used={is_used}/>
+          :shelf => <Landmark at={corner} name="Shelf" icon={icons.archive} is_used={is_used}/>
+          :desk(seat) => <Desk
+            at={corner}
+            seat={seat}
+            arrivals={@wires.filter(wire => wire.to == spot)}
+            story={story}
+          />
+        }
       }
-      <Landmark
-        at={@floor.corner(@floor.spots - 1)}
-        name="Shelf"
-        icon={icons.archive}
-        is_used={story.trips.any(trip => trip.from == :shelf or trip.to == :shelf)}
-      />
       for at, wire in @wires key at {
         <Cable key={wire.part.label()} wire={wire} points={@cables[at]}/>
       }
     </svg>
+    if @spots.size < story.before.machines.size + 2 {
+      <ul class="untouched" aria-label="Computers that aren't opened">
+        for seat, machine in story.before.machines if not @spots.has(:desk(seat)) {
+          <li class="desk">
+            <svg viewBox="0 0 104 56" aria-hidden="true">
+              <Monitor games={story.before.games} build={machine.build} before={machine.build}/>
+            </svg>
+            <span>{machine.name}</span>
+          </li>
+        }
+      </ul>
+    }
     <figcaption>
       if not story.trades.is_empty() {
         <span class="key trade-steps">"Trades, dotted: {steps_from(1, story.trades.size)}"</span>
@@ -178,7 +215,7 @@ view Cable(wire: Wire, points: List<Point>) {
   <g
     class="cable kind-{wire.part.kind().name}"
     class.traded={wire.is_trade}
-    class.leftover={wire.is_leftover}
+    class.leftover={wire.to == :shelf}
     data-tip={wire.part.label()}
   >
     <polyline class="wire" points={@corners}/>

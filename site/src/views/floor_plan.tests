@@ -1,5 +1,6 @@
 import test_tabs { css }
-import ../rules/fixtures { ladder, room_with_two_trades }
+import ../rules/cafe { Cafe }
+import ../rules/fixtures { cafe_of, ladder, room_with_two_trades }
 import ../rules/sample
 import ./opening { choose_rank, open_trading, open_with }
 
@@ -63,4 +64,26 @@ test "a desk that only gives a part is lit too, and its cable leads away from it
   // PC 1 spans 196 to 328, and PC 3 spans 524 to 656.
   expect tab.attribute(css(".desk + .landmark + .cable .wire"), "points")
     == "581,48 581,24 253,24 253,48"
+}
+
+// The ladder's three machines, among 37 that already run its games.
+fn large_room() -> Cafe {
+  builds = ladder().machines.map(it => it.build)
+  strong = sample.build_of(:yakal_pro, :mid, :agila_600, [:ddr4_8], :kidlat_80, :lakas_350)
+  cafe_of(
+    List.filled(20, strong) + builds.reversed() + List.filled(17, strong),
+    ladder().games.map(game => (game.name[..], game.needs)),
+  )
+}
+
+test "in a large room, the desks that are opened follow the steps, and the rest take little space" {
+  set_time_limit(120s)
+  tab = open_with(large_room())
+  tab.resize(1280, 900)
+  choose_rank(tab, 2)
+  expect tab.texts(css(".spot .name")) == ["Shop", "PC 22", "PC 21", "Shelf"]
+  expect tab.attribute(css("[data-tip='Amihan 15'] .wire"), "points") == "328,106 360,106"
+  expect tab.texts(css(".untouched span"))[18..22] == ["PC 19", "PC 20", "PC 23", "PC 24"]
+  expect tab.count(css(".desk")) == 40
+  expect tab.bounding_box(css(".floor")).height < 350.0
 }
