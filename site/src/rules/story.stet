@@ -199,17 +199,33 @@ pub fn Story.name_of(self, place: Place) -> Text {
   }
 }
 
-// For each new part or spare, other than a supply, this gives the machines that its chain goes
-// through, as in "PC 1 → PC 4".
-pub fn Story.routes(self) -> List<Text> {
-  firsts = @trips.filter(trip => trip.from is not :step(_) and trip.part is not :supply(_))
-  firsts.map(trip => @route_from(trip))
+// For each new part or spare, other than a supply, this names the machines that its chain goes
+// through. Two routes are told as one if either lies along the other, or the second begins where
+// the first ends.
+pub fn Story.routes(self) -> List<List<Text>> {
+  var routes = List<List<Text>>()
+  for trip in @trips {
+    if trip.from is :step(_) or trip.part is :supply(_) { continue }
+    var route = @route_from(trip)
+    if routes.any(other => lies_along(route, other)) { continue }
+    routes.retain(other => not lies_along(other, route))
+    if routes.last()?.last() == route[0] { route = routes.remove(routes.size - 1) + route[1..] }
+    routes.push(route)
+  }
+
+  routes
 }
 
-fn Story.route_from(self, trip: Trip) -> Text {
-  if trip.next is some(at) and @trips[at].to != :shelf {
-    "{@name_of(trip.to)} → {@route_from(@trips[at])}"
-  } else {
-    @name_of(trip.to)
+fn Story.route_from(self, trip: Trip) -> List<Text> {
+  var route: List<Text> = [@name_of(trip.to)]
+  if trip.next is some(at) and @trips[at].to != :shelf { route.append(@route_from(@trips[at])) }
+  route
+}
+
+fn lies_along(route: [Text], other: [Text]) -> Bool {
+  for end in route.size..=other.size {
+    if other[end - route.size..end] == route { return true }
   }
+
+  false
 }

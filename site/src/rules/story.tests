@@ -31,11 +31,11 @@ test "each part's trip is told, from the shop or the shelf to where it stays" {
   expect story.steps.map(
     step => story.new_games(step.opened, step.build).map(it => it.name).join(", ")
   ) == ["Heavy", "Medium"]
-  expect story.routes() == ["PC 1 → PC 2"]
+  expect story.routes() == [["PC 1", "PC 2"]]
   expect tell(plan, ladder()) is none
 }
 
-test "a machine that's opened twice is told as the first step left it, and each part has its route" {
+test "a machine that's opened twice is told as the first step left it, and is on the route once" {
   (card, stick) = (Part.card(:amihan_30), Part.stick(:ddr3_8))
   var cafe = ladder()
   cafe.shelve([stick])
@@ -51,7 +51,33 @@ test "a machine that's opened twice is told as the first step left it, and each 
   story = tell(plan, cafe) else panic("the plan was refused")
   expect story.steps.map(step => (step.build.memory_gb(), step.build.graphics()))
     == [(12, 5), (8, 30), (12, 15)]
-  expect story.routes() == ["PC 2 → PC 3", "PC 3"]
+  expect story.routes() == [["PC 2", "PC 3"]]
+}
+
+fn routes_of(swaps: List<Swap>, purchases: List<Part>) -> List<Text> {
+  build = Build { ..ladder().machines[1].build, sticks: [:ddr3_2, :ddr3_4] }
+  story = tell(Plan { purchases, swaps }, cafe_of([build, build, build], []))
+    else panic("the plan was refused")
+  story.routes().map(route => route.join(" → "))
+}
+
+test "a route never goes from a machine to the same one" {
+  (card, stick, old_stick) = (Part.card(:amihan_30), Part.stick(:ddr3_8), Part.stick(:ddr3_2))
+  expect routes_of([Swap { seat: 0, parts: [card, stick] }], [card, stick]) == ["PC 1"]
+  apart: List<Swap> = [Swap { seat: 0, parts: [card] }, Swap { seat: 1, parts: [stick] }]
+  expect routes_of(apart, [card, stick]) == ["PC 1", "PC 2"]
+
+  onward = Swap { seat: 2, parts: [old_stick], sticks_out: [:ddr3_4] }
+  both: List<Swap> = [Swap { seat: 0, parts: [card, stick] }, onward]
+  expect routes_of(both, each([card, stick], [stick, card])) == ["PC 1 → PC 3"]
+
+  end_to_end: List<Swap> = [
+    Swap { seat: 0, parts: [stick] },
+    Swap { ..onward, seat: 1 },
+    Swap { seat: 1, parts: [stick] },
+    onward,
+  ]
+  expect routes_of(end_to_end, [stick, stick]) == ["PC 1 → PC 2 → PC 3"]
 }
 
 test "machines that are opened together get each other's parts, and not a twin from elsewhere" {
@@ -143,6 +169,8 @@ fn carry_in_turn(offer: Offer, cafe: Cafe) {
   carried[shelf].append(left_over)
   expect carried.map(pile => pile.sorted()) == piles(story.after)
   expect bag.is_empty()
+  names = story.routes().flat_map(route => route)
+  for at in 1..names.size { expect names[at - 1] != names[at] }
   expect story.departures(:shop).sum(trip => trip.part.price()) == offer.price
   expect story.steps.sum(
     step => story.new_games(step.opened, step.build).count(game => game.is_wanted)

@@ -1,5 +1,6 @@
 .part { display: inline-flex; align-items: center; gap: 0.4em; font-weight: 600; vertical-align: bottom }
 .part :global(svg) { flex: none; color: var(--kind) }
+.name { display: inline-block }
 .game { display: inline-flex; align-items: center; gap: 0.45em; vertical-align: middle; overflow-wrap: anywhere }
 
 .cover {

@@ -20,6 +20,14 @@ pub view PartName(part: Part) {
   </span>
 }
 
+// A line may break between two names, and only inside one that's too long for a line of its own.
+pub view Names(names: List<Text>, separator: Str) {
+  for at, name in names key at {
+    if at > 0 { " " }
+    <span class="name">"{name}{if at + 1 < names.size { separator } else { "" }}"</span>
+  }
+}
+
 // Steps of this size round the color wheel keep games that were added together far apart.
 pub fn hue_of(game: Game) -> Int { game.id % 360 * 155 % 360 }
 

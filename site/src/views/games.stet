@@ -4,7 +4,7 @@ import widgets/toasts
 import ../rules/game { Game, Needs }
 import ../rules/parts { Kind }
 import ../store
-import ./common { GameName, IconButton, icon_of }
+import ./common { GameName, IconButton, Names, icon_of }
 import ./game_editor { GameDraft, GameEditor }
 import ./layout { Layout }
 import ./wording { reach }
@@ -76,7 +76,7 @@ view Need(kind: Kind, amount: Str, needs: Needs) {
       if @short.is_empty() {
         "No seat falls short"
       } else {
-        "Too much for {@short.map(it => it.name).join(", ")}"
+        "Too much for " <Names names={@short.map(it => it.name)} separator=","/>
       }
     </small>
   </div>

@@ -1,5 +1,5 @@
 import test_tabs { css, open_tab, wait }
-import ../rules/fixtures { ladder }
+import ../rules/fixtures { ladder, random_cafe }
 import ./opening { open_with }
 
 with test_tabs
@@ -13,6 +13,15 @@ test "each game shows its seats, and what holds the others back" {
     "Graphics 60", "Too much for PC 1, PC 2, PC 3",
     "8 GB", "Too much for PC 3",
   ]
+}
+
+test "a computer's name isn't broken across lines" {
+  set_time_limit(120s)
+  tab = open_with(random_cafe(1, 12), "/games")
+  tab.resize(390, 800)
+  line = tab.bounding_box(css(".card:first-child .reach")).height
+  names = tab.bounding_boxes(css(".need .name"))
+  expect names.size > 30 and names.all(name => name.height < line * 1.5)
 }
 
 test "a game can't be saved half filled" {

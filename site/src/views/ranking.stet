@@ -2,7 +2,7 @@ import icons { Icon }
 import ../rules/cafe { Cafe }
 import ../rules/offer { Offer }
 import ../rules/story { Story, tell }
-import ./common { PartName, pesos }
+import ./common { Names, PartName, pesos }
 import ./wording { free_seats_note }
 
 pub view Ranking(offers: List<Offer>, cafe: Cafe, chosen: Offer, on.choose: Offer) {
@@ -22,7 +22,7 @@ pub view Ranking(offers: List<Offer>, cafe: Cafe, chosen: Offer, on.choose: Offe
           <span class="about"><Basket offer={offer} story={story}/></span>
           <Figures offer={offer}/>
           <small class="small-print">
-            <span class="route">{route(story)}</span>
+            <span class="route"><Route story={story}/></span>
             if offer.price > 0 and offer.price_per_seat() is some(rate) {
               <span class="rate">"{pesos(rate)} a seat"</span>
             }
@@ -43,12 +43,23 @@ pub view Ranking(offers: List<Offer>, cafe: Cafe, chosen: Offer, on.choose: Offe
 }
 
 // Every plan has the same trades, so only the one that has nothing else names their computers.
-fn route(story: Story) -> Text {
-  if not story.steps.is_empty() { return story.routes().join(" & ") }
-  if story.trades.size > 2 { return "Among {story.opened_seats().size} computers" }
-  story.trades
-    .map(trade => trade.sides().map(side => story.before.machines[side.seat].name).join(" ↔ "))
-    .join(", ")
+view Route(story: Story) {
+  if not story.steps.is_empty() {
+    for at, route in story.routes() key at {
+      if at > 0 { " & " }
+      <Names names={route} separator=" →"/>
+    }
+  } else if story.trades.size > 2 {
+    "Among {story.opened_seats().size} computers"
+  } else {
+    for at, trade in story.trades key at {
+      if at > 0 { ", " }
+      <Names
+        names={trade.sides().map(side => story.before.machines[side.seat].name)}
+        separator=" ↔"
+      />
+    }
+  }
 }
 
 view Figures(offer: Offer) {

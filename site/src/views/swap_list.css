@@ -24,6 +24,7 @@ p { margin: 0 }
 h4 { margin: 0; font-size: 1rem; font-weight: 700; line-height: 1.5rem }
 .load { color: var(--muted-foreground) }
 .line { display: grid; grid-template-columns: 4.5rem 1fr; align-items: baseline }
+.place { display: inline-block }
 .verb { font-size: 0.8125rem }
 .games { display: flex; flex-wrap: wrap; gap: 0.25rem 1rem }
 .named { display: flex; flex-wrap: wrap; align-items: baseline; gap: 0.25rem 0.6rem }

@@ -28,7 +28,7 @@ view JobItem(job: Job) {
     for at, move in job.moves key at {
       <p class="line move">
         <span class="verb muted">"{move.verb} "</span>
-        <span><PartName part={move.part}/>" {move.place}"</span>
+        <span><PartName part={move.part}/>" "<span class="place">{move.place}</span></span>
       </p>
     }
     if job.computers is [only] {
