@@ -41,7 +41,10 @@
 .small-print { display: flex; grid-column: 2 / -1; justify-content: space-between; gap: 0.5rem; font-size: 0.8rem; color: var(--muted-foreground); overflow-wrap: anywhere }
 .honors { grid-column: 2 / -1; display: flex; gap: 0.25rem; margin-top: 0.25rem }
 
-/* With no room beside the plan, the ranking is a strip above it that scrolls sideways. */
+/* With no room beside the plan, the ranking goes above it, with tighter cards so that several show. */
 @media (width < 60rem) {
-  .ranking { position: static; grid-auto-flow: column; grid-auto-columns: 20.5rem; padding-bottom: 0.5rem }
+  .ranking { position: static; grid-template-columns: repeat(auto-fill, minmax(min(100%, 20rem), 1fr)); gap: 0.375rem; max-height: 27rem }
+  .offer { gap: 0 0.375rem; padding: 0.5rem 0.625rem; line-height: 1.35 }
+  .about { gap: 0 }
+  .honors { margin-top: 0.125rem }
 }

@@ -8,5 +8,5 @@
 }
 
 @media (width < 60rem) {
-  .results { grid-template-columns: minmax(0, 1fr); gap: 0.5rem }
+  .results { grid-template-columns: minmax(0, 1fr); gap: 1rem }
 }

@@ -1,7 +1,7 @@
 import test_tabs { css, wait }
 import ../rules/fixtures { cafe_of, ladder, needs, room_of, room_with_useful_spare }
 import ../rules/sample { build_of }
-import ./opening { choose_rank, open_with }
+import ./opening { choose_rank, open_trading, open_with }
 
 with test_tabs
 
@@ -95,6 +95,18 @@ test "an offer whose seats are all free goes last, and has no price a seat" {
       "₱950",
       "1 seat is free: the spares would give that many without buying anything.",
     ]
+}
+
+test "a phone shows at least three offers at once, even with their notes on free seats" {
+  set_time_limit(120s)
+  tab = if each(false, true) { open_with(sample.cafe()) } else { open_trading(sample.cafe()) }
+  tab.resize(360, 640)
+  list = tab.bounding_box(css(".ranking"))
+  offers = tab.bounding_boxes(css(".offer"))
+  expect list.height < 500.0 and offers.all(offer => offer.x + offer.width <= 360.0)
+  for last in 2..offers.size {
+    expect offers[last].y + offers[last].height - offers[last - 2].y <= list.height
+  }
 }
 
 test "the budget has to cover the power supply too, and is remembered" {
