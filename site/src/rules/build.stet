@@ -117,15 +117,39 @@ pub fn Build.parts_not_in(self, other: Build) -> List<Part> {
     result.count_of(model) == max(0, @count_of(model) - other.count_of(model))
   }
 
-  var parts = List<Part>(), sticks = @sticks.sorted_by(stick => Int(stick))
-  for stick in other.sticks {
+  var parts = List<Part>()
+  if @processor != other.processor { parts.push(:processor(@processor)) }
+  if @card != other.card and @card is some(card) { parts.push(:card(card)) }
+  parts.append(@sticks_not_in(other))
+  if @supply != other.supply { parts.push(:supply(@supply)) }
+  parts
+}
+
+fn Build.sticks_not_in(self, other: Build) -> List<Part> {
+  claim every model: Part {
+    result.count_of(model)
+      == if model is :stick(_) { max(0, @count_of(model) - other.count_of(model)) } else { 0 }
+  }
+
+  var sticks = @sticks.sorted_by(stick => Int(stick))
+  for done, stick in other.sticks {
+    invariant every model: Stick {
+      sticks.count_of(model)
+        == max(0, @sticks.count_of(model) - other.sticks[..done].count_of(model))
+    }
+
     if sticks.find(stick) is some(at) { sticks.remove(at) }
   }
 
-  if @processor != other.processor { parts.push(:processor(@processor)) }
-  if @card != other.card and @card is some(card) { parts.push(:card(card)) }
-  for stick in sticks { parts.push(:stick(stick)) }
-  if @supply != other.supply { parts.push(:supply(@supply)) }
+  var parts = List<Part>()
+  for done, stick in sticks {
+    invariant every model: Part {
+      parts.count_of(model) == if model is :stick(it) { sticks[..done].count_of(it) } else { 0 }
+    }
+
+    parts.push(:stick(stick))
+  }
+
   parts
 }
 

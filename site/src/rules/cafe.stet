@@ -111,6 +111,8 @@ pub fn Cafe.discard(edit self, part: Part) {
 
 // Returns false, and changes nothing, unless both machines are as the trade expects to find them.
 pub fn Cafe.make_trade(edit self, trade: Trade) -> Bool {
+  claim every model: Part { @count_of(model) == (old self).count_of(model) }
+
   (first, second) = (trade.first, trade.second)
   if @machines.get(first.seat)?.build != first.opened { return false }
   if @machines.get(second.seat)?.build != second.opened { return false }

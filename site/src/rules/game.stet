@@ -46,6 +46,18 @@ pub fn Needs.shortfalls(self, build: Build) -> List<Kind> {
 
 // Returns none if the machine would lose a game.
 pub fn seats_gained(before: Build, after: Build, games: [Game]) -> Int? {
+  claim match result {
+    some(seats) => (every game in games {
+      can_play(after, game.needs) or not can_play(before, game.needs)
+    })
+      and seats == games.count(
+        game => game.is_wanted and can_play(after, game.needs) and not can_play(before, game.needs)
+      )
+    none => any game in games {
+      can_play(before, game.needs) and not can_play(after, game.needs)
+    }
+  }
+
   var gained = 0
   for game in games {
     (ran, runs) = (game.needs.are_met_by(before), game.needs.are_met_by(after))

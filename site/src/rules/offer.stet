@@ -18,6 +18,7 @@ pub type Offer {
   pub readonly free_seats: Int,
 } where seats > 0
   claim @price >= 0 and 0 <= @free_seats <= @seats
+  claim 0 <= @trade_seats <= @seats
   claim if @price == 0 { @free_seats == 0 } else { @free_seats >= @trade_seats }
 
 // The brief's "seats newly able to run those games", counted a seat at a time. The code subtracts

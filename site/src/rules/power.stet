@@ -9,18 +9,10 @@ part proofs/power
 
 pub spec fn wastes_no_supply(before: Cafe, plan: Plan, after: Cafe) -> Bool {
   if after.machines.size != before.machines.size { return false }
-  (purchases, seats) = (plan.purchases, before.machines.size)
+  purchases = plan.purchases
   each_change_is_needed = every seat, machine in before.machines {
     is_right_supply(machine.build, after.machines[seat].build, purchases, after.shelf)
-      or (plan.may_exchange_supplies and any other in 0..seats {
-        gives_up_supply(seat, other, before, after) or gives_up_supply(other, seat, before, after)
-      })
-  }
-
-  // A supply that's exchanged may be the twin of one that's bought, so those are counted instead.
-  buys_as_last_resort = every bought: Supply {
-    purchases.count_of(:supply(bought))
-      <= range_list(0, seats).count(seat => has_to_buy(bought, seat, before, after))
+      or (plan.may_exchange_supplies and gives_or_takes(seat, before, after))
   }
 
   each_purchase_is_used = every bought: Supply {
@@ -33,8 +25,19 @@ pub spec fn wastes_no_supply(before: Cafe, plan: Plan, after: Cafe) -> Bool {
   }
 
   each_change_is_needed
-    and each_purchase_is_used
-    and (buys_as_last_resort or not plan.may_exchange_supplies)
+    and if plan.may_exchange_supplies {
+      buys_as_last_resort(before, purchases, after)
+    } else {
+      each_purchase_is_used
+    }
+}
+
+// A supply that's exchanged may be the twin of one that's bought, so this goes by their numbers.
+spec fn buys_as_last_resort(before: Cafe, purchases: [Part], after: Cafe) -> Bool {
+  every bought: Supply {
+    purchases.count_of(:supply(bought))
+      <= range_list(0, before.machines.size).count(seat => has_to_buy(bought, seat, before, after))
+  }
 }
 
 // A machine keeps its supply if that will do. It only gets one that's bought if no cheaper one
@@ -48,11 +51,16 @@ spec fn is_right_supply(before: Build, after: Build, purchases: [Part], shelf: [
   }
 }
 
+spec fn gives_or_takes(seat: Int, before: Cafe, after: Cafe) -> Bool {
+  any other in 0..before.machines.size {
+    gives_up_supply(seat, other, before, after) or gives_up_supply(other, seat, before, after)
+  }
+}
+
 // The giver ends up with a smaller supply, and the taker, whose own won't do, with the giver's.
 spec fn gives_up_supply(giver: Int, taker: Int, before: Cafe, after: Cafe) -> Bool {
-  require 0 <= giver < before.machines.size and 0 <= taker < before.machines.size
-  require after.machines.size == before.machines.size
-
+  seats = min(before.machines.size, after.machines.size)
+  if not (0 <= giver < seats and 0 <= taker < seats) { return false }
   (given, taken) = (before.machines[giver].build.supply, after.machines[taker].build)
   after.machines[giver].build.supply.watts < given.watts
     and taken.supply == given
@@ -86,26 +94,42 @@ pub fn wastes_a_supply(before: Cafe, plan: Plan, after: Cafe) -> Bool {
 
   purchases = plan.purchases
   for seat, machine in before.machines {
+    invariant every earlier in 0..seat {
+      is_right_supply(
+        before.machines[earlier].build,
+        after.machines[earlier].build,
+        purchases,
+        after.shelf,
+      ) or (plan.may_exchange_supplies and gives_or_takes(earlier, before, after))
+    }
+
     if is_wasteful(machine.build, after.machines[seat].build, purchases, after.shelf)
         and not (plan.may_exchange_supplies and is_in_an_exchange(seat, before, after)) {
       return true
     }
   }
 
+  if plan.may_exchange_supplies { return buys_too_many(before, purchases, after) }
   proof bought_supplies_go_somewhere(before, purchases, after)
-  Supply.all.any(supply => {
-    bought = purchases.count(part => part == :supply(supply))
-    bought > 0
-      and (after.shelf.has(:supply(supply))
-        or (plan.may_exchange_supplies and bought > buyers_of(supply, before, after)))
-  })
+  Supply.all.any(supply => purchases.has(:supply(supply)) and after.shelf.has(:supply(supply)))
+}
+
+fn buys_too_many(before: Cafe, purchases: [Part], after: Cafe) -> Bool {
+  proved require after.machines.size == before.machines.size
+  claim result == not buys_as_last_resort(before, purchases, after)
+
+  for supply in Supply.all {
+    if purchases.count(part => part == :supply(supply)) > buyers_of(supply, before, after) {
+      return true
+    }
+  }
+
+  false
 }
 
 fn is_in_an_exchange(seat: Size, before: Cafe, after: Cafe) -> Bool {
   proved require seat < before.machines.size == after.machines.size
-  claim result == any other in 0..before.machines.size {
-    gives_up_supply(seat, other, before, after) or gives_up_supply(other, seat, before, after)
-  }
+  claim result == gives_or_takes(seat, before, after)
 
   for other in 0..before.machines.size {
     for (giver, taker) in [(Int(seat), other), (other, Int(seat))] {

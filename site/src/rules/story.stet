@@ -8,6 +8,8 @@ import ./plan { Plan, build_after, freed, keeps_the_rules, lead_to }
 import ./step { Exchange, Step, are_together, are_whole_jobs, ins, outs }
 import ./trade { Trade, trades_lead_to }
 
+part proofs/story
+
 // A step is known by its position in the story's `steps`.
 pub type Place = shop | shelf | step(Size)
 
@@ -103,9 +105,41 @@ pub fn tell(plan: Plan, before: Cafe) -> Story? {
   var trips = plan.purchases.map(part => Trip { part, from: :shop, to: :shelf })
   var wanted = List<Trip>(), start: Size = 0
   for at, step in steps {
+    invariant are_together(steps, start, at) and (start < at or wanted.is_empty())
+    invariant every trip in trips { goes_forward(trip, steps) and has_left(trip, at) }
+    invariant every trip in wanted { is_wanted_by(trip, start, at) }
+    invariant every other in 0..steps.size {
+      every model: Part {
+        (goes_in, comes_out) =
+          (ins(steps[other].exchanges, model), outs(steps[other].exchanges, model))
+        leaving(trips, :step(other), model) == (if other < at { comes_out } else { 0 })
+          and reaching(trips, :step(other), model) + reaching(wanted, :step(other), model)
+            == (if other < at { goes_in } else { 0 })
+      }
+    }
+
+    invariant every model: Part {
+      leaving(trips, :shop, model) == plan.purchases.count_of(model)
+        and leaving(trips, :shelf, model) <= outcome.traded.shelf.count_of(model)
+        and reaching(trips, :shelf, model)
+            - leaving(trips, :shelf, model)
+            - leaving(wanted, :shelf, model)
+          == plan.purchases.count_of(model) + freed(steps[..at], model)
+    }
+
     take_out(edit trips, edit wanted, at, step.exchanges)
     if step.is_with_next { continue }
-    for trip in wanted { put_in(edit trips, trip, start) }
+    prove every trip in wanted { leaving(trips, trip.to, trip.part) == 0 } by {
+      prove reaching(wanted, trip.to, trip.part) > 0
+      if trip.to is :step(other) {
+        prove other <= at
+        prove reaching(wanted, :step(other), trip.part) <= ins(steps[other].exchanges, trip.part)
+        prove outs(steps[other].exchanges, trip.part) == 0
+        prove leaving(trips, :step(other), trip.part) == outs(steps[other].exchanges, trip.part)
+      }
+    }
+
+    put_all_in(edit trips, wanted, start, at + 1, steps)
     wanted.clear()
     start = at + 1
   }
@@ -122,7 +156,13 @@ pub fn tell(plan: Plan, before: Cafe) -> Story? {
 
 // Sends each part that comes out to the shelf, and asks the shelf for each that goes in.
 fn take_out(edit trips: List<Trip>, edit wanted: List<Trip>, at: Size, exchanges: [Exchange]) {
-  for exchange in exchanges {
+  claim are_taken_out(old trips, trips, at, exchanges)
+  claim are_asked_for(old wanted, wanted, at, exchanges)
+
+  for done, exchange in exchanges {
+    invariant are_taken_out(old trips, trips, at, exchanges[..done])
+    invariant are_asked_for(old wanted, wanted, at, exchanges[..done])
+
     var arrival = Trip { part: exchange.put_in, from: :shelf, to: :step(at) }
     if exchange.taken_out is some(displaced) {
       arrival.next = trips.size
@@ -130,6 +170,24 @@ fn take_out(edit trips: List<Trip>, edit wanted: List<Trip>, at: Size, exchanges
     }
 
     wanted.push(arrival)
+  }
+}
+
+fn put_all_in(edit trips: List<Trip>, wanted: [Trip], start: Size, end: Size, steps: [Step]) {
+  proved require end <= steps.size and are_together(steps, start, end - 1)
+  proved require every trip in trips { goes_forward(trip, steps) and has_left(trip, end) }
+  proved require every trip in wanted {
+    is_wanted_by(trip, start, end) and leaving(trips, trip.to, trip.part) == 0
+  }
+
+  claim every trip in trips { goes_forward(trip, steps) and has_left(trip, end) }
+  claim are_put_in(old trips, trips, wanted)
+
+  for done, arrival in wanted {
+    invariant every trip in trips { goes_forward(trip, steps) and has_left(trip, end) }
+    invariant are_put_in(old trips, trips, wanted[..done])
+
+    put_in(edit trips, arrival, start)
   }
 }
 

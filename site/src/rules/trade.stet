@@ -90,14 +90,16 @@ spec fn finds_it_as_left(side: Side, earlier: [Trade], before: Cafe) -> Bool {
 }
 
 // Each trade finds its machines as the earlier ones left them, gains a seat and loses no game.
-pub spec fn trades_lead_to(traded: Cafe, trades: [Trade], before: Cafe) -> Bool {
-  are_in_turn = every at, trade in trades {
+spec fn can_be_made(trades: [Trade], before: Cafe) -> Bool {
+  every at, trade in trades {
     finds_it_as_left(trade.first, trades[..at], before)
       and finds_it_as_left(trade.second, trades[..at], before)
       and is_worth_making(trade, before.games)
   }
+}
 
-  are_in_turn
+pub spec fn trades_lead_to(traded: Cafe, trades: [Trade], before: Cafe) -> Bool {
+  can_be_made(trades, before)
     and traded.shelf == before.shelf
     and traded.games == before.games
     and traded.machines.size == before.machines.size
@@ -121,17 +123,27 @@ pub spec fn is_safe_stop(room: Cafe, before: Cafe) -> Bool {
 
 // Returns the cafe as the trades would leave it, or none if one of them breaks a rule.
 pub fn make_trades(trades: [Trade], before: Cafe) -> Cafe? {
+  claim (result is not none) == can_be_made(trades, before)
   claim if result is some(room) { trades_lead_to(room, trades, before) }
   claim if result is some(room) { is_safe_stop(room, before) }
   claim if trades.is_empty() { result == before }
 
   var room = before
-  for trade in trades {
+  for done, trade in trades {
+    invariant trades_lead_to(room, trades[..done], before) and is_safe_stop(room, before)
+    invariant done > 0 or room == before
+
     gained = try trade.seats_gained(before.games)
     if gained == 0 or not room.make_trade(trade) { return none }
   }
 
   room
+}
+
+// Where all the trades can be made, the owner can stop after any of them.
+pub proof fn can_stop_after(done: Size, trades: [Trade], before: Cafe) {
+  require done <= trades.size and make_trades(trades, before) is not none
+  claim make_trades(trades[..done], before) is some(room) and is_safe_stop(room, before)
 }
 
 // Returns none if either machine would lose a game.

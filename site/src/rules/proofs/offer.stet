@@ -10,6 +10,8 @@ proof fn totals_differ_by_new_seats(before: Cafe, after: Cafe, games: [Game]) {
   }
 
   claim games.sum(game => if game.is_wanted { after.seats_for(game.needs) } else { 0 })
+    >= games.sum(game => if game.is_wanted { before.seats_for(game.needs) } else { 0 })
+  claim games.sum(game => if game.is_wanted { after.seats_for(game.needs) } else { 0 })
       - games.sum(game => if game.is_wanted { before.seats_for(game.needs) } else { 0 })
     == games.sum(game => if game.is_wanted {
       newly_able(before.machines, after.machines, game.needs)

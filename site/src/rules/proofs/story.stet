@@ -1,0 +1,52 @@
+part of story
+
+// The trip begins before the step at `end`.
+spec fn has_left(trip: Trip, end: Int) -> Bool {
+  if trip.from is :step(at) { at < end } else { true }
+}
+
+// The trip asks the shelf for a part, for one of the steps from `start` up to `end`.
+spec fn is_wanted_by(trip: Trip, start: Int, end: Int) -> Bool {
+  trip.from == :shelf and trip.to is :step(at) and start <= at < end
+}
+
+// The trips are the earlier ones, and one to the shelf for each part that these exchanges free.
+spec fn are_taken_out(earlier: [Trip], trips: [Trip], at: Size, exchanges: [Exchange]) -> Bool {
+  (every trip in trips {
+    earlier.has(trip) or (trip.from == :step(at) and trip.to == :shelf)
+  })
+    and every place: Place, model: Part {
+      come_out = outs(exchanges, model)
+      leaving(trips, place, model)
+          == leaving(earlier, place, model) + (if place == :step(at) { come_out } else { 0 })
+        and reaching(trips, place, model)
+          == reaching(earlier, place, model) + (if place == :shelf { come_out } else { 0 })
+    }
+}
+
+// The trips are the earlier ones, and one from the shelf for each part that these exchanges use.
+spec fn are_asked_for(earlier: [Trip], trips: [Trip], at: Size, exchanges: [Exchange]) -> Bool {
+  (every trip in trips {
+    earlier.has(trip) or (trip.from == :shelf and trip.to == :step(at))
+  })
+    and every place: Place, model: Part {
+      used = ins(exchanges, model)
+      leaving(trips, place, model)
+          == leaving(earlier, place, model) + (if place == :shelf { used } else { 0 })
+        and reaching(trips, place, model)
+          == reaching(earlier, place, model) + (if place == :step(at) { used } else { 0 })
+    }
+}
+
+// How the counts of trips change, once each part that's wanted has been found.
+spec fn are_put_in(earlier: [Trip], trips: [Trip], wanted: [Trip]) -> Bool {
+  every place: Place, model: Part {
+    asked = leaving(wanted, :shelf, model)
+    spares = max(0, asked - reaching(earlier, :shelf, model))
+    leaving(trips, place, model)
+        == leaving(earlier, place, model) + (if place == :shelf { spares } else { 0 })
+      and reaching(trips, place, model)
+        == reaching(earlier, place, model)
+          + (if place == :shelf { spares - asked } else { reaching(wanted, place, model) })
+  }
+}
