@@ -127,6 +127,11 @@ pub fn Plan.carry_out(self, before: Cafe) -> Outcome? {
       and lead_to(it.after, it.steps, @purchases, it.traded)
   }
 
+  claim if result is some(it) and not @may_exchange_supplies {
+    every step in it.steps { not step.is_with_next }
+  }
+
+  if not @may_exchange_supplies and @swaps.any(swap => swap.is_with_next) { return none }
   traded = try make_trades(@trades, before)
   (after, steps) = try @make_swaps(traded)
   if loses_a_game(traded, after) or wastes_a_supply(traded, self, after) { return none }

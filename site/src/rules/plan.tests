@@ -20,8 +20,8 @@ test "a chain hands each card down, and shelves what's left over" {
   expect plan.price() == 5600
 }
 
-fn is_refused(purchases: List<Part>, swaps: List<Swap>) -> Bool {
-  Plan { purchases, swaps }.carry_out(ladder()) is none
+fn is_refused(purchases: List<Part>, swaps: List<Swap>, is_trading: Bool = false) -> Bool {
+  Plan { purchases, swaps, may_exchange_supplies: is_trading }.carry_out(ladder()) is none
 }
 
 test "a supply that's needed can't be left out, or left unpaid for" {
@@ -114,9 +114,10 @@ test "a part can't be used before the swap that frees it" {
 test "machines that are opened together can use each other's parts, in either order" {
   bought = Part.card(:habagat_40)
   (frees, uses) = (Swap { seat: 1, parts: [bought] }, Swap { seat: 2, parts: [:card(:amihan_15)] })
-  expect not is_refused([bought], [Swap { ..uses, is_with_next: true }, frees])
-  expect is_refused([], [Swap { ..uses, is_with_next: true }, frees])
-  expect is_refused([], [Swap { ..uses, is_with_next: true }])
+  together: List<Swap> = [Swap { ..uses, is_with_next: true }, frees]
+  expect not is_refused([bought], together, is_trading: true) and is_refused([bought], together)
+  expect is_refused([], together, is_trading: true)
+  expect is_refused([], [together[0]], is_trading: true)
 }
 
 test "one job can't open a machine twice" {
@@ -124,6 +125,7 @@ test "one job can't open a machine twice" {
   expect is_refused(
     [first, second],
     [Swap { seat: 2, parts: [first], is_with_next: true }, Swap { seat: 2, parts: [second] }],
+    is_trading: true,
   )
 }
 

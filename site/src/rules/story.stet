@@ -208,10 +208,24 @@ fn put_in(edit trips: List<Trip>, arrival: Trip, start: Size) {
   }
 }
 
+spec fn is_one_job(positions: [Size], steps: [Step]) -> Bool {
+  positions.size > 0 and every i, at in positions {
+    at < steps.size and steps[at].is_with_next == (i + 1 < positions.size)
+  }
+}
+
 // Returns the positions of each job's steps.
 pub fn Story.jobs(self) -> List<List<Size>> {
+  claim if are_whole_jobs(@steps) { result.flat_map(it => it) == range_list(0, @steps.size) }
+  claim every positions in result { is_one_job(positions, @steps) }
+
   var jobs = List<List<Size>>(), job = List<Size>()
   for at, step in @steps {
+    invariant jobs.flat_map(it => it) + job == range_list(0, at)
+    invariant job.is_empty() or @steps[at - 1].is_with_next
+    invariant every position in job { position < at and @steps[position].is_with_next }
+    invariant every positions in jobs { is_one_job(positions, @steps) }
+
     job.push(at)
     if not step.is_with_next { jobs.push(replace(edit job, [])) }
   }

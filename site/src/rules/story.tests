@@ -91,6 +91,7 @@ test "machines that are opened together get each other's parts, and not a twin f
       Swap { seat: 0, parts: [large], is_with_next: true },
       Swap { seat: 1, parts: [small] },
     ],
+    may_exchange_supplies: true,
   }
 
   story = tell(plan, cafe) else panic("the plan was refused")
