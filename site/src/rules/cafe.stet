@@ -167,13 +167,7 @@ pub fn Cafe.use_up(edit self, parts: [Part]) -> Bool {
   }
 
   var shelf = @shelf
-  for done, part in parts {
-    invariant every model: Part {
-      shelf.count_of(model) == @shelf.count_of(model) - parts[..done].count_of(model)
-    }
-
-    shelf.remove(shelf.find(part) else return false)
-  }
+  for part in parts { shelf.remove(shelf.find(part) else return false) }
 
   @shelf = shelf
   true

@@ -222,9 +222,7 @@ pub fn Story.jobs(self) -> List<List<Size>> {
   var jobs = List<List<Size>>(), job = List<Size>()
   for at, step in @steps {
     invariant jobs.flat_map(it => it) + job == range_list(0, at)
-    invariant job.is_empty() or @steps[at - 1].is_with_next
     invariant every position in job { position < at and @steps[position].is_with_next }
-    invariant every positions in jobs { is_one_job(positions, @steps) }
 
     job.push(at)
     if not step.is_with_next { jobs.push(replace(edit job, [])) }

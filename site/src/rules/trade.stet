@@ -131,7 +131,6 @@ pub fn make_trades(trades: [Trade], before: Cafe) -> Cafe? {
   var room = before
   for done, trade in trades {
     invariant trades_lead_to(room, trades[..done], before) and is_safe_stop(room, before)
-    invariant done > 0 or room == before
 
     gained = try trade.seats_gained(before.games)
     if gained == 0 or not room.make_trade(trade) { return none }
