@@ -1,8 +1,8 @@
 import json
 import test_tabs { css, open_tab, wait }
 import ./rules/cafe { Cafe }
-import ./rules/fixtures { ladder, random_cafe }
-import ./views/opening { open_with, saved_cafe }
+import ./rules/fixtures { ladder, random_cafe, room_b }
+import ./views/opening { open_trading, open_with, saved_cafe, trade_box }
 
 with test_tabs
 
@@ -26,6 +26,10 @@ test "a room of thirty machines is ranked and drawn" {
   tab.click("Jeepney Rush")
   wait(1s)
   expect tab.count(css(".desk")) == 30
+  tab.click(trade_box)
+  wait(1s)
+  expect tab.count(css(".desk")) == 30 and tab.count(css(".trades .swap")) > 2
+  expect tab.texts(css(".route"))[0] == "Among {tab.count(css(".desk.used"))} computers"
 }
 
 test "every screen fits a phone, even with long names" {
@@ -40,6 +44,19 @@ test "every screen fits a phone, even with long names" {
     tab.click(screen)
     expect not tab.overflows_horizontally(css("html"))
   }
+}
+
+test "a trade fits a phone, even with long names" {
+  set_time_limit(120s)
+  var cafe = room_b()
+  for machine in copy cafe.machines {
+    expect cafe.save_machine(machine.id, "Pinakamalakas{machine.id}".repeat(5), machine.build)
+  }
+
+  tab = open_trading(cafe)
+  tab.resize(360, 740)
+  expect tab.count(css(".trades .swap")) == 1
+  for part in ["html", ".ranking", ".plan"] { expect not tab.overflows_horizontally(css(part)) }
 }
 
 // A test can't kill the browser, so this asks for the one area that outlasts that.
