@@ -15,16 +15,16 @@ PROOF = None
 
 MISTAKES = [
     # These got past the tests when the page was first built.
-    ("an unticked game justifies a hand-me-down", "rules/chain.stet",
+    ("an unticked game justifies a hand-me-down", "rules/game.stet",
      " and game.is_wanted {", " {", ("rules/chain.tests", "nobody wants")),
     ("a leftover's cable ends at the last desk", "views/floor_plan.stet",
-     ":shelf => story.before.machines.size + 1", ":shelf => story.before.machines.size",
+     ":shelf => :shelf", ":shelf => :desk(story.before.machines.size - 1)",
      ("views/floor_plan.tests", "left over")),
     ("the old choice outlasts a plan that's done", "views/plan_buttons.stet",
      "shopping.choose_best()", "_ = shopping.limits", ("views/plan_buttons.tests", "best buy")),
     ("an unticked game isn't marked", "views/swap_list.stet",
      "if not game.is_wanted {", "if game.id < 0 {", ("views/plan_details.tests", "not counted")),
-    ("the search lets a machine lose a game", "rules/chain.stet",
+    ("the search lets a machine lose a game", "rules/game.stet",
      "    if ran and not runs { return none }\n", "", ("rules/chain.tests", "lose a game")),
 
     # Games and seats.
@@ -80,10 +80,11 @@ MISTAKES = [
      "(@paid_seats() * other.price, other.paid_seats() * @price)",
      "(@seats * other.price, other.seats * @price)", PROOF),
     ("two spares are only tried one at a time", "rules/search.stet",
-     "    most = max(most_for_free(", "    return max(most_for_free(",
+     "    most = max(\n", "    return max(\n",
      ("rules/search.tests", "for nothing")),
     ("a seat that needs a new supply counts as free", "rules/search.stet",
-     ".filter(chain => chain.plan.purchases.is_empty())", "", ("rules/search.tests", "for nothing")),
+     "if chain.plan.purchases.is_empty() { most", "if chain.seats > 0 { most",
+     ("rules/search.tests", "for nothing")),
 
     # Replacing the cafe.
     ("a no replaces the cafe", "views/cafe_menu.stet",
@@ -96,7 +97,7 @@ MISTAKES = [
 
     # Power supplies.
     ("the check doesn't look for waste", "rules/plan.stet",
-     " or wastes_a_supply(before, @purchases, outcome.after)", "", PROOF),
+     " or wastes_a_supply(traded, self, after)", "", PROOF),
     ("a supply is changed though the old one would do", "rules/power.stet",
      "  if after.can_run_on(before.supply) { return true }\n", "", PROOF),
     ("a supply is bought though a spare would do", "rules/power.stet",
@@ -108,20 +109,49 @@ MISTAKES = [
     ("a part goes in and comes out in one step", "rules/step.stet",
      "and parts.has(part)", "and parts.has(part) and part is :card(_)", PROOF),
     ("the steps are told backward", "rules/story.stet",
-     "steps: outcome.steps, trips", "steps: outcome.steps.reversed(), trips", PROOF),
+     "steps: outcome.steps,", "steps: outcome.steps.reversed(),", PROOF),
     ("a part is taken from a step that has used it", "rules/story.stet",
-     "trip.part == part and trip.to == :shelf", "trip.part == part", PROOF),
+     "arrival.part and it.to == :shelf)", "arrival.part)", PROOF),
     ("a spare is said to come from the shop", "rules/story.stet",
-     "Trip { part, from: :shelf, to: :shelf }", "Trip { part, from: :shop, to: :shelf }", PROOF),
+     "exchange.put_in, from: :shelf", "exchange.put_in, from: :shop", PROOF),
     ("a step is named for the wrong machine", "rules/story.stet",
      "@before.machines[@steps[at].seat].name", "@before.machines[at].name",
      ("views/swap_list.tests", "swaps")),
-    ("the page leaves out what's shelved", "views/swap_list.stet",
+    ("the page leaves out what's shelved", "views/jobs.stet",
      "story.departures(:step(at))", "story.departures(:step(at)).filter(it => it.to != :shelf)",
      ("views/swap_list.tests", "swaps")),
     ("the message leaves out spares", "views/plan_buttons.stet",
-     "story.arrivals(:step(at))", "story.arrivals(:step(at)).filter(it => it.from != :shelf)",
+     "in job.moves {", 'in job.moves.filter(it => it.place != "from the shelf") {',
      ("views/swap_list.tests", "swaps")),
+
+    # Trades, and exchanges of supplies.
+    ("a trade needn't gain a seat", "rules/trade.stet", "gained == 0 or ", "", PROOF),
+    ("a trade may leave a part over", "rules/trade.stet",
+     "    and other.gives == @build.parts_not_in(@opened)\n", "", PROOF),
+    ("a trade is made in a machine that has changed", "rules/cafe.stet",
+     "@machines.get(second.seat)?.build != second.opened", "second.seat >= @machines.size", PROOF),
+    ("a purchase takes the credit for the trades", "rules/offer.stet",
+     "trade_seats + min(spares_give, chain_seats)", "min(spares_give, seats)", PROOF),
+    ("a supply is bought though an exchange would do", "rules/power.stet",
+     "{ return buys_too_many(before, purchases, after) }", "{ return false }", PROOF),
+    ("a job opens a machine twice", "rules/plan.stet",
+     "    if steps[start..].any(step => step.seat == swap.seat) { return none }\n", "", PROOF),
+    ("a tie goes to the trade that moves more", "rules/trade_search.stet",
+     "-@seats, parts_moved", "-@seats, -parts_moved", ("rules/trade_search.tests", "model")),
+    ("a trade can't make another possible", "rules/trade_search.stet",
+     "if not is_changed[first] and not is_changed[second] { continue }",
+     "if not is_changed[first] or not is_changed[second] { continue }",
+     ("rules/trade_search.tests", "another possible")),
+    ("a giver's later swap is forgotten", "rules/supply_search.stet",
+     "else { max(peak, load.watts) }", "else { peak }", ("rules/supply_search.tests", "later swap")),
+    ("a spare's free seats leave out exchanges", "rules/search.stet",
+     "Chain(cafe, spares, may_exchange_supplies: is_trading)", "Chain(cafe, spares)",
+     ("rules/search.tests", "and then its spares")),
+    ("raising the budget unticks the box", "shopping.stet",
+     "    ..@limits,\n", "", ("views/catalog.tests", "as they stand")),
+    ("a trade's part is sent to the machine that it came from", "views/jobs.stet",
+     "put_in(part, second, into: first)", "put_in(part, first, into: second)",
+     ("views/swap_list.tests", "so can trades")),
 ]
 
 

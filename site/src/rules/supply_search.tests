@@ -9,9 +9,9 @@ fn tower(card: Card?, supply: Supply) -> Build {
   build_of(:yakal_pro, :tower, :agila_400g, [:ddr4_8], card, supply)
 }
 
-// Buys the first card, and puts the cards in these seats in turn. As the chain gives it, the plan
-// buys these supplies too. Returns the supplies that are still bought, and those that end up in the
-// machines.
+// The plan buys the first card and these supplies, and puts the cards in their seats in turn. If
+// exchanges make it cheaper, this returns the supplies that it still buys, and each machine's
+// watts.
 fn exchanged(builds: [Build], cards: [(Size, Card)], bought: [Supply]) -> (List<Part>, List<Int>)? {
   cafe = cafe_of(builds, [])
   plan = try with_exchanges(
@@ -56,6 +56,11 @@ test "a machine doesn't give up a supply that a later swap makes it need" {
   ]
   expect exchanged(builds, [(0, :bagyo_65)], [:lakas_350]) == ([], [350, 250])
   expect exchanged(builds, [(0, :bagyo_65), (1, :habagat_40)], [:lakas_350]) is none
+
+  // That's so even where it could then buy a cheaper supply than the first machine has to.
+  larger = [builds[0], Build { ..builds[1], supply: :lakas_450 }]
+  expect exchanged(larger, [(0, :bagyo_60)], [:lakas_450]) == ([], [450, 250])
+  expect exchanged(larger, [(0, :bagyo_60), (1, :habagat_40)], [:lakas_450]) is none
 }
 
 test "a machine can give up a supply that only a later swap lets it spare" {
