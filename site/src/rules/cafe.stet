@@ -156,6 +156,12 @@ pub fn Cafe.refit(edit self, swap: Swap) -> Step? {
   step
 }
 
+pub fn Cafe.rebuild(edit self, seat: Size, build: Build) {
+  require build.works()
+
+  @machines[seat].build = build
+}
+
 // Takes these parts off the shelf. Returns false, and changes nothing, unless they're all there.
 pub fn Cafe.use_up(edit self, parts: [Part]) -> Bool {
   claim @machines == old @machines and @games == old @games
