@@ -2,7 +2,8 @@
 import storage
 import worker
 import ./rules/cafe { Cafe }
-import ./rules/offer { Limits, Offer, shortlist }
+import ./rules/offer { Limits, Offer, first_to_buy, shortlist }
+import ./rules/parts { Part }
 import ./rules/plan { Plan }
 import ./rules/search { find_offers }
 import ./rules/trade_search { seats_from_trades }
@@ -25,7 +26,10 @@ live saved_limits = storage.slot("limits", Limits { budget: 8000, max_parts: 2 }
 
 pub var found: Found? = none
 
-var choice: Plan? = none
+// What the owner is after. It outlasts a search, which replaces the offers.
+type Choice = best | plan(Plan) | buying(List<Part>)
+
+var choice = Choice.best
 
 pub live limits = @saved_limits.value
 pub live is_trading = @limits.is_trading
@@ -35,7 +39,12 @@ pub live current_offers: List<Offer> = if @is_searching { [] } else { @found?.of
 // These stay as they were during a search, so that the ranking doesn't blink.
 pub live offers = shortlist(@found?.offers else [], @limits)
 
-pub live chosen = closest_to(@choice, @offers)
+pub live chosen: Offer? = match @choice {
+  :best => @offers.first()
+  :plan(plan) => closest_to(plan, @offers)
+  :buying(parts) => first_to_buy(parts, @offers)
+}
+
 pub live cheapest: Offer? = (@found?.offers else []).min_by(offer => offer.price)
 
 task search {
@@ -52,14 +61,16 @@ task search {
 
 pub fn set_limits(limits: Limits) { @saved_limits.set(limits) }
 
-pub fn choose(offer: Offer) { @choice = offer.plan }
+pub fn choose(offer: Offer) { @choice = :plan(offer.plan) }
 
-pub fn choose_best() { @choice = none }
+pub fn choose_best() { @choice = :best }
+
+pub fn choose_buying(parts: List<Part>) { @choice = :buying(parts) }
 
 // After a new search, the same purchases may have other swaps, or may not be offered at all.
-fn closest_to(plan: Plan?, among: [Offer]) -> Offer? {
+fn closest_to(plan: Plan, among: [Offer]) -> Offer? {
   if among.first_where(offer => offer.plan == plan) is some(same) { return same }
-  among.get(among.find_where(offer => offer.plan.purchases == plan?.purchases) else 0)
+  among.get(among.find_where(offer => offer.plan.purchases == plan.purchases) else 0)
 }
 
 // Chooses an offer, and raises the limits if it's beyond them.
