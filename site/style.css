@@ -34,7 +34,10 @@ h1 { font-size: clamp(1.4rem, 3vw, 1.9rem); font-weight: 800; letter-spacing: -0
 .card-title { display: flex; align-items: center; margin-right: -0.5rem }
 .card-title h2 { flex: 1; margin: 0; font-size: 1.0625rem; overflow-wrap: anywhere }
 
-dialog.editor { width: 38rem; overflow-wrap: anywhere }
+/* These may hold a name of any length. */
+dialog, .toast { overflow-wrap: anywhere }
+
+dialog.editor { width: 38rem }
 .editor .pair { display: grid; grid-template-columns: repeat(auto-fit, minmax(13rem, 1fr)); gap: 0.75rem }
 .editor select { width: 100%; min-width: 0 }
 .verdict, .verdict p { margin: 0 }

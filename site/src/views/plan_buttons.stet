@@ -8,15 +8,12 @@ import ../store
 import ./common { pesos }
 import ./jobs { Job, chain_jobs, chain_title, trade_jobs, trades_note, trades_title }
 
-pub view PlanButtons(offer: Offer, story: Story) {
-  live is_outdated =
-    story.before != store.cafe or offer.plan.may_exchange_supplies != shopping.is_trading
-
+pub view PlanButtons(offer: Offer, story: Story, is_outdated: Bool) {
   <div class="row plan-buttons">
-    <button disabled={@is_outdated} on.click={copy_to_clipboard(as_message(offer, story))}>
+    <button disabled={is_outdated} on.click={copy_to_clipboard(as_message(offer, story))}>
       <Icon name={icons.copy_icon}/>"Copy as a message"
     </button>
-    <button class="primary" disabled={@is_outdated} on.click={mark_done(story)}>
+    <button class="primary" disabled={is_outdated} on.click={mark_done(story)}>
       <Icon name={icons.check}/>"Mark as done"
     </button>
   </div>

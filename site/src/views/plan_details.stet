@@ -1,6 +1,8 @@
 // All that there is to know about the chosen offer.
 import ../rules/offer { Offer }
 import ../rules/story { Story }
+import ../shopping
+import ../store
 import ./common { GameName, PartName, pesos }
 import ./floor_plan { FloorPlan }
 import ./plan_buttons { PlanButtons }
@@ -8,6 +10,9 @@ import ./swap_list { SwapList }
 import ./wording { free_seats_note }
 
 pub view PlanDetails(offer: Offer, story: Story) {
+  live is_outdated =
+    story.before != store.cafe or offer.plan.may_exchange_supplies != shopping.is_trading
+
   <article class="plan" aria-label="The chosen plan">
     <header>
       <hgroup>
@@ -15,11 +20,13 @@ pub view PlanDetails(offer: Offer, story: Story) {
         <p>"{extent(story)}. No seat loses a game."</p>
         if free_seats_note(offer) is some(note) { <p class="free-seats">{note}</p> }
       </hgroup>
-      <PlanButtons offer={offer} story={story}/>
+      <PlanButtons offer={offer} story={story} is_outdated={@is_outdated}/>
     </header>
     <FloorPlan story={story}/>
     <div class="details">
-      <section><h3>"The swaps, in order"</h3><SwapList story={story}/></section>
+      <section>
+        <h3>"The swaps, in order"</h3><SwapList story={story} is_outdated={@is_outdated}/>
+      </section>
       <div class="summary">
         <Receipt offer={offer}/>
         <SeatsByGame story={story}/>

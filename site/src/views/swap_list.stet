@@ -1,24 +1,30 @@
 import ../rules/game { Game }
+import ../rules/recording { last_number }
 import ../rules/story { Story }
 import ./common { GameName, PartName }
 import ./jobs { Job, chain_jobs, chain_title, trade_jobs, trades_note, trades_title }
+import ./step_button { StepButton }
 
-pub view SwapList(story: Story) {
+pub view SwapList(story: Story, is_outdated: Bool) {
   if not story.trades.is_empty() {
     <p class="stage"><strong>"{trades_title}. "</strong>{trades_note}</p>
     <ol class="swaps trades">
-      for job in trade_jobs(story) { <JobItem job={job}/> }
+      for job in trade_jobs(story) {
+        <JobItem job={job} story={story} is_outdated={is_outdated}/>
+      }
     </ol>
   }
   if not story.steps.is_empty() {
     if not story.trades.is_empty() { <p class="stage"><strong>"{chain_title}."</strong></p> }
     <ol class="swaps" start={story.trades.size + 1}>
-      for job in chain_jobs(story) { <JobItem job={job}/> }
+      for job in chain_jobs(story) {
+        <JobItem job={job} story={story} is_outdated={is_outdated}/>
+      }
     </ol>
   }
 }
 
-view JobItem(job: Job) {
+view JobItem(job: Job, story: Story, is_outdated: Bool) {
   <li class="swap">
     <span class="step-number" aria-hidden="true">"{job.number}"</span>
     <div class="heading">
@@ -50,6 +56,9 @@ view JobItem(job: Job) {
           </p>
         }
       }
+    }
+    if last_number(story) > 1 {
+      <StepButton job={job} story={story} is_outdated={is_outdated}/>
     }
   </li>
 }
