@@ -88,14 +88,14 @@ fn position(spot: Spot, spots: [Spot]) -> Int { spots.find(spot) else panic("it 
 pub view FloorPlan(story: Story) {
   var is_narrow = is_window_narrow()
   live spots = spots_in(story)
-  live floor = Floor {
-    spots: @spots.size,
-    columns: columns_for(@is_narrow, @spots.size > max_desks_in_full + 2),
-  }
-
   live wires = wires_of(story)
-  live cables =
-    @floor.cables(@wires.map(wire => (position(wire.from, @spots), position(wire.to, @spots))))
+  live floor = Floor(
+    @spots.size,
+    columns_for(@is_narrow, @spots.size > max_desks_in_full + 2),
+    @wires.map(wire => (position(wire.from, @spots), position(wire.to, @spots))),
+  )
+
+  live cables = @floor.cables()
 
   task follow_window {
     loop {

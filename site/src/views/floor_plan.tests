@@ -2,6 +2,7 @@ import test_tabs { css }
 import ../rules/cafe { Cafe }
 import ../rules/fixtures { cafe_of, ladder, room_with_two_trades }
 import ../rules/sample
+import ./floor_layout { tightest }
 import ./opening { choose_rank, open_trading, open_with }
 
 with test_tabs
@@ -18,7 +19,7 @@ test "the floor plan lights the new games, and runs each cable between the right
   // The shop spans 32 to 164, PC 2 spans 360 to 492, and PC 3 begins at 524.
   expect tab.count(css(".cable")) == 2
   expect tab.attribute(css("[data-tip='Habagat 40 Mini'] .wire"), "points")
-    == "89,48 89,24 417,24 417,48"
+    == "98,48 98,24 426,24 426,48"
   expect tab.attribute(css("[data-tip='Amihan 15'] .wire"), "points") == "492,106 524,106"
 }
 
@@ -35,7 +36,7 @@ test "a part that's left over goes to the shelf" {
   expect tab.attribute(css(".leftover"), "data-tip") == "Lakas 250 W"
 
   // PC 1 spans 196 to 328, and the shelf spans 688 to 820.
-  expect tab.attribute(css(".leftover .wire"), "points") == "253,48 253,24 745,24 745,48"
+  expect tab.attribute(css(".leftover .wire"), "points") == "262,48 262,24 754,24 754,48"
 }
 
 test "trades have cables and numbers of their own, and the key says where the chain begins" {
@@ -56,6 +57,27 @@ test "trades have cables and numbers of their own, and the key says where the ch
   expect tab.count(css(".tile.new")) == 6
 }
 
+fn points_in(corners: Str) -> List<Point> {
+  corners.words().list().map(corner => {
+    [x, y] = corner.split(',').list().filter_map(it => it.to_int()) else panic("it isn't a point")
+    Point { x, y }
+  })
+}
+
+test "the cables that crowd one aisle for the sample's Habagat 45 each have room" {
+  tab = open_trading(sample.cafe())
+  tab.resize(each(1280, 360), 900)
+  choose_rank(tab, 3)
+  cables = List.filled_by(
+    9,
+    at => points_in(
+      tab.attribute(css(".cable:nth-last-child({at + 1}) .wire"), "points") else panic("no cable")
+    ),
+  )
+
+  expect tab.count(css(".cable")) == 9 and (tightest(cables) else 0) >= 10
+}
+
 test "a desk that only gives a part is lit too, and its cable leads away from it" {
   tab = open_trading(room_with_two_trades())
   expect tab.texts(css(".desk.used :is(.name, .gets, .step)"))
@@ -63,7 +85,7 @@ test "a desk that only gives a part is lit too, and its cable leads away from it
 
   // PC 1 spans 196 to 328, and PC 3 spans 524 to 656.
   expect tab.attribute(css(".desk + .landmark + .cable .wire"), "points")
-    == "581,48 581,24 253,24 253,48"
+    == "590,48 590,24 262,24 262,48"
 }
 
 // The ladder's three machines, among 37 that already run its games.
