@@ -111,3 +111,38 @@ fn follow_each_offer(tab: BrowserTab, cafe: Cafe) {
     wait(1s)
   }
 }
+
+test "a step's Done saves just what its own lines say, and one Undo takes it back" {
+  set_time_limit(120s)
+  cafe = each(sample.cafe(), varied_cafe(0, 8), varied_cafe(1, 8), varied_cafe(2, 8))
+  tab = open_trading(cafe)
+  rank = tab.count(css(".offer")) / 2 + 1
+  choose_rank(tab, rank)
+  lines = tab.texts(css(".swap h4, .swap .move"))
+  expect not tab.is_disabled("Done with step 1")
+  var number = 0
+  for at, line in lines {
+    opened = names_opened_by(line) else continue
+    number += 1
+    choose_rank(tab, rank)
+    if tab.is_disabled("Done with step {number}") { continue }
+    rest = lines[at + 1..]
+    moves = rest[..rest.find_where(it => names_opened_by(it) is not none) else rest.size]
+    bag = moves
+      .filter_map(it => it.strip_prefix("Put in ")?.cut_text(" from the shop"))
+      .filter_map(((label, after)) => if after is none { none } else { Text(label) })
+    tab.click("Done with step {number}")
+    tab.click("Record this step")
+    expect piles(saved_cafe(tab))
+      == follow([line] + moves.map(move => by_itself(move, opened)), bag, cafe)
+    tab.click("Undo")
+    wait(1s)
+    expect saved_cafe(tab) == cafe
+  }
+}
+
+// When a step is done by itself, a part for a machine that isn't open goes on the shelf.
+fn by_itself(move: Str, opened: [Text]) -> Text {
+  (what, some(to)) = move.cut_text(" for ") else return move
+  if opened.has(to) { move } else { "{what} for the shelf" }
+}
