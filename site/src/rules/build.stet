@@ -198,7 +198,13 @@ pub fn Build.changed(self, outs: [Part], ins: [Part]) -> Build? {
   }
 
   var build = self, leaving: List<Part> = outs
-  for part in ins {
+  for done, part in ins {
+    invariant build.board == @board and build.case == @case
+    invariant every model: Part {
+      build.count_of(model) - leaving.count_of(model)
+        == @count_of(model) - outs.count_of(model) + ins[..done].count_of(model)
+    }
+
     sticks = leaving.filter_map(it => if it is :stick(stick) { stick } else { none })
     if build.install(part, stick_out: sticks.first()) is some(displaced) {
       leaving.remove(try leaving.find(displaced))
@@ -206,7 +212,13 @@ pub fn Build.changed(self, outs: [Part], ins: [Part]) -> Build? {
   }
 
   // No machine can do without a processor or a supply.
-  for part in leaving {
+  for done, part in leaving {
+    invariant build.board == @board and build.case == @case
+    invariant every model: Part {
+      build.count_of(model) - leaving[done..].count_of(model)
+        == @count_of(model) - outs.count_of(model) + ins.count_of(model)
+    }
+
     match part {
       :card(card) if build.card == card => build.card = none
       :stick(stick) => _ = build.sticks.remove(try build.sticks.find(stick))

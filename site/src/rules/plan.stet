@@ -49,7 +49,7 @@ pub spec fn keeps_the_rules(plan: Plan, before: Cafe, traded: Cafe, after: Cafe)
     and wastes_no_supply(traded, plan, after)
 }
 
-spec fn only_moves_parts(before: Cafe, purchases: [Part], after: Cafe) -> Bool {
+pub spec fn only_moves_parts(before: Cafe, purchases: [Part], after: Cafe) -> Bool {
   // No part is lost or is in two places, and none appears that wasn't bought, not even a supply.
   parts_add_up = every model: Part {
     after.count_of(model) == before.count_of(model) + purchases.count_of(model)
@@ -61,7 +61,7 @@ spec fn only_moves_parts(before: Cafe, purchases: [Part], after: Cafe) -> Bool {
   parts_add_up and boxes_stay_put and after.games == before.games
 }
 
-spec fn keeps_every_game(before: Cafe, after: Cafe) -> Bool {
+pub spec fn keeps_every_game(before: Cafe, after: Cafe) -> Bool {
   every seat, machine in before.machines {
     every game in before.games {
       if can_play(machine.build, game.needs) {

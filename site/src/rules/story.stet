@@ -26,11 +26,11 @@ pub data Story {
   trips: List<Trip>,
 }
 
-spec fn leaving(trips: [Trip], place: Place, model: Part) -> Int {
+pub spec fn leaving(trips: [Trip], place: Place, model: Part) -> Int {
   trips.count(trip => trip.from == place and trip.part == model)
 }
 
-spec fn reaching(trips: [Trip], place: Place, model: Part) -> Int {
+pub spec fn reaching(trips: [Trip], place: Place, model: Part) -> Int {
   trips.count(trip => trip.to == place and trip.part == model)
 }
 
