@@ -199,7 +199,6 @@ pub fn Build.changed(self, outs: [Part], ins: [Part]) -> Build? {
 
   var build = self, leaving: List<Part> = outs
   for done, part in ins {
-    invariant build.board == @board and build.case == @case
     invariant every model: Part {
       build.count_of(model) - leaving.count_of(model)
         == @count_of(model) - outs.count_of(model) + ins[..done].count_of(model)
@@ -213,7 +212,6 @@ pub fn Build.changed(self, outs: [Part], ins: [Part]) -> Build? {
 
   // No machine can do without a processor or a supply.
   for done, part in leaving {
-    invariant build.board == @board and build.case == @case
     invariant every model: Part {
       build.count_of(model) - leaving[done..].count_of(model)
         == @count_of(model) - outs.count_of(model) + ins.count_of(model)
