@@ -152,6 +152,29 @@ MISTAKES = [
     ("a trade's part is sent to the machine that it came from", "views/jobs.stet",
      "put_in(part, second, into: first)", "put_in(part, first, into: second)",
      ("views/swap_list.tests", "so can trades")),
+
+    # Recording one step.
+    ("a step ahead of its turn may cost a game", "rules/recording.stet",
+     " or seats_gained(opened, build, cafe.games) is none", "", PROOF),
+    ("a step's leftovers are thrown away", "rules/recording.stet",
+     "    after.shelve(change.outs)\n", "", PROOF),
+    ("one step buys the whole plan", "rules/recording.stet",
+     "if is_in(job, trip.to) { bought", "if job.size > 0 { bought", PROOF),
+    ("a step is recorded in the wrong machine", "rules/recording.stet",
+     "seat: story.steps[at].seat,", "seat: at,", PROOF),
+    ("a twin on the shelf stands in for a part that hasn't come out", "rules/recording.stet",
+     "  if not givers_to(job, story).is_empty() { return none }\n", "",
+     ("rules/recording.tests", "its twin")),
+    ("an exchange of supplies waits for itself", "rules/recording.stet",
+     " and not is_in(job, trip.from)", "", ("rules/recording.tests", "model")),
+    ("a step is recorded over another tab's change", "views/step_button.stet",
+     "replace_cafe(before,", "replace_cafe(store.newest(),", ("views/step_button.tests", "overtaken")),
+    ("what's left to buy is forgotten", "views/step_button.stet",
+     "choose_buying(recorded.left_to_buy)", "choose_best()",
+     ("views/step_button.tests", "the other is then")),
+    ("two cables that meet at a desk share a lane", "views/floor_layout.stet",
+     "taken.last < wanted.first", "taken.last <= wanted.first",
+     ("views/floor_layout.tests", "lies on")),
 ]
 
 
