@@ -78,6 +78,17 @@ pub fn room_short_of_one_supply() -> Cafe {
   )
 }
 
+// Two 4 GB sticks gain most in PC 2, whose old ones then fill PC 1. One gains most in PC 1.
+pub fn room_short_of_memory(spares: [Part]) -> Cafe {
+  room_of(
+    [
+      build_of(:narra_plus, :mid, :kalabaw_quad, [:ddr3_2, :ddr3_2], :habagat_45, :lakas_350),
+      build_of(:molave_d3, :mid, :tamaraw_2, [:ddr3_2, :ddr3_2], :habagat_45, :lakas_350),
+    ],
+    spares,
+  )
+}
+
 // Generated builds seldom work, so this draws them until it has enough that do.
 pub fn random_cafe(seed: Int, machines: Int) -> Cafe {
   var rng = random.new(seed), builds = List<Build>()

@@ -1,5 +1,5 @@
 import test_tabs { BrowserTab, css, wait }
-import ../rules/fixtures { ladder, room_with_useful_spare }
+import ../rules/fixtures { ladder, room_short_of_memory, room_with_useful_spare }
 import ../rules/sample
 import ./opening { open_trading, open_with, trade_box }
 
@@ -39,6 +39,11 @@ test "a part adds as much before its spare's free plan is done as after" {
   tab.click("Catalog")
   wait(1s)
   expect chain_figures(tab, "Tanda 4 GB DDR3") == ["1 seat", "₱700"]
+}
+
+test "a part whose twin is spare adds what the two gain beyond that spare" {
+  tab = open_with(room_short_of_memory([:stick(:ddr3_4)]), "/catalog")
+  expect chain_figures(tab, "Tanda 4 GB DDR3") == ["2 seats", "₱350"]
 }
 
 test "a row leaves out the trades' seats, and its verdicts are for the computers as they stand" {

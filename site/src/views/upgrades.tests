@@ -1,7 +1,9 @@
-import test_tabs { css, wait }
-import ../rules/fixtures { cafe_of, ladder, needs, room_of, room_with_useful_spare }
+import test_tabs { BrowserTab, css, wait }
+import ../rules/fixtures {
+  cafe_of, ladder, needs, room_of, room_short_of_memory, room_with_useful_spare,
+}
 import ../rules/sample { build_of }
-import ./opening { choose_rank, open_trading, open_with }
+import ./opening { choose_rank, open_trading, open_with, saved_cafe }
 
 with test_tabs
 
@@ -44,6 +46,42 @@ test "an offer's card and its plan count all its seats, and say how many are fre
   expect tab.texts(css(".plan h2, .plan .free-seats")) == ["3 more seats for ₱700", note]
   tab.type("Budget slider", "700")
   expect tab.texts(css(".ranking li:nth-child(2) :is(.price, .badge)")) == ["₱700", "Most seats"]
+}
+
+fn card_at(tab: BrowserTab, rank: Int) -> List<Text> {
+  tab.texts(css(".ranking li:nth-child({rank}) :is(.part, .gain, .price, .rate, .free-seats)"))
+}
+
+test "two spares are one free plan, if they'd gain less one after the other" {
+  tab = open_with(room_short_of_memory([:stick(:ddr3_4), :stick(:ddr3_4)]))
+  expect card_at(tab, 1) == ["Tanda 4 GB DDR3", "Tanda 4 GB DDR3", "+4 seats", "Free"]
+  tab.click("Mark as done")
+  tab.click("Update my computers")
+  expect saved_cafe(tab).machines.map(it => it.build.sticks.map(stick => stick.gb))
+    == [[2, 2, 2, 2], [4, 4]]
+  expect saved_cafe(tab).shelf == []
+}
+
+test "a purchase goes with a spare, if they'd gain less one after the other" {
+  tab = open_with(room_short_of_memory([:stick(:ddr3_4)]))
+  (spare, note) = (
+    "Tanda 4 GB DDR3",
+    "2 seats are free: the spares would give that many without buying anything.",
+  )
+
+  expect card_at(tab, 1) == [spare, "+2 seats", "Free"]
+  expect card_at(tab, 2) == ["Tanda 4 GB DDR3", spare, "+4 seats", "₱700", "₱350 a seat", note]
+  expect card_at(tab, 3) == ["Tanda 2 GB DDR3", spare, "+3 seats", "₱350", "₱350 a seat", note]
+}
+
+test "a spare and a purchase that have nothing to do with each other stay separate offers" {
+  var cafe = sample.cafe()
+  cafe.shelve([:card(:amihan_15)])
+  tab = open_with(cafe)
+  expect tab.count(css(".offer")) == 17
+  expect card_at(tab, 1) == ["Amihan 15", "+1 seat", "Free"]
+  expect card_at(tab, 4) == ["Tanda 4 GB DDR4", "+1 seat", "₱1,150", "₱1,150 a seat"]
+  for rank in 2..=17 { expect not card_at(tab, rank).has("Amihan 15") }
 }
 
 test "a spare that's no use alone gives no free seats" {
