@@ -262,6 +262,53 @@ test "after the trades, the offers are the best that any chain can do" {
   expect differences_from_model(cafe, is_trading: true) == []
 }
 
+fn once_done(offer: Offer, cafe: Cafe) -> Cafe {
+  offer.plan.carry_out(cafe)?.after else panic("the plan was refused")
+}
+
+fn is_own_offer(spare: Part, offer: Offer, cafe: Cafe) -> Bool {
+  story = tell(offer.plan, cafe) else panic("the plan was refused")
+  starts = story.trips.filter(trip => trip.from is not :step(_) and trip.part is not :supply(_))
+  starts is [only] and only.part == spare and only.from == :shelf
+}
+
+// Returns each chain with a spare that the owner can't match from the page, either with one offer,
+// or by marking that spare's own as done and then taking one more. It knows no rule for pairs.
+fn hidden_chains(cafe: Cafe, is_trading: Bool) -> List<Text> {
+  offers = find_offers(cafe, is_trading: is_trading)
+  room = if is_trading { after_trades(cafe) } else { cafe }
+  var hidden = List<Text>(), later = Map<Int, List<Offer>>()
+  for basket in model.baskets().filter(it => it.any(part => cafe.shelf.has(part))) {
+    for end in model.endings(room, basket, may_exchange: is_trading) {
+      if end.is_wasteful or end.seats == 0 { continue }
+      seats = end.seats + room.game_seats() - cafe.game_seats()
+      var is_matched = offers.any(offer => offer.seats >= seats and offer.price <= end.price)
+      for at, own in offers {
+        if is_matched or not basket.any(part => is_own_offer(part, own, cafe)) { continue }
+        if not later.has(at) {
+          later[at] = find_offers(once_done(own, cafe), is_trading: is_trading)
+        }
+
+        is_matched = later[at].any(
+          next => own.seats + next.seats >= seats and own.price + next.price <= end.price
+        )
+      }
+
+      if not is_matched {
+        hidden.push("{basket.map(part => part.label()).join(" + ")}: {seats} for {end.price}")
+      }
+    }
+  }
+
+  hidden
+}
+
+test "no chain with a spare does better than the offers, taken one or two in a row" {
+  set_time_limit(120s)
+  seed = each(0..600)
+  expect hidden_chains(well_stocked_cafe(seed, 2 + seed % 5), each(false, true)) == []
+}
+
 // The seats that the owner couldn't have had from the trades and the same spares without paying.
 fn seats_bought(offer: Offer, cafe: Cafe, is_trading: Bool) -> Int {
   story = tell(offer.plan, cafe) else panic("the plan was refused")
