@@ -178,7 +178,14 @@ fn wastes_a_supply(start: Position, end: Position) -> Bool {
     if end.spare_supplies.any(spare => is_enough(spare, build)) { return true }
   }
 
-  end.bought_supplies.any(supply => end.spare_supplies.has(supply))
+  // Each supply that's bought has to end up in a machine whose own wouldn't do.
+  var needed = List<Supply>()
+  for seat, build in end.builds {
+    if not is_enough(start.builds[seat].supply, build) { needed.push(build.supply) }
+  }
+
+  not without(end.bought_supplies, needed).is_empty()
+    or end.bought_supplies.any(supply => end.spare_supplies.has(supply))
 }
 
 // Whether a part that was bought is left over, or a machine would do as well with one of its
