@@ -24,8 +24,12 @@ pub data Ending { builds: List<Build>, price: Int, seats: Int, is_wasteful: Bool
 // `bought` leaves out supplies.
 pub data Listing { basket: List<Part>, bought: List<Part>, price: Int, seats: Int }
 
+// A spare's own offer, and the room once that's marked as done and any new trades are made. It's
+// given to the model, since README.md doesn't say which of two equal chains is the offer.
+pub data Done { spare: Part, price: Int, room: Cafe }
+
 // Returns what the ranking should list. Of several pairs that tie, it has just one.
-pub fn listings(cafe: Cafe, may_exchange: Bool = false) -> List<Listing> {
+pub fn listings(cafe: Cafe, own_offers: [Done], may_exchange: Bool = false) -> List<Listing> {
   var alone = List<Listing>(), pairs = List<Listing>()
   for basket in baskets() {
     (bought, ends) = (to_buy(cafe, basket), endings(cafe, basket, may_exchange: may_exchange))
@@ -45,11 +49,29 @@ pub fn listings(cafe: Cafe, may_exchange: Bool = false) -> List<Listing> {
       affordable.map(it => it.seats).max() else 0
     })
 
-    if pair.bought.size < 2 and pair.seats <= apart { continue }
-    if not listed.any(it => it.price <= pair.price and it.seats >= pair.seats) { listed.push(pair) }
+    if listed.any(it => it.price <= pair.price and it.seats >= pair.seats) { continue }
+    if pair.seats > apart or not own_offers.any(it => can_match(pair, it, cafe, may_exchange)) {
+      listed.push(pair)
+    }
   }
 
   listed
+}
+
+// Whether this offer is for one of the pair's spares, and with at most one more part gains as many
+// seats for no more money.
+fn can_match(pair: Listing, done: Done, cafe: Cafe, may_exchange: Bool) -> Bool {
+  if not pair.basket.has(done.spare) or done.price > pair.price { return false }
+  var seats_left = pair.seats
+  for seat, machine in cafe.machines {
+    seats_left -= gain(machine.build, done.room.machines[seat].build, cafe.games)
+  }
+
+  seats_left <= 0 or baskets().any(
+    basket => basket.size == 1 and endings(done.room, basket, may_exchange: may_exchange).any(
+      end => not end.is_wasteful and end.seats >= seats_left and done.price + end.price <= pair.price
+    )
+  )
 }
 
 // The most that these spares, or some of them, could gain with nothing bought.

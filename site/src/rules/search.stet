@@ -93,46 +93,85 @@ fn most_for_free(cafe: Cafe, spares: [Part], is_trading: Bool, promise: Promise)
 // displaced, its promise is known.
 const starters = catalog.filter(part => part is not :supply(_)).sorted_by(part => part.strength())
 
-fn find_chains(cafe: Cafe, is_trading: Bool, edit promise: Promise) -> List<Chain> {
-  var alone = Map<Part, List<Chain>>(), pairs = List<Chain>()
+// Each part's best chains by itself. All of these are offered.
+type Alone = Map<Part, List<Chain>>
+
+fn chains_alone(cafe: Cafe, is_trading: Bool, edit promise: Promise) -> Alone {
+  var alone = Alone()
   for part in starters {
     alone[part] = best_chains(cafe, [part], is_trading, promise)
     promise[part] = alone[part].last()?.seats else 0
   }
 
+  alone
+}
+
+data Pair { basket: List<Part>, chain: Chain }
+
+// There are hundreds of pairs, so one is only offered if nothing does as well for the money without
+// buying more parts.
+fn find_chains(cafe: Cafe, is_trading: Bool, edit promise: Promise) -> List<Chain> {
+  alone = chains_alone(cafe, is_trading, edit promise)
+  var pairs = List<Pair>()
   for at, first in starters {
     for second in starters[at..] {
-      var together = best_chains(cafe, [first, second], is_trading, promise)
-
-      // A purchase is only paired with a spare if the two gain more together than apart.
-      if cafe.shelf.has(first) or cafe.shelf.has(second) {
-        together.retain(pair => {
-          price = pair.plan.price()
-          pair.seats > seats_within(alone[first], price) + seats_within(alone[second], price)
-        })
-      }
-
-      pairs.append(together)
+      together = best_chains(cafe, [first, second], is_trading, promise)
+      pairs.append(together.map(chain => Pair { basket: [first, second], chain }))
     }
   }
 
-  with_best_pairs(alone.values().flat_map(chains => chains), pairs, cafe)
+  pairs.sort_by(pair => {
+    plan = pair.chain.plan
+    (plan.main_purchases().size, plan.price(), -pair.chain.seats, work_of(plan))
+  })
+
+  var offered = alone.values().flat_map(chains => chains), known = Map<Part, List<Total>>()
+  for pair in pairs {
+    if offered.any(other => is_as_good(other, pair.chain)) { continue }
+    if not pair.can_be_split(alone, cafe, edit known) { offered.push(pair.chain) }
+  }
+
+  offered
+}
+
+// What two offers gain and cost, one after the other.
+data Total { seats: Int, price: Int }
+
+// Two parts that gain as much apart may both want the same computer. So their pair is only left out
+// if a spare's own offer and then one more really do as well. That takes another search, whose
+// totals are kept in `known`.
+fn Pair.can_be_split(self, alone: Alone, cafe: Cafe, edit known: Map<Part, List<Total>>) -> Bool {
+  (seats, price) = (@chain.seats, @chain.plan.price())
+  if seats > @basket.sum(part => seats_within(alone[part], price)) { return false }
+  for spare in @basket.filter(part => cafe.shelf.has(part)) {
+    if not known.has(spare) {
+      known[spare] = alone[spare].flat_map(own => totals_after(own, cafe))
+    }
+
+    if known[spare].any(total => total.seats >= seats and total.price <= price) { return true }
+  }
+
+  false
 }
 
 fn seats_within(chains: [Chain], price: Int) -> Int {
   chains.filter(chain => chain.plan.price() <= price).map(chain => chain.seats).max() else 0
 }
 
-// There are hundreds of pairs, so one is only offered if nothing does as well for the money without
-// buying more parts.
-fn with_best_pairs(take offered: List<Chain>, pairs: [Chain], cafe: Cafe) -> List<Chain> {
-  for bought in 0..=2 {
-    for pair in unbeaten(pairs.filter(it => it.plan.main_purchases().size == bought), cafe) {
-      if not offered.any(other => is_as_good(other, pair)) { offered.push(pair) }
-    }
+// Once a chain is marked as done, the offers that are sure to be listed are any new trades, and
+// each part's own chains after those.
+fn totals_after(chain: Chain, cafe: Cafe) -> List<Total> {
+  is_trading = chain.plan.may_exchange_supplies
+  done = chain.plan.carry_out(cafe)?.after else panic("a chain wasn't checked")
+  trades: List<Trade> = if is_trading { find_trades(done) } else { [] }
+  traded = make_trades(trades, done) else panic("a trade breaks a rule")
+  (seats, price) = (traded.game_seats() - cafe.game_seats(), chain.plan.price())
+  var promise = Promise(), totals: List<Total> = [Total { seats, price }]
+  for next in chains_alone(traded, is_trading, edit promise).values().flat_map(chains => chains) {
+    totals.push(Total { seats: seats + next.seats, price: price + next.plan.price() })
   }
 
-  offered
+  totals
 }
 
 fn is_as_good(chain: Chain, other: Chain) -> Bool {

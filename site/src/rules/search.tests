@@ -211,12 +211,32 @@ fn after_trades(cafe: Cafe) -> Cafe {
   make_trades(find_trades(cafe), cafe) else panic("the trades were refused")
 }
 
+fn once_done(offer: Offer, cafe: Cafe) -> Cafe {
+  offer.plan.carry_out(cafe)?.after else panic("the plan was refused")
+}
+
+// Returns the spare whose own offer this is.
+fn lone_spare(offer: Offer, cafe: Cafe) -> Part? {
+  story = tell(offer.plan, cafe) else panic("the plan was refused")
+  starts = story.trips.filter(trip => trip.from is not :step(_) and trip.part is not :supply(_))
+  if starts is [only] and only.from == :shelf { only.part } else { none }
+}
+
 // Each part's own best chains have to be there, whatever other offers do for the same money.
 fn differences_from_model(cafe: Cafe, is_trading: Bool = false) -> List<Text> {
   var offers = find_offers(cafe, is_trading: is_trading), differences = List<Text>()
   offers.retain(offer => offer.plan.has_chain())
   room = if is_trading { after_trades(cafe) } else { cafe }
-  for listing in model.listings(room, may_exchange: is_trading) {
+  own_offers = offers.filter_map(offer => {
+    (spare, done) = (try lone_spare(offer, cafe), once_done(offer, cafe))
+    model.Done {
+      spare,
+      price: offer.price,
+      room: if is_trading { after_trades(done) } else { done },
+    }
+  })
+
+  for listing in model.listings(room, own_offers, may_exchange: is_trading) {
     at = offers.find_where(
       offer => (offer.price, offer.seats - offer.trade_seats) == (listing.price, listing.seats)
         and offer.plan.main_purchases().size == listing.bought.size
@@ -262,16 +282,6 @@ test "after the trades, the offers are the best that any chain can do" {
   expect differences_from_model(cafe, is_trading: true) == []
 }
 
-fn once_done(offer: Offer, cafe: Cafe) -> Cafe {
-  offer.plan.carry_out(cafe)?.after else panic("the plan was refused")
-}
-
-fn is_own_offer(spare: Part, offer: Offer, cafe: Cafe) -> Bool {
-  story = tell(offer.plan, cafe) else panic("the plan was refused")
-  starts = story.trips.filter(trip => trip.from is not :step(_) and trip.part is not :supply(_))
-  starts is [only] and only.part == spare and only.from == :shelf
-}
-
 // Returns each chain with a spare that the owner can't match from the page, either with one offer,
 // or by marking that spare's own as done and then taking one more. It knows no rule for pairs.
 fn hidden_chains(cafe: Cafe, is_trading: Bool) -> List<Text> {
@@ -284,7 +294,7 @@ fn hidden_chains(cafe: Cafe, is_trading: Bool) -> List<Text> {
       seats = end.seats + room.game_seats() - cafe.game_seats()
       var is_matched = offers.any(offer => offer.seats >= seats and offer.price <= end.price)
       for at, own in offers {
-        if is_matched or not basket.any(part => is_own_offer(part, own, cafe)) { continue }
+        if is_matched or not basket.any(part => lone_spare(own, cafe) == part) { continue }
         if not later.has(at) {
           later[at] = find_offers(once_done(own, cafe), is_trading: is_trading)
         }
@@ -301,6 +311,15 @@ fn hidden_chains(cafe: Cafe, is_trading: Bool) -> List<Text> {
   }
 
   hidden
+}
+
+test "with many spares, the offers are the best that any chain can do" {
+  set_time_limit(120s)
+  seed = each(0..300)
+  expect differences_from_model(
+    well_stocked_cafe(seed, 2 + seed % 5),
+    is_trading: each(false, true),
+  ) == []
 }
 
 test "no chain with a spare does better than the offers, taken one or two in a row" {
