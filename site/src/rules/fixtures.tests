@@ -89,6 +89,21 @@ pub fn room_short_of_memory(spares: [Part]) -> Cafe {
   )
 }
 
+// The spare card frees one for PC 1, which also needs more memory, and has three free slots.
+pub fn room_with_free_slots() -> Cafe {
+  room_of(
+    [
+      build_of(:narra_plus, :tower, :kalabaw_max, [:ddr3_2], :habagat_40, :lakas_350),
+      build_of(:molave_d3, :tower, :tamaraw_6, [:ddr3_8], :amihan_15, :lakas_250),
+      build_of(:yakal_mini, :mid, :agila_600, [:ddr4_8], :habagat_45, :lakas_350),
+      build_of(:molave_d3, :mid, :tamaraw_2, [:ddr3_2], :bagyo_65, :lakas_350),
+      build_of(:narra_mini, :mid, :kalabaw_duo, [:ddr3_8, :ddr3_4], :habagat_45, :lakas_350),
+      build_of(:narra_plus, :mid, :kalabaw_quad, [:ddr3_8], :amihan_30, :lakas_250),
+    ],
+    [:card(:kidlat_80)],
+  )
+}
+
 // Generated builds seldom work, so this draws them until it has enough that do.
 pub fn random_cafe(seed: Int, machines: Int) -> Cafe {
   var rng = random.new(seed), builds = List<Build>()

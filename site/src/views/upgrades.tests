@@ -1,6 +1,7 @@
 import test_tabs { BrowserTab, css, wait }
 import ../rules/fixtures {
-  cafe_of, ladder, needs, room_of, room_short_of_memory, room_with_useful_spare,
+  cafe_of, ladder, needs, room_of, room_short_of_memory, room_with_free_slots,
+  room_with_useful_spare,
 }
 import ../rules/sample { build_of }
 import ./opening { choose_rank, open_trading, open_with, saved_cafe }
@@ -82,6 +83,20 @@ test "a spare and a purchase that have nothing to do with each other stay separa
   expect card_at(tab, 1) == ["Amihan 15", "+1 seat", "Free"]
   expect card_at(tab, 4) == ["Tanda 4 GB DDR4", "+1 seat", "₱1,150", "₱1,150 a seat"]
   for rank in 2..=17 { expect not card_at(tab, rank).has("Amihan 15") }
+}
+
+test "a stick stays in its computer, and isn't handed down to it" {
+  tab = open_with(room_with_free_slots())
+  expect card_at(tab, 2)[..4] == ["Tanda 4 GB DDR3", "Kidlat 80", "+4 seats", "₱700"]
+  expect card_at(tab, 3)[..4] == ["Tanda 8 GB DDR3", "Kidlat 80", "+6 seats", "₱1,400"]
+  choose_rank(tab, 2)
+  expect tab.texts(css(".swap .move")).filter(move => move.contains("Tanda"))
+    == ["Put in Tanda 4 GB DDR3 from the shop"]
+  expect tab.texts(css(".route"))[1] == "PC 3 → PC 1 → PC 6 → PC 2"
+  tab.click("Mark as done")
+  tab.click("Update my computers")
+  build = saved_cafe(tab).machines[0].build
+  expect build.sticks.map(stick => stick.gb).sorted() == [2, 4] and build.card == :habagat_45
 }
 
 test "a spare that's no use alone gives no free seats" {
