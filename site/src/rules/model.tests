@@ -67,11 +67,15 @@ fn can_match(pair: Listing, done: Done, cafe: Cafe, may_exchange: Bool) -> Bool 
     seats_left -= gain(machine.build, done.room.machines[seat].build, cafe.games)
   }
 
-  seats_left <= 0 or baskets().any(
-    basket => basket.size == 1 and endings(done.room, basket, may_exchange: may_exchange).any(
-      end => not end.is_wasteful and end.seats >= seats_left and done.price + end.price <= pair.price
+  seats_left <= 0
+    or baskets().any(
+      basket => basket.size == 1
+        and endings(done.room, basket, may_exchange: may_exchange).any(
+          end => not end.is_wasteful
+            and end.seats >= seats_left
+            and done.price + end.price <= pair.price
+        )
     )
-  )
 }
 
 // The most that these spares, or some of them, could gain with nothing bought.
