@@ -169,6 +169,23 @@ pub fn well_stocked_cafe(seed: Int, machines: Int) -> Cafe {
   cafe
 }
 
+// The room with free slots, with up to three machines added or replaced. In other random rooms, a
+// stick that comes out is hardly ever wanted back.
+pub fn room_with_free_slots_varied(seed: Int) -> Cafe {
+  room = room_with_free_slots()
+  var rng = random.new(seed), builds = room.machines.map(machine => machine.build)
+  for other in random_cafe(seed, 1 + rng.below(3)).machines {
+    if rng.below(2) == 0 {
+      builds.push(other.build)
+    } else {
+      builds[1 + rng.below(5)] = other.build
+    }
+  }
+
+  rng.shuffle(edit builds)
+  room_of(builds, room.shelf)
+}
+
 // A room whose supplies are all the smallest, and whose processors leave little power for a card.
 pub fn underpowered_cafe(seed: Int, machines: Int) -> Cafe {
   var rng = random.new(seed), builds = List<Build>()

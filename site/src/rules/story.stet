@@ -97,6 +97,15 @@ pub fn tell(plan: Plan, before: Cafe) -> Story? {
   claim if result is some(story) { keeps_the_rules(plan, before, story.traded, story.after) }
   claim if result is some(story) { can_be_followed(story, plan.purchases) }
 
+  // No machine hands a part to itself.
+  claim if result is some(story) {
+    every trip in story.trips {
+      if trip.from is :step(from) and trip.to is :step(to) {
+        story.steps.get(from)?.seat != story.steps.get(to)?.seat
+      }
+    }
+  }
+
   outcome = try plan.carry_out(before)
 
   // Every part is bound for the shelf until a step takes it. The job that's under way began with

@@ -1,5 +1,5 @@
 import ./build { Build }
-import ./fixtures { cafe_of, ladder, random_cafe, varied_cafe }
+import ./fixtures { cafe_of, ladder, random_cafe, room_with_free_slots_varied, varied_cafe }
 import ./offer { Offer }
 import ./parts { catalog }
 import ./plan { Swap }
@@ -179,10 +179,11 @@ fn carry_in_turn(offer: Offer, cafe: Cafe) {
 }
 
 test "someone who does each step in its turn ends up with the cafe that was checked" {
+  set_time_limit(120s)
   seed = each(0..40)
   var cafe = random_cafe(seed, 6)
   cafe.shelve([catalog[seed % catalog.size], :supply(:lakas_350)])
-  for room in [cafe, varied_cafe(seed, 8)] {
+  for room in [cafe, varied_cafe(seed, 8), room_with_free_slots_varied(seed)] {
     for offer in find_offers(room, is_trading: each(false, true)) { carry_in_turn(offer, room) }
   }
 }
