@@ -41,6 +41,30 @@ pub fn Chain.new(cafe: Cafe, basket: [Part], may_exchange_supplies: Bool = false
 // A chain may stop once its basket is empty. Any hand-me-downs that are left go on the shelf.
 pub fn Chain.can_stop(self) -> Bool { not @loose.any(it => it.is_from_basket) }
 
+// Returns the chain as it's offered. A stick that it takes out of a machine and later puts back
+// stays in, and the stick that took its place waits for the later swap. The room ends up the same,
+// and no load changes on the way. To drop such a chain could lose its seats, since the search may
+// have dropped the plainer one already. But if other sticks move in that machine meanwhile, the
+// chain is left for the check to refuse.
+pub fn Chain.finish(take self) -> Chain {
+  edit swaps = @plan.swaps
+  for later in 0..swaps.size {
+    for slot in 0..swaps[later].parts.size {
+      :stick(stick) = swaps[later].parts[slot] else continue
+      earlier = swaps[..later].find_last_where(
+        it => it.seat == swaps[later].seat and it.parts.any(part => part is :stick(_))
+      ) else continue
+      at = swaps[earlier].sticks_out.find(stick) else continue
+      if swaps[later].sticks_out.any(it => swaps[earlier].parts[at] == :stick(it)) { continue }
+      swaps[earlier].sticks_out.remove(at)
+      swaps[later].parts[slot] = swaps[earlier].parts.remove(at)
+    }
+  }
+
+  swaps.retain(swap => not swap.parts.is_empty())
+  self
+}
+
 // Whether two chains have come to the same place, as they do when only their order differs.
 pub fn Chain.ends_like(self, other: Chain) -> Bool {
   @seats == other.seats and @plan.price() == other.plan.price() and @builds == other.builds

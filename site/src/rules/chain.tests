@@ -1,4 +1,4 @@
-import ./fixtures { cafe_of, ladder, needs, random_cafe, varied_cafe }
+import ./fixtures { cafe_of, ladder, needs, random_cafe, room_with_free_slots_varied, varied_cafe }
 import ./model
 import ./sample { build_of }
 
@@ -114,8 +114,18 @@ fn record(edit reach: Reach, builds: [Build], price: Int, seats: Int) {
   best = min(best, (price, seats))
 }
 
+// The model allows this, so the comparison shows that refusing it costs no seat and no money.
+fn takes_a_stick_back(plan: Plan) -> Bool {
+  for at, swap in plan.swaps {
+    taken_out = plan.swaps[..at].filter(it => it.seat == swap.seat).flat_map(it => it.sticks_out)
+    if taken_out.any(stick => swap.parts.has(:stick(stick))) { return true }
+  }
+
+  false
+}
+
 fn follow(chain: Chain, cafe: Cafe, edit reach: Reach) {
-  if chain.can_stop() {
+  if chain.can_stop() and not takes_a_stick_back(chain.finish().plan) {
     record(edit reach, chain.builds.map(it => Build { ..it }), chain.plan.price(), chain.seats)
   }
 
@@ -144,4 +154,31 @@ test "with supplies exchanged, every basket leads to the model's rooms as cheapl
   set_time_limit(120s)
   seed = each(0..150)
   compare_with_model(each(varied_cafe(seed, 4), random_cafe(seed, 4)), true)
+}
+
+// Returns how many chains were spared from putting a stick back.
+fn check_finished(chain: Chain, cafe: Cafe) -> Int {
+  var mended = chain.continuations(cafe).sum(next => check_finished(next, cafe))
+  finished = chain.finish().plan
+  if not takes_a_stick_back(chain.plan) {
+    expect finished == chain.plan
+  } else if finished.carry_out(cafe) is some(it) {
+    var reached = Reach(), expected = Reach()
+    seats = it.after.game_seats() - cafe.game_seats()
+    record(edit reached, it.after.machines.map(machine => machine.build), finished.price(), seats)
+    record(edit expected, chain.builds.map(b => Build { ..b }), chain.plan.price(), chain.seats)
+    expect reached == expected
+    mended += 1
+  }
+
+  mended
+}
+
+test "leaving a stick in its machine leads to the same room, for the same price" {
+  set_time_limit(120s)
+  cafe = room_with_free_slots_varied(each(0..20))
+  is_trading = each(false, true)
+  baskets = model.baskets().filter(basket => basket.any(part => part is :stick(_)))
+  expect baskets.sum(it => check_finished(Chain(cafe, it, may_exchange_supplies: is_trading), cafe))
+    > 0
 }

@@ -5,7 +5,7 @@ import ./cafe { Cafe }
 import ./game { can_play }
 import ./parts { Part, Stick }
 import ./power { wastes_a_supply, wastes_no_supply }
-import ./step { Step, are_together, are_whole_jobs, ins, outs }
+import ./step { Step, any_takes_back, are_together, are_whole_jobs, ins, outs, take_nothing_back }
 import ./trade { Trade, make_trades, trades_lead_to }
 
 // One machine is opened, and these parts go in. The first of them takes the place of the first of
@@ -127,6 +127,7 @@ pub fn Plan.carry_out(self, before: Cafe) -> Outcome? {
       and lead_to(it.after, it.steps, @purchases, it.traded)
   }
 
+  claim if result is some(it) { take_nothing_back(it.steps) }
   claim if result is some(it) and not @may_exchange_supplies {
     every step in it.steps { not step.is_with_next }
   }
@@ -134,6 +135,7 @@ pub fn Plan.carry_out(self, before: Cafe) -> Outcome? {
   if not @may_exchange_supplies and @swaps.any(swap => swap.is_with_next) { return none }
   traded = try make_trades(@trades, before)
   (after, steps) = try @make_swaps(traded)
+  if any_takes_back(steps) { return none }
   if loses_a_game(traded, after) or wastes_a_supply(traded, self, after) { return none }
   Outcome { traded, after, steps }
 }

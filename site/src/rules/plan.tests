@@ -105,6 +105,13 @@ test "a swap can't take out a part that it has only just put in" {
   )
 }
 
+test "a part that has come out of a machine can go in another, but not back in that one" {
+  (large, small) = (Part.stick(:ddr3_8), Part.stick(:ddr3_4))
+  frees = Swap { seat: 2, parts: [large], sticks_out: [:ddr3_4] }
+  expect is_refused([large], [frees, Swap { seat: 2, parts: [small] }])
+  expect not is_refused([large], [frees, Swap { seat: 1, parts: [small] }])
+}
+
 test "a part can't be used before the swap that frees it" {
   bought = Part.card(:habagat_40)
   (frees, uses) = (Swap { seat: 1, parts: [bought] }, Swap { seat: 2, parts: [:card(:amihan_15)] })

@@ -190,7 +190,7 @@ fn best_chains(cafe: Cafe, basket: [Part], is_trading: Bool, promise: Promise) -
   while not beam.is_empty() {
     longer = beam.flat_map(chain => chain.continuations(cafe))
     rivals = longer.filter(chain => chain.can_stop() and not best.any(it => is_better(it, chain)))
-    best = unbeaten(best + rivals, cafe)
+    best = unbeaten(best + rivals.map(chain => chain.finish()), cafe)
     beam = most_promising(longer, promise, limits)
   }
 

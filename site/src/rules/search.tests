@@ -1,6 +1,7 @@
 import ./build { Build }
 import ./fixtures {
-  cafe_of, ladder, needs, random_cafe, room_b, underpowered_cafe, varied_cafe, well_stocked_cafe,
+  cafe_of, ladder, needs, random_cafe, room_b, room_with_free_slots_varied, underpowered_cafe,
+  varied_cafe, well_stocked_cafe,
 }
 import ./model
 import ./offer { best_for, ranked }
@@ -433,6 +434,11 @@ test "chains that are alike don't crowd out the best one" {
   )
 
   expect differences_from_model(varied_cafe(seed, machines)) == []
+}
+
+// In these rooms, the only best chain that the search follows to its end puts a stick back.
+test "an offer keeps its seats and its price when a stick stays in its machine" {
+  expect differences_from_model(room_with_free_slots_varied(each(15, 59, 100, 110, 142))) == []
 }
 
 // Returns each offer in its rank, with the seats that come from trades and those that are free.

@@ -45,6 +45,37 @@ pub spec fn are_whole_jobs(steps: [Step]) -> Bool {
   }
 }
 
+// No machine gets back a model of part that an earlier step took out of it.
+pub spec fn take_nothing_back(steps: [Step]) -> Bool {
+  every at, step in steps {
+    every earlier in 0..at {
+      steps[earlier].seat != step.seat or every model: Part {
+        outs(steps[earlier].exchanges, model) == 0 or ins(step.exchanges, model) == 0
+      }
+    }
+  }
+}
+
+pub fn any_takes_back(steps: [Step]) -> Bool {
+  claim result == not take_nothing_back(steps)
+
+  for at, step in steps {
+    if steps[..at].any(earlier => step.takes_back_from(earlier)) { return true }
+  }
+
+  false
+}
+
+fn Step.takes_back_from(self, earlier: Step) -> Bool {
+  claim result
+    == (@seat == earlier.seat and any model: Part {
+      outs(earlier.exchanges, model) > 0 and ins(@exchanges, model) > 0
+    })
+
+  @seat == earlier.seat
+    and @exchanges.any(exchange => earlier.exchanges.any(it => it.taken_out == exchange.put_in))
+}
+
 // Returns none if the machine wouldn't work, or if one model of part would both go in and come out.
 pub fn try_swap(swap: Swap, opened: Build) -> Step? {
   claim if result is some(step) {

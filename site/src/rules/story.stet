@@ -5,7 +5,7 @@ import ./cafe { Cafe }
 import ./game { Game, can_play }
 import ./parts { Part }
 import ./plan { Plan, build_after, freed, keeps_the_rules, lead_to }
-import ./step { Exchange, Step, are_together, are_whole_jobs, ins, outs }
+import ./step { Exchange, Step, are_together, are_whole_jobs, ins, outs, take_nothing_back }
 import ./trade { Trade, trades_lead_to }
 
 part proofs/story
@@ -43,6 +43,14 @@ spec fn goes_forward(trip: Trip, steps: [Step]) -> Bool {
       from < to < steps.size or (to < from < steps.size and are_together(steps, to, from))
     (:step(at), _) | (_, :step(at)) => at < steps.size
     (:shop, :shelf) => true
+  }
+}
+
+spec fn changes_machine(trip: Trip, steps: [Step]) -> Bool {
+  if trip.from is :step(from) and trip.to is :step(to) {
+    steps.get(from)?.seat != steps.get(to)?.seat
+  } else {
+    true
   }
 }
 
@@ -99,11 +107,7 @@ pub fn tell(plan: Plan, before: Cafe) -> Story? {
 
   // No machine hands a part to itself.
   claim if result is some(story) {
-    every trip in story.trips {
-      if trip.from is :step(from) and trip.to is :step(to) {
-        story.steps.get(from)?.seat != story.steps.get(to)?.seat
-      }
-    }
+    every trip in story.trips { changes_machine(trip, story.steps) }
   }
 
   outcome = try plan.carry_out(before)
@@ -151,6 +155,10 @@ pub fn tell(plan: Plan, before: Cafe) -> Story? {
     put_all_in(edit trips, wanted, start, at + 1, steps)
     wanted.clear()
     start = at + 1
+  }
+
+  prove every trip in trips { changes_machine(trip, steps) } by {
+    trip_changes_machine(trip, trips, steps)
   }
 
   Story {

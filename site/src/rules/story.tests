@@ -180,10 +180,10 @@ fn carry_in_turn(offer: Offer, cafe: Cafe) {
 
 test "someone who does each step in its turn ends up with the cafe that was checked" {
   set_time_limit(120s)
-  seed = each(0..40)
+  (seed, is_trading) = (each(0..40), each(false, true))
   var cafe = random_cafe(seed, 6)
   cafe.shelve([catalog[seed % catalog.size], :supply(:lakas_350)])
   for room in [cafe, varied_cafe(seed, 8), room_with_free_slots_varied(seed)] {
-    for offer in find_offers(room, is_trading: each(false, true)) { carry_in_turn(offer, room) }
+    for offer in find_offers(room, is_trading: is_trading) { carry_in_turn(offer, room) }
   }
 }

@@ -50,3 +50,19 @@ spec fn are_put_in(earlier: [Trip], trips: [Trip], wanted: [Trip]) -> Bool {
           + (if place == :shelf { spares - asked } else { reaching(wanted, place, model) })
   }
 }
+
+// A trip between two steps is of a model that comes out in one and goes in in the other.
+proof fn trip_changes_machine(trip: Trip, trips: [Trip], steps: [Step]) {
+  require trips.has(trip) and goes_forward(trip, steps)
+  require are_whole_jobs(steps) and take_nothing_back(steps)
+  require every at, step in steps {
+    leaving(trips, :step(at), trip.part) == outs(step.exchanges, trip.part)
+      and reaching(trips, :step(at), trip.part) == ins(step.exchanges, trip.part)
+  }
+
+  claim changes_machine(trip, steps)
+
+  if trip.from is :step(from) and trip.to is :step(to) {
+    prove leaving(trips, :step(from), trip.part) > 0 and reaching(trips, :step(to), trip.part) > 0
+  }
+}
