@@ -168,6 +168,59 @@ test "a step says which one it waits for, and can be recorded once that is" {
   expect not tab.is_disabled("Done with step 1")
 }
 
+fn are_disabled(tab: BrowserTab) -> List<Bool> {
+  List.filled_by(tab.count(css(".swap")), at => tab.is_disabled("Done with step {at + 1}"))
+}
+
+test "a step waits for the trade in its computer, and then gives the game and the watts it lists" {
+  tab = open_trading(
+    room_of(
+      [
+        build_of(:narra_plus, :slim, :kalabaw_quad, [:ddr3_2], :amihan_30, :lakas_250),
+        build_of(:molave_d3, :tower, :tamaraw_4, [:ddr3_2], :habagat_40, :lakas_250),
+        build_of(:molave_d4, :mid, :tamaraw_4, [:ddr4_4], none, :lakas_250),
+        build_of(:narra_plus, :mid, :kalabaw_quad, [:ddr3_4], none, :lakas_250),
+      ],
+      [],
+    )
+  )
+
+  choose_buying(tab, ["Tanda 2 GB DDR3", "Lakas 350 W"])
+  expect chosen(tab).has("₱1,300") and are_disabled(tab) == [false, false, true]
+  expect tab.texts(css(".awaited")) == ["Do step 2 first."]
+  record(tab, 2)
+  expect tab.texts(css(".swap h4")) == ["Trade between PC 1 and PC 3", "Open PC 4"]
+  expect are_disabled(tab) == [false, false]
+  expect tab.texts(css(".swaps:not(.trades) :is(.load, .game)"))
+    == ["Will draw 201 W of a safe 280 W", "Tikbalang Tactics"]
+  record(tab, 2)
+  tab.click("Computers")
+  expect tab.attribute(css(".machine:nth-child(4) .desk svg"), "aria-label")
+    == "Runs Jeepney Rush, Barangay Ballers, Tikbalang Tactics"
+  expect tab.texts(css(".power small"))[3] == "Draws 201 W of a safe 280 W"
+}
+
+test "a step can't spoil an earlier trade, and names each step that it waits for" {
+  tab = open_trading(
+    room_of(
+      [
+        build_of(:narra_plus, :slim, :kalabaw_max, [:ddr3_8], none, :lakas_450),
+        build_of(:molave_d3, :mid, :tamaraw_4, [:ddr3_4], :habagat_40, :lakas_350),
+        build_of(:narra_plus, :cube, :kalabaw_quad, [:ddr3_4], :amihan_30, :lakas_350),
+      ],
+      [],
+    )
+  )
+
+  choose_buying(tab, ["Habagat 40 Mini"])
+  expect chosen(tab)[2..4] == ["+3 seats", "₱3,600"] and are_disabled(tab) == [false, false, true]
+  expect tab.texts(css(".awaited")) == ["Do steps 1 and 2 first."]
+  record(tab, 2)
+  expect chosen(tab)[1..4] == ["Amihan 30 Slim", "+3 seats", "Free"]
+  expect are_disabled(tab) == [false, true]
+  expect tab.texts(css(".awaited")) == ["Do step 1 first."]
+}
+
 expect do_first([1, 2]) == "Do steps 1 and 2 first."
 expect do_first([1, 2, 4]) == "Do steps 1, 2 and 4 first."
 
