@@ -51,12 +51,29 @@ spec fn job_gain(job: [Size], story: Story, seat: Int, model: Part) -> Int {
   })
 }
 
+// Each machine that the step opens was as the plan has it then, and is left as the plan has it. The
+// watts and the new games that the step lists are worked out from those two builds.
+spec fn is_as_listed(number: Int, story: Story, after: Cafe) -> Bool {
+  match story.trades.get(number - 1) {
+    some(trade) => every side in [trade.first, trade.second] {
+      story.before.machines.get(side.seat)?.build == side.opened
+        and after.machines.get(side.seat)?.build == side.build
+    }
+    none => every at in job_of(number, story) {
+      story.steps.get(at) is some(step)
+        and story.before.machines.get(step.seat)?.build == step.opened
+        and after.machines.get(step.seat)?.build == step.build
+    }
+  }
+}
+
 spec fn taken_from_shop(job: [Size], trips: [Trip], model: Part) -> Int {
   trips.count(it => it.part == model and it.from == :shop and it.to is :step(at) and job.has(at))
 }
 
 // Returns the cafe with just this step done, or none if it has to wait for an earlier one.
 pub fn record_step(number: Int, story: Story) -> Recorded? {
+  claim if result is some(done) { is_as_listed(number, story, done.after) }
   claim if result is some(done) {
     done.after.games == story.before.games
       and done.after.machines.size == story.before.machines.size

@@ -166,3 +166,23 @@ test "each step of each offer is recorded, or waits, as the model says" {
     }
   }
 }
+
+test "a step that's recorded gives its machines just the watts and the new games that it lists" {
+  set_time_limit(120s)
+  seed = each(0..40)
+  cafe = each(random_cafe(seed, 10), varied_cafe(seed, 10))
+  for offer in find_offers(cafe, is_trading: each(false, true)) {
+    story = story_of(offer.plan, cafe)
+    listed = story.trades.map(trade => trade.sides().map(it => (it.seat, it.opened, it.build)))
+      + story.jobs()
+        .map(job => job.map(at => story.steps[at]).map(it => (it.seat, it.opened, it.build)))
+    for at, machines in listed {
+      done = record_step(at + 1, story) else continue
+      for (seat, opened, build) in machines {
+        (had, has) = (cafe.machines[seat].build, done.after.machines[seat].build)
+        expect has.watts() == build.watts()
+        expect story.new_games(had, has) == story.new_games(opened, build)
+      }
+    }
+  }
+}
