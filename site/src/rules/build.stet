@@ -187,42 +187,3 @@ fn Build.install_stick(edit self, stick: Stick, stick_out: Stick?) -> Stick? {
 
   replace(edit @sticks[smallest], stick)
 }
-
-// Returns the build with just these parts taken out and those put in, whether or not they fit. It's
-// none if a part to take out isn't there, or if another would have to make way.
-pub fn Build.changed(self, outs: [Part], ins: [Part]) -> Build? {
-  claim if result is some(build) {
-    build.board == @board and build.case == @case and every model: Part {
-      build.count_of(model) == @count_of(model) - outs.count_of(model) + ins.count_of(model)
-    }
-  }
-
-  var build = self, leaving: List<Part> = outs
-  for done, part in ins {
-    invariant every model: Part {
-      build.count_of(model) - leaving.count_of(model)
-        == @count_of(model) - outs.count_of(model) + ins[..done].count_of(model)
-    }
-
-    sticks = leaving.filter_map(it => if it is :stick(stick) { stick } else { none })
-    if build.install(part, stick_out: sticks.first()) is some(displaced) {
-      leaving.remove(try leaving.find(displaced))
-    }
-  }
-
-  // No machine can do without a processor or a supply.
-  for done, part in leaving {
-    invariant every model: Part {
-      build.count_of(model) - leaving[done..].count_of(model)
-        == @count_of(model) - outs.count_of(model) + ins.count_of(model)
-    }
-
-    match part {
-      :card(card) if build.card == card => build.card = none
-      :stick(stick) => _ = build.sticks.remove(try build.sticks.find(stick))
-      else => return none
-    }
-  }
-
-  build
-}

@@ -39,19 +39,3 @@ test "a first card takes over from the processor's graphics, and displaces nothi
   expect build.install(:card(:amihan_30)) == Part.card(:amihan_15)
   expect build.graphics() == 30
 }
-
-test "a change moves just the parts that it names" {
-  build = Build { ..office, sticks: [:ddr3_4, :ddr3_2], card: :amihan_15 }
-  expect build.changed([:stick(:ddr3_4)], [:stick(:ddr3_8)])
-    == Build { ..build, sticks: [:ddr3_8, :ddr3_2] }
-  expect build.changed([:card(:amihan_15), :stick(:ddr3_2)], []) == office
-  expect office.changed([], [:card(:amihan_15), :stick(:ddr3_2)]) == build
-
-  // A part to take out isn't there, or leaves a gap that can't stay empty.
-  missing = each(Part.card(:amihan_30), Part.stick(:ddr3_8), Part.processor(:kalabaw_quad))
-  expect build.changed([missing], []) is none
-
-  // Another part would have to make way.
-  expect build.changed([], [each(Part.card(:amihan_30), Part.stick(:ddr3_8))]) is none
-  expect build.changed([:processor(:kalabaw_duo)], [:processor(:kalabaw_max)]) is none
-}

@@ -157,7 +157,7 @@ pub fn Cafe.refit(edit self, swap: Swap) -> Step? {
 }
 
 pub fn Cafe.rebuild(edit self, seat: Size, build: Build) {
-  require build.works()
+  proved require build.works()
 
   @machines[seat].build = build
 }

@@ -5,15 +5,15 @@ import ./cafe { Cafe }
 import ./game { seats_gained }
 import ./parts { Part }
 import ./plan { keeps_every_game, only_moves_parts }
-import ./story { Place, Story, Trip, leaving, reaching }
+import ./story { Place, Story, Trip, leaving }
 
 part proofs/recording
 
 pub data Recorded { after: Cafe, left_to_buy: List<Part> }
 
-// What a step lists for one machine. The build that the plan gives it won't do, since that has the
-// changes of earlier steps too.
-data Change { seat: Size, outs: List<Part>, ins: List<Part> }
+// One machine, as the plan has it before a step and after.
+type Change { seat: Size, opened: Build, build: Build }
+  claim @build.works() and @build.board == @opened.board and @build.case == @opened.case
 
 pub fn last_number(story: Story) -> Int { story.trades.size + story.jobs().size }
 
@@ -27,28 +27,6 @@ spec fn opens(number: Int, story: Story, seat: Int) -> Bool {
     some(trade) => trade.first.seat == seat or trade.second.seat == seat
     none => any at in job_of(number, story) { story.steps.get(at)?.seat == seat }
   }
-}
-
-// How many more of a model the step says to put in a machine than to take out.
-spec fn listed_gain(number: Int, story: Story, seat: Int, model: Part) -> Int {
-  trade =
-    story.trades.get(number - 1) else return job_gain(job_of(number, story), story, seat, model)
-  to_first = trade.second.gives.count_of(model) - trade.first.gives.count_of(model)
-  if seat == trade.first.seat {
-    to_first
-  } else if seat == trade.second.seat {
-    -to_first
-  } else {
-    0
-  }
-}
-
-spec fn job_gain(job: [Size], story: Story, seat: Int, model: Part) -> Int {
-  job.sum(at => if story.steps.get(at)?.seat == seat {
-    reaching(story.trips, :step(at), model) - leaving(story.trips, :step(at), model)
-  } else {
-    0
-  })
 }
 
 // Each machine that the step opens was as the plan has it then, and is left as the plan has it. The
@@ -84,10 +62,7 @@ pub fn record_step(number: Int, story: Story) -> Recorded? {
 
   claim if result is some(done) {
     every seat, machine in story.before.machines {
-      done.after.machines[seat].is_same_box_as(machine) and every model: Part {
-        done.after.machines[seat].build.count_of(model)
-          == machine.build.count_of(model) + listed_gain(number, story, seat, model)
-      }
+      done.after.machines[seat].is_same_box_as(machine)
     }
   }
 
@@ -101,24 +76,20 @@ pub fn record_step(number: Int, story: Story) -> Recorded? {
     }
   }
 
-  job = positions_in(number, story)
-  if not givers_to(job, story).is_empty() { return none }
-  (bought, left_to_buy) = split_purchases(job, story.trips)
+  if not steps_awaited(number, story).is_empty() { return none }
+  (bought, left_to_buy) = split_purchases(positions_in(number, story), story.trips)
   Recorded { after: try make_changes(changes_in(number, story), bought, story.before), left_to_buy }
 }
 
-// Returns the numbers of the earlier steps that hand this one a part, or that open a machine in
-// which its change can't be made yet.
+// Returns the numbers of the earlier steps that open one of this one's machines, or hand it a part.
 pub fn steps_awaited(number: Int, story: Story) -> List<Int> {
-  givers = givers_to(positions_in(number, story), story)
-  unready = changes_in(number, story)
-    .filter(change => change.made_in(story.before) is none)
-    .map(change => change.seat)
-
+  job = positions_in(number, story)
+  givers = story.trips.filter(trip => is_in(job, trip.to)).map(trip => trip.from)
+  seats = changes_in(number, story).map(change => change.seat)
   var awaited = List<Int>()
   for earlier in 1..number {
-    if positions_in(earlier, story).any(at => givers.has(:step(at)))
-        or changes_in(earlier, story).any(change => unready.has(change.seat)) {
+    if changes_in(earlier, story).any(change => seats.has(change.seat))
+        or positions_in(earlier, story).any(at => givers.has(:step(at))) {
       awaited.push(earlier)
     }
   }
@@ -134,13 +105,6 @@ fn positions_in(number: Int, story: Story) -> List<Size> {
 }
 
 fn is_in(job: [Size], place: Place) -> Bool { place is :step(at) and job.has(at) }
-
-// Returns the swaps of other jobs that hand this one a part.
-fn givers_to(job: [Size], story: Story) -> List<Place> {
-  story.trips
-    .filter(trip => is_in(job, trip.to) and trip.from is :step(_) and not is_in(job, trip.from))
-    .map(trip => trip.from)
-}
 
 // Returns the purchases that this job takes from the shop, and then the rest.
 fn split_purchases(job: [Size], trips: [Trip]) -> (List<Part>, List<Part>) {
@@ -164,46 +128,19 @@ fn split_purchases(job: [Size], trips: [Trip]) -> (List<Part>, List<Part>) {
 }
 
 fn changes_in(number: Int, story: Story) -> List<Change> {
-  claim every change in result { opens(number, story, change.seat) }
-  claim every seat: Int, model: Part {
-    gain(result, seat, model) == listed_gain(number, story, seat, model)
-  }
-
   if story.trades.get(number - 1) is some(trade) {
-    (first, second) = (trade.first, trade.second)
-    return [
-      Change { seat: first.seat, outs: first.gives, ins: second.gives },
-      Change { seat: second.seat, outs: second.gives, ins: first.gives },
-    ]
+    return trade.sides()
+      .map(side => Change { seat: side.seat, opened: side.opened, build: side.build })
   }
 
-  positions_in(number, story).map(at => change_at(at, story))
+  positions_in(number, story).map(at => {
+    step = story.steps[at]
+    Change { seat: step.seat, opened: step.opened, build: step.build }
+  })
 }
 
-fn change_at(at: Size, story: Story) -> Change {
-  claim story.steps.get(at)?.seat == result.seat
-  claim every model: Part {
-    result.outs.count_of(model) == leaving(story.trips, :step(at), model)
-      and result.ins.count_of(model) == reaching(story.trips, :step(at), model)
-  }
-
-  Change {
-    seat: story.steps[at].seat,
-    outs: story.trips.filter(trip => trip.from == :step(at)).map(trip => trip.part),
-    ins: story.trips.filter(trip => trip.to == :step(at)).map(trip => trip.part),
-  }
-}
-
-// Returns the machine's new build, or none if the change can't be made, or if the machine then
-// wouldn't work or would lose a game.
-fn Change.made_in(self, cafe: Cafe) -> Build? {
-  opened = cafe.machines[@seat].build
-  build = try opened.changed(@outs, @ins)
-  if not build.works() or seats_gained(opened, build, cafe.games) is none { return none }
-  build
-}
-
-// All that's bought or taken out goes on the shelf, and all that's put in then comes off it.
+// All that's bought or taken out goes on the shelf, and all that's put in then comes off it. It's
+// none if a machine isn't as its change expects, or would lose a game.
 fn make_changes(changes: [Change], bought: [Part], before: Cafe) -> Cafe? {
   claim if result is some(room) {
     are_made(changes, before, room) and only_moves_parts(before, bought, room)
@@ -215,9 +152,13 @@ fn make_changes(changes: [Change], bought: [Part], before: Cafe) -> Cafe? {
     invariant are_made(changes[..done], before, after)
     invariant only_moves_parts(before, bought + owed, after)
 
-    after.rebuild(change.seat, try change.made_in(after))
-    after.shelve(change.outs)
-    owed.extend(change.ins)
+    Change { seat, opened, build } = change
+    if changes[..done].any(it => it.seat == seat) { return none }
+    if before.machines[seat].build != opened { return none }
+    if seats_gained(opened, build, before.games) is none { return none }
+    after.rebuild(seat, build)
+    after.shelve(opened.parts_not_in(build))
+    owed.extend(build.parts_not_in(opened))
   }
 
   if not after.use_up(owed) { return none }

@@ -17,13 +17,19 @@ fn habagat_story() -> Story {
   story_of(best_for(:card(:habagat_45), offers)?.plan else panic("it isn't offered"), sample.cafe())
 }
 
+test "a step waits for the trade in one of its machines, and not for the other trade" {
+  expect record_step(3, habagat_story()) is none and steps_awaited(3, habagat_story()) == [2]
+}
+
 test "a step ahead of its turn makes its own changes, and none of an earlier trade's" {
-  done = recorded(3, habagat_story())
-  var expected = sample.cafe().machines.map(it => it.build)
+  traded = recorded(2, habagat_story()).after
+  offer = best_for(:card(:habagat_45), find_offers(traded, is_trading: true))
+  done = recorded(2, story_of(offer?.plan else panic("it isn't offered"), traded))
+  var expected = traded.machines.map(it => it.build)
   expected[1] = Build { ..expected[1], card: :habagat_45, supply: :lakas_350 }
   expected[4].supply = :lakas_250
   expect done.after.machines.map(it => it.build) == expected
-  expect done.after.machines[4].build.processor == :kalabaw_quad
+  expect done.after.machines[2].build.processor == :agila_200g
   expect labels(done.after.shelf) == ["Habagat 40 Mini", "Lakas 250 W"]
   expect done.left_to_buy == []
 }
@@ -98,33 +104,43 @@ fn assembled(parts: [Part], box: Build) -> Build? {
   Build { ..box, processor, sticks, card: cards.first(), supply }
 }
 
-// Returns each step's carrying, or none for a step that takes a part from an earlier one.
-fn carrying_in(story: Story) -> List<List<Carry>?> {
+// What one step carries, the machines that it opens, and the earlier steps that it waits for.
+data Errand { carries: List<Carry>, seats: List<Size>, awaited: List<Int> = [] }
+
+fn errands_in(story: Story) -> List<Errand> {
   shelf = story.before.machines.size
-  var steps = List<List<Carry>?>()
+  var errands = List<Errand>(), numbers = Map<Place, Int>()
   for trade in story.trades {
     (one, other) = (trade.first.seat, trade.second.seat)
-    steps.push(
-      trade.first.gives.map(part => Carry { part, from: one, to: other })
-        + trade.second.gives.map(part => Carry { part, from: other, to: one })
-    )
+    carries = trade.first.gives.map(part => Carry { part, from: one, to: other })
+      + trade.second.gives.map(part => Carry { part, from: other, to: one })
+    errands.push(Errand { carries, seats: [one, other] })
   }
 
   for job in story.jobs() {
-    var carries = List<Carry>(), is_at_hand = true
+    var errand = Errand { carries: [], seats: job.map(at => story.steps[at].seat) }
     for trip in story.trips {
       from: Int? = if trip.from is :step(at) and job.has(at) { story.steps[at].seat } else { none }
       to: Int? = if trip.to is :step(at) and job.has(at) { story.steps[at].seat } else { none }
       if from is none and to is none { continue }
-      if from is none and trip.from is :step(_) { is_at_hand = false }
+      if numbers.get(trip.from) is some(giver) { errand.awaited.push(giver) }
       store = if trip.from == :shop { shelf + 1 } else { shelf }
-      carries.push(Carry { part: trip.part, from: from else store, to: to else shelf })
+      errand.carries.push(Carry { part: trip.part, from: from else store, to: to else shelf })
     }
 
-    steps.push(if is_at_hand { carries } else { none })
+    errands.push(errand)
+    for at in job { numbers[:step(at)] = errands.size }
   }
 
-  steps
+  for at in 0..errands.size {
+    for earlier in 0..at {
+      if errands[earlier].seats.any(seat => errands[at].seats.has(seat)) {
+        errands[at].awaited.push(earlier + 1)
+      }
+    }
+  }
+
+  errands
 }
 
 fn model_piles(carries: [Carry], purchases: List<Part>, cafe: Cafe) -> List<List<Text>>? {
@@ -151,18 +167,16 @@ test "each step of each offer is recorded, or waits, as the model says" {
   cafe = each(random_cafe(seed, 10), varied_cafe(seed, 10))
   for offer in find_offers(cafe, is_trading: each(false, true)) {
     story = story_of(offer.plan, cafe)
-    steps = carrying_in(story)
-    expect last_number(story) == steps.size and record_step(1, story) is not none
-    for at, carries in steps {
+    errands = errands_in(story)
+    expect last_number(story) == errands.size and record_step(1, story) is not none
+    for at, errand in errands {
       done = record_step(at + 1, story)
-      expected = if carries is some(it) {
-        model_piles(it, offer.plan.purchases, cafe)
-      } else {
-        none
+      expect Set.of(steps_awaited(at + 1, story)) == Set.of(errand.awaited)
+      expect errand.awaited.is_empty() == (done is not none)
+      if done is some(it) {
+        expect piles(it.after) + [labels(it.left_to_buy)]
+          == model_piles(errand.carries, offer.plan.purchases, cafe)
       }
-
-      expect done.map(it => piles(it.after) + [labels(it.left_to_buy)]) == expected
-      expect steps_awaited(at + 1, story).is_empty() == (done is not none)
     }
   }
 }
