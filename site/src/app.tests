@@ -115,6 +115,32 @@ test "no editor undoes what another tab has saved, in any field" {
   expect saved_cafe(tab) == saved
 }
 
+test "an open editor doesn't bring back what another tab has removed" {
+  set_time_limit(120s)
+  (address, name, is_emptied) = each(
+    ("/computers", "PC 1", false),
+    ("/games", "Moon Eater", false),
+    ("/computers", "PC 1", true),
+  )
+
+  tab = open_tab(address)
+  tab.click("Edit {name}")
+  other = open_tab(address)
+  if is_emptied {
+    other.click("Backups and starting over")
+    other.click("Start with an empty cafe")
+  } else {
+    other.click("Remove {name}")
+  }
+
+  wait(1s)
+  saved = saved_cafe(other)
+  expect saved.machines.size + saved.games.size == (if is_emptied { 0 } else { 13 })
+  expect tab.has_text(css(".verdict"), "changed in another tab") and tab.is_disabled("Save")
+  tab.press_in("Name", "enter")
+  expect saved_cafe(tab) == saved
+}
+
 test "random use doesn't break the page" {
   set_time_limit(120s)
   open_with(ladder(), each("/", "/computers", "/games")).run_random_steps(40)
