@@ -3,6 +3,7 @@ import test_tabs { css, open_tab, wait }
 import ./rules/cafe { Cafe }
 import ./rules/fixtures { ladder, random_cafe, room_b }
 import ./views/opening { open_trading, open_with, saved_cafe, trade_box }
+import ./rules/sample
 
 with test_tabs
 
@@ -139,6 +140,60 @@ test "an open editor doesn't bring back what another tab has removed" {
   expect tab.has_text(css(".verdict"), "changed in another tab") and tab.is_disabled("Save")
   tab.press_in("Name", "enter")
   expect saved_cafe(tab) == saved
+}
+
+// Each of these changes or removes both PC 1 and Light.
+fn changed_elsewhere() -> List<Cafe> {
+  (machine, game) = (ladder().machines[0], ladder().games[0])
+  var renamed = ladder(), refitted = ladder(), removed = ladder()
+  expect renamed.save_machine(machine.id, "Counter", machine.build)
+  renamed.save_game(game.id, "Sipa", game.needs)
+  expect refitted.save_machine(machine.id, machine.name, ladder().machines[1].build)
+  refitted.save_game(game.id, game.name, ladder().games[1].needs)
+  removed.remove_machine(machine.id)
+  removed.remove_game(game.id)
+  var added_again = removed
+  expect added_again.save_machine(none, machine.name, machine.build)
+  added_again.save_game(none, game.name, game.needs)
+  [renamed, refitted, removed, added_again, Cafe(), sample.cafe()]
+}
+
+test "saving an edit undoes no change of any kind, even one that this tab hasn't heard of" {
+  set_time_limit(120s)
+  (address, button) = each(("/computers", "Edit PC 1"), ("/games", "Edit Light"))
+  elsewhere = each(changed_elsewhere())
+  tab = open_with(ladder(), address)
+  tab.click(button)
+  tab.type("Name", "Mine")
+  tab.store(:unsent, "cafe", json.encode(elsewhere), is_heard: each(false, true))
+  tab.press_in("Name", "enter")
+  expect saved_cafe(tab) == elsewhere
+  expect tab.has_text(css(".verdict"), "changed in another tab") and tab.is_disabled("Save")
+}
+
+test "an edit, an addition or a copy is saved beside another tab's change to something else" {
+  set_time_limit(120s)
+  (address, button, count) = each(
+    ("/computers", "Edit PC 2", 4),
+    ("/computers", "Copy PC 1", 5),
+    ("/computers", "Add computer", 5),
+    ("/games", "Edit Medium", 4),
+    ("/games", "Add game", 5),
+  )
+
+  tab = open_with(ladder(), address)
+  tab.click(button)
+  tab.type("Name", "Mine")
+  var elsewhere = ladder()
+  elsewhere.remove_machine(ladder().machines[0].id)
+  elsewhere.remove_game(ladder().games[0].id)
+  tab.store(:unsent, "cafe", json.encode(elsewhere), is_heard: each(false, true))
+  tab.click("Save")
+  names = saved_cafe(tab).machines.map(it => it.name) + saved_cafe(tab).games.map(it => it.name)
+  expect names.size == count
+    and names.has("Mine")
+    and not names.has("PC 1")
+    and not names.has("Light")
 }
 
 test "random use doesn't break the page" {

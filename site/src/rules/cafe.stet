@@ -70,6 +70,7 @@ pub fn Cafe.is_satisfied(self) -> Bool {
 pub fn Cafe.save_machine(edit self, id: Int?, name: Str, build: Build) -> Bool {
   claim result == build.works()
   claim if not result { identical(self, old self) }
+  claim if id is not none { @machines.map(it => it.id) == (old @machines).map(it => it.id) }
 
   if not build.works() { return false }
   if @machines.find_where(machine => machine.id == id) is some(seat) {
@@ -86,6 +87,8 @@ pub fn Cafe.remove_machine(edit self, id: Int) { @machines.retain(machine => mac
 
 // Changes the game that has this id, or adds one if none has.
 pub fn Cafe.save_game(edit self, id: Int?, name: Str, needs: Needs) {
+  claim if id is not none { @games.map(it => it.id) == (old @games).map(it => it.id) }
+
   if @games.find_where(game => game.id == id) is some(at) {
     @games[at] = Game { ..@games[at], name, needs }
   } else {
