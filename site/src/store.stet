@@ -42,8 +42,10 @@ pub fn redo() {
   if @history.redo(edit changed) { @saved.set(changed) }
 }
 
-// This has another tab's change even if this tab hasn't yet heard of it.
+// Takes in another tab's change, even if this tab hasn't yet heard of it.
+pub fn catch_up() { @saved.read_again() }
+
 pub fn newest() -> Cafe {
-  @saved.read_again()
+  catch_up()
   @cafe
 }

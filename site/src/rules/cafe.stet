@@ -65,15 +65,18 @@ pub fn Cafe.is_satisfied(self) -> Bool {
   @games.all(game => not game.is_wanted or @seats_for(game.needs) == @machines.size)
 }
 
-// Changes the machine that has this id, or adds one if none has. Returns false, and changes
-// nothing, if the build wouldn't work.
+// Changes the machine that has this id, or adds one if there's no id. Returns false, and changes
+// nothing, if the build wouldn't work or the machine has gone.
 pub fn Cafe.save_machine(edit self, id: Int?, name: Str, build: Build) -> Bool {
-  claim result == build.works()
+  claim result == (build.works() and (id is none or (old @machines).any(it => it.id == id)))
   claim if not result { identical(self, old self) }
-  claim if id is not none { @machines.map(it => it.id) == (old @machines).map(it => it.id) }
+  claim if id is not none {
+    @machines.map(it => it.id) == (old @machines).map(it => it.id)
+  }
 
   if not build.works() { return false }
-  if @machines.find_where(machine => machine.id == id) is some(seat) {
+  if id is not none {
+    seat = @machines.find_where(machine => machine.id == id) else return false
     @machines[seat] = Machine { id: @machines[seat].id, name, build }
   } else {
     @machines.push(Machine { id: @next_id, name, build })
@@ -85,11 +88,12 @@ pub fn Cafe.save_machine(edit self, id: Int?, name: Str, build: Build) -> Bool {
 
 pub fn Cafe.remove_machine(edit self, id: Int) { @machines.retain(machine => machine.id != id) }
 
-// Changes the game that has this id, or adds one if none has.
+// Changes the game that has this id, unless it has gone, or adds one if there's no id.
 pub fn Cafe.save_game(edit self, id: Int?, name: Str, needs: Needs) {
   claim if id is not none { @games.map(it => it.id) == (old @games).map(it => it.id) }
 
-  if @games.find_where(game => game.id == id) is some(at) {
+  if id is not none {
+    at = @games.find_where(game => game.id == id) else return
     @games[at] = Game { ..@games[at], name, needs }
   } else {
     @games.push(Game { id: @next_id, name, needs })

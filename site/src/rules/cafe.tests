@@ -5,14 +5,14 @@ test "the sample's seats are counted for each game" {
   expect cafe.games.map(game => cafe.seats_for(game.needs)) == [8, 7, 4, 2, 1, 0]
 }
 
-test "saving changes a machine in place, and brings back one that has gone under a new id" {
+test "saving changes a machine in place, and doesn't bring back one that has gone" {
   var cafe = Cafe()
   build = sample.cafe().machines[0].build
   expect cafe.save_machine(none, "Door", build) and cafe.save_machine(none, "Window", build)
   expect cafe.save_machine(1, "Counter", build)
   cafe.remove_machine(2)
-  expect cafe.save_machine(2, "Corner", build)
-  expect cafe.machines.map(it => "{it.id} {it.name}") == ["1 Counter", "3 Corner"]
+  expect not cafe.save_machine(2, "Corner", build)
+  expect cafe.machines.map(it => "{it.id} {it.name}") == ["1 Counter"]
 }
 
 test "changing a game keeps whether it's wanted" {

@@ -12,8 +12,8 @@ pub view MachineEditor(draft: MachineDraft, on.close) {
   var name = draft.name
   var build = draft.build
   live other_names = store.cafe.machines.filter(it => it.id != draft.id).map(it => it.name)
-  live is_outdated = store.cafe.machines.any(
-    it => it.id == draft.id and (it.name != draft.name or it.build != draft.build)
+  live is_outdated = draft.id is not none and not store.cafe.machines.any(
+    it => it.id == draft.id and it.name == draft.name and it.build == draft.build
   )
   live problems: List<Text> = if @is_outdated {
     [changed_elsewhere]
@@ -24,6 +24,7 @@ pub view MachineEditor(draft: MachineDraft, on.close) {
   live title = if draft.id is none { "Add a computer" } else { "Edit {draft.name}" }
 
   fn save() {
+    store.catch_up()
     if not @problems.is_empty() { return }
     store.change(cafe => _ = cafe.save_machine(draft.id, unicode.trim(@name), @build))
     on.close()
