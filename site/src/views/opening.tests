@@ -26,3 +26,19 @@ pub fn saved_cafe(tab: BrowserTab) -> Cafe {
 pub fn choose_rank(tab: BrowserTab, rank: Int) {
   tab.click(css(".ranking li:nth-child({rank}) button"))
 }
+
+pub fn choose_offer_of(tab: BrowserTab, labels: [Text]) {
+  for rank in 1..=tab.count(css(".offer")) {
+    if tab.texts(css(".ranking li:nth-child({rank}) .part")) == labels {
+      return choose_rank(tab, rank)
+    }
+  }
+
+  panic("it isn't offered")
+}
+
+pub fn record(tab: BrowserTab, number: Int) {
+  tab.click("Done with step {number}")
+  tab.click("Record this step")
+  wait(1s)
+}

@@ -3,7 +3,7 @@ import test_tabs { BrowserTab, css, open_tab, wait }
 import ../rules/build { Build }
 import ../rules/fixtures { ladder, room_b, room_b_builds, room_of }
 import ../rules/sample { build_of }
-import ./opening { choose_rank, open_trading, open_with, saved_cafe, trade_box }
+import ./opening { choose_offer_of, choose_rank, open_trading, open_with, record, saved_cafe, trade_box }
 
 with test_tabs
 
@@ -16,22 +16,6 @@ fn open_sample_trading() -> BrowserTab {
 
 fn chosen(tab: BrowserTab) -> List<Text> {
   tab.texts(css(".offer[aria-pressed=true] :is(.rank, .trades, .part, .gain, .price, .free-seats)"))
-}
-
-fn choose_buying(tab: BrowserTab, labels: [Text]) {
-  for rank in 1..=tab.count(css(".offer")) {
-    if tab.texts(css(".ranking li:nth-child({rank}) .part")) == labels {
-      return choose_rank(tab, rank)
-    }
-  }
-
-  panic("it isn't offered")
-}
-
-fn record(tab: BrowserTab, number: Int) {
-  tab.click("Done with step {number}")
-  tab.click("Record this step")
-  wait(1s)
 }
 
 fn record_titled(tab: BrowserTab, title: Text) {
@@ -79,7 +63,7 @@ test "the second trade is recorded without the first, which is then a plan of on
 
 test "a purchase stays chosen as its trades are recorded, and Undo takes them back one by one" {
   tab = open_sample_trading()
-  choose_buying(tab, ["Habagat 45"])
+  choose_offer_of(tab, ["Habagat 45"])
   record(tab, 1)
   expect saved_cafe(tab) == after_first_trade(sample.cafe())
   expect chosen(tab)
@@ -94,7 +78,7 @@ test "a purchase stays chosen as its trades are recorded, and Undo takes them ba
 
 test "a purchase is recorded before its trades, which are then the choice" {
   tab = open_sample_trading()
-  choose_buying(tab, ["Amihan 15"])
+  choose_offer_of(tab, ["Amihan 15"])
   record(tab, 3)
   expect chosen(tab) == ["1", "2 trades", "+3 seats", "Free", "3 seats come from trades."]
   tab.reload()
@@ -107,7 +91,7 @@ test "only the part that the step takes is bought, and the other is then the cho
   second = build_of(:molave_d3, :cube, :tamaraw_2, [:ddr3_4, :ddr3_4], none, :lakas_250)
   cafe = room_of([room_b_builds[0], second], [])
   tab = open_with(cafe)
-  choose_buying(tab, ["Tanda 4 GB DDR4", "Amihan 15"])
+  choose_offer_of(tab, ["Tanda 4 GB DDR4", "Amihan 15"])
   expect chosen(tab).has("₱2,350")
   record_titled(tab, "Open PC 1")
   expect saved_cafe(tab) == edited(cafe, 1, it => Build { ..it, sticks: [:ddr4_4, :ddr4_4] })
@@ -120,7 +104,7 @@ test "the part that a recorded step takes out goes on the shelf" {
   second = build_of(:narra_mini, :cube, :kalabaw_duo, [:ddr3_4, :ddr3_2], :amihan_30, :lakas_250)
   cafe = room_of([room_b_builds[0], second], [])
   tab = open_with(cafe)
-  choose_buying(tab, ["Tanda 4 GB DDR4", "Kalabaw Quad"])
+  choose_offer_of(tab, ["Tanda 4 GB DDR4", "Kalabaw Quad"])
   expect chosen(tab).has("₱2,450")
   record_titled(tab, "Open PC 2")
   var expected = edited(cafe, 2, it => Build { ..it, processor: :kalabaw_quad })
@@ -148,7 +132,7 @@ test "a step that's called off, or overtaken by another tab, isn't recorded" {
 
 test "nor is one that another tab has just recorded, even if this tab hasn't heard" {
   tab = open_sample_trading()
-  choose_buying(tab, ["Amihan 15"])
+  choose_offer_of(tab, ["Amihan 15"])
   tab.click("Done with step 3")
   elsewhere = edited(sample.cafe(), 7, it => Build { ..it, card: :amihan_15 })
   tab.store(:unsent, "cafe", json.encode(elsewhere), is_heard: each(true, false))
@@ -159,7 +143,7 @@ test "nor is one that another tab has just recorded, even if this tab hasn't hea
 
 test "a step says which one it waits for, and can be recorded once that is" {
   tab = open_with(ladder())
-  choose_buying(tab, ["Bagyo 60", "Lakas 450 W"])
+  choose_offer_of(tab, ["Bagyo 60", "Lakas 450 W"])
   expect [1, 2, 3].map(number => tab.is_disabled("Done with step {number}")) == [false, true, true]
   expect tab.texts(css(".awaited")) == ["Do step 1 first.", "Do step 2 first."]
   record(tab, 1)
@@ -185,7 +169,7 @@ test "a step waits for the trade in its computer, and then gives the game and th
     )
   )
 
-  choose_buying(tab, ["Tanda 2 GB DDR3", "Lakas 350 W"])
+  choose_offer_of(tab, ["Tanda 2 GB DDR3", "Lakas 350 W"])
   expect chosen(tab).has("₱1,300") and are_disabled(tab) == [false, false, true]
   expect tab.texts(css(".awaited")) == ["Do step 2 first."]
   record(tab, 2)
@@ -212,7 +196,7 @@ test "a step can't spoil an earlier trade, and names each step that it waits for
     )
   )
 
-  choose_buying(tab, ["Habagat 40 Mini"])
+  choose_offer_of(tab, ["Habagat 40 Mini"])
   expect chosen(tab)[2..4] == ["+3 seats", "₱3,600"] and are_disabled(tab) == [false, false, true]
   expect tab.texts(css(".awaited")) == ["Do steps 1 and 2 first."]
   record(tab, 2)
