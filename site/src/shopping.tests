@@ -1,5 +1,7 @@
+import random
 import test_tabs { BrowserTab, css, open_tab, wait }
-import ./views/opening { choose_offer_of, choose_rank, record }
+import ./rules/fixtures { room_b }
+import ./views/opening { choose_offer_of, choose_rank, open_trading, record, trade_box }
 
 with test_tabs
 
@@ -29,4 +31,73 @@ test "a plan that's under way is still chosen after a reload, until it's marked 
   tab.click("Update my computers")
   wait(1s)
   expect chosen_card(tab)[0] == "1" and after_reload(tab)[0] == "1"
+}
+
+type Act = choose(Int) | record_first | mark_done | tick_trades | tick_game | set_budget(Int)
+
+fn draw_act(edit rng: random.Rng) -> Act {
+  match rng.below(8) {
+    0 | 1 => :record_first
+    2 => :mark_done
+    3 => :tick_trades
+    4 => :tick_game
+    5 => :set_budget(2000 + 1000 * rng.below(8))
+    else => :choose(rng.below(20))
+  }
+}
+
+fn perform(act: Act, tab: BrowserTab) {
+  count = tab.count(css(".offer"))
+  match act {
+    :choose(at) => if count > 0 { choose_rank(tab, 1 + at % count) }
+    :record_first => if tab.count(css(".swap button")) > 0 { record(tab, 1) }
+    :mark_done => if count > 0 {
+      tab.click("Mark as done")
+      tab.click("Update my computers")
+    }
+    :tick_trades => tab.click(trade_box)
+    :tick_game => tab.click("Aswang Nights")
+    :set_budget(budget) => tab.type("Budget slider", "{budget}")
+  }
+
+  wait(1s)
+}
+
+test "whatever is done, a page that's reloaded or reopened chooses as one that stays open does" {
+  set_time_limit(120s)
+  var rng = random.new(each(0..6)), tab = open_sample()
+  steady = open_tab("/", browser: "steady")
+  wait(1s)
+  for act in [Act.choose(1 + rng.below(9))] + List.filled_by(5, _ => draw_act(edit rng)) {
+    perform(act, steady)
+    perform(act, tab)
+    if rng.below(2) == 0 {
+      tab.reload()
+    } else {
+      tab.close()
+      tab = open_tab("/")
+    }
+
+    wait(1s)
+    expect chosen_card(tab) == chosen_card(steady)
+  }
+}
+
+test "offers that buy the same parts are told apart after a reload" {
+  tab = open_trading(room_b(spares: [:stick(:ddr4_4)]))
+  expect chosen_card(tab) == ["1", "Tanda 4 GB DDR4", "+4 seats", "Free"]
+  choose_rank(tab, 2)
+  expect after_reload(tab) == ["2", "1 trade", "+3 seats", "Free"]
+}
+
+test "each open tab keeps its own choice, and a new tab starts with the latest" {
+  (first, second) = (open_sample(), open_sample())
+  choose_rank(first, 3)
+  third = open_sample()
+  choose_rank(first, 4)
+  wait(1s)
+  expect [first, second, third].map(tab => chosen_card(tab)[0]) == ["4", "1", "3"]
+  choose_rank(second, 2)
+  expect [first, second, third].map(tab => after_reload(tab)[0]) == ["4", "2", "3"]
+  expect chosen_card(open_sample())[0] == "2"
 }
