@@ -19,9 +19,10 @@ pub view GameEditor(draft: GameDraft, on.close) {
   var memory_gb: Amount? = draft.needs.memory_gb
   live needs = needs_of(@speed, @graphics, @memory_gb)
   live other_names = store.cafe.games.filter(it => it.id != draft.id).map(it => it.name)
-  live is_outdated = draft.id is not none and not store.cafe.games.any(
-    it => it.id == draft.id and it.name == draft.name and it.needs == draft.needs
-  )
+  live is_outdated = draft.id is not none
+    and not store.cafe.games.any(
+      it => it.id == draft.id and it.name == draft.name and it.needs == draft.needs
+    )
   live problem: Text? = if @is_outdated {
     changed_elsewhere
   } else {

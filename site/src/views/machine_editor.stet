@@ -12,9 +12,10 @@ pub view MachineEditor(draft: MachineDraft, on.close) {
   var name = draft.name
   var build = draft.build
   live other_names = store.cafe.machines.filter(it => it.id != draft.id).map(it => it.name)
-  live is_outdated = draft.id is not none and not store.cafe.machines.any(
-    it => it.id == draft.id and it.name == draft.name and it.build == draft.build
-  )
+  live is_outdated = draft.id is not none
+    and not store.cafe.machines.any(
+      it => it.id == draft.id and it.name == draft.name and it.build == draft.build
+    )
   live problems: List<Text> = if @is_outdated {
     [changed_elsewhere]
   } else {

@@ -3,7 +3,9 @@ import test_tabs { BrowserTab, css, open_tab, wait }
 import ../rules/build { Build }
 import ../rules/fixtures { ladder, room_b, room_b_builds, room_of }
 import ../rules/sample { build_of }
-import ./opening { choose_offer_of, choose_rank, open_trading, open_with, record, saved_cafe, trade_box }
+import ./opening {
+  choose_offer_of, choose_rank, open_trading, open_with, record, saved_cafe, trade_box,
+}
 
 with test_tabs
 
