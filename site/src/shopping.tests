@@ -1,5 +1,5 @@
 import random
-import test_tabs { BrowserTab, css, open_tab, wait }
+import test_tabs { BrowserTab, css, open_blank_tab, open_tab, wait }
 import ./rules/fixtures { room_b }
 import ./views/opening { choose_offer_of, choose_rank, open_trading, record, trade_box }
 
@@ -100,4 +100,38 @@ test "each open tab keeps its own choice, and a new tab starts with the latest" 
   choose_rank(second, 2)
   expect [first, second, third].map(tab => after_reload(tab)[0]) == ["4", "2", "3"]
   expect chosen_card(open_sample())[0] == "2"
+}
+
+test "a choice that a crash had taken is restored when it comes back" {
+  tab = open_sample()
+  choose_rank(tab, 3)
+  lost = tab.stored(:unsent, "choice") else panic("no choice is saved")
+  choose_rank(tab, 2)
+  wait(1s)
+  tab.close()
+  reopened = open_sample()
+  expect chosen_card(reopened)[0] == "2"
+  reopened.store(:unsent, "choice", lost)
+  expect chosen_card(reopened)[0] == "3"
+}
+
+test "a saved choice that can't be read gives way to the first offer" {
+  tab = open_sample()
+  choose_rank(tab, 3)
+  text = each("", `{"choice":"gone"}`)
+  tab.store(:session, "choice", text, is_heard: false)
+  tab.store(:unsent, "choice", text, is_heard: false)
+  expect after_reload(tab)[0] == "1"
+  choose_rank(tab, 2)
+  expect after_reload(tab)[0] == "2"
+}
+
+test "an offer can be chosen even if that can't be saved" {
+  tab = open_blank_tab()
+  tab.set_storage_full(true)
+  tab.visit("/")
+  wait(1s)
+  expect not tab.has_text(css("body"), "couldn't be saved")
+  choose_rank(tab, 2)
+  expect chosen_card(tab)[0] == "2" and tab.has_text(css("body"), "couldn't be saved")
 }
