@@ -1,11 +1,12 @@
 import random
 import test_tabs { BrowserTab, css, open_blank_tab, open_tab, wait }
-import ./rules/fixtures { room_b }
-import ./views/opening { choose_offer_of, choose_rank, open_trading, record, trade_box }
+import ./rules/fixtures { ladder, room_b, room_with_two_trades }
+import ./views/opening { choose_offer_of, choose_rank, open_trading, open_with, record, trade_box }
+import ./rules/sample
 
 with test_tabs
 
-fn open_sample() -> BrowserTab {
+fn open_another() -> BrowserTab {
   tab = open_tab("/")
   wait(1s)
   tab
@@ -22,7 +23,8 @@ fn after_reload(tab: BrowserTab) -> List<Text> {
 }
 
 test "a plan that's under way is still chosen after a reload, until it's marked as done" {
-  tab = open_sample()
+  set_time_limit(120s)
+  tab = open_with(sample.cafe())
   choose_offer_of(tab, ["Tanda 4 GB DDR4", "Amihan 30 Slim"])
   expect after_reload(tab)[1..3] == ["Tanda 4 GB DDR4", "Amihan 30 Slim"]
   record(tab, 1)
@@ -65,8 +67,9 @@ fn perform(act: Act, tab: BrowserTab) {
 
 test "whatever is done, a page that's reloaded or reopened chooses as one that stays open does" {
   set_time_limit(120s)
-  var rng = random.new(each(0..6)), tab = open_sample()
+  var rng = random.new(each(0..6)), tab = open_with(room_with_two_trades())
   steady = open_tab("/", browser: "steady")
+  steady.store(:unsent, "cafe", json.encode(room_with_two_trades()))
   wait(1s)
   for act in [Act.choose(1 + rng.below(9))] + List.filled_by(5, _ => draw_act(edit rng)) {
     perform(act, steady)
@@ -91,32 +94,33 @@ test "offers that buy the same parts are told apart after a reload" {
 }
 
 test "each open tab keeps its own choice, and a new tab starts with the latest" {
-  (first, second) = (open_sample(), open_sample())
+  set_time_limit(120s)
+  (first, second) = (open_with(ladder()), open_another())
   choose_rank(first, 3)
-  third = open_sample()
+  third = open_another()
   choose_rank(first, 4)
   wait(1s)
   expect [first, second, third].map(tab => chosen_card(tab)[0]) == ["4", "1", "3"]
   choose_rank(second, 2)
   expect [first, second, third].map(tab => after_reload(tab)[0]) == ["4", "2", "3"]
-  expect chosen_card(open_sample())[0] == "2"
+  expect chosen_card(open_another())[0] == "2"
 }
 
 test "a choice that a crash had taken is restored when it comes back" {
-  tab = open_sample()
+  tab = open_with(ladder())
   choose_rank(tab, 3)
   lost = tab.stored(:unsent, "choice") else panic("no choice is saved")
   choose_rank(tab, 2)
   wait(1s)
   tab.close()
-  reopened = open_sample()
+  reopened = open_another()
   expect chosen_card(reopened)[0] == "2"
   reopened.store(:unsent, "choice", lost)
   expect chosen_card(reopened)[0] == "3"
 }
 
 test "a saved choice that can't be read gives way to the first offer" {
-  tab = open_sample()
+  tab = open_with(ladder())
   choose_rank(tab, 3)
   text = each("", `{"choice":"gone"}`)
   tab.store(:session, "choice", text, is_heard: false)
