@@ -155,18 +155,18 @@ MISTAKES = [
 
     # Recording one step.
     ("a step ahead of its turn may cost a game", "rules/recording.stet",
-     " or seats_gained(opened, build, cafe.games) is none", "", PROOF),
+     "    if seats_gained(opened, build, before.games) is none { return none }\n", "", PROOF),
     ("a step's leftovers are thrown away", "rules/recording.stet",
-     "    after.shelve(change.outs)\n", "", PROOF),
+     "    after.shelve(opened.parts_not_in(build))\n", "", PROOF),
     ("one step buys the whole plan", "rules/recording.stet",
      "if is_in(job, trip.to) { bought", "if job.size > 0 { bought", PROOF),
     ("a step is recorded in the wrong machine", "rules/recording.stet",
-     "seat: story.steps[at].seat,", "seat: at,", PROOF),
+     "seat: step.seat,", "seat: at,", PROOF),
     ("a twin on the shelf stands in for a part that hasn't come out", "rules/recording.stet",
-     "  if not givers_to(job, story).is_empty() { return none }\n", "",
+     "givers.has(:step(at))", "givers.has(:step(at)) and story.before.shelf.size < 2",
      ("rules/recording.tests", "its twin")),
-    ("an exchange of supplies waits for itself", "rules/recording.stet",
-     " and not is_in(job, trip.from)", "", ("rules/recording.tests", "model")),
+    ("a step waits for itself", "rules/recording.stet",
+     "for earlier in 1..number", "for earlier in 1..=number", ("rules/recording.tests", "model")),
     ("a step is recorded over another tab's change", "views/step_button.stet",
      "replace_cafe(before,", "replace_cafe(store.newest(),", ("views/step_button.tests", "overtaken")),
     ("what's left to buy is forgotten", "views/step_button.stet",
@@ -175,6 +175,26 @@ MISTAKES = [
     ("two cables that meet at a desk share a lane", "views/floor_layout.stet",
      "taken.last < wanted.first", "taken.last <= wanted.first",
      ("views/floor_layout.tests", "lies on")),
+    ("a step doesn't name the earlier steps in its computers", "rules/recording.stet",
+     "seats.has(change.seat)", "seats[0] == change.seat", ("rules/recording.tests", "model")),
+
+    # Pairs with a spare, and parts that go back.
+    ("a spare's pair is left out whatever the next offer costs", "rules/search.stet",
+     " and total.price <= price", "", ("rules/search.tests", "two in a row")),
+    ("the next offer is looked for in the room as it was", "rules/search.stet",
+     "chains_alone(traded,", "chains_alone(cafe,", ("rules/search.tests", "two in a row")),
+    ("the check lets a part go back", "rules/plan.stet",
+     "  if any_takes_back(steps) { return none }\n", "", PROOF),
+    ("a chain that puts a stick back is just dropped", "rules/search.stet",
+     "rivals.map(chain => chain.finish())", "rivals", ("rules/search.tests", "keeps its seats")),
+
+    # Other tabs, and the choice.
+    ("an editor misses a change that it hasn't heard of", "views/game_editor.stet",
+     "    store.catch_up()\n", "", ("app.tests", "any kind")),
+    ("the choice goes when the browser is closed", "shopping.stet",
+     "  @latest.set(decision)\n", "", ("shopping.tests", "a new tab")),
+    ("a tab takes on another's choice", "shopping.stet",
+     "made_at < @opened_at", "made_at != @opened_at", ("shopping.tests", "a new tab")),
 ]
 
 
