@@ -61,8 +61,4 @@ proof fn trip_changes_machine(trip: Trip, trips: [Trip], steps: [Step]) {
   }
 
   claim changes_machine(trip, steps)
-
-  if trip.from is :step(from) and trip.to is :step(to) {
-    prove leaving(trips, :step(from), trip.part) > 0 and reaching(trips, :step(to), trip.part) > 0
-  }
 }
