@@ -1,8 +1,8 @@
 import json
 import test_tabs { css, open_tab, wait }
 import ./rules/cafe { Cafe }
-import ./rules/fixtures { ladder, random_cafe, room_b }
-import ./views/opening { open_trading, open_with, saved_cafe, trade_box }
+import ./rules/fixtures { ladder, random_cafe, room_with_one_trade }
+import ./views/page_helpers { open_trading, open_with, saved_cafe, trade_box }
 import ./rules/sample
 
 with test_tabs
@@ -49,7 +49,7 @@ test "every screen fits a phone, even with long names" {
 
 test "a trade fits a phone, even with long names" {
   set_time_limit(120s)
-  var cafe = room_b()
+  var cafe = room_with_one_trade()
   for machine in copy cafe.machines {
     expect cafe.save_machine(machine.id, "Pinakamalakas{machine.id}".repeat(5), machine.build)
   }

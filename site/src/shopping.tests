@@ -1,7 +1,9 @@
 import random
 import test_tabs { BrowserTab, css, open_blank_tab, open_tab, wait }
-import ./rules/fixtures { ladder, room_b, room_with_two_trades }
-import ./views/opening { choose_offer_of, choose_rank, open_trading, open_with, record, trade_box }
+import ./rules/fixtures { ladder, room_with_one_trade, room_with_two_trades }
+import ./views/page_helpers {
+  choose_offer_of, choose_rank, open_trading, open_with, record, trade_box,
+}
 import ./rules/sample
 
 with test_tabs
@@ -87,7 +89,7 @@ test "whatever is done, a page that's reloaded or reopened chooses as one that s
 }
 
 test "offers that buy the same parts are told apart after a reload" {
-  tab = open_trading(room_b(spares: [:stick(:ddr4_4)]))
+  tab = open_trading(room_with_one_trade(spares: [:stick(:ddr4_4)]))
   expect chosen_card(tab) == ["1", "Tanda 4 GB DDR4", "+4 seats", "Free"]
   choose_rank(tab, 2)
   expect after_reload(tab) == ["2", "1 trade", "+3 seats", "Free"]

@@ -1,3 +1,4 @@
+// The rooms that the tests share.
 import random
 import ./build { Build }
 import ./cafe { Cafe }
@@ -47,13 +48,12 @@ pub fn room_with_useful_spare() -> Cafe {
   )
 }
 
-// PC 1 has too little memory to use its card, and PC 2 needs both that card and PC 1's supply.
-pub fn room_b(spares: [Part] = []) -> Cafe { room_of(room_b_builds, spares) }
+// The giver has too little memory to use its card, and the taker needs both that card and the
+// giver's supply.
+pub const giver = build_of(:yakal_mini, :mid, :agila_400g, [:ddr4_4], :habagat_45, :lakas_350)
+pub const taker = build_of(:molave_d3, :mid, :tamaraw_2, [:ddr3_4, :ddr3_4], none, :lakas_250)
 
-pub const room_b_builds: List<Build> = [
-  build_of(:yakal_mini, :mid, :agila_400g, [:ddr4_4], :habagat_45, :lakas_350),
-  build_of(:molave_d3, :mid, :tamaraw_2, [:ddr3_4, :ddr3_4], none, :lakas_250),
-]
+pub fn room_with_one_trade(spares: [Part] = []) -> Cafe { room_of([giver, taker], spares) }
 
 // PC 1 can't have PC 2's card until it has one to give back.
 pub fn room_with_two_trades() -> Cafe {

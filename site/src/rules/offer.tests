@@ -1,4 +1,4 @@
-import ./fixtures { ladder, room_b }
+import ./fixtures { ladder, room_with_one_trade }
 import ./plan { Swap }
 import ./trade_search { find_trades }
 
@@ -64,7 +64,7 @@ test "only the games that are wanted count" {
 }
 
 test "a chain has to add to its trades, and takes no credit for their seats" {
-  (cafe, stick) = (room_b(), Part.stick(:ddr4_4))
+  (cafe, stick) = (room_with_one_trade(), Part.stick(:ddr4_4))
   trades = find_trades(cafe)
   alone = appraise(Plan { trades, purchases: [], swaps: [] }, cafe, 0)
   expect (alone?.seats, alone?.trade_seats, alone?.free_seats) == (some(3), some(3), some(0))

@@ -1,5 +1,6 @@
 import ./fixtures { ladder }
 import ./parts { Supply }
+import ./plan_helpers { once_done }
 
 const card = Part.card(:bagyo_60)
 const supply = Part.supply(:lakas_450)
@@ -14,7 +15,7 @@ test "a chain hands each card down, and shelves what's left over" {
     ],
   }
 
-  after = plan.carry_out(ladder())?.after else panic("the plan was refused")
+  after = once_done(plan, ladder())
   expect after.machines.map(it => it.build.graphics()) == [60, 40, 15]
   expect after.shelf == [:supply(:lakas_250)]
   expect plan.price() == 5600

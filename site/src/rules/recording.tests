@@ -1,11 +1,9 @@
 import ./fixtures { cafe_of, ladder, needs, random_cafe, room_with_two_trades, varied_cafe }
 import ./offer { best_for }
 import ./plan { Plan, Swap }
+import ./plan_helpers { piles, story_of }
 import ./sample { build_of }
 import ./search { find_offers }
-import ./story { piles, tell }
-
-fn story_of(plan: Plan, cafe: Cafe) -> Story { tell(plan, cafe) else panic("the plan was refused") }
 
 fn recorded(number: Int, story: Story) -> Recorded {
   record_step(number, story) else panic("the step has to wait")

@@ -1,11 +1,12 @@
 import ./build { Build }
 import ./fixtures {
-  cafe_of, ladder, needs, random_cafe, room_b, room_with_free_slots_varied, underpowered_cafe,
-  varied_cafe, well_stocked_cafe,
+  cafe_of, ladder, needs, random_cafe, room_with_free_slots_varied, room_with_one_trade,
+  underpowered_cafe, varied_cafe, well_stocked_cafe,
 }
 import ./model
 import ./offer { best_for, ranked }
 import ./parts { Supply }
+import ./plan_helpers { once_done, story_of }
 import ./sample { build_of }
 
 fn summary(offer: Offer) -> Text {
@@ -203,7 +204,7 @@ test "no offer has a part that it would gain as many seats without" {
   for offer in find_offers(cafe, is_trading: each(false, true)) {
     shorter = shorter_plans(offer.plan).filter_map(plan => appraise(plan, cafe, 0))
     expect (summary(offer), shorter.count(it => it.seats >= offer.seats)) == (summary(offer), 0)
-    shelf = offer.plan.carry_out(cafe)?.after.shelf else panic("the plan was refused")
+    shelf = once_done(offer.plan, cafe).shelf
     expect offer.plan.purchases.filter(part => shelf.has(part)) == []
   }
 }
@@ -212,13 +213,9 @@ fn after_trades(cafe: Cafe) -> Cafe {
   make_trades(find_trades(cafe), cafe) else panic("the trades were refused")
 }
 
-fn once_done(offer: Offer, cafe: Cafe) -> Cafe {
-  offer.plan.carry_out(cafe)?.after else panic("the plan was refused")
-}
-
 // Returns the spare whose own offer this is.
 fn lone_spare(offer: Offer, cafe: Cafe) -> Part? {
-  story = tell(offer.plan, cafe) else panic("the plan was refused")
+  story = story_of(offer.plan, cafe)
   starts = story.trips.filter(trip => trip.from is not :step(_) and trip.part is not :supply(_))
   if starts is [only] and only.from == :shelf { only.part } else { none }
 }
@@ -229,7 +226,7 @@ fn differences_from_model(cafe: Cafe, is_trading: Bool = false) -> List<Text> {
   offers.retain(offer => offer.plan.has_chain())
   room = if is_trading { after_trades(cafe) } else { cafe }
   own_offers = offers.filter_map(offer => {
-    (spare, done) = (try lone_spare(offer, cafe), once_done(offer, cafe))
+    (spare, done) = (try lone_spare(offer, cafe), once_done(offer.plan, cafe))
     model.Done {
       spare,
       price: offer.price,
@@ -297,7 +294,7 @@ fn hidden_chains(cafe: Cafe, is_trading: Bool) -> List<Text> {
       for at, own in offers {
         if is_matched or not basket.any(part => lone_spare(own, cafe) == part) { continue }
         if not later.has(at) {
-          later[at] = find_offers(once_done(own, cafe), is_trading: is_trading)
+          later[at] = find_offers(once_done(own.plan, cafe), is_trading: is_trading)
         }
 
         is_matched = later[at].any(
@@ -331,7 +328,7 @@ test "no chain with a spare does better than the offers, taken one or two in a r
 
 // The seats that the owner couldn't have had from the trades and the same spares without paying.
 fn seats_bought(offer: Offer, cafe: Cafe, is_trading: Bool) -> Int {
-  story = tell(offer.plan, cafe) else panic("the plan was refused")
+  story = story_of(offer.plan, cafe)
   from_shelf = story.trips.filter(trip => trip.from == :shelf).map(trip => trip.part)
   spares = from_shelf.filter(part => part is not :supply(_))
   room = if is_trading { after_trades(cafe) } else { cafe }
@@ -464,7 +461,7 @@ test "the trades are a free plan, and every other plan begins with them" {
 }
 
 test "a spare's seats are found after the trades, and are free along with theirs" {
-  offers = trading_summaries(room_b(spares: [:stick(:ddr4_4)]))
+  offers = trading_summaries(room_with_one_trade(spares: [:stick(:ddr4_4)]))
   expect offers[..2] == [": 4 for 0, 3 traded, 0 free", ": 3 for 0, 3 traded, 0 free"]
   expect offers.has("Habagat 45 + Lakas 350 W: 6 for 4650, 3 traded, 4 free")
 }

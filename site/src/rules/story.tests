@@ -3,6 +3,7 @@ import ./fixtures { cafe_of, ladder, random_cafe, room_with_free_slots_varied, v
 import ./offer { Offer }
 import ./parts { catalog }
 import ./plan { Swap }
+import ./plan_helpers { pile_in, piles, story_of }
 import ./search { find_offers }
 
 fn trips_in(story: Story) -> List<Text> {
@@ -20,7 +21,7 @@ test "each part's trip is told, from the shop or the shelf to where it stays" {
     ],
   }
 
-  story = tell(plan, cafe) else panic("the plan was refused")
+  story = story_of(plan, cafe)
   expect trips_in(story) == [
     "Bagyo 60: the shop > PC 1",
     "Habagat 40 Mini: PC 1 > PC 2",
@@ -48,7 +49,7 @@ test "a machine that's opened twice is told as the first step left it, and is on
     ],
   }
 
-  story = tell(plan, cafe) else panic("the plan was refused")
+  story = story_of(plan, cafe)
   expect story.steps.map(step => (step.build.memory_gb(), step.build.graphics()))
     == [(12, 5), (8, 30), (12, 15)]
   expect story.routes() == [["PC 2", "PC 3"]]
@@ -56,8 +57,7 @@ test "a machine that's opened twice is told as the first step left it, and is on
 
 fn routes_of(swaps: List<Swap>, purchases: List<Part>) -> List<Text> {
   build = Build { ..ladder().machines[1].build, sticks: [:ddr3_2, :ddr3_4] }
-  story = tell(Plan { purchases, swaps }, cafe_of([build, build, build], []))
-    else panic("the plan was refused")
+  story = story_of(Plan { purchases, swaps }, cafe_of([build, build, build], []))
   story.routes().map(route => route.join(" → "))
 }
 
@@ -94,7 +94,7 @@ test "machines that are opened together get each other's parts, and not a twin f
     may_exchange_supplies: true,
   }
 
-  story = tell(plan, cafe) else panic("the plan was refused")
+  story = story_of(plan, cafe)
   expect story.jobs() == [[0], [1, 2]]
   expect trips_in(story) == [
     "Habagat 40 Mini: the shop > PC 3",
@@ -104,25 +104,12 @@ test "machines that are opened together get each other's parts, and not a twin f
   ]
 }
 
-// Returns the labels of the parts in each machine, and then of those on the shelf.
-pub fn piles(cafe: Cafe) -> List<List<Text>> {
-  cafe.machines.map(machine => pile_in(machine.build))
-    + [cafe.shelf.map(part => part.label()).sorted()]
-}
-
-fn pile_in(build: Build) -> List<Text> {
-  var pile: List<Text> = [build.processor.label, build.supply.label]
-  for stick in build.sticks { pile.push(stick.label) }
-  if build.card is some(card) { pile.push(card.label) }
-  pile.sorted()
-}
-
 fn pick_up(edit pile: List<Text>, part: Part) {
   pile.remove(pile.find(part.label()) else panic("the part isn't there"))
 }
 
 fn carry_in_turn(offer: Offer, cafe: Cafe) {
-  story = tell(offer.plan, cafe) else panic("an offer was refused")
+  story = story_of(offer.plan, cafe)
   var carried = piles(cafe), bag = offer.plan.purchases.map(part => part.label())
   var taken_out = List.filled(story.steps.size, List<Text>())
   shelf = cafe.machines.size

@@ -1,5 +1,6 @@
 import ./fixtures { cafe_of, room_short_of_one_supply }
 import ./parts { Card, Part }
+import ./plan_helpers { once_done }
 import ./sample { build_of }
 import ./search { find_offers }
 
@@ -23,7 +24,7 @@ fn exchanged(builds: [Build], cards: [(Size, Card)], bought: [Supply]) -> (List<
     cafe,
   )
 
-  after = plan.carry_out(cafe)?.after else panic("the plan was refused")
+  after = once_done(plan, cafe)
   (
     plan.purchases.filter(part => part is :supply(_)),
     after.machines.map(it => it.build.supply.watts),

@@ -1,7 +1,5 @@
-import ./fixtures { room_b, room_b_builds, room_of }
+import ./fixtures { giver, room_of, room_with_one_trade, taker }
 
-const giver = room_b_builds[0]
-const taker = room_b_builds[1]
 const without_card = Build { ..giver, card: none, supply: :lakas_250 }
 const with_card = Build { ..taker, card: :habagat_45, supply: :lakas_350 }
 
@@ -38,16 +36,16 @@ test "supplies aren't exchanged if both machines could keep their own" {
 }
 
 test "a trade only goes with the machines that it was made for" {
-  expect make_trades([card_trade(), card_trade()], room_b()) is none
+  expect make_trades([card_trade(), card_trade()], room_with_one_trade()) is none
   expect make_trades([card_trade()], room_of([giver], [])) is none
 }
 
 test "a trade has to gain a ticked game, and can't lose one that's unticked" {
-  var cafe = room_b()
+  var cafe = room_with_one_trade()
   for game in copy cafe.games { cafe.set_wanted(game.id, false) }
   expect make_trades([card_trade()], cafe) is none
 
-  cafe = room_b()
+  cafe = room_with_one_trade()
   cafe.save_game(none, "Pretty", fixtures.needs(50, 45, 4))
   cafe.set_wanted(cafe.games[6].id, false)
   expect make_trades([card_trade()], cafe) is none

@@ -1,5 +1,6 @@
 import ./fixtures {
-  cafe_of, needs, random_cafe, room_b, room_b_builds, room_of, underpowered_cafe, varied_cafe,
+  cafe_of, giver, needs, random_cafe, room_of, room_with_one_trade, taker, underpowered_cafe,
+  varied_cafe,
 }
 import ./model
 import ./sample { build_of }
@@ -27,8 +28,8 @@ test "in the sample, two pairs exchange processors" {
 }
 
 test "a card may go one way, and the supplies only change places if one is overloaded" {
-  expect trades_in(room_b()) == ["PC 1 gives Habagat 45, Lakas 350 W; PC 2 gives Lakas 250 W: 3"]
-  [giver, taker] = room_b_builds else panic("room B has two machines")
+  expect trades_in(room_with_one_trade())
+    == ["PC 1 gives Habagat 45, Lakas 350 W; PC 2 gives Lakas 250 W: 3"]
   expect trades_in(room_of([giver, Build { ..taker, supply: :lakas_450 }], []))
     == ["PC 1 gives Habagat 45; PC 2 gives nothing: 3"]
   expect trades_in(room_of([giver, Build { ..taker, case: :cube }], [])) == []
@@ -70,8 +71,8 @@ test "of two trades that are otherwise equal, the one that exchanges processors 
 }
 
 test "there's no trade without two machines, or without games" {
-  expect trades_in(room_of([], [])) == [] and trades_in(room_of(room_b_builds[..1], [])) == []
-  expect trades_in(cafe_of(room_b_builds, [])) == []
+  expect trades_in(room_of([], [])) == [] and trades_in(room_of([giver], [])) == []
+  expect trades_in(cafe_of([giver, taker], [])) == []
 }
 
 fn builds_in(cafe: Cafe) -> List<Build> {

@@ -1,7 +1,7 @@
 import test_tabs { BrowserTab, css, open_tab, wait }
 import ../rules/fixtures { cafe_of, ladder, room_of, room_with_useful_spare }
 import ../rules/sample { build_of }
-import ./opening { open_with, saved_cafe }
+import ./page_helpers { open_with, saved_cafe }
 
 with test_tabs
 

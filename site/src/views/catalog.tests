@@ -1,7 +1,7 @@
 import test_tabs { BrowserTab, css, wait }
 import ../rules/fixtures { ladder, room_short_of_memory, room_with_useful_spare }
 import ../rules/sample
-import ./opening { open_trading, open_with, trade_box }
+import ./page_helpers { open_trading, open_with, trade_box }
 
 with test_tabs
 

@@ -3,7 +3,7 @@ import ../rules/cafe { Cafe }
 import ../rules/fixtures { cafe_of, ladder, room_with_two_trades }
 import ../rules/sample
 import ./floor_layout { tightest }
-import ./opening { choose_rank, open_trading, open_with }
+import ./page_helpers { choose_rank, open_trading, open_with }
 
 with test_tabs
 

@@ -1,6 +1,6 @@
 import test_tabs { css, open_tab, wait }
 import ../rules/fixtures { ladder, random_cafe }
-import ./opening { open_with }
+import ./page_helpers { open_with }
 
 with test_tabs
 

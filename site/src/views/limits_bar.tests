@@ -1,10 +1,10 @@
 import test_tabs { BrowserTab, css, open_tab, wait }
 import ../rules/build { Build }
 import ../rules/fixtures {
-  room_b, room_b_builds, room_of, room_short_of_one_supply, room_with_two_trades,
+  giver, room_of, room_short_of_one_supply, room_with_one_trade, room_with_two_trades, taker,
 }
 import ../rules/sample
-import ./opening { choose_rank, open_trading, open_with, saved_cafe, trade_box }
+import ./page_helpers { choose_rank, open_trading, open_with, saved_cafe, trade_box }
 
 with test_tabs
 
@@ -80,7 +80,7 @@ test "once the trades are done, the purchases are the same value, with no free s
 }
 
 test "a trade is one step, which takes everything out first and gives both loads" {
-  tab = open_trading(room_b())
+  tab = open_trading(room_with_one_trade())
   expect card(tab, 1) == "1 trade | +3 seats | Free | 3 seats come from trades."
   expect tab.texts(css(".swap :is(h4, .move, .load)")) == [
     "Trade between PC 1 and PC 2",
@@ -96,14 +96,13 @@ test "a trade is one step, which takes everything out first and gives both loads
 }
 
 test "there's no note where there's no trade" {
-  [giver, taker] = room_b_builds else panic("room B has two machines")
   builds: List<Build> =
     each([giver, Build { ..taker, case: :cube }], [Build { ..giver, processor: :agila_600 }, taker])
   expect open_with(room_of(builds, [])).count(css(".trade-note")) == 0
 }
 
 test "free seats are told apart, when both trades and spares give them" {
-  tab = open_trading(room_b(spares: [:stick(:ddr4_4)]))
+  tab = open_trading(room_with_one_trade(spares: [:stick(:ddr4_4)]))
   expect card(tab, 1) == "Tanda 4 GB DDR4 | +4 seats | Free | 3 seats come from trades."
   expect card(tab, 2) == "1 trade | +3 seats | Free | 3 seats come from trades."
   expect List

@@ -2,10 +2,10 @@ import json
 import test_tabs { css, wait }
 import ../rules/fixtures { cafe_of, ladder, needs }
 import ../rules/offer { best_for }
+import ../rules/plan_helpers { story_of }
 import ../rules/sample
 import ../rules/search { find_offers }
-import ../rules/story { tell }
-import ./opening { choose_rank, open_with }
+import ./page_helpers { choose_rank, open_with }
 
 with test_tabs
 
@@ -71,7 +71,7 @@ test "a plan is copied in full" {
 test "a message has the trades, and then the chain, with its exchange of supplies" {
   offers = find_offers(sample.cafe(), is_trading: true)
   offer = best_for(:card(:habagat_45), offers) else panic("it isn't offered")
-  story = tell(offer.plan, sample.cafe()) else panic("the plan was refused")
+  story = story_of(offer.plan, sample.cafe())
   expect as_message(offer, story) == """
     Buy Habagat 45: ₱3,700
     Total: ₱3,700

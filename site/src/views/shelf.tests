@@ -1,6 +1,6 @@
 import test_tabs { css, wait }
 import ../rules/fixtures { ladder }
-import ./opening { choose_rank, open_with }
+import ./page_helpers { choose_rank, open_with }
 
 with test_tabs
 

@@ -1,9 +1,9 @@
 import json
 import test_tabs { BrowserTab, css, open_tab, wait }
 import ../rules/build { Build }
-import ../rules/fixtures { ladder, room_b, room_b_builds, room_of }
+import ../rules/fixtures { giver, ladder, room_of, room_with_one_trade }
 import ../rules/sample { build_of }
-import ./opening {
+import ./page_helpers {
   choose_offer_of, choose_rank, open_trading, open_with, record, saved_cafe, trade_box,
 }
 
@@ -91,7 +91,7 @@ test "a purchase is recorded before its trades, which are then the choice" {
 
 test "only the part that the step takes is bought, and the other is then the choice" {
   second = build_of(:molave_d3, :cube, :tamaraw_2, [:ddr3_4, :ddr3_4], none, :lakas_250)
-  cafe = room_of([room_b_builds[0], second], [])
+  cafe = room_of([giver, second], [])
   tab = open_with(cafe)
   choose_offer_of(tab, ["Tanda 4 GB DDR4", "Amihan 15"])
   expect chosen(tab).has("₱2,350")
@@ -104,7 +104,7 @@ test "only the part that the step takes is bought, and the other is then the cho
 
 test "the part that a recorded step takes out goes on the shelf" {
   second = build_of(:narra_mini, :cube, :kalabaw_duo, [:ddr3_4, :ddr3_2], :amihan_30, :lakas_250)
-  cafe = room_of([room_b_builds[0], second], [])
+  cafe = room_of([giver, second], [])
   tab = open_with(cafe)
   choose_offer_of(tab, ["Tanda 4 GB DDR4", "Kalabaw Quad"])
   expect chosen(tab).has("₱2,450")
@@ -212,7 +212,7 @@ expect do_first([1, 2, 4]) == "Do steps 1, 2 and 4 first."
 
 test "on a phone the buttons are large enough to tap, and the question fits with long names" {
   set_time_limit(120s)
-  var cafe = room_b()
+  var cafe = room_with_one_trade()
   for machine in copy cafe.machines {
     expect cafe.save_machine(machine.id, "Pinakamalakas{machine.id}".repeat(5), machine.build)
   }

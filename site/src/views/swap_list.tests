@@ -1,9 +1,9 @@
 import test_tabs { BrowserTab, css, wait }
 import ../rules/cafe { Cafe }
 import ../rules/fixtures { varied_cafe }
+import ../rules/plan_helpers { piles }
 import ../rules/sample
-import ../rules/story { piles }
-import ./opening { choose_rank, open_trading, open_with, saved_cafe }
+import ./page_helpers { choose_rank, open_trading, open_with, saved_cafe }
 
 with test_tabs
 

@@ -1,10 +1,10 @@
 import test_tabs { BrowserTab, css, wait }
 import ../rules/fixtures {
-  cafe_of, ladder, needs, room_of, room_short_of_memory, room_with_free_slots,
-  room_with_useful_spare,
+  cafe_of, ladder, needs, room_of, room_short_of_memory, room_short_of_one_supply,
+  room_with_free_slots, room_with_useful_spare,
 }
 import ../rules/sample { build_of }
-import ./opening { choose_rank, open_trading, open_with, saved_cafe }
+import ./page_helpers { choose_rank, open_trading, open_with, saved_cafe }
 
 with test_tabs
 
@@ -108,12 +108,7 @@ test "a spare that's no use alone gives no free seats" {
 }
 
 test "the free seats may be in another computer, and the purchase may be just a supply" {
-  builds = [
-    build_of(:narra_mini, :mid, :kalabaw_duo, [:ddr3_2, :ddr3_2], none, :lakas_350),
-    build_of(:molave_d3, :mid, :tamaraw_2, [:ddr3_4, :ddr3_4], none, :lakas_250),
-  ]
-
-  tab = open_with(room_of(builds, [:card(:habagat_45)]))
+  tab = open_with(room_short_of_one_supply())
   figures = ":is(.part, .gain, .price, .route, .rate, .free-seats, .badge)"
   expect tab.texts(css(".ranking li:nth-child(1) {figures}"))
     == ["Habagat 45", "+1 seat", "Free", "PC 1", "Best value"]
