@@ -2,14 +2,13 @@ import json
 import test_tabs { css, open_tab, wait }
 import ./rules/cafe { Cafe }
 import ./rules/fixtures { ladder, random_cafe, room_with_one_trade }
-import ./views/page_helpers { open_trading, open_with, saved_cafe, trade_box }
 import ./rules/sample
+import ./views/page_helpers { open_page, open_trading, open_with, saved_cafe, trade_box }
 
 with test_tabs
 
 test "a first visit shows the sample's best buy" {
-  tab = open_tab("/")
-  wait(1s)
+  tab = open_page()
   expect tab.texts(css("[aria-pressed=true] .part")) == ["Bagyo 60", "Lakas 450 W"]
   expect tab.texts(css("[aria-pressed=true] .gain")) == ["+5 seats"]
 }

@@ -1,40 +1,31 @@
 import random
 import test_tabs { BrowserTab, css, open_blank_tab, open_tab, wait }
 import ./rules/fixtures { ladder, room_with_one_trade, room_with_two_trades }
-import ./views/page_helpers {
-  choose_offer_of, choose_rank, open_trading, open_with, record, trade_box,
-}
 import ./rules/sample
+import ./views/page_helpers {
+  card, choose_offer_of, choose_rank, chosen_rank, mark_done, open_page, open_trading, open_with,
+  record, trade_box,
+}
 
 with test_tabs
 
-fn open_another() -> BrowserTab {
-  tab = open_tab("/")
-  wait(1s)
-  tab
-}
-
-fn chosen_card(tab: BrowserTab) -> List<Text> {
-  tab.texts(css(".offer[aria-pressed=true] :is(.rank, .trades, .part, .gain, .price)"))
-}
-
-fn after_reload(tab: BrowserTab) -> List<Text> {
+fn rank_after_reload(tab: BrowserTab) -> Int {
   tab.reload()
   wait(1s)
-  chosen_card(tab)
+  chosen_rank(tab)
 }
 
 test "a plan that's under way is still chosen after a reload, until it's marked as done" {
   set_time_limit(120s)
   tab = open_with(sample.cafe())
   choose_offer_of(tab, ["Tanda 4 GB DDR4", "Amihan 30 Slim"])
-  expect after_reload(tab)[1..3] == ["Tanda 4 GB DDR4", "Amihan 30 Slim"]
+  expect card(tab, rank_after_reload(tab))[..2] == ["Tanda 4 GB DDR4", "Amihan 30 Slim"]
   record(tab, 1)
-  expect after_reload(tab) == ["5", "Amihan 30 Slim", "+2 seats", "₱2,400"]
-  tab.click("Mark as done")
-  tab.click("Update my computers")
+  expect rank_after_reload(tab) == 5
+  expect card(tab, 5) == ["Amihan 30 Slim", "+2 seats", "₱2,400", "₱1,200 a seat"]
+  mark_done(tab)
   wait(1s)
-  expect chosen_card(tab)[0] == "1" and after_reload(tab)[0] == "1"
+  expect chosen_rank(tab) == 1 and rank_after_reload(tab) == 1
 }
 
 type Act = choose(Int) | record_first | mark_done | tick_trades | tick_game | set_budget(Int)
@@ -55,10 +46,7 @@ fn perform(act: Act, tab: BrowserTab) {
   match act {
     :choose(at) => if count > 0 { choose_rank(tab, 1 + at % count) }
     :record_first => if tab.count(css(".swap button")) > 0 { record(tab, 1) }
-    :mark_done => if count > 0 {
-      tab.click("Mark as done")
-      tab.click("Update my computers")
-    }
+    :mark_done => if count > 0 { mark_done(tab) }
     :tick_trades => tab.click(trade_box)
     :tick_game => tab.click("Aswang Nights")
     :set_budget(budget) => tab.type("Budget slider", "{budget}")
@@ -84,28 +72,29 @@ test "whatever is done, a page that's reloaded or reopened chooses as one that s
     }
 
     wait(1s)
-    expect chosen_card(tab) == chosen_card(steady)
+    pressed = css(".offer[aria-pressed=true]")
+    expect tab.texts(pressed) == steady.texts(pressed)
   }
 }
 
 test "offers that buy the same parts are told apart after a reload" {
   tab = open_trading(room_with_one_trade(spares: [:stick(:ddr4_4)]))
-  expect chosen_card(tab) == ["1", "Tanda 4 GB DDR4", "+4 seats", "Free"]
+  expect chosen_rank(tab) == 1 and card(tab, 1)[..3] == ["Tanda 4 GB DDR4", "+4 seats", "Free"]
   choose_rank(tab, 2)
-  expect after_reload(tab) == ["2", "1 trade", "+3 seats", "Free"]
+  expect rank_after_reload(tab) == 2 and card(tab, 2)[..3] == ["1 trade", "+3 seats", "Free"]
 }
 
 test "each open tab keeps its own choice, and a new tab starts with the latest" {
   set_time_limit(120s)
-  (first, second) = (open_with(ladder()), open_another())
+  (first, second) = (open_with(ladder()), open_page())
   choose_rank(first, 3)
-  third = open_another()
+  third = open_page()
   choose_rank(first, 4)
   wait(1s)
-  expect [first, second, third].map(tab => chosen_card(tab)[0]) == ["4", "1", "3"]
+  expect [first, second, third].map(tab => chosen_rank(tab)) == [4, 1, 3]
   choose_rank(second, 2)
-  expect [first, second, third].map(tab => after_reload(tab)[0]) == ["4", "2", "3"]
-  expect chosen_card(open_another())[0] == "2"
+  expect [first, second, third].map(tab => rank_after_reload(tab)) == [4, 2, 3]
+  expect chosen_rank(open_page()) == 2
 }
 
 test "a choice that a crash had taken is restored when it comes back" {
@@ -115,10 +104,10 @@ test "a choice that a crash had taken is restored when it comes back" {
   choose_rank(tab, 2)
   wait(1s)
   tab.close()
-  reopened = open_another()
-  expect chosen_card(reopened)[0] == "2"
+  reopened = open_page()
+  expect chosen_rank(reopened) == 2
   reopened.store(:unsent, "choice", lost)
-  expect chosen_card(reopened)[0] == "3"
+  expect chosen_rank(reopened) == 3
 }
 
 test "a saved choice that can't be read gives way to the first offer" {
@@ -127,9 +116,9 @@ test "a saved choice that can't be read gives way to the first offer" {
   text = each("", `{"choice":"gone"}`)
   tab.store(:session, "choice", text, is_heard: false)
   tab.store(:unsent, "choice", text, is_heard: false)
-  expect after_reload(tab)[0] == "1"
+  expect rank_after_reload(tab) == 1
   choose_rank(tab, 2)
-  expect after_reload(tab)[0] == "2"
+  expect rank_after_reload(tab) == 2
 }
 
 test "an offer can be chosen even if that can't be saved" {
@@ -139,5 +128,5 @@ test "an offer can be chosen even if that can't be saved" {
   wait(1s)
   expect not tab.has_text(css("body"), "couldn't be saved")
   choose_rank(tab, 2)
-  expect chosen_card(tab)[0] == "2" and tab.has_text(css("body"), "couldn't be saved")
+  expect chosen_rank(tab) == 2 and tab.has_text(css("body"), "couldn't be saved")
 }

@@ -1,7 +1,7 @@
 import test_tabs { BrowserTab, css, wait }
 import ../rules/fixtures { ladder, room_short_of_memory, room_with_useful_spare }
 import ../rules/sample
-import ./page_helpers { open_trading, open_with, trade_box }
+import ./page_helpers { mark_done, open_trading, open_with, trade_box }
 
 with test_tabs
 
@@ -34,8 +34,7 @@ test "a part adds as much before its spare's free plan is done as after" {
   expect tab.texts(css("tbody .part"))[0] == "Tanda 4 GB DDR4"
   tab.click("Upgrades")
   expect tab.texts(css(".plan h2")) == ["2 more seats for free"]
-  tab.click("Mark as done")
-  tab.click("Update my computers")
+  mark_done(tab)
   tab.click("Catalog")
   wait(1s)
   expect chain_figures(tab, "Tanda 4 GB DDR3") == ["1 seat", "₱700"]

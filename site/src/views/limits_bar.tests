@@ -4,25 +4,15 @@ import ../rules/fixtures {
   giver, room_of, room_short_of_one_supply, room_with_one_trade, room_with_two_trades, taker,
 }
 import ../rules/sample
-import ./page_helpers { choose_rank, open_trading, open_with, saved_cafe, trade_box }
+import ./page_helpers {
+  card, choose_rank, mark_done, open_page, open_trading, open_with, saved_cafe, trade_box,
+}
 
 with test_tabs
 
-fn card(tab: BrowserTab, rank: Int) -> Text {
-  figures = ":is(.trades, .part, .gain, .price, .rate, .free-seats)"
-  tab.texts(css(".ranking li:nth-child({rank}) {figures}")).join(" | ")
-}
-
-fn mark_done(tab: BrowserTab) {
-  tab.click("Mark as done")
-  tab.click("Update my computers")
-  wait(1s)
-}
-
 test "a first visit says what trades would gain, and ticking the box ranks them first" {
-  tab = open_tab("/")
-  wait(1s)
-  expect not tab.is_checked(trade_box) and card(tab, 1).starts_with("Bagyo 60")
+  tab = open_page()
+  expect not tab.is_checked(trade_box) and card(tab, 1)[0] == "Bagyo 60"
   expect tab.texts(css(".trade-note")) == ["Trades would gain 3 seats, with nothing bought."]
   tab.click(trade_box)
   expect tab.is_disabled("Mark as done")
@@ -30,10 +20,10 @@ test "a first visit says what trades would gain, and ticking the box ranks them 
   expect tab.count(css(".trade-note")) == 0
   free = "3 seats are free: they come from trades."
   expect [1, 2, 3, 4].map(rank => card(tab, rank)) == [
-    "2 trades | +3 seats | Free | 3 seats come from trades.",
-    "Amihan 15 | +4 seats | ₱1,200 | ₱1,200 a seat | {free}",
-    "Habagat 45 | +6 seats | ₱3,700 | ₱1,233 a seat | {free}",
-    "Kalabaw Quad | Habagat 45 | +7 seats | ₱5,000 | ₱1,250 a seat | {free}",
+    ["2 trades", "+3 seats", "Free", "3 seats come from trades."],
+    ["Amihan 15", "+4 seats", "₱1,200", "₱1,200 a seat", free],
+    ["Habagat 45", "+6 seats", "₱3,700", "₱1,233 a seat", free],
+    ["Kalabaw Quad", "Habagat 45", "+7 seats", "₱5,000", "₱1,250 a seat", free],
   ]
   expect tab.texts(css(".route"))[0] == "PC 3 ↔ PC 6, PC 5 ↔ PC 8"
   expect tab.texts(css(".swap h4, .swap .outcome")) == [
@@ -60,6 +50,7 @@ test "a plan with trades and an exchange of supplies is done at once, and undone
     == ["First, the trades.", "1", "2", "Then, the chain.", "3", "4", "5"]
 
   mark_done(tab)
+  wait(1s)
   cafe = saved_cafe(tab)
   (second, fifth) = (cafe.machines[1].build, cafe.machines[4].build)
   expect second.card == :habagat_45 and second.supply == :lakas_350
@@ -72,16 +63,17 @@ test "a plan with trades and an exchange of supplies is done at once, and undone
 test "once the trades are done, the purchases are the same value, with no free seats" {
   tab = open_trading(sample.cafe())
   mark_done(tab)
+  wait(1s)
   expect [1, 2, 3].map(rank => card(tab, rank)) == [
-    "Amihan 15 | +1 seat | ₱1,200 | ₱1,200 a seat",
-    "Habagat 45 | +3 seats | ₱3,700 | ₱1,233 a seat",
-    "Kalabaw Quad | Habagat 45 | +4 seats | ₱5,000 | ₱1,250 a seat",
+    ["Amihan 15", "+1 seat", "₱1,200", "₱1,200 a seat"],
+    ["Habagat 45", "+3 seats", "₱3,700", "₱1,233 a seat"],
+    ["Kalabaw Quad", "Habagat 45", "+4 seats", "₱5,000", "₱1,250 a seat"],
   ]
 }
 
 test "a trade is one step, which takes everything out first and gives both loads" {
   tab = open_trading(room_with_one_trade())
-  expect card(tab, 1) == "1 trade | +3 seats | Free | 3 seats come from trades."
+  expect card(tab, 1) == ["1 trade", "+3 seats", "Free", "3 seats come from trades."]
   expect tab.texts(css(".swap :is(h4, .move, .load)")) == [
     "Trade between PC 1 and PC 2",
     "Take out Habagat 45 from PC 1, for PC 2",
@@ -103,14 +95,20 @@ test "there's no note where there's no trade" {
 
 test "free seats are told apart, when both trades and spares give them" {
   tab = open_trading(room_with_one_trade(spares: [:stick(:ddr4_4)]))
-  expect card(tab, 1) == "Tanda 4 GB DDR4 | +4 seats | Free | 3 seats come from trades."
-  expect card(tab, 2) == "1 trade | +3 seats | Free | 3 seats come from trades."
-  expect List
-    .filled_by(tab.count(css(".offer")), at => card(tab, at + 1))
-    .has(
-      "Habagat 45 | Lakas 350 W | Tanda 4 GB DDR4 | +6 seats | ₱4,650 | ₱2,325 a seat | "
-        + "4 seats are free: 3 from trades, and 1 that the spares would give without buying anything."
-    )
+  expect card(tab, 1) == ["Tanda 4 GB DDR4", "+4 seats", "Free", "3 seats come from trades."]
+  expect card(tab, 2) == ["1 trade", "+3 seats", "Free", "3 seats come from trades."]
+  cards = List.filled_by(tab.count(css(".offer")), at => card(tab, at + 1))
+  note =
+    "4 seats are free: 3 from trades, and 1 that the spares would give without buying anything."
+  expect cards.has([
+    "Habagat 45",
+    "Lakas 350 W",
+    "Tanda 4 GB DDR4",
+    "+6 seats",
+    "₱4,650",
+    "₱2,325 a seat",
+    note,
+  ])
 }
 
 test "a computer that's in two trades is counted once" {
@@ -123,11 +121,11 @@ test "a computer that's in two trades is counted once" {
 
 test "supplies are exchanged even where there's no trade, but only once the box is ticked" {
   tab = open_trading(room_short_of_one_supply())
-  expect card(tab, 1) == "Habagat 45 | +3 seats | Free"
+  expect card(tab, 1) == ["Habagat 45", "+3 seats", "Free"]
   expect tab.texts(css(".stage, .swap h4")) == ["Open PC 2 and PC 1"]
   tab.click(trade_box)
   wait(1s)
-  expect card(tab, 2).starts_with("Lakas 350 W | Habagat 45 | +3 seats | ₱950")
+  expect card(tab, 2)[..4] == ["Lakas 350 W", "Habagat 45", "+3 seats", "₱950"]
 }
 
 test "limits that an earlier version saved are kept, and the box is remembered with them" {
@@ -142,5 +140,5 @@ test "limits that an earlier version saved are kept, and the box is remembered w
   tab.reload()
   wait(1s)
   expect tab.is_checked(trade_box) and tab.count(css(".offer")) == 1
-  expect card(tab, 1) == "2 trades | +3 seats | Free | 3 seats come from trades."
+  expect card(tab, 1) == ["2 trades", "+3 seats", "Free", "3 seats come from trades."]
 }

@@ -1,6 +1,14 @@
+// What the tests use to open the page, to work it and to read it.
 import json
 import test_tabs { BrowserTab, css, open_tab, wait }
 import ../rules/cafe { Cafe }
+
+// Opens the page with whatever the browser has saved, and waits for its search.
+pub fn open_page() -> BrowserTab {
+  tab = open_tab("/")
+  wait(1s)
+  tab
+}
 
 // Opens the page with a cafe already saved, and waits for its search.
 pub fn open_with(cafe: Cafe, address: Str = "/") -> BrowserTab {
@@ -41,4 +49,22 @@ pub fn record(tab: BrowserTab, number: Int) {
   tab.click("Done with step {number}")
   tab.click("Record this step")
   wait(1s)
+}
+
+// This doesn't wait for the search that follows, so that a test can look at the page meanwhile.
+pub fn mark_done(tab: BrowserTab) {
+  tab.click("Mark as done")
+  tab.click("Update my computers")
+}
+
+// Returns an offer's parts, its figures and its note on free seats.
+pub fn card(tab: BrowserTab, rank: Int) -> List<Text> {
+  tab.texts(
+    css(".ranking li:nth-child({rank}) :is(.trades, .part, .gain, .price, .rate, .free-seats)")
+  )
+}
+
+pub fn chosen_rank(tab: BrowserTab) -> Int {
+  [rank] = tab.texts(css(".offer[aria-pressed=true] .rank")) else panic("no one offer is chosen")
+  rank.to_int() else panic("a rank is a number")
 }

@@ -5,15 +5,14 @@ import ../rules/offer { best_for }
 import ../rules/plan_helpers { story_of }
 import ../rules/sample
 import ../rules/search { find_offers }
-import ./page_helpers { choose_rank, open_with }
+import ./page_helpers { choose_rank, chosen_rank, mark_done, open_with }
 
 with test_tabs
 
 test "a plan that's done is saved, and the next search starts from it" {
   tab = open_with(ladder())
   choose_rank(tab, 2)
-  tab.click("Mark as done")
-  tab.click("Update my computers")
+  mark_done(tab)
   expect tab.is_disabled("Mark as done")
   tab.reload()
   wait(1s)
@@ -25,8 +24,7 @@ test "a plan can be called off, undone and redone" {
   tab.click("Mark as done")
   tab.click("Cancel")
   expect tab.is_disabled("Undo")
-  tab.click("Mark as done")
-  tab.click("Update my computers")
+  mark_done(tab)
   tab.click("Undo")
   wait(1s)
   expect tab.texts(css(".seats .count"))[0] == "2 → 3"
@@ -126,8 +124,7 @@ test "after a plan is done, the best buy is shown, even if the same part would h
   tab = open_with(cafe_of([build, build], [("Light", needs(20, 15, 4))]))
   choose_rank(tab, 3)
   expect tab.texts(css(".receipt .part")) == ["Amihan 30 Slim"]
-  tab.click("Mark as done")
-  tab.click("Update my computers")
+  mark_done(tab)
   wait(1s)
-  expect tab.texts(css("[aria-pressed=true] .rank")) == ["1"]
+  expect chosen_rank(tab) == 1
 }

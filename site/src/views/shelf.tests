@@ -1,6 +1,6 @@
 import test_tabs { css, wait }
 import ../rules/fixtures { ladder }
-import ./page_helpers { choose_rank, open_with }
+import ./page_helpers { choose_rank, mark_done, open_with }
 
 with test_tabs
 
@@ -13,8 +13,7 @@ test "a spare supply comes off the price, and the one that it replaces takes its
   wait(1s)
   choose_rank(tab, 2)
   expect tab.texts(css(".plan h2")) == ["3 more seats for ₱4,200"]
-  tab.click("Mark as done")
-  tab.click("Update my computers")
+  mark_done(tab)
   tab.click("Computers")
   expect tab.texts(css(".shelf .part")) == ["Lakas 250 W"]
   expect tab.texts(css(".machine .kind-card")) == ["Bagyo 60", "Habagat 40 Mini", "Amihan 15"]

@@ -4,7 +4,8 @@ import ../rules/build { Build }
 import ../rules/fixtures { giver, ladder, room_of, room_with_one_trade }
 import ../rules/sample { build_of }
 import ./page_helpers {
-  choose_offer_of, choose_rank, open_trading, open_with, record, saved_cafe, trade_box,
+  card, choose_offer_of, choose_rank, chosen_rank, open_trading, open_with, record, saved_cafe,
+  trade_box,
 }
 
 with test_tabs
@@ -14,10 +15,6 @@ fn open_sample_trading() -> BrowserTab {
   tab.click(trade_box)
   wait(1s)
   tab
-}
-
-fn chosen(tab: BrowserTab) -> List<Text> {
-  tab.texts(css(".offer[aria-pressed=true] :is(.rank, .trades, .part, .gain, .price, .free-seats)"))
 }
 
 fn record_titled(tab: BrowserTab, title: Text) {
@@ -56,7 +53,8 @@ test "the second trade is recorded without the first, which is then a plan of on
   wait(1s)
   expect saved_cafe(tab) == after_second_trade(sample.cafe())
   expect tab.has_text(css(".toast"), "Recorded the step in PC 5 and PC 8.")
-  expect chosen(tab) == ["1", "1 trade", "+2 seats", "Free", "2 seats come from trades."]
+  expect chosen_rank(tab) == 1
+  expect card(tab, 1) == ["1 trade", "+2 seats", "Free", "2 seats come from trades."]
   expect tab.texts(css(".swap h4")) == ["Trade between PC 3 and PC 6"]
   expect tab.count(css(".swap button")) == 0 and not tab.is_disabled("Mark as done")
   undo(tab)
@@ -68,12 +66,19 @@ test "a purchase stays chosen as its trades are recorded, and Undo takes them ba
   choose_offer_of(tab, ["Habagat 45"])
   record(tab, 1)
   expect saved_cafe(tab) == after_first_trade(sample.cafe())
-  expect chosen(tab)
-    == ["3", "Habagat 45", "+4 seats", "₱3,700", "1 seat is free: it comes from trades."]
+  expect chosen_rank(tab) == 3
+  expect card(tab, 3) == [
+    "Habagat 45",
+    "+4 seats",
+    "₱3,700",
+    "₱1,233 a seat",
+    "1 seat is free: it comes from trades.",
+  ]
   expect tab.texts(css(".swap h4"))[0] == "Trade between PC 5 and PC 8"
   record(tab, 1)
   expect saved_cafe(tab) == after_second_trade(after_first_trade(sample.cafe()))
-  expect chosen(tab) == ["2", "Habagat 45", "+3 seats", "₱3,700"]
+  expect chosen_rank(tab) == 2
+  expect card(tab, 2) == ["Habagat 45", "+3 seats", "₱3,700", "₱1,233 a seat"]
   undo(tab)
   expect saved_cafe(tab) == after_first_trade(sample.cafe())
 }
@@ -82,11 +87,12 @@ test "a purchase is recorded before its trades, which are then the choice" {
   tab = open_sample_trading()
   choose_offer_of(tab, ["Amihan 15"])
   record(tab, 3)
-  expect chosen(tab) == ["1", "2 trades", "+3 seats", "Free", "3 seats come from trades."]
+  expect chosen_rank(tab) == 1
+  expect card(tab, 1) == ["2 trades", "+3 seats", "Free", "3 seats come from trades."]
   tab.reload()
   wait(1s)
   expect saved_cafe(tab) == edited(sample.cafe(), 7, it => Build { ..it, card: :amihan_15 })
-  expect chosen(tab)[..2] == ["1", "2 trades"]
+  expect chosen_rank(tab) == 1 and card(tab, 1)[0] == "2 trades"
 }
 
 test "only the part that the step takes is bought, and the other is then the choice" {
@@ -94,12 +100,13 @@ test "only the part that the step takes is bought, and the other is then the cho
   cafe = room_of([giver, second], [])
   tab = open_with(cafe)
   choose_offer_of(tab, ["Tanda 4 GB DDR4", "Amihan 15"])
-  expect chosen(tab).has("₱2,350")
+  expect card(tab, chosen_rank(tab)).has("₱2,350")
   record_titled(tab, "Open PC 1")
   expect saved_cafe(tab) == edited(cafe, 1, it => Build { ..it, sticks: [:ddr4_4, :ddr4_4] })
   expect tab.value("This month's budget") == "8000"
   expect tab.texts(css(".offer .part")) == ["Habagat 40 Mini", "Amihan 30 Slim", "Amihan 15"]
-  expect chosen(tab) == ["3", "Amihan 15", "+1 seat", "₱1,200"]
+  expect chosen_rank(tab) == 3
+  expect card(tab, 3) == ["Amihan 15", "+1 seat", "₱1,200", "₱1,200 a seat"]
 }
 
 test "the part that a recorded step takes out goes on the shelf" {
@@ -107,12 +114,12 @@ test "the part that a recorded step takes out goes on the shelf" {
   cafe = room_of([giver, second], [])
   tab = open_with(cafe)
   choose_offer_of(tab, ["Tanda 4 GB DDR4", "Kalabaw Quad"])
-  expect chosen(tab).has("₱2,450")
+  expect card(tab, chosen_rank(tab)).has("₱2,450")
   record_titled(tab, "Open PC 2")
   var expected = edited(cafe, 2, it => Build { ..it, processor: :kalabaw_quad })
   expected.shelve([:processor(:kalabaw_duo)])
   expect saved_cafe(tab) == expected
-  expect chosen(tab)[1..] == ["Tanda 4 GB DDR4", "+3 seats", "₱1,150"]
+  expect card(tab, chosen_rank(tab)) == ["Tanda 4 GB DDR4", "+3 seats", "₱1,150", "₱383 a seat"]
 }
 
 test "a step that's called off, or overtaken by another tab, isn't recorded" {
@@ -149,7 +156,8 @@ test "a step says which one it waits for, and can be recorded once that is" {
   expect [1, 2, 3].map(number => tab.is_disabled("Done with step {number}")) == [false, true, true]
   expect tab.texts(css(".awaited")) == ["Do step 1 first.", "Do step 2 first."]
   record(tab, 1)
-  expect chosen(tab) == ["1", "Habagat 40 Mini", "+2 seats", "Free"]
+  expect chosen_rank(tab) == 1
+  expect card(tab, 1) == ["Habagat 40 Mini", "+2 seats", "Free"]
   expect tab.texts(css(".swap h4")) == ["Open PC 2", "Open PC 3"]
   expect not tab.is_disabled("Done with step 1")
 }
@@ -172,7 +180,7 @@ test "a step waits for the trade in its computer, and then gives the game and th
   )
 
   choose_offer_of(tab, ["Tanda 2 GB DDR3", "Lakas 350 W"])
-  expect chosen(tab).has("₱1,300") and are_disabled(tab) == [false, false, true]
+  expect card(tab, chosen_rank(tab)).has("₱1,300") and are_disabled(tab) == [false, false, true]
   expect tab.texts(css(".awaited")) == ["Do step 2 first."]
   record(tab, 2)
   expect tab.texts(css(".swap h4")) == ["Trade between PC 1 and PC 3", "Open PC 4"]
@@ -199,10 +207,11 @@ test "a step can't spoil an earlier trade, and names each step that it waits for
   )
 
   choose_offer_of(tab, ["Habagat 40 Mini"])
-  expect chosen(tab)[2..4] == ["+3 seats", "₱3,600"] and are_disabled(tab) == [false, false, true]
+  expect card(tab, chosen_rank(tab))[1..3] == ["+3 seats", "₱3,600"]
+    and are_disabled(tab) == [false, false, true]
   expect tab.texts(css(".awaited")) == ["Do steps 1 and 2 first."]
   record(tab, 2)
-  expect chosen(tab)[1..4] == ["Amihan 30 Slim", "+3 seats", "Free"]
+  expect card(tab, chosen_rank(tab))[..3] == ["Amihan 30 Slim", "+3 seats", "Free"]
   expect are_disabled(tab) == [false, true]
   expect tab.texts(css(".awaited")) == ["Do step 1 first."]
 }

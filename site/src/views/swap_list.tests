@@ -3,7 +3,7 @@ import ../rules/cafe { Cafe }
 import ../rules/fixtures { varied_cafe }
 import ../rules/plan_helpers { piles }
 import ../rules/sample
-import ./page_helpers { choose_rank, open_trading, open_with, saved_cafe }
+import ./page_helpers { choose_rank, mark_done, open_trading, open_with, saved_cafe }
 
 with test_tabs
 
@@ -104,8 +104,7 @@ fn follow_each_offer(tab: BrowserTab, cafe: Cafe) {
     tab.click("Copy as a message")
     expect instructions_in(tab.copied() else "") == lines
 
-    tab.click("Mark as done")
-    tab.click("Update my computers")
+    mark_done(tab)
     expect piles(saved_cafe(tab)) == carried
     tab.click("Undo")
     wait(1s)

@@ -4,7 +4,7 @@ import ../rules/fixtures {
   room_with_free_slots, room_with_useful_spare,
 }
 import ../rules/sample { build_of }
-import ./page_helpers { choose_rank, open_trading, open_with, saved_cafe }
+import ./page_helpers { card, choose_rank, mark_done, open_trading, open_with, saved_cafe }
 
 with test_tabs
 
@@ -49,15 +49,10 @@ test "an offer's card and its plan count all its seats, and say how many are fre
   expect tab.texts(css(".ranking li:nth-child(2) :is(.price, .badge)")) == ["₱700", "Most seats"]
 }
 
-fn card_at(tab: BrowserTab, rank: Int) -> List<Text> {
-  tab.texts(css(".ranking li:nth-child({rank}) :is(.part, .gain, .price, .rate, .free-seats)"))
-}
-
 test "two spares are one free plan, if they'd gain less one after the other" {
   tab = open_with(room_short_of_memory([:stick(:ddr3_4), :stick(:ddr3_4)]))
-  expect card_at(tab, 1) == ["Tanda 4 GB DDR3", "Tanda 4 GB DDR3", "+4 seats", "Free"]
-  tab.click("Mark as done")
-  tab.click("Update my computers")
+  expect card(tab, 1) == ["Tanda 4 GB DDR3", "Tanda 4 GB DDR3", "+4 seats", "Free"]
+  mark_done(tab)
   expect saved_cafe(tab).machines.map(it => it.build.sticks.map(stick => stick.gb))
     == [[2, 2, 2, 2], [4, 4]]
   expect saved_cafe(tab).shelf == []
@@ -70,9 +65,9 @@ test "a purchase goes with a spare, if they'd gain less one after the other" {
     "2 seats are free: the spares would give that many without buying anything.",
   )
 
-  expect card_at(tab, 1) == [spare, "+2 seats", "Free"]
-  expect card_at(tab, 2) == ["Tanda 4 GB DDR3", spare, "+4 seats", "₱700", "₱350 a seat", note]
-  expect card_at(tab, 3) == ["Tanda 2 GB DDR3", spare, "+3 seats", "₱350", "₱350 a seat", note]
+  expect card(tab, 1) == [spare, "+2 seats", "Free"]
+  expect card(tab, 2) == ["Tanda 4 GB DDR3", spare, "+4 seats", "₱700", "₱350 a seat", note]
+  expect card(tab, 3) == ["Tanda 2 GB DDR3", spare, "+3 seats", "₱350", "₱350 a seat", note]
 }
 
 test "a spare and a purchase that have nothing to do with each other stay separate offers" {
@@ -80,21 +75,20 @@ test "a spare and a purchase that have nothing to do with each other stay separa
   cafe.shelve([:card(:amihan_15)])
   tab = open_with(cafe)
   expect tab.count(css(".offer")) == 17
-  expect card_at(tab, 1) == ["Amihan 15", "+1 seat", "Free"]
-  expect card_at(tab, 4) == ["Tanda 4 GB DDR4", "+1 seat", "₱1,150", "₱1,150 a seat"]
-  for rank in 2..=17 { expect not card_at(tab, rank).has("Amihan 15") }
+  expect card(tab, 1) == ["Amihan 15", "+1 seat", "Free"]
+  expect card(tab, 4) == ["Tanda 4 GB DDR4", "+1 seat", "₱1,150", "₱1,150 a seat"]
+  for rank in 2..=17 { expect not card(tab, rank).has("Amihan 15") }
 }
 
 test "a stick stays in its computer, and isn't handed down to it" {
   tab = open_with(room_with_free_slots())
-  expect card_at(tab, 2)[..4] == ["Tanda 4 GB DDR3", "Kidlat 80", "+4 seats", "₱700"]
-  expect card_at(tab, 3)[..4] == ["Tanda 8 GB DDR3", "Kidlat 80", "+6 seats", "₱1,400"]
+  expect card(tab, 2)[..4] == ["Tanda 4 GB DDR3", "Kidlat 80", "+4 seats", "₱700"]
+  expect card(tab, 3)[..4] == ["Tanda 8 GB DDR3", "Kidlat 80", "+6 seats", "₱1,400"]
   choose_rank(tab, 2)
   expect tab.texts(css(".swap .move")).filter(move => move.contains("Tanda"))
     == ["Put in Tanda 4 GB DDR3 from the shop"]
   expect tab.texts(css(".route"))[1] == "PC 3 → PC 1 → PC 6 → PC 2"
-  tab.click("Mark as done")
-  tab.click("Update my computers")
+  mark_done(tab)
   build = saved_cafe(tab).machines[0].build
   expect build.sticks.map(stick => stick.gb).sorted() == [2, 4] and build.card == :habagat_45
 }
@@ -102,8 +96,7 @@ test "a stick stays in its computer, and isn't handed down to it" {
 test "a spare that's no use alone gives no free seats" {
   build = build_of(:molave_d3, :mid, :tamaraw_2, [:ddr3_2], none, :lakas_250)
   tab = open_with(room_of([build], [:card(:amihan_15)]))
-  expect tab.texts(css(".ranking li:nth-child(1) :is(.part, .gain, .price, .rate)"))
-    == ["Tanda 2 GB DDR3", "Amihan 15", "+1 seat", "₱350", "₱350 a seat"]
+  expect card(tab, 1) == ["Tanda 2 GB DDR3", "Amihan 15", "+1 seat", "₱350", "₱350 a seat"]
   expect tab.count(css(".ranking li:nth-child(1) .free-seats, .plan .free-seats")) == 0
 }
 
@@ -134,15 +127,14 @@ test "an offer whose seats are all free goes last, and has no price a seat" {
   )
 
   cafe.shelve([:card(:habagat_40), :card(:amihan_15)])
-  expect open_with(cafe)
-      .texts(css(".ranking li:last-child :is(.part, .gain, .price, .rate, .free-seats)"))
-    == [
-      "Lakas 350 W",
-      "Habagat 40 Mini",
-      "+1 seat",
-      "₱950",
-      "1 seat is free: the spares would give that many without buying anything.",
-    ]
+  tab = open_with(cafe)
+  expect card(tab, tab.count(css(".offer"))) == [
+    "Lakas 350 W",
+    "Habagat 40 Mini",
+    "+1 seat",
+    "₱950",
+    "1 seat is free: the spares would give that many without buying anything.",
+  ]
 }
 
 test "a phone shows at least three offers at once, even with their notes on free seats" {
