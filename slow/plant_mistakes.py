@@ -190,7 +190,7 @@ MISTAKES = [
 
     # Other tabs, and the choice.
     ("an editor misses a change that it hasn't heard of", "views/game_editor.stet",
-     "    store.catch_up()\n", "", ("app.tests", "any kind")),
+     "    store.catch_up()\n", "", ("views/editing.tests", "any kind")),
     ("the choice goes when the browser is closed", "shopping.stet",
      "  @latest.set(decision)\n", "", ("shopping.tests", "a new tab")),
     ("a tab takes on another's choice", "shopping.stet",

@@ -1,7 +1,7 @@
 // The part of a plan's check that keeps the owner from paying for a power supply he doesn't need.
 // It goes by how the room ends up, so no order of swaps can excuse one.
 import ./build { Build, can_power }
-import ./cafe { Cafe, Machine }
+import ./cafe { Cafe }
 import ./parts { Part, Supply }
 import ./plan { Plan }
 

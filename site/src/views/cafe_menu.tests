@@ -1,5 +1,5 @@
 import test_tabs { BrowserTab, css, open_tab, wait }
-import ../rules/fixtures { cafe_of, ladder, room_of, room_with_useful_spare }
+import ../rules/fixtures { ladder, room_of, room_with_useful_spare }
 import ../rules/sample { build_of }
 import ./page_helpers { open_with, saved_cafe }
 

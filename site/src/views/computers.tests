@@ -1,6 +1,6 @@
-import test_tabs { css, open_tab, wait }
+import test_tabs { css, wait }
 import ../rules/fixtures { ladder }
-import ./page_helpers { choose_rank, mark_done, open_page, open_with }
+import ./page_helpers { open_with }
 
 with test_tabs
 
@@ -73,14 +73,4 @@ test "a copy gets a free name, and the ranking follows the room" {
   tab.click("Upgrades")
   wait(1s)
   expect tab.texts(css(".offer .part, .offer .route")) == ["Habagat 40 Mini", "PC 4"]
-}
-
-test "an open editor can't put back a part that another tab has handed down" {
-  tab = open_with(ladder(), "/computers")
-  tab.click("Edit PC 2")
-  other = open_page()
-  choose_rank(other, 2)
-  mark_done(other)
-  wait(1s)
-  expect tab.has_text(css(".verdict"), "changed in another tab") and tab.is_disabled("Save")
 }

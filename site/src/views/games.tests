@@ -1,4 +1,4 @@
-import test_tabs { css, open_tab, wait }
+import test_tabs { css }
 import ../rules/fixtures { ladder, random_cafe }
 import ./page_helpers { open_with }
 
@@ -53,18 +53,4 @@ test "a game is changed in place, and one that's removed comes back with Undo" {
   expect tab.texts(css(".reach")) == ["Runs on 1 of 3 seats", "Runs on 1 of 3 seats"]
   tab.click("Undo")
   expect tab.texts(css(".card h2")) == ["Light", "Medium", "Heavy"]
-}
-
-test "an open editor can't put back a need that another tab has changed" {
-  tab = open_with(ladder(), "/games")
-  tab.click("Edit Heavy")
-  other = open_tab("/games")
-  other.click("Edit Heavy")
-  other.type("Graphics", "80")
-  other.click("Save")
-  wait(1s)
-  tab.type("Name", "Heavier")
-  tab.press("enter")
-  expect tab.texts(css(".card:nth-child(3) strong")) == ["Speed 70", "Graphics 80", "8 GB"]
-  expect tab.has_text(css(".verdict"), "changed in another tab") and tab.is_disabled("Save")
 }

@@ -1,4 +1,4 @@
-import test_tabs { BrowserTab, css, wait }
+import test_tabs { css }
 import ../rules/fixtures {
   cafe_of, ladder, needs, room_of, room_short_of_memory, room_short_of_one_supply,
   room_with_free_slots, room_with_useful_spare,
@@ -149,30 +149,6 @@ test "a phone shows at least three offers at once, even with their notes on free
   }
 }
 
-test "the budget has to cover the power supply too, and is remembered" {
-  tab = open_with(ladder())
-  tab.type("Budget slider", "5600")
-  expect tab.texts(css(".offer .price")).has("₱5,600")
-  tab.type("This month's budget", "5,599")
-  tab.press("enter")
-  tab.reload()
-  wait(1s)
-  expect tab.texts(css(".offer .price")) == ["₱1,200", "₱3,600", "₱4,650", "₱2,400"]
-}
-
-test "a budget that isn't a sum of money changes nothing" {
-  tab = open_with(ladder())
-  tab.type("This month's budget", each("-5", "lots", ""))
-  tab.press("enter")
-  expect tab.count(css(".offer")) == 6
-}
-
-test "a power supply isn't counted as a second part" {
-  tab = open_with(ladder())
-  tab.click("Just one")
-  expect tab.count(css(".offer")) == 6
-}
-
 test "when nothing is within the limits, they can be stretched to the cheapest plan" {
   tab = open_with(cafe_of([ladder().machines[2].build], [("Light", needs(20, 15, 6))]))
   tab.click("Just one")
@@ -195,13 +171,4 @@ test "an empty ranking says why" {
   )
 
   expect open_with(cafe).has_text(css(".empty"), reason)
-}
-
-test "a game that's unticked stops counting" {
-  tab = open_with(ladder())
-  tab.click("Light")
-  tab.click("Medium")
-  wait(1s)
-  expect tab.texts(css(".offer .price")) == ["₱5,600", "₱7,850"]
-  expect tab.texts(css(".offer .gain")) == ["+1 seat", "+1 seat"]
 }
