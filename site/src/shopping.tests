@@ -28,6 +28,18 @@ test "a plan that's under way is still chosen after a reload, until it's marked 
   expect chosen_rank(tab) == 1 and rank_after_reload(tab) == 1
 }
 
+test "a choice that's over the budget gives way to the first offer, and comes back with the money" {
+  tab = open_page()
+  choose_rank(tab, 6)
+  wanted = card(tab, 6)
+  expect wanted[..2] == ["Tanda 4 GB DDR4", "Amihan 30 Slim"] and wanted.has("₱3,550")
+  tab.type("Budget slider", "3000")
+  expect chosen_rank(tab) == 1 and card(tab, 1)[..3] == ["Tanda 4 GB DDR4", "+1 seat", "₱1,150"]
+  expect rank_after_reload(tab) == 1
+  tab.type("Budget slider", "8000")
+  expect chosen_rank(tab) == 6 and card(tab, 6) == wanted
+}
+
 type Act = choose(Int) | record_first | mark_done | tick_trades | tick_game | set_budget(Int)
 
 fn draw_act(edit rng: random.Rng) -> Act {

@@ -140,3 +140,31 @@ test "an edit, an addition or a copy is saved beside another tab's change to som
     and not names.has("PC 1")
     and not names.has("Light")
 }
+
+test "a game that another tab unticks can still be edited, and stays unticked" {
+  tab = open_tab("/games")
+  tab.click("Edit Moon Eater")
+  open_page().click("Moon Eater")
+  wait(1s)
+  expect tab.texts(css(".verdict")) == ["Runs on 0 of 8 seats"]
+  tab.type("Memory in GB", "8")
+  tab.click("Save")
+  game = saved_cafe(tab).games[5]
+  expect game.name == "Moon Eater" and game.needs.memory_gb == 8 and not game.is_wanted
+}
+
+test "an edit is saved in a cafe that has replaced its own, if that has the very same computer" {
+  tab = open_tab("/computers")
+  tab.click("Remove PC 8")
+  tab.click("Edit PC 1")
+  other = open_tab("/computers")
+  other.click("Backups and starting over")
+  other.click("Load the sample cafe")
+  other.click("Replace my cafe")
+  wait(1s)
+  expect tab.texts(css(".verdict p")) == ["It all fits, and draws 241 W."]
+  tab.type("Name", "Counter")
+  tab.click("Save")
+  expect saved_cafe(tab).machines.map(it => it.name)
+    == ["Counter", "PC 2", "PC 3", "PC 4", "PC 5", "PC 6", "PC 7", "PC 8"]
+}

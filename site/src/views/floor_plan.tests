@@ -1,9 +1,9 @@
-import test_tabs { css }
+import test_tabs { BrowserTab, css, wait }
 import ../rules/cafe { Cafe }
 import ../rules/fixtures { cafe_of, ladder, room_with_two_trades }
 import ../rules/sample
 import ./floor_layout { tightest }
-import ./page_helpers { choose_rank, open_trading, open_with }
+import ./page_helpers { card, choose_rank, chosen_rank, open_page, open_trading, open_with }
 
 with test_tabs
 
@@ -108,4 +108,26 @@ test "in a large room, the desks that are opened follow the steps, and the rest 
   expect tab.texts(css(".untouched span"))[18..22] == ["PC 19", "PC 20", "PC 23", "PC 24"]
   expect tab.count(css(".desk")) == 40
   expect tab.bounding_box(css(".floor")).height < 350.0
+}
+
+fn add_copies(tab: BrowserTab, names: [Str]) {
+  tab.click("Computers")
+  for name in names {
+    tab.click("Copy {name}")
+    tab.click("Save")
+  }
+
+  tab.click("Upgrades")
+  wait(1s)
+}
+
+test "thirteen desks are all drawn in full, but of fourteen, only those that are opened" {
+  set_time_limit(120s)
+  tab = open_page()
+  add_copies(tab, ["PC 1", "PC 2", "PC 3", "PC 4", "PC 5"])
+  expect tab.count(css(".spot.desk")) == 13 and tab.count(css(".untouched .desk")) == 0
+  add_copies(tab, ["PC 6"])
+  expect chosen_rank(tab) == 1 and card(tab, 1)[..3] == ["Tanda 8 GB DDR4", "+2 seats", "₱1,950"]
+  expect tab.texts(css(".spot .name")) == ["Shop", "PC 6", "PC 14", "Shelf"]
+  expect tab.count(css(".untouched .desk")) == 12
 }

@@ -5,7 +5,7 @@ import ../rules/offer { best_for }
 import ../rules/plan_helpers { story_of }
 import ../rules/sample
 import ../rules/search { find_offers }
-import ./page_helpers { choose_rank, chosen_rank, mark_done, open_with }
+import ./page_helpers { choose_rank, chosen_rank, mark_done, open_page, open_with, saved_cafe }
 
 with test_tabs
 
@@ -45,6 +45,17 @@ test "another tab's change isn't overwritten by a plan, or by Undo" {
   expect tab.has_text(css(".toast"), "it wasn't applied")
   expect tab.stored(:unsent, "cafe") == json.encode(elsewhere)
   expect tab.is_disabled("Undo")
+}
+
+test "a plan that another tab has just marked as done is up to date, and is applied once" {
+  tab = open_page()
+  tab.click("Mark as done")
+  mark_done(open_page())
+  wait(1s)
+  tab.click("Update my computers")
+  expect tab.has_text(css(".toast"), "Your computers are up to date.") and tab.is_disabled("Undo")
+  expect saved_cafe(tab).machines[0].build.card == :bagyo_60
+  expect saved_cafe(tab).shelf == [:supply(:lakas_250), :supply(:lakas_250)]
 }
 
 test "a plan is copied in full" {

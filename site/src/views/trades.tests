@@ -141,3 +141,19 @@ test "a trade fits a phone, even with long names" {
   expect tab.count(css(".trades .swap")) == 1
   for part in ["html", ".ranking", ".plan"] { expect not tab.overflows_horizontally(css(part)) }
 }
+
+test "the chain is numbered on from the trades, in the key, on the desks and in what a step awaits" {
+  tab = open_trading(sample.cafe())
+  choose_rank(tab, 4)
+  expect card(tab, 4)[..2] == ["Kalabaw Quad", "Habagat 45"]
+  expect tab.has_text(css(".plan hgroup"), "2 trades and 4 swaps in 7 computers")
+  expect tab.texts(css(".key"))[..2] == ["Trades, dotted: steps 1–2", "Chain: steps 3–6"]
+  desks = tab.texts(css(".desk :is(.name, .step)")).join(" ")
+  expect desks.contains("PC 5 2 3 5 PC 6")
+  expect tab.texts(css(".swaps:not(.trades) :is(.step-number, .awaited)")) == [
+    "3", "Do step 2 first.",
+    "4", "Do step 3 first.",
+    "5", "Do steps 2, 3 and 4 first.",
+    "6", "Do step 5 first.",
+  ]
+}
