@@ -72,6 +72,13 @@ MISTAKES = [
      ("rules/search.tests", "its twin")),
     ("a part that does nothing is offered", "rules/thrift.stet",
      "if had == build {", "if had.supply == build.supply {", ("rules/search.tests", "seats without")),
+    ("a purchase's twin may end on the shelf", "rules/thrift.stet",
+     "purchases.any(part => after.shelf.has(part))", "purchases.size > 9",
+     ("rules/thrift.tests", "its twin")),
+    ("a shelved stick is never put back", "rules/thrift.stet",
+     "shelved.map(", "shelved[..0].map(", ("rules/thrift.tests", "a stick is needless")),
+    ("a part that keeps an unticked game is needless", "rules/thrift.stet",
+     " or it.needs.are_met_by(had)", "", ("rules/thrift.tests", "unticked")),
     ("chains that are alike fill the beam", "rules/search.stet",
      "max_alike: 4", "max_alike: 16", ("rules/search.tests", "crowd")),
 

@@ -10,6 +10,8 @@ pub fn has_needless_part(before: Cafe, purchases: [Part], after: Cafe) -> Bool {
   for seat, machine in before.machines {
     (had, build) = (machine.build, after.machines[seat].build)
     if had == build { continue }
+
+    // An unticked game is worth nothing as a gain, but may not be lost.
     games = before.games.filter(it => it.is_wanted or it.needs.are_met_by(had))
     if with_one_change_undone(had, build, after.shelf).any(it => does_as_well(it, build, games)) {
       return true
