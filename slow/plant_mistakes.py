@@ -113,19 +113,19 @@ MISTAKES = [
      "and after.shelf.has(:supply(supply))", "and before.shelf.has(:supply(supply))", PROOF),
 
     # The swaps that the owner reads.
-    ("a part goes in and comes out in one step", "rules/step.stet",
+    ("a part goes in and comes out in one step", "rules/refit.stet",
      "and parts.has(part)", "and parts.has(part) and part is :card(_)", PROOF),
     ("the steps are told backward", "rules/story.stet",
-     "steps: outcome.steps,", "steps: outcome.steps.reversed(),", PROOF),
+     "refits: outcome.refits,", "refits: outcome.refits.reversed(),", PROOF),
     ("a part is taken from a step that has used it", "rules/story.stet",
      "arrival.part and it.to == :shelf)", "arrival.part)", PROOF),
     ("a spare is said to come from the shop", "rules/story.stet",
      "exchange.put_in, from: :shelf", "exchange.put_in, from: :shop", PROOF),
     ("a step is named for the wrong machine", "rules/story.stet",
-     "@before.machines[@steps[at].seat].name", "@before.machines[at].name",
+     "@before.machines[@refits[at].seat].name", "@before.machines[at].name",
      ("views/swap_list.tests", "swaps")),
     ("the page leaves out what's shelved", "views/jobs.stet",
-     "story.departures(:step(at))", "story.departures(:step(at)).filter(it => it.to != :shelf)",
+     "story.departures(:refit(at))", "story.departures(:refit(at)).filter(it => it.to != :shelf)",
      ("views/swap_list.tests", "swaps")),
     ("the message leaves out spares", "views/plan_buttons.stet",
      "in job.moves {", 'in job.moves.filter(it => it.place != "from the shelf") {',
@@ -141,8 +141,8 @@ MISTAKES = [
      "trade_seats + min(spares_give, chain_seats)", "min(spares_give, seats)", PROOF),
     ("a supply is bought though an exchange would do", "rules/power.stet",
      "{ return buys_too_many(before, purchases, after) }", "{ return false }", PROOF),
-    ("a job opens a machine twice", "rules/plan.stet",
-     "    if steps[start..].any(step => step.seat == swap.seat) { return none }\n", "", PROOF),
+    ("a step opens a machine twice", "rules/plan.stet",
+     "    if refits[start..].any(refit => refit.seat == swap.seat) { return none }\n", "", PROOF),
     ("a tie goes to the trade that moves more", "rules/trade_search.stet",
      "-@seats, parts_moved", "-@seats, -parts_moved", ("rules/trade_search.tests", "model")),
     ("a trade can't make another possible", "rules/trade_search.stet",
@@ -170,7 +170,7 @@ MISTAKES = [
     ("a step is recorded in the wrong machine", "rules/recording.stet",
      "seat: step.seat,", "seat: at,", PROOF),
     ("a twin on the shelf stands in for a part that hasn't come out", "rules/recording.stet",
-     "givers.has(:step(at))", "givers.has(:step(at)) and story.before.shelf.size < 2",
+     "givers.has(:refit(at))", "givers.has(:refit(at)) and story.before.shelf.size < 2",
      ("rules/recording.tests", "its twin")),
     ("a step waits for itself", "rules/recording.stet",
      "for earlier in 1..number", "for earlier in 1..=number", ("rules/recording.tests", "model")),
@@ -191,7 +191,7 @@ MISTAKES = [
     ("the next offer is looked for in the room as it was", "rules/search.stet",
      "chains_alone(traded,", "chains_alone(cafe,", ("rules/search.tests", "two in a row")),
     ("the check lets a part go back", "rules/plan.stet",
-     "  if any_takes_back(steps) { return none }\n", "", PROOF),
+     "  if any_takes_back(refits) { return none }\n", "", PROOF),
     ("a chain that puts a stick back is just dropped", "rules/search.stet",
      "rivals.map(chain => chain.finish())", "rivals", ("rules/search.tests", "keeps its seats")),
 

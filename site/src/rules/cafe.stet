@@ -4,7 +4,7 @@ import ./build { Build }
 import ./game { Game, Needs, can_play }
 import ./parts { Part }
 import ./plan { Swap }
-import ./step { Step, ins, outs, try_swap }
+import ./refit { Refit, ins, outs, try_swap }
 import ./trade { Trade }
 
 pub data Machine { key id: Int, name: Text, build: Build }
@@ -130,37 +130,37 @@ pub fn Cafe.make_trade(edit self, trade: Trade) -> Bool {
 
 // Puts a swap's parts in its machine, and shelves those that come out. It's for the caller to take
 // the new ones off the shelf. Returns none, and changes nothing, if the swap can't be made.
-pub fn Cafe.refit(edit self, swap: Swap) -> Step? {
+pub fn Cafe.refit(edit self, swap: Swap) -> Refit? {
   claim @games == old @games and @machines.size == old @machines.size
   claim every at, machine in old @machines { @machines[at].is_same_box_as(machine) }
   claim if result is none { identical(self, old self) }
-  claim if result is some(step) {
-    step.seat == swap.seat
-      and step.seat < @machines.size
-      and step.is_with_next == swap.is_with_next
-      and step.opened == (old @machines)[step.seat].build
+  claim if result is some(refit) {
+    refit.seat == swap.seat
+      and refit.seat < @machines.size
+      and refit.is_with_next == swap.is_with_next
+      and refit.opened == (old @machines)[refit.seat].build
       and (every at, machine in old @machines {
-        @machines[at].build == if at == step.seat { step.build } else { machine.build }
+        @machines[at].build == if at == refit.seat { refit.build } else { machine.build }
       })
       and every model: Part {
-        ins(step.exchanges, model) == swap.parts.count_of(model)
+        ins(refit.exchanges, model) == swap.parts.count_of(model)
           and @count_of(model) == (old self).count_of(model) + swap.parts.count_of(model)
-          and @shelf.count_of(model) == (old @shelf).count_of(model) + outs(step.exchanges, model)
+          and @shelf.count_of(model) == (old @shelf).count_of(model) + outs(refit.exchanges, model)
       }
   }
 
   if swap.seat >= @machines.size { return none }
-  step = try try_swap(swap, @machines[swap.seat].build)
-  for done, exchange in step.exchanges {
+  refit = try try_swap(swap, @machines[swap.seat].build)
+  for done, exchange in refit.exchanges {
     invariant every model: Part {
-      @shelf.count_of(model) == (old @shelf).count_of(model) + outs(step.exchanges[..done], model)
+      @shelf.count_of(model) == (old @shelf).count_of(model) + outs(refit.exchanges[..done], model)
     }
 
     if exchange.taken_out is some(displaced) { @shelf.push(displaced) }
   }
 
-  @machines[swap.seat].build = step.build
-  step
+  @machines[swap.seat].build = refit.build
+  refit
 }
 
 pub fn Cafe.rebuild(edit self, seat: Size, build: Build) {

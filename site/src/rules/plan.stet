@@ -5,7 +5,9 @@ import ./cafe { Cafe }
 import ./game { can_play }
 import ./parts { Part, Stick }
 import ./power { wastes_a_supply, wastes_no_supply }
-import ./step { Step, any_takes_back, are_together, are_whole_jobs, ins, outs, take_nothing_back }
+import ./refit {
+  Refit, any_takes_back, are_together, are_whole_steps, ins, outs, take_nothing_back,
+}
 import ./trade { Trade, make_trades, trades_lead_to }
 
 // One machine is opened, and these parts go in. The first of them takes the place of the first of
@@ -71,102 +73,102 @@ pub spec fn keeps_every_game(before: Cafe, after: Cafe) -> Bool {
   }
 }
 
-// The machine at a seat, once these steps are done.
-pub spec fn build_after(steps: [Step], seat: Int, first: Build) -> Build {
-  last = steps.last() else return first
-  if last.seat == seat { last.build } else { build_after(steps[..steps.size - 1], seat, first) }
+// The machine at a seat, once these refits are done.
+pub spec fn build_after(refits: [Refit], seat: Int, first: Build) -> Build {
+  last = refits.last() else return first
+  if last.seat == seat { last.build } else { build_after(refits[..refits.size - 1], seat, first) }
 }
 
-// How many more of a model are outside the machines, once these steps are done.
-pub spec fn freed(steps: [Step], model: Part) -> Int {
-  steps.sum(step => outs(step.exchanges, model) - ins(step.exchanges, model))
+// How many more of a model are outside the machines, once these refits are done.
+pub spec fn freed(refits: [Refit], model: Part) -> Int {
+  refits.sum(refit => outs(refit.exchanges, model) - ins(refit.exchanges, model))
 }
 
-// Each step makes its swap in the machine as the earlier ones left it, with parts that are at hand
-// once its job has taken everything out.
-pub spec fn are_in_turn(steps: [Step], plan: Plan, before: Cafe) -> Bool {
-  every at, step in steps {
+// Each refit makes its swap in the machine as the earlier ones left it, with parts that are at hand
+// once its step has taken everything out.
+pub spec fn are_in_turn(refits: [Refit], plan: Plan, before: Cafe) -> Bool {
+  every at, refit in refits {
     at < plan.swaps.size
-      and step.seat == plan.swaps[at].seat
-      and step.is_with_next == plan.swaps[at].is_with_next
-      and step.seat < before.machines.size
-      and step.opened == build_after(steps[..at], step.seat, before.machines[step.seat].build)
+      and refit.seat == plan.swaps[at].seat
+      and refit.is_with_next == plan.swaps[at].is_with_next
+      and refit.seat < before.machines.size
+      and refit.opened == build_after(refits[..at], refit.seat, before.machines[refit.seat].build)
       and every model: Part {
-        ins(step.exchanges, model) == plan.swaps[at].parts.count_of(model)
-          and (step.is_with_next
+        ins(refit.exchanges, model) == plan.swaps[at].parts.count_of(model)
+          and (refit.is_with_next
             or before.shelf.count_of(model)
                 + plan.purchases.count_of(model)
-                + freed(steps[..at + 1], model)
+                + freed(refits[..at + 1], model)
               >= 0)
       }
   }
 }
 
-pub spec fn lead_to(after: Cafe, steps: [Step], purchases: [Part], before: Cafe) -> Bool {
+pub spec fn lead_to(after: Cafe, refits: [Refit], purchases: [Part], before: Cafe) -> Bool {
   after.machines.size == before.machines.size
     and (every seat, machine in before.machines {
-      after.machines[seat].build == build_after(steps, seat, machine.build)
+      after.machines[seat].build == build_after(refits, seat, machine.build)
     })
     and every model: Part {
       after.shelf.count_of(model)
-        == before.shelf.count_of(model) + purchases.count_of(model) + freed(steps, model)
+        == before.shelf.count_of(model) + purchases.count_of(model) + freed(refits, model)
     }
 }
 
-pub data Outcome { traded: Cafe, after: Cafe, steps: List<Step> }
+pub data Outcome { traded: Cafe, after: Cafe, refits: List<Refit> }
 
-// Returns the cafe as the plan would leave it and the steps that lead there, or none if the plan
+// Returns the cafe as the plan would leave it and the refits that lead there, or none if the plan
 // breaks a rule.
 pub fn Plan.carry_out(self, before: Cafe) -> Outcome? {
   claim if result is some(it) { keeps_the_rules(self, before, it.traded, it.after) }
   claim if result is some(it) { make_trades(@trades, before) == it.traded }
   claim if result is some(it) {
-    it.steps.size == @swaps.size
-      and are_whole_jobs(it.steps)
-      and are_in_turn(it.steps, self, it.traded)
-      and lead_to(it.after, it.steps, @purchases, it.traded)
+    it.refits.size == @swaps.size
+      and are_whole_steps(it.refits)
+      and are_in_turn(it.refits, self, it.traded)
+      and lead_to(it.after, it.refits, @purchases, it.traded)
   }
 
-  claim if result is some(it) { take_nothing_back(it.steps) }
+  claim if result is some(it) { take_nothing_back(it.refits) }
   claim if result is some(it) and not @may_exchange_supplies {
-    every step in it.steps { not step.is_with_next }
+    every refit in it.refits { not refit.is_with_next }
   }
 
   if not @may_exchange_supplies and @swaps.any(swap => swap.is_with_next) { return none }
   traded = try make_trades(@trades, before)
-  (after, steps) = try @make_swaps(traded)
-  if any_takes_back(steps) { return none }
+  (after, refits) = try @make_swaps(traded)
+  if any_takes_back(refits) { return none }
   if loses_a_game(traded, after) or wastes_a_supply(traded, self, after) { return none }
-  Outcome { traded, after, steps }
+  Outcome { traded, after, refits }
 }
 
-fn Plan.make_swaps(self, before: Cafe) -> (Cafe, List<Step>)? {
+fn Plan.make_swaps(self, before: Cafe) -> (Cafe, List<Refit>)? {
   claim if result is some((room, made)) {
     only_moves_parts(before, @purchases, room)
       and made.size == @swaps.size
-      and are_whole_jobs(made)
+      and are_whole_steps(made)
       and are_in_turn(made, self, before)
       and lead_to(room, made, @purchases, before)
   }
 
-  // The job that's under way began with the step at `start`, and has put in the parts that are
+  // The step that's under way began with the refit at `start`, and has put in the parts that are
   // owed.
-  var after = before, steps = List<Step>(), start = 0, owed = List<Part>()
+  var after = before, refits = List<Refit>(), start = 0, owed = List<Part>()
   after.shelve(@purchases)
   for done, swap in @swaps {
-    invariant steps.size == done and only_moves_parts(before, @purchases + owed, after)
-    invariant are_in_turn(steps, self, before)
-    invariant lead_to(after, steps, @purchases + owed, before)
-    invariant are_together(steps, start, done) and (start < done or owed.is_empty())
-    invariant start == 0 or not steps[start - 1].is_with_next
-    invariant every at, step in steps {
+    invariant refits.size == done and only_moves_parts(before, @purchases + owed, after)
+    invariant are_in_turn(refits, self, before)
+    invariant lead_to(after, refits, @purchases + owed, before)
+    invariant are_together(refits, start, done) and (start < done or owed.is_empty())
+    invariant start == 0 or not refits[start - 1].is_with_next
+    invariant every at, refit in refits {
       every earlier in 0..at {
-        if are_together(steps, earlier, at) { steps[earlier].seat != step.seat }
+        if are_together(refits, earlier, at) { refits[earlier].seat != refit.seat }
       }
     }
 
-    if steps[start..].any(step => step.seat == swap.seat) { return none }
-    steps.push(try after.refit(swap))
+    if refits[start..].any(refit => refit.seat == swap.seat) { return none }
+    refits.push(try after.refit(swap))
     owed.extend(swap.parts)
     if swap.is_with_next { continue }
     if not after.use_up(owed) { return none }
@@ -174,8 +176,8 @@ fn Plan.make_swaps(self, before: Cafe) -> (Cafe, List<Step>)? {
     start = done + 1
   }
 
-  if start < steps.size { return none }
-  (after, steps)
+  if start < refits.size { return none }
+  (after, refits)
 }
 
 fn loses_a_game(before: Cafe, after: Cafe) -> Bool {

@@ -128,7 +128,7 @@ test "machines that are opened together can use each other's parts, in either or
   expect is_refused([], [together[0]], is_trading: true)
 }
 
-test "one job can't open a machine twice" {
+test "one step can't open a machine twice" {
   (first, second) = (Part.card(:amihan_15), Part.card(:amihan_30))
   expect is_refused(
     [first, second],

@@ -17,7 +17,7 @@ type Change { seat: Size, opened: Build, build: Build }
 
 pub fn last_number(story: Story) -> Int { story.trades.size + story.jobs().size }
 
-// Where a step's swaps are in the story's `steps`, if it's one of the chain's.
+// Where a step's swaps are in the story's `refits`, if it's one of the chain's.
 spec fn job_of(number: Int, story: Story) -> [Size] {
   story.jobs().get(number - story.trades.size - 1) else []
 }
@@ -25,7 +25,7 @@ spec fn job_of(number: Int, story: Story) -> [Size] {
 spec fn opens(number: Int, story: Story, seat: Int) -> Bool {
   match story.trades.get(number - 1) {
     some(trade) => trade.first.seat == seat or trade.second.seat == seat
-    none => any at in job_of(number, story) { story.steps.get(at)?.seat == seat }
+    none => any at in job_of(number, story) { story.refits.get(at)?.seat == seat }
   }
 }
 
@@ -38,7 +38,7 @@ spec fn is_as_listed(number: Int, story: Story, after: Cafe) -> Bool {
         and after.machines.get(side.seat)?.build == side.build
     }
     none => every at in job_of(number, story) {
-      story.steps.get(at) is some(step)
+      story.refits.get(at) is some(step)
         and story.before.machines.get(step.seat)?.build == step.opened
         and after.machines.get(step.seat)?.build == step.build
     }
@@ -46,7 +46,7 @@ spec fn is_as_listed(number: Int, story: Story, after: Cafe) -> Bool {
 }
 
 spec fn taken_from_shop(job: [Size], trips: [Trip], model: Part) -> Int {
-  trips.count(it => it.part == model and it.from == :shop and it.to is :step(at) and job.has(at))
+  trips.count(it => it.part == model and it.from == :shop and it.to is :refit(at) and job.has(at))
 }
 
 // Returns the cafe with just this step done, or none if it has to wait for an earlier one.
@@ -89,7 +89,7 @@ pub fn steps_awaited(number: Int, story: Story) -> List<Int> {
   var awaited = List<Int>()
   for earlier in 1..number {
     if changes_in(earlier, story).any(change => seats.has(change.seat))
-        or positions_in(earlier, story).any(at => givers.has(:step(at))) {
+        or positions_in(earlier, story).any(at => givers.has(:refit(at))) {
       awaited.push(earlier)
     }
   }
@@ -97,14 +97,14 @@ pub fn steps_awaited(number: Int, story: Story) -> List<Int> {
   awaited
 }
 
-// Returns the positions of a job's swaps in the story's `steps`. A trade has none.
+// Returns the positions of a job's swaps in the story's `refits`. A trade has none.
 fn positions_in(number: Int, story: Story) -> List<Size> {
   claim result == job_of(number, story)
 
   if number <= story.trades.size { [] } else { story.jobs()[number - story.trades.size - 1] }
 }
 
-fn is_in(job: [Size], place: Place) -> Bool { place is :step(at) and job.has(at) }
+fn is_in(job: [Size], place: Place) -> Bool { place is :refit(at) and job.has(at) }
 
 // Returns the purchases that this job takes from the shop, and then the rest.
 fn split_purchases(job: [Size], trips: [Trip]) -> (List<Part>, List<Part>) {
@@ -134,7 +134,7 @@ fn changes_in(number: Int, story: Story) -> List<Change> {
   }
 
   positions_in(number, story).map(at => {
-    step = story.steps[at]
+    step = story.refits[at]
     Change { seat: step.seat, opened: step.opened, build: step.build }
   })
 }

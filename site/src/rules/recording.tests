@@ -116,10 +116,15 @@ fn errands_in(story: Story) -> List<Errand> {
   }
 
   for job in story.jobs() {
-    var errand = Errand { carries: [], seats: job.map(at => story.steps[at].seat) }
+    var errand = Errand { carries: [], seats: job.map(at => story.refits[at].seat) }
     for trip in story.trips {
-      from: Int? = if trip.from is :step(at) and job.has(at) { story.steps[at].seat } else { none }
-      to: Int? = if trip.to is :step(at) and job.has(at) { story.steps[at].seat } else { none }
+      from: Int? = if trip.from is :refit(at) and job.has(at) {
+        story.refits[at].seat
+      } else {
+        none
+      }
+
+      to: Int? = if trip.to is :refit(at) and job.has(at) { story.refits[at].seat } else { none }
       if from is none and to is none { continue }
       if numbers.get(trip.from) is some(giver) { errand.awaited.push(giver) }
       store = if trip.from == :shop { shelf + 1 } else { shelf }
@@ -127,7 +132,7 @@ fn errands_in(story: Story) -> List<Errand> {
     }
 
     errands.push(errand)
-    for at in job { numbers[:step(at)] = errands.size }
+    for at in job { numbers[:refit(at)] = errands.size }
   }
 
   for at in 0..errands.size {
@@ -187,7 +192,7 @@ test "a step that's recorded gives its machines just the watts and the new games
     story = story_of(offer.plan, cafe)
     listed = story.trades.map(trade => trade.sides().map(it => (it.seat, it.opened, it.build)))
       + story.jobs()
-        .map(job => job.map(at => story.steps[at]).map(it => (it.seat, it.opened, it.build)))
+        .map(job => job.map(at => story.refits[at]).map(it => (it.seat, it.opened, it.build)))
     for at, machines in listed {
       done = record_step(at + 1, story) else continue
       for (seat, opened, build) in machines {

@@ -216,7 +216,7 @@ fn after_trades(cafe: Cafe) -> Cafe {
 // Returns the spare whose own offer this is.
 fn lone_spare(offer: Offer, cafe: Cafe) -> Part? {
   story = story_of(offer.plan, cafe)
-  starts = story.trips.filter(trip => trip.from is not :step(_) and trip.part is not :supply(_))
+  starts = story.trips.filter(trip => trip.from is not :refit(_) and trip.part is not :supply(_))
   if starts is [only] and only.from == :shelf { only.part } else { none }
 }
 

@@ -5,24 +5,24 @@ import ./cafe { Cafe }
 import ./game { Game, can_play }
 import ./parts { Part }
 import ./plan { Plan, build_after, freed, keeps_the_rules, lead_to }
-import ./step { Exchange, Step, are_together, are_whole_jobs, ins, outs, take_nothing_back }
+import ./refit { Exchange, Refit, are_together, are_whole_steps, ins, outs, take_nothing_back }
 import ./trade { Trade, trades_lead_to }
 
 part proofs/story
 
-// A step is known by its position in the story's `steps`.
-pub type Place = shop | shelf | step(Size)
+// A refit is known by its position in the story's `refits`.
+pub type Place = shop | shelf | refit(Size)
 
 // `next` is the position of the trip that this one sets off, by displacing another part.
 pub data Trip { part: Part, from: Place, to: Place, next: Size? = none }
 
-// The trades lead from `before` to `traded`, and the chain's steps and trips go on from there.
+// The trades lead from `before` to `traded`, and the chain's refits and trips go on from there.
 pub data Story {
   before: Cafe,
   trades: List<Trade>,
   traded: Cafe,
   after: Cafe,
-  steps: List<Step>,
+  refits: List<Refit>,
   trips: List<Trip>,
 }
 
@@ -34,21 +34,21 @@ pub spec fn reaching(trips: [Trip], place: Place, model: Part) -> Int {
   trips.count(trip => trip.to == place and trip.part == model)
 }
 
-// A part only goes from a step to a later one, or to another in the same job, and never back to the
-// shop.
-spec fn goes_forward(trip: Trip, steps: [Step]) -> Bool {
+// A part only goes from a refit to a later one, or to another in the same step, and never back to
+// the shop.
+spec fn goes_forward(trip: Trip, refits: [Refit]) -> Bool {
   match (trip.from, trip.to) {
     (_, :shop) | (:shelf, :shelf) => false
-    (:step(from), :step(to)) =>
-      from < to < steps.size or (to < from < steps.size and are_together(steps, to, from))
-    (:step(at), _) | (_, :step(at)) => at < steps.size
+    (:refit(from), :refit(to)) =>
+      from < to < refits.size or (to < from < refits.size and are_together(refits, to, from))
+    (:refit(at), _) | (_, :refit(at)) => at < refits.size
     (:shop, :shelf) => true
   }
 }
 
-spec fn changes_machine(trip: Trip, steps: [Step]) -> Bool {
-  if trip.from is :step(from) and trip.to is :step(to) {
-    steps.get(from)?.seat != steps.get(to)?.seat
+spec fn changes_machine(trip: Trip, refits: [Refit]) -> Bool {
+  if trip.from is :refit(from) and trip.to is :refit(to) {
+    refits.get(from)?.seat != refits.get(to)?.seat
   } else {
     true
   }
@@ -58,18 +58,18 @@ spec fn changes_machine(trip: Trip, steps: [Step]) -> Bool {
 // with the cafe that's saved.
 pub spec fn can_be_followed(story: Story, purchases: [Part]) -> Bool {
   (before, trips) = (story.traded, story.trips)
-  are_in_order = are_whole_jobs(story.steps)
-    and every trip in trips { goes_forward(trip, story.steps) }
+  are_in_order = are_whole_steps(story.refits)
+    and every trip in trips { goes_forward(trip, story.refits) }
 
   // What's to be taken out is inside, and the machine is then just as the check left it.
-  steps_can_be_done = every at, step in story.steps {
+  refits_can_be_done = every at, refit in story.refits {
     every model: Part {
-      step.seat < before.machines.size and {
-        inside = build_after(story.steps[..at], step.seat, before.machines[step.seat].build)
+      refit.seat < before.machines.size and {
+        inside = build_after(story.refits[..at], refit.seat, before.machines[refit.seat].build)
           .count_of(model)
-        taken_out = leaving(trips, :step(at), model)
+        taken_out = leaving(trips, :refit(at), model)
         taken_out <= inside
-          and step.build.count_of(model) == inside - taken_out + reaching(trips, :step(at), model)
+          and refit.build.count_of(model) == inside - taken_out + reaching(trips, :refit(at), model)
       }
     }
   }
@@ -85,9 +85,9 @@ pub spec fn can_be_followed(story: Story, purchases: [Part]) -> Bool {
 
   trades_lead_to(story.traded, story.trades, story.before)
     and are_in_order
-    and steps_can_be_done
+    and refits_can_be_done
     and stock_adds_up
-    and lead_to(story.after, story.steps, purchases, before)
+    and lead_to(story.after, story.refits, purchases, before)
 }
 
 // Returns none if the plan breaks a rule in this cafe.
@@ -98,7 +98,7 @@ pub fn tell(plan: Plan, before: Cafe) -> Story? {
       and story.trades == plan.trades
       and story.traded == it.traded
       and story.after == it.after
-      and story.steps == it.steps
+      and story.refits == it.refits
     none => result is none
   }
 
@@ -107,26 +107,26 @@ pub fn tell(plan: Plan, before: Cafe) -> Story? {
 
   // No machine hands a part to itself.
   claim if result is some(story) {
-    every trip in story.trips { changes_machine(trip, story.steps) }
+    every trip in story.trips { changes_machine(trip, story.refits) }
   }
 
   outcome = try plan.carry_out(before)
 
-  // Every part is bound for the shelf until a step takes it. The job that's under way began with
-  // the step at `start`, and what it puts in is only looked for once it has taken everything out.
-  steps = outcome.steps
+  // Every part is bound for the shelf until a refit takes it. The step that's under way began with
+  // the refit at `start`, and what it puts in is only looked for once it has taken everything out.
+  refits = outcome.refits
   var trips = plan.purchases.map(part => Trip { part, from: :shop, to: :shelf })
   var wanted = List<Trip>(), start: Size = 0
-  for at, step in steps {
-    invariant are_together(steps, start, at) and (start < at or wanted.is_empty())
-    invariant every trip in trips { goes_forward(trip, steps) and has_left(trip, at) }
+  for at, refit in refits {
+    invariant are_together(refits, start, at) and (start < at or wanted.is_empty())
+    invariant every trip in trips { goes_forward(trip, refits) and has_left(trip, at) }
     invariant every trip in wanted { is_wanted_by(trip, start, at) }
-    invariant every other in 0..steps.size {
+    invariant every other in 0..refits.size {
       every model: Part {
         (goes_in, comes_out) =
-          (ins(steps[other].exchanges, model), outs(steps[other].exchanges, model))
-        leaving(trips, :step(other), model) == (if other < at { comes_out } else { 0 })
-          and reaching(trips, :step(other), model) + reaching(wanted, :step(other), model)
+          (ins(refits[other].exchanges, model), outs(refits[other].exchanges, model))
+        leaving(trips, :refit(other), model) == (if other < at { comes_out } else { 0 })
+          and reaching(trips, :refit(other), model) + reaching(wanted, :refit(other), model)
             == (if other < at { goes_in } else { 0 })
       }
     }
@@ -137,28 +137,28 @@ pub fn tell(plan: Plan, before: Cafe) -> Story? {
         and reaching(trips, :shelf, model)
             - leaving(trips, :shelf, model)
             - leaving(wanted, :shelf, model)
-          == plan.purchases.count_of(model) + freed(steps[..at], model)
+          == plan.purchases.count_of(model) + freed(refits[..at], model)
     }
 
-    take_out(edit trips, edit wanted, at, step.exchanges)
-    if step.is_with_next { continue }
+    take_out(edit trips, edit wanted, at, refit.exchanges)
+    if refit.is_with_next { continue }
     prove every trip in wanted { leaving(trips, trip.to, trip.part) == 0 } by {
       prove reaching(wanted, trip.to, trip.part) > 0
-      if trip.to is :step(other) {
+      if trip.to is :refit(other) {
         prove other <= at
-        prove reaching(wanted, :step(other), trip.part) <= ins(steps[other].exchanges, trip.part)
-        prove outs(steps[other].exchanges, trip.part) == 0
-        prove leaving(trips, :step(other), trip.part) == outs(steps[other].exchanges, trip.part)
+        prove reaching(wanted, :refit(other), trip.part) <= ins(refits[other].exchanges, trip.part)
+        prove outs(refits[other].exchanges, trip.part) == 0
+        prove leaving(trips, :refit(other), trip.part) == outs(refits[other].exchanges, trip.part)
       }
     }
 
-    put_all_in(edit trips, wanted, start, at + 1, steps)
+    put_all_in(edit trips, wanted, start, at + 1, refits)
     wanted.clear()
     start = at + 1
   }
 
-  prove every trip in trips { changes_machine(trip, steps) } by {
-    trip_changes_machine(trip, trips, steps)
+  prove every trip in trips { changes_machine(trip, refits) } by {
+    trip_changes_machine(trip, trips, refits)
   }
 
   Story {
@@ -166,7 +166,7 @@ pub fn tell(plan: Plan, before: Cafe) -> Story? {
     trades: plan.trades,
     traded: outcome.traded,
     after: outcome.after,
-    steps: outcome.steps,
+    refits: outcome.refits,
     trips,
   }
 }
@@ -180,28 +180,28 @@ fn take_out(edit trips: List<Trip>, edit wanted: List<Trip>, at: Size, exchanges
     invariant are_taken_out(old trips, trips, at, exchanges[..done])
     invariant are_asked_for(old wanted, wanted, at, exchanges[..done])
 
-    var arrival = Trip { part: exchange.put_in, from: :shelf, to: :step(at) }
+    var arrival = Trip { part: exchange.put_in, from: :shelf, to: :refit(at) }
     if exchange.taken_out is some(displaced) {
       arrival.next = trips.size
-      trips.push(Trip { part: displaced, from: :step(at), to: :shelf })
+      trips.push(Trip { part: displaced, from: :refit(at), to: :shelf })
     }
 
     wanted.push(arrival)
   }
 }
 
-fn put_all_in(edit trips: List<Trip>, wanted: [Trip], start: Size, end: Size, steps: [Step]) {
-  proved require end <= steps.size and are_together(steps, start, end - 1)
-  proved require every trip in trips { goes_forward(trip, steps) and has_left(trip, end) }
+fn put_all_in(edit trips: List<Trip>, wanted: [Trip], start: Size, end: Size, refits: [Refit]) {
+  proved require end <= refits.size and are_together(refits, start, end - 1)
+  proved require every trip in trips { goes_forward(trip, refits) and has_left(trip, end) }
   proved require every trip in wanted {
     is_wanted_by(trip, start, end) and leaving(trips, trip.to, trip.part) == 0
   }
 
-  claim every trip in trips { goes_forward(trip, steps) and has_left(trip, end) }
+  claim every trip in trips { goes_forward(trip, refits) and has_left(trip, end) }
   claim are_put_in(old trips, trips, wanted)
 
   for done, arrival in wanted {
-    invariant every trip in trips { goes_forward(trip, steps) and has_left(trip, end) }
+    invariant every trip in trips { goes_forward(trip, refits) and has_left(trip, end) }
     invariant are_put_in(old trips, trips, wanted[..done])
 
     put_in(edit trips, arrival, start)
@@ -212,7 +212,7 @@ fn put_all_in(edit trips: List<Trip>, wanted: [Trip], start: Size, end: Size, st
 // machines that exchange parts get each other's, even if there's a twin elsewhere.
 fn put_in(edit trips: List<Trip>, arrival: Trip, start: Size) {
   var source = trips.find_where(
-    it => it.part == arrival.part and it.to == :shelf and it.from is :step(at) and at >= start
+    it => it.part == arrival.part and it.to == :shelf and it.from is :refit(at) and at >= start
   )
 
   if source is none {
@@ -225,33 +225,33 @@ fn put_in(edit trips: List<Trip>, arrival: Trip, start: Size) {
   }
 }
 
-spec fn is_one_job(positions: [Size], steps: [Step]) -> Bool {
+spec fn is_one_step(positions: [Size], refits: [Refit]) -> Bool {
   positions.size > 0 and every i, at in positions {
-    at < steps.size and steps[at].is_with_next == (i + 1 < positions.size)
+    at < refits.size and refits[at].is_with_next == (i + 1 < positions.size)
   }
 }
 
-// Returns the positions of each job's steps.
+// Returns the positions of each step's refits.
 pub fn Story.jobs(self) -> List<List<Size>> {
-  claim if are_whole_jobs(@steps) { result.flat_map(it => it) == range_list(0, @steps.size) }
-  claim every positions in result { is_one_job(positions, @steps) }
+  claim if are_whole_steps(@refits) { result.flat_map(it => it) == range_list(0, @refits.size) }
+  claim every positions in result { is_one_step(positions, @refits) }
 
-  var jobs = List<List<Size>>(), job = List<Size>()
-  for at, step in @steps {
-    invariant jobs.flat_map(it => it) + job == range_list(0, at)
-    invariant every position in job { position < at and @steps[position].is_with_next }
+  var steps = List<List<Size>>(), step = List<Size>()
+  for at, refit in @refits {
+    invariant steps.flat_map(it => it) + step == range_list(0, at)
+    invariant every position in step { position < at and @refits[position].is_with_next }
 
-    job.push(at)
-    if not step.is_with_next { jobs.push(replace(edit job, [])) }
+    step.push(at)
+    if not refit.is_with_next { steps.push(replace(edit step, [])) }
   }
 
-  jobs
+  steps
 }
 
 // Returns the seat of each machine that's opened, in the order that they first are.
 pub fn Story.opened_seats(self) -> List<Size> {
   var seats = List<Size>()
-  for seat in @trades.flat_map(it => it.sides()).map(it => it.seat) + @steps.map(it => it.seat) {
+  for seat in @trades.flat_map(it => it.sides()).map(it => it.seat) + @refits.map(it => it.seat) {
     if not seats.has(seat) { seats.push(seat) }
   }
 
@@ -282,7 +282,7 @@ pub fn Story.name_of(self, place: Place) -> Text {
   match place {
     :shop => "the shop"
     :shelf => "the shelf"
-    :step(at) => @before.machines[@steps[at].seat].name
+    :refit(at) => @before.machines[@refits[at].seat].name
   }
 }
 
@@ -292,7 +292,7 @@ pub fn Story.name_of(self, place: Place) -> Text {
 pub fn Story.routes(self) -> List<List<Text>> {
   var routes = List<List<Text>>()
   for trip in @trips {
-    if trip.from is :step(_) or trip.part is :supply(_) { continue }
+    if trip.from is :refit(_) or trip.part is :supply(_) { continue }
     var route = @route_from(trip)
     if routes.any(other => lies_along(route, other)) { continue }
     routes.retain(other => not lies_along(other, route))

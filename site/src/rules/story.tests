@@ -29,8 +29,8 @@ test "each part's trip is told, from the shop or the shelf to where it stays" {
     "Lakas 450 W: the shelf > PC 1",
     "Amihan 15: PC 2 > the shelf",
   ]
-  expect story.steps.map(
-    step => story.new_games(step.opened, step.build).map(it => it.name).join(", ")
+  expect story.refits.map(
+    refit => story.new_games(refit.opened, refit.build).map(it => it.name).join(", ")
   ) == ["Heavy", "Medium"]
   expect story.routes() == [["PC 1", "PC 2"]]
   expect tell(plan, ladder()) is none
@@ -50,7 +50,7 @@ test "a machine that's opened twice is told as the first step left it, and is on
   }
 
   story = story_of(plan, cafe)
-  expect story.steps.map(step => (step.build.memory_gb(), step.build.graphics()))
+  expect story.refits.map(refit => (refit.build.memory_gb(), refit.build.graphics()))
     == [(12, 5), (8, 30), (12, 15)]
   expect story.routes() == [["PC 2", "PC 3"]]
 }
@@ -111,7 +111,7 @@ fn pick_up(edit pile: List<Text>, part: Part) {
 fn carry_in_turn(offer: Offer, cafe: Cafe) {
   story = story_of(offer.plan, cafe)
   var carried = piles(cafe), bag = offer.plan.purchases.map(part => part.label())
-  var taken_out = List.filled(story.steps.size, List<Text>())
+  var taken_out = List.filled(story.refits.size, List<Text>())
   shelf = cafe.machines.size
   var seats = 0
   for trade in story.trades {
@@ -130,25 +130,25 @@ fn carry_in_turn(offer: Offer, cafe: Cafe) {
   expect seats == offer.trade_seats
   for job in story.jobs() {
     for at in job {
-      for trip in story.departures(:step(at)) {
-        pick_up(edit carried[story.steps[at].seat], trip.part)
+      for trip in story.departures(:refit(at)) {
+        pick_up(edit carried[story.refits[at].seat], trip.part)
         taken_out[at].push(trip.part.label())
       }
     }
 
     for at in job {
-      step = story.steps[at]
-      for trip in story.arrivals(:step(at)) {
+      refit = story.refits[at]
+      for trip in story.arrivals(:refit(at)) {
         match trip.from {
           :shop => pick_up(edit bag, trip.part)
           :shelf => pick_up(edit carried[shelf], trip.part)
-          :step(other) => pick_up(edit taken_out[other], trip.part)
+          :refit(other) => pick_up(edit taken_out[other], trip.part)
         }
 
-        carried[step.seat].push(trip.part.label())
+        carried[refit.seat].push(trip.part.label())
       }
 
-      expect carried[step.seat].sorted() == pile_in(step.build)
+      expect carried[refit.seat].sorted() == pile_in(refit.build)
     }
   }
 
@@ -160,8 +160,8 @@ fn carry_in_turn(offer: Offer, cafe: Cafe) {
   names = story.routes().flat_map(route => route)
   for at in 1..names.size { expect names[at - 1] != names[at] }
   expect story.departures(:shop).sum(trip => trip.part.price()) == offer.price
-  expect story.steps.sum(
-    step => story.new_games(step.opened, step.build).count(game => game.is_wanted)
+  expect story.refits.sum(
+    refit => story.new_games(refit.opened, refit.build).count(game => game.is_wanted)
   ) == offer.seats - seats
 }
 

@@ -129,7 +129,7 @@ fn Powering.givers(self, at: Size, loads: Loads) -> List<Giver> {
 }
 
 // A giver may only manage on the smaller supply after a later swap of its own. Every swap up to
-// that one is then a single job, so that no machine is closed while it's overloaded.
+// that one is then a single step, so that no machine is closed while it's overloaded.
 fn Powering.after_exchange(self, at: Size, giver: Giver) -> Powering {
   var next = self
   smaller = next.put_in(at, @supplies[giver.seat])

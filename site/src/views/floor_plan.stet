@@ -14,7 +14,7 @@ type Spot = shop | desk(Size) | shelf
 fn spot_of(place: Place, story: Story) -> Spot {
   match place {
     :shop => :shop
-    :step(at) => :desk(story.steps[at].seat)
+    :refit(at) => :desk(story.refits[at].seat)
     :shelf => :shelf
   }
 }
@@ -63,7 +63,7 @@ fn numbers_for(seat: Size, story: Story) -> List<Int> {
   }
 
   for at, job in story.jobs() {
-    if job.any(step => story.steps[step].seat == seat) { numbers.push(story.trades.size + at + 1) }
+    if job.any(step => story.refits[step].seat == seat) { numbers.push(story.trades.size + at + 1) }
   }
 
   numbers
@@ -143,7 +143,7 @@ pub view FloorPlan(story: Story) {
     <figcaption>
       if not story.trades.is_empty() {
         <span class="key trade-steps">"Trades, dotted: {steps_from(1, story.trades.size)}"</span>
-        if not story.steps.is_empty() {
+        if not story.refits.is_empty() {
           <span class="key chain-steps">
             "Chain: {steps_from(story.trades.size + 1, story.jobs().size)}"
           </span>

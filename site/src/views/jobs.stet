@@ -45,13 +45,13 @@ pub fn chain_jobs(story: Story) -> List<Job> {
 fn chain_job(number: Int, steps: [Size], story: Story) -> Job {
   var outs = List<Move>(), ins = List<Move>(), computers = List<Closed>()
   for at in steps {
-    (step, name) = (story.steps[at], story.name_of(:step(at)))
+    (step, name) = (story.refits[at], story.name_of(:refit(at)))
     here: Text? = if steps.size > 1 { name } else { none }
-    for trip in story.departures(:step(at)) {
+    for trip in story.departures(:refit(at)) {
       outs.push(take_out(trip.part, story.name_of(trip.to), out_of: here))
     }
 
-    for trip in story.arrivals(:step(at)) {
+    for trip in story.arrivals(:refit(at)) {
       ins.push(put_in(trip.part, story.name_of(trip.from), into: here))
     }
 

@@ -61,7 +61,7 @@ fn as_message(offer: Offer, story: Story) -> Text {
   if not story.trades.is_empty() {
     lines.push("\n{trades_title}. {trades_note}")
     lines.append(trade_jobs(story).flat_map(job => lines_for(job)))
-    if not story.steps.is_empty() { lines.push("\n{chain_title}.") }
+    if not story.refits.is_empty() { lines.push("\n{chain_title}.") }
   }
 
   lines.append(chain_jobs(story).flat_map(job => lines_for(job)))

@@ -44,7 +44,7 @@ pub view Ranking(offers: List<Offer>, cafe: Cafe, chosen: Offer, on.choose: Offe
 
 // Every plan has the same trades, so only the one that has nothing else names their computers.
 view Route(story: Story) {
-  if not story.steps.is_empty() {
+  if not story.refits.is_empty() {
     for at, route in story.routes() key at {
       if at > 0 { " & " }
       <Names names={route} separator=" →"/>

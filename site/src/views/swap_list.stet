@@ -14,7 +14,7 @@ pub view SwapList(story: Story, is_outdated: Bool) {
       }
     </ol>
   }
-  if not story.steps.is_empty() {
+  if not story.refits.is_empty() {
     if not story.trades.is_empty() { <p class="stage"><strong>"{chain_title}."</strong></p> }
     <ol class="swaps" start={story.trades.size + 1}>
       for job in chain_jobs(story) {

@@ -5,9 +5,9 @@ import ./plan { Swap }
 
 pub data Exchange { put_in: Part, taken_out: Part? }
 
-// `opened` is the machine as this step finds it, and `build` as it leaves it. Steps that are done
-// together make one job, in which all their parts come out before any goes in.
-pub type Step {
+// `opened` is the machine as this refit finds it, and `build` as it leaves it. Refits that are done
+// together make one step, in which all their parts come out before any goes in.
+pub type Refit {
   pub readonly seat: Size,
   pub readonly opened: Build,
   pub readonly build: Build,
@@ -31,42 +31,42 @@ pub spec fn outs(exchanges: [Exchange], model: Part) -> Int {
   exchanges.count(it => it.taken_out == model)
 }
 
-// Whether the steps from `first` to `last` are all in one job.
-pub spec fn are_together(steps: [Step], first: Int, last: Int) -> Bool {
-  0 <= first <= last <= steps.size and every at in first..last { steps[at].is_with_next }
+// Whether the refits from `first` to `last` are all in one step.
+pub spec fn are_together(refits: [Refit], first: Int, last: Int) -> Bool {
+  0 <= first <= last <= refits.size and every at in first..last { refits[at].is_with_next }
 }
 
-// Every job ends, and none opens a machine twice.
-pub spec fn are_whole_jobs(steps: [Step]) -> Bool {
-  every at, step in steps {
-    (at + 1 < steps.size or not step.is_with_next) and every earlier in 0..at {
-      if are_together(steps, earlier, at) { steps[earlier].seat != step.seat }
+// Every step ends, and none opens a machine twice.
+pub spec fn are_whole_steps(refits: [Refit]) -> Bool {
+  every at, refit in refits {
+    (at + 1 < refits.size or not refit.is_with_next) and every earlier in 0..at {
+      if are_together(refits, earlier, at) { refits[earlier].seat != refit.seat }
     }
   }
 }
 
-// No machine gets back a model of part that an earlier step took out of it.
-pub spec fn take_nothing_back(steps: [Step]) -> Bool {
-  every at, step in steps {
+// No machine gets back a model of part that an earlier refit took out of it.
+pub spec fn take_nothing_back(refits: [Refit]) -> Bool {
+  every at, refit in refits {
     every earlier in 0..at {
-      steps[earlier].seat != step.seat or every model: Part {
-        outs(steps[earlier].exchanges, model) == 0 or ins(step.exchanges, model) == 0
+      refits[earlier].seat != refit.seat or every model: Part {
+        outs(refits[earlier].exchanges, model) == 0 or ins(refit.exchanges, model) == 0
       }
     }
   }
 }
 
-pub fn any_takes_back(steps: [Step]) -> Bool {
-  claim result == not take_nothing_back(steps)
+pub fn any_takes_back(refits: [Refit]) -> Bool {
+  claim result == not take_nothing_back(refits)
 
-  for at, step in steps {
-    if steps[..at].any(earlier => step.takes_back_from(earlier)) { return true }
+  for at, refit in refits {
+    if refits[..at].any(earlier => refit.takes_back_from(earlier)) { return true }
   }
 
   false
 }
 
-fn Step.takes_back_from(self, earlier: Step) -> Bool {
+fn Refit.takes_back_from(self, earlier: Refit) -> Bool {
   claim result
     == (@seat == earlier.seat and any model: Part {
       outs(earlier.exchanges, model) > 0 and ins(@exchanges, model) > 0
@@ -77,12 +77,12 @@ fn Step.takes_back_from(self, earlier: Step) -> Bool {
 }
 
 // Returns none if the machine wouldn't work, or if one model of part would both go in and come out.
-pub fn try_swap(swap: Swap, opened: Build) -> Step? {
-  claim if result is some(step) {
-    step.seat == swap.seat
-      and step.opened == opened
-      and step.is_with_next == swap.is_with_next
-      and every model: Part { ins(step.exchanges, model) == swap.parts.count_of(model) }
+pub fn try_swap(swap: Swap, opened: Build) -> Refit? {
+  claim if result is some(refit) {
+    refit.seat == swap.seat
+      and refit.opened == opened
+      and refit.is_with_next == swap.is_with_next
+      and every model: Part { ins(refit.exchanges, model) == swap.parts.count_of(model) }
   }
 
   (parts, sticks_out) = (swap.parts, swap.sticks_out)
@@ -101,5 +101,5 @@ pub fn try_swap(swap: Swap, opened: Build) -> Step? {
 
   if exchanges.any(it => it.taken_out is some(part) and parts.has(part)) { return none }
   if not build.works() { return none }
-  Step { seat: swap.seat, opened, build, exchanges, is_with_next: swap.is_with_next }
+  Refit { seat: swap.seat, opened, build, exchanges, is_with_next: swap.is_with_next }
 }
