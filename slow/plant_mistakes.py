@@ -122,7 +122,7 @@ MISTAKES = [
     ("a spare is said to come from the shop", "rules/story.stet",
      "exchange.put_in, from: :shelf", "exchange.put_in, from: :shop", PROOF),
     ("a step is named for the wrong machine", "rules/story.stet",
-     "@before.machines[@refits[at].seat].name", "@before.machines[at].name",
+     "@before.machines[@refits[at].change.seat].name", "@before.machines[at].name",
      ("views/swap_list.tests", "swaps")),
     ("the page leaves out what's shelved", "views/jobs.stet",
      "story.departures(:refit(at))", "story.departures(:refit(at)).filter(it => it.to != :shelf)",
@@ -134,7 +134,7 @@ MISTAKES = [
     # Trades, and exchanges of supplies.
     ("a trade needn't gain a seat", "rules/trade.stet", "gained == 0 or ", "", PROOF),
     ("a trade may leave a part over", "rules/trade.stet",
-     "    and other.gives == @build.parts_not_in(@opened)\n", "", PROOF),
+     "first.parts_in() != second.parts_out() or ", "", PROOF),
     ("a trade is made in a machine that has changed", "rules/cafe.stet",
      "@machines.get(second.seat)?.build != second.opened", "second.seat >= @machines.size", PROOF),
     ("a purchase takes the credit for the trades", "rules/offer.stet",
@@ -142,9 +142,9 @@ MISTAKES = [
     ("a supply is bought though an exchange would do", "rules/power.stet",
      "{ return buys_too_many(before, purchases, after) }", "{ return false }", PROOF),
     ("a step opens a machine twice", "rules/plan.stet",
-     "    if refits[start..].any(refit => refit.seat == swap.seat) { return none }\n", "", PROOF),
+     "    if refits[start..].any(refit => refit.change.seat == swap.seat) { return none }\n", "", PROOF),
     ("a tie goes to the trade that moves more", "rules/trade_search.stet",
-     "-@seats, parts_moved", "-@seats, -parts_moved", ("rules/trade_search.tests", "model")),
+     "-@seats, @parts_moved", "-@seats, -@parts_moved", ("rules/trade_search.tests", "model")),
     ("a trade can't make another possible", "rules/trade_search.stet",
      "if not is_changed[first] and not is_changed[second] { continue }",
      "if not is_changed[first] or not is_changed[second] { continue }",
@@ -162,13 +162,13 @@ MISTAKES = [
 
     # Recording one step.
     ("a step ahead of its turn may cost a game", "rules/recording.stet",
-     "    if seats_gained(opened, build, before.games) is none { return none }\n", "", PROOF),
+     "    if change.seats_gained(before.games) is none { return none }\n", "", PROOF),
     ("a step's leftovers are thrown away", "rules/recording.stet",
-     "    after.shelve(opened.parts_not_in(build))\n", "", PROOF),
+     "    after.shelve(change.parts_out())\n", "", PROOF),
     ("one step buys the whole plan", "rules/recording.stet",
      "if is_in(job, trip.to) { bought", "if job.size > 0 { bought", PROOF),
     ("a step is recorded in the wrong machine", "rules/recording.stet",
-     "seat: step.seat,", "seat: at,", PROOF),
+     "story.refits[at].change)", "story.refits[0].change)", PROOF),
     ("a twin on the shelf stands in for a part that hasn't come out", "rules/recording.stet",
      "givers.has(:refit(at))", "givers.has(:refit(at)) and story.before.shelf.size < 2",
      ("rules/recording.tests", "its twin")),

@@ -2,12 +2,13 @@
 import json { Json }
 import storage
 import worker
+import ./rules/build { Build }
 import ./rules/cafe { Cafe }
+import ./rules/change { Change }
 import ./rules/offer { Limits, Offer, first_to_buy, shortlist }
 import ./rules/parts { Part }
 import ./rules/plan { Plan, Swap }
 import ./rules/search { find_offers }
-import ./rules/trade { Side }
 import ./rules/trade_search { seats_from_trades }
 import ./store
 
@@ -28,6 +29,13 @@ live saved_limits = storage.slot("limits", Limits { budget: 8000, max_parts: 2 }
 
 pub var found: Found? = none
 
+// A Change as it's saved. `gives` is what comes out.
+data Side { seat: Size, opened: Build, build: Build, gives: List<Part> }
+
+fn side_of(change: Change) -> Side {
+  Side { seat: change.seat, opened: change.opened, build: change.build, gives: change.parts_out() }
+}
+
 // A plan as it's saved, which is only used to find its offer again. A Trade can't be read back in,
 // since only its check may make one.
 data Outline {
@@ -39,7 +47,12 @@ data Outline {
 
 fn outline_of(plan: Plan) -> Outline {
   Plan { trades, purchases, swaps, may_exchange_supplies } = plan
-  Outline { trades: trades.map(trade => trade.sides()), purchases, swaps, may_exchange_supplies }
+  Outline {
+    trades: trades.map(trade => trade.changes().map(side_of)),
+    purchases,
+    swaps,
+    may_exchange_supplies,
+  }
 }
 
 // What the owner is after. It outlasts a search, which replaces the offers.

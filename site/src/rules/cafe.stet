@@ -135,12 +135,13 @@ pub fn Cafe.refit(edit self, swap: Swap) -> Refit? {
   claim every at, machine in old @machines { @machines[at].is_same_box_as(machine) }
   claim if result is none { identical(self, old self) }
   claim if result is some(refit) {
-    refit.seat == swap.seat
-      and refit.seat < @machines.size
+    refit.change.seat == swap.seat
+      and refit.change.seat < @machines.size
       and refit.is_with_next == swap.is_with_next
-      and refit.opened == (old @machines)[refit.seat].build
+      and refit.change.opened == (old @machines)[refit.change.seat].build
       and (every at, machine in old @machines {
-        @machines[at].build == if at == refit.seat { refit.build } else { machine.build }
+        @machines[at].build
+          == if at == refit.change.seat { refit.change.build } else { machine.build }
       })
       and every model: Part {
         ins(refit.exchanges, model) == swap.parts.count_of(model)
@@ -159,7 +160,7 @@ pub fn Cafe.refit(edit self, swap: Swap) -> Refit? {
     if exchange.taken_out is some(displaced) { @shelf.push(displaced) }
   }
 
-  @machines[swap.seat].build = refit.build
+  @machines[swap.seat].build = refit.change.build
   refit
 }
 

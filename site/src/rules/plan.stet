@@ -76,7 +76,11 @@ pub spec fn keeps_every_game(before: Cafe, after: Cafe) -> Bool {
 // The machine at a seat, once these refits are done.
 pub spec fn build_after(refits: [Refit], seat: Int, first: Build) -> Build {
   last = refits.last() else return first
-  if last.seat == seat { last.build } else { build_after(refits[..refits.size - 1], seat, first) }
+  if last.change.seat == seat {
+    last.change.build
+  } else {
+    build_after(refits[..refits.size - 1], seat, first)
+  }
 }
 
 // How many more of a model are outside the machines, once these refits are done.
@@ -89,10 +93,11 @@ pub spec fn freed(refits: [Refit], model: Part) -> Int {
 pub spec fn are_in_turn(refits: [Refit], plan: Plan, before: Cafe) -> Bool {
   every at, refit in refits {
     at < plan.swaps.size
-      and refit.seat == plan.swaps[at].seat
+      and refit.change.seat == plan.swaps[at].seat
       and refit.is_with_next == plan.swaps[at].is_with_next
-      and refit.seat < before.machines.size
-      and refit.opened == build_after(refits[..at], refit.seat, before.machines[refit.seat].build)
+      and refit.change.seat < before.machines.size
+      and refit.change.opened
+        == build_after(refits[..at], refit.change.seat, before.machines[refit.change.seat].build)
       and every model: Part {
         ins(refit.exchanges, model) == plan.swaps[at].parts.count_of(model)
           and (refit.is_with_next
@@ -163,11 +168,11 @@ fn Plan.make_swaps(self, before: Cafe) -> (Cafe, List<Refit>)? {
     invariant start == 0 or not refits[start - 1].is_with_next
     invariant every at, refit in refits {
       every earlier in 0..at {
-        if are_together(refits, earlier, at) { refits[earlier].seat != refit.seat }
+        if are_together(refits, earlier, at) { refits[earlier].change.seat != refit.change.seat }
       }
     }
 
-    if refits[start..].any(refit => refit.seat == swap.seat) { return none }
+    if refits[start..].any(refit => refit.change.seat == swap.seat) { return none }
     refits.push(try after.refit(swap))
     owed.extend(swap.parts)
     if swap.is_with_next { continue }

@@ -1,8 +1,7 @@
 // Records one numbered step of a plan, perhaps ahead of its turn. The trades are numbered from 1,
 // and the chain's jobs follow them.
-import ./build { Build }
 import ./cafe { Cafe }
-import ./game { seats_gained }
+import ./change { Change }
 import ./parts { Part }
 import ./plan { keeps_every_game, only_moves_parts }
 import ./story { Place, Story, Trip, leaving }
@@ -10,10 +9,6 @@ import ./story { Place, Story, Trip, leaving }
 part proofs/recording
 
 pub data Recorded { after: Cafe, left_to_buy: List<Part> }
-
-// One machine, as the plan has it before a step and after.
-type Change { seat: Size, opened: Build, build: Build }
-  claim @build.works() and @build.board == @opened.board and @build.case == @opened.case
 
 pub fn last_number(story: Story) -> Int { story.trades.size + story.jobs().size }
 
@@ -25,7 +20,7 @@ spec fn job_of(number: Int, story: Story) -> [Size] {
 spec fn opens(number: Int, story: Story, seat: Int) -> Bool {
   match story.trades.get(number - 1) {
     some(trade) => trade.first.seat == seat or trade.second.seat == seat
-    none => any at in job_of(number, story) { story.refits.get(at)?.seat == seat }
+    none => any at in job_of(number, story) { story.refits.get(at)?.change.seat == seat }
   }
 }
 
@@ -33,14 +28,14 @@ spec fn opens(number: Int, story: Story, seat: Int) -> Bool {
 // watts and the new games that the step lists are worked out from those two builds.
 spec fn is_as_listed(number: Int, story: Story, after: Cafe) -> Bool {
   match story.trades.get(number - 1) {
-    some(trade) => every side in [trade.first, trade.second] {
-      story.before.machines.get(side.seat)?.build == side.opened
-        and after.machines.get(side.seat)?.build == side.build
+    some(trade) => every change in [trade.first, trade.second] {
+      story.before.machines.get(change.seat)?.build == change.opened
+        and after.machines.get(change.seat)?.build == change.build
     }
     none => every at in job_of(number, story) {
       story.refits.get(at) is some(step)
-        and story.before.machines.get(step.seat)?.build == step.opened
-        and after.machines.get(step.seat)?.build == step.build
+        and story.before.machines.get(step.change.seat)?.build == step.change.opened
+        and after.machines.get(step.change.seat)?.build == step.change.build
     }
   }
 }
@@ -128,15 +123,8 @@ fn split_purchases(job: [Size], trips: [Trip]) -> (List<Part>, List<Part>) {
 }
 
 fn changes_in(number: Int, story: Story) -> List<Change> {
-  if story.trades.get(number - 1) is some(trade) {
-    return trade.sides()
-      .map(side => Change { seat: side.seat, opened: side.opened, build: side.build })
-  }
-
-  positions_in(number, story).map(at => {
-    step = story.refits[at]
-    Change { seat: step.seat, opened: step.opened, build: step.build }
-  })
+  if story.trades.get(number - 1) is some(trade) { return trade.changes() }
+  positions_in(number, story).map(at => story.refits[at].change)
 }
 
 // All that's bought or taken out goes on the shelf, and all that's put in then comes off it. It's
@@ -152,13 +140,12 @@ fn make_changes(changes: [Change], bought: [Part], before: Cafe) -> Cafe? {
     invariant are_made(changes[..done], before, after)
     invariant only_moves_parts(before, bought + owed, after)
 
-    Change { seat, opened, build } = change
-    if changes[..done].any(it => it.seat == seat) { return none }
-    if before.machines[seat].build != opened { return none }
-    if seats_gained(opened, build, before.games) is none { return none }
-    after.rebuild(seat, build)
-    after.shelve(opened.parts_not_in(build))
-    owed.extend(build.parts_not_in(opened))
+    if changes[..done].any(it => it.seat == change.seat) { return none }
+    if before.machines[change.seat].build != change.opened { return none }
+    if change.seats_gained(before.games) is none { return none }
+    after.rebuild(change.seat, change.build)
+    after.shelve(change.parts_out())
+    owed.extend(change.parts_in())
   }
 
   if not after.use_up(owed) { return none }

@@ -4,6 +4,7 @@ import ./plan { Plan, Swap }
 import ./plan_helpers { piles, story_of }
 import ./sample { build_of }
 import ./search { find_offers }
+import ./build { Build }
 
 fn recorded(number: Int, story: Story) -> Recorded {
   record_step(number, story) else panic("the step has to wait")
@@ -110,21 +111,26 @@ fn errands_in(story: Story) -> List<Errand> {
   var errands = List<Errand>(), numbers = Map<Place, Int>()
   for trade in story.trades {
     (one, other) = (trade.first.seat, trade.second.seat)
-    carries = trade.first.gives.map(part => Carry { part, from: one, to: other })
-      + trade.second.gives.map(part => Carry { part, from: other, to: one })
+    carries = trade.first.parts_out().map(part => Carry { part, from: one, to: other })
+      + trade.second.parts_out().map(part => Carry { part, from: other, to: one })
     errands.push(Errand { carries, seats: [one, other] })
   }
 
   for job in story.jobs() {
-    var errand = Errand { carries: [], seats: job.map(at => story.refits[at].seat) }
+    var errand = Errand { carries: [], seats: job.map(at => story.refits[at].change.seat) }
     for trip in story.trips {
       from: Int? = if trip.from is :refit(at) and job.has(at) {
-        story.refits[at].seat
+        story.refits[at].change.seat
       } else {
         none
       }
 
-      to: Int? = if trip.to is :refit(at) and job.has(at) { story.refits[at].seat } else { none }
+      to: Int? = if trip.to is :refit(at) and job.has(at) {
+        story.refits[at].change.seat
+      } else {
+        none
+      }
+
       if from is none and to is none { continue }
       if numbers.get(trip.from) is some(giver) { errand.awaited.push(giver) }
       store = if trip.from == :shop { shelf + 1 } else { shelf }
@@ -190,15 +196,15 @@ test "a step that's recorded gives its machines just the watts and the new games
   cafe = each(random_cafe(seed, 10), varied_cafe(seed, 10))
   for offer in find_offers(cafe, is_trading: each(false, true)) {
     story = story_of(offer.plan, cafe)
-    listed = story.trades.map(trade => trade.sides().map(it => (it.seat, it.opened, it.build)))
-      + story.jobs()
-        .map(job => job.map(at => story.refits[at]).map(it => (it.seat, it.opened, it.build)))
-    for at, machines in listed {
+    listed = story.trades.map(trade => trade.changes())
+      + story.jobs().map(job => job.map(at => story.refits[at].change))
+    for at, changes in listed {
       done = record_step(at + 1, story) else continue
-      for (seat, opened, build) in machines {
-        (had, has) = (cafe.machines[seat].build, done.after.machines[seat].build)
-        expect has.watts() == build.watts()
-        expect story.new_games(had, has) == story.new_games(opened, build)
+      for change in changes {
+        (had, has) = (cafe.machines[change.seat].build, done.after.machines[change.seat].build)
+        expect has.watts() == change.build.watts()
+        expect story.new_games(change)
+          == cafe.games.filter(it => it.needs.are_met_by(has) and not it.needs.are_met_by(had))
       }
     }
   }

@@ -1,24 +1,21 @@
 // The record of one swap. A plan's check makes these, and the owner is shown the very same ones.
-import ./build { Build, is_complete_and_compatible }
+import ./build { Build }
+import ./change { Change, try_change }
 import ./parts { Part }
 import ./plan { Swap }
 
 pub data Exchange { put_in: Part, taken_out: Part? }
 
-// `opened` is the machine as this refit finds it, and `build` as it leaves it. Refits that are done
-// together make one step, in which all their parts come out before any goes in.
+// Refits that are done together make one step, in which all their parts come out before any goes
+// in.
 pub type Refit {
-  pub readonly seat: Size,
-  pub readonly opened: Build,
-  pub readonly build: Build,
+  pub readonly change: Change,
   pub readonly exchanges: List<Exchange>,
   pub readonly is_with_next: Bool,
 }
-  claim is_complete_and_compatible(@build)
-  claim @build.board == @opened.board and @build.case == @opened.case
   claim every model: Part {
-    @build.count_of(model)
-      == @opened.count_of(model) - outs(@exchanges, model) + ins(@exchanges, model)
+    @change.build.count_of(model)
+      == @change.opened.count_of(model) - outs(@exchanges, model) + ins(@exchanges, model)
   }
   // So all that comes out can be taken out first, as the owner is told to.
   claim every model: Part { ins(@exchanges, model) == 0 or outs(@exchanges, model) == 0 }
@@ -40,7 +37,7 @@ pub spec fn are_together(refits: [Refit], first: Int, last: Int) -> Bool {
 pub spec fn are_whole_steps(refits: [Refit]) -> Bool {
   every at, refit in refits {
     (at + 1 < refits.size or not refit.is_with_next) and every earlier in 0..at {
-      if are_together(refits, earlier, at) { refits[earlier].seat != refit.seat }
+      if are_together(refits, earlier, at) { refits[earlier].change.seat != refit.change.seat }
     }
   }
 }
@@ -49,7 +46,7 @@ pub spec fn are_whole_steps(refits: [Refit]) -> Bool {
 pub spec fn take_nothing_back(refits: [Refit]) -> Bool {
   every at, refit in refits {
     every earlier in 0..at {
-      refits[earlier].seat != refit.seat or every model: Part {
+      refits[earlier].change.seat != refit.change.seat or every model: Part {
         outs(refits[earlier].exchanges, model) == 0 or ins(refit.exchanges, model) == 0
       }
     }
@@ -68,19 +65,19 @@ pub fn any_takes_back(refits: [Refit]) -> Bool {
 
 fn Refit.takes_back_from(self, earlier: Refit) -> Bool {
   claim result
-    == (@seat == earlier.seat and any model: Part {
+    == (@change.seat == earlier.change.seat and any model: Part {
       outs(earlier.exchanges, model) > 0 and ins(@exchanges, model) > 0
     })
 
-  @seat == earlier.seat
+  @change.seat == earlier.change.seat
     and @exchanges.any(exchange => earlier.exchanges.any(it => it.taken_out == exchange.put_in))
 }
 
 // Returns none if the machine wouldn't work, or if one model of part would both go in and come out.
 pub fn try_swap(swap: Swap, opened: Build) -> Refit? {
   claim if result is some(refit) {
-    refit.seat == swap.seat
-      and refit.opened == opened
+    refit.change.seat == swap.seat
+      and refit.change.opened == opened
       and refit.is_with_next == swap.is_with_next
       and every model: Part { ins(refit.exchanges, model) == swap.parts.count_of(model) }
   }
@@ -100,6 +97,6 @@ pub fn try_swap(swap: Swap, opened: Build) -> Refit? {
   }
 
   if exchanges.any(it => it.taken_out is some(part) and parts.has(part)) { return none }
-  if not build.works() { return none }
-  Refit { seat: swap.seat, opened, build, exchanges, is_with_next: swap.is_with_next }
+  change = try try_change(swap.seat, opened, build)
+  Refit { change, exchanges, is_with_next: swap.is_with_next }
 }

@@ -1,7 +1,8 @@
 // A plan as it's told to the person with the screwdriver: where each part comes from, where the one
 // that it displaces ends up, and what each machine gains.
-import ./build { Build }
+import ./build
 import ./cafe { Cafe }
+import ./change { Change }
 import ./game { Game, can_play }
 import ./parts { Part }
 import ./plan { Plan, build_after, freed, keeps_the_rules, lead_to }
@@ -48,7 +49,7 @@ spec fn goes_forward(trip: Trip, refits: [Refit]) -> Bool {
 
 spec fn changes_machine(trip: Trip, refits: [Refit]) -> Bool {
   if trip.from is :refit(from) and trip.to is :refit(to) {
-    refits.get(from)?.seat != refits.get(to)?.seat
+    refits.get(from)?.change.seat != refits.get(to)?.change.seat
   } else {
     true
   }
@@ -64,12 +65,16 @@ pub spec fn can_be_followed(story: Story, purchases: [Part]) -> Bool {
   // What's to be taken out is inside, and the machine is then just as the check left it.
   refits_can_be_done = every at, refit in story.refits {
     every model: Part {
-      refit.seat < before.machines.size and {
-        inside = build_after(story.refits[..at], refit.seat, before.machines[refit.seat].build)
-          .count_of(model)
+      refit.change.seat < before.machines.size and {
+        inside = build_after(
+          story.refits[..at],
+          refit.change.seat,
+          before.machines[refit.change.seat].build,
+        ).count_of(model)
         taken_out = leaving(trips, :refit(at), model)
         taken_out <= inside
-          and refit.build.count_of(model) == inside - taken_out + reaching(trips, :refit(at), model)
+          and refit.change.build.count_of(model)
+            == inside - taken_out + reaching(trips, :refit(at), model)
       }
     }
   }
@@ -251,19 +256,22 @@ pub fn Story.jobs(self) -> List<List<Size>> {
 // Returns the seat of each machine that's opened, in the order that they first are.
 pub fn Story.opened_seats(self) -> List<Size> {
   var seats = List<Size>()
-  for seat in @trades.flat_map(it => it.sides()).map(it => it.seat) + @refits.map(it => it.seat) {
+  for seat in @trades.flat_map(it => it.changes()).map(it => it.seat)
+      + @refits.map(it => it.change.seat) {
     if not seats.has(seat) { seats.push(seat) }
   }
 
   seats
 }
 
-pub fn Story.new_games(self, opened: Build, build: Build) -> List<Game> {
+pub fn Story.new_games(self, change: Change) -> List<Game> {
   claim result == @before.games.filter(
-    game => can_play(build, game.needs) and not can_play(opened, game.needs)
+    game => can_play(change.build, game.needs) and not can_play(change.opened, game.needs)
   )
 
-  @before.games.filter(game => game.needs.are_met_by(build) and not game.needs.are_met_by(opened))
+  @before.games.filter(
+    game => game.needs.are_met_by(change.build) and not game.needs.are_met_by(change.opened)
+  )
 }
 
 pub fn Story.arrivals(self, place: Place) -> List<Trip> {
@@ -282,7 +290,7 @@ pub fn Story.name_of(self, place: Place) -> Text {
   match place {
     :shop => "the shop"
     :shelf => "the shelf"
-    :refit(at) => @before.machines[@refits[at].seat].name
+    :refit(at) => @before.machines[@refits[at].change.seat].name
   }
 }
 

@@ -29,9 +29,8 @@ test "each part's trip is told, from the shop or the shelf to where it stays" {
     "Lakas 450 W: the shelf > PC 1",
     "Amihan 15: PC 2 > the shelf",
   ]
-  expect story.refits.map(
-    refit => story.new_games(refit.opened, refit.build).map(it => it.name).join(", ")
-  ) == ["Heavy", "Medium"]
+  expect story.refits.map(refit => story.new_games(refit.change).map(it => it.name).join(", "))
+    == ["Heavy", "Medium"]
   expect story.routes() == [["PC 1", "PC 2"]]
   expect tell(plan, ladder()) is none
 }
@@ -50,7 +49,7 @@ test "a machine that's opened twice is told as the first step left it, and is on
   }
 
   story = story_of(plan, cafe)
-  expect story.refits.map(refit => (refit.build.memory_gb(), refit.build.graphics()))
+  expect story.refits.map(refit => (refit.change.build.memory_gb(), refit.change.build.graphics()))
     == [(12, 5), (8, 30), (12, 15)]
   expect story.routes() == [["PC 2", "PC 3"]]
 }
@@ -115,13 +114,13 @@ fn carry_in_turn(offer: Offer, cafe: Cafe) {
   shelf = cafe.machines.size
   var seats = 0
   for trade in story.trades {
-    for side in trade.sides() {
-      for part in side.gives { pick_up(edit carried[side.seat], part) }
+    for change in trade.changes() {
+      for part in change.parts_out() { pick_up(edit carried[change.seat], part) }
     }
 
-    for (side, other) in [(trade.first, trade.second), (trade.second, trade.first)] {
-      carried[side.seat].append(other.gives.map(part => part.label()))
-      expect carried[side.seat].sorted() == pile_in(side.build)
+    for (change, other) in [(trade.first, trade.second), (trade.second, trade.first)] {
+      carried[change.seat].append(other.parts_out().map(part => part.label()))
+      expect carried[change.seat].sorted() == pile_in(change.build)
     }
 
     seats += trade.seats_gained(cafe.games) else panic("a game was lost")
@@ -131,7 +130,7 @@ fn carry_in_turn(offer: Offer, cafe: Cafe) {
   for job in story.jobs() {
     for at in job {
       for trip in story.departures(:refit(at)) {
-        pick_up(edit carried[story.refits[at].seat], trip.part)
+        pick_up(edit carried[story.refits[at].change.seat], trip.part)
         taken_out[at].push(trip.part.label())
       }
     }
@@ -145,10 +144,10 @@ fn carry_in_turn(offer: Offer, cafe: Cafe) {
           :refit(other) => pick_up(edit taken_out[other], trip.part)
         }
 
-        carried[refit.seat].push(trip.part.label())
+        carried[refit.change.seat].push(trip.part.label())
       }
 
-      expect carried[refit.seat].sorted() == pile_in(refit.build)
+      expect carried[refit.change.seat].sorted() == pile_in(refit.change.build)
     }
   }
 
@@ -160,9 +159,8 @@ fn carry_in_turn(offer: Offer, cafe: Cafe) {
   names = story.routes().flat_map(route => route)
   for at in 1..names.size { expect names[at - 1] != names[at] }
   expect story.departures(:shop).sum(trip => trip.part.price()) == offer.price
-  expect story.refits.sum(
-    refit => story.new_games(refit.opened, refit.build).count(game => game.is_wanted)
-  ) == offer.seats - seats
+  expect story.refits.sum(refit => story.new_games(refit.change).count(game => game.is_wanted))
+    == offer.seats - seats
 }
 
 test "someone who does each step in its turn ends up with the cafe that was checked" {

@@ -2,41 +2,28 @@
 // propose any trades, since only those that pass `make_trades` are shown or saved.
 import ./build { Build, can_power, is_complete_and_compatible }
 import ./cafe { Cafe }
+import ./change { Change }
 import ./game { Game, can_play, seats_gained }
 import ./parts { Part }
 
-// `opened` is the machine as the trade finds it, and `build` as it leaves it.
-pub data Side { seat: Size, opened: Build, build: Build, gives: List<Part> }
-
-pub type Trade { pub readonly first: Side, pub readonly second: Side }
+pub type Trade { pub readonly first: Change, pub readonly second: Change }
   claim @first.seat != @second.seat
-  claim can_be_done(@first, @second) and can_be_done(@second, @first)
+  // Whatever comes out of one machine goes in the other, and nothing else does.
+  claim every model: Part {
+    @first.build.count_of(model) + @second.build.count_of(model)
+      == @first.opened.count_of(model) + @second.opened.count_of(model)
+  }
   claim @first.build.supply == @first.opened.supply
       and @second.build.supply == @second.opened.supply
     or not can_power(@first.opened.supply, @first.build)
     or not can_power(@second.opened.supply, @second.build)
 
-// What's to be taken out is inside, and with the other's parts in its place, the machine works.
-spec fn can_be_done(side: Side, other: Side) -> Bool {
-  is_complete_and_compatible(side.build)
-    and side.build.board == side.opened.board
-    and side.build.case == side.opened.case
-    and every model: Part {
-      side.gives.count_of(model) <= side.opened.count_of(model)
-        and side.build.count_of(model)
-          == side.opened.count_of(model) - side.gives.count_of(model) + other.gives.count_of(model)
-    }
-}
-
-pub fn Side.new(seat: Size, opened: Build, build: Build) -> Side {
-  Side { seat, opened, build, gives: opened.parts_not_in(build) }
-}
-
-// Returns none if a machine wouldn't work, a part wouldn't add up, or a supply moves needlessly.
-pub fn try_trade(take first: Side, take second: Side) -> Trade? {
+// Returns none if a part wouldn't add up, or a supply moves needlessly.
+pub fn try_trade(take first: Change, take second: Change) -> Trade? {
   claim if result is some(trade) { trade.first == first and trade.second == second }
 
-  if first.seat == second.seat or not first.goes_with(second) or not second.goes_with(first) {
+  if first.seat == second.seat { return none }
+  if first.parts_in() != second.parts_out() or second.parts_in() != first.parts_out() {
     return none
   }
 
@@ -50,16 +37,7 @@ pub fn try_trade(take first: Side, take second: Side) -> Trade? {
   Trade { first, second }
 }
 
-fn Side.goes_with(self, other: Side) -> Bool {
-  claim if result { can_be_done(self, other) }
-
-  @build.works()
-    and (@build.board, @build.case) == (@opened.board, @opened.case)
-    and @gives == @opened.parts_not_in(@build)
-    and other.gives == @build.parts_not_in(@opened)
-}
-
-pub fn Trade.sides(self) -> List<Side> { [@first, @second] }
+pub fn Trade.changes(self) -> List<Change> { [@first, @second] }
 
 // The machine at a seat, once these trades are done.
 pub spec fn build_after_trades(trades: [Trade], seat: Int, first: Build) -> Build {
@@ -84,9 +62,10 @@ spec fn is_worth_making(trade: Trade, games: [Game]) -> Bool {
     }
 }
 
-spec fn finds_it_as_left(side: Side, earlier: [Trade], before: Cafe) -> Bool {
-  side.seat < before.machines.size
-    and side.opened == build_after_trades(earlier, side.seat, before.machines[side.seat].build)
+spec fn finds_it_as_left(change: Change, earlier: [Trade], before: Cafe) -> Bool {
+  change.seat < before.machines.size
+    and change.opened
+      == build_after_trades(earlier, change.seat, before.machines[change.seat].build)
 }
 
 // Each trade finds its machines as the earlier ones left them, gains a seat and loses no game.
@@ -147,6 +126,5 @@ pub proof fn can_stop_after(done: Size, trades: [Trade], before: Cafe) {
 
 // Returns none if either machine would lose a game.
 pub fn Trade.seats_gained(self, games: [Game]) -> Int? {
-  (try seats_gained(@first.opened, @first.build, games))
-    + (try seats_gained(@second.opened, @second.build, games))
+  (try @first.seats_gained(games)) + (try @second.seats_gained(games))
 }

@@ -1,10 +1,15 @@
+import ./change { try_change }
 import ./fixtures { giver, room_of, room_with_one_trade, taker }
 
 const without_card = Build { ..giver, card: none, supply: :lakas_250 }
 const with_card = Build { ..taker, card: :habagat_45, supply: :lakas_350 }
 
 fn trade_to(first: Build, second: Build) -> Trade? {
-  try_trade(Side(0, giver, first), Side(1, taker, second))
+  try_trade(try try_change(0, giver, first), try try_change(1, taker, second))
+}
+
+fn change_of(seat: Size, opened: Build, build: Build) -> Change {
+  try_change(seat, opened, build) else panic("the machine wouldn't work")
 }
 
 fn card_trade() -> Trade {
@@ -13,8 +18,8 @@ fn card_trade() -> Trade {
 
 test "a trade lists what each side gives, and changes just those two machines" {
   trade = card_trade()
-  expect trade.first.gives == [:card(:habagat_45), :supply(:lakas_350)]
-  expect trade.second.gives == [:supply(:lakas_250)]
+  expect trade.first.parts_out() == [:card(:habagat_45), :supply(:lakas_350)]
+  expect trade.second.parts_out() == [:supply(:lakas_250)]
   room = make_trades([trade], room_of([giver, taker, taker], [:supply(:lakas_350)]))
     else panic("the trade was refused")
   expect room.machines.map(it => it.build) == [without_card, with_card, taker]
@@ -25,13 +30,13 @@ test "a trade can't lose a part, copy one, or leave a machine overloaded" {
   expect trade_to(without_card, Build { ..with_card, sticks: [:ddr3_4] }) is none
   expect trade_to(Build { ..without_card, supply: :lakas_350 }, with_card) is none
   expect trade_to(Build { ..giver, card: none }, Build { ..taker, card: :habagat_45 }) is none
-  expect try_trade(Side(0, giver, without_card), Side(0, taker, with_card)) is none
+  expect try_trade(change_of(0, giver, without_card), change_of(0, taker, with_card)) is none
 }
 
 test "supplies aren't exchanged if both machines could keep their own" {
   expect try_trade(
-    Side(0, giver, Build { ..without_card, supply: :lakas_450 }),
-    Side(1, Build { ..taker, supply: :lakas_450 }, with_card),
+    change_of(0, giver, Build { ..without_card, supply: :lakas_450 }),
+    change_of(1, Build { ..taker, supply: :lakas_450 }, with_card),
   ) is none
 }
 

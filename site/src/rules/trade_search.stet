@@ -1,18 +1,18 @@
 // Finds the trade that gains most, and then the next, until none gains a seat.
 import ./build { Build }
 import ./cafe { Cafe }
+import ./change { try_change }
 import ./game { Game, seats_gained }
 import ./parts { Stick }
-import ./trade { Side, Trade, make_trades, try_trade }
+import ./trade { Trade, make_trades, try_trade }
 
-data Candidate { trade: Trade, seats: Int }
+data Candidate { trade: Trade, seats: Int, parts_moved: Int }
 
 // The lowest goes first.
 fn Candidate.rank(self) -> (Int, Int, Int, Int, Bool) {
   (first, second) = (@trade.first, @trade.second)
-  parts_moved = first.gives.size + second.gives.size
   keeps_processors = first.build.processor == first.opened.processor
-  (-@seats, parts_moved, first.seat, second.seat, keeps_processors)
+  (-@seats, @parts_moved, first.seat, second.seat, keeps_processors)
 }
 
 pub fn find_trades(cafe: Cafe) -> List<Trade> {
@@ -34,9 +34,9 @@ pub fn find_trades(cafe: Cafe) -> List<Trade> {
 
     best = candidates.min_by(it => it.rank()) else return trades
     is_changed.fill(false)
-    for side in best.trade.sides() {
-      builds[side.seat] = side.build
-      is_changed[side.seat] = true
+    for change in best.trade.changes() {
+      builds[change.seat] = change.build
+      is_changed[change.seat] = true
     }
 
     trades.push(best.trade)
@@ -60,9 +60,12 @@ fn best_between(first: Size, second: Size, builds: [Build], games: [Game]) -> Ca
       (mine.supply, theirs.supply) = (other.supply, one.supply)
     }
 
-    trade = try_trade(Side(first, builds[first], mine), Side(second, builds[second], theirs))
-      else continue
-    found.push(Candidate { trade, seats })
+    trade = try_trade(
+      try_change(first, builds[first], mine) else continue,
+      try_change(second, builds[second], theirs) else continue,
+    ) else continue
+    parts_moved = trade.first.parts_out().size + trade.second.parts_out().size
+    found.push(Candidate { trade, seats, parts_moved })
   }
 
   found.min_by(it => it.rank())

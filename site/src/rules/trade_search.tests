@@ -1,3 +1,4 @@
+import ./change { Change }
 import ./fixtures {
   cafe_of, giver, needs, random_cafe, room_of, room_with_one_trade, taker, underpowered_cafe,
   varied_cafe,
@@ -5,14 +6,14 @@ import ./fixtures {
 import ./model
 import ./sample { build_of }
 
-fn told(side: Side) -> Text {
-  gives = if side.gives.is_empty() {
+fn told(change: Change) -> Text {
+  gives = if change.parts_out().is_empty() {
     "nothing"
   } else {
-    side.gives.map(it => it.label()).join(", ")
+    change.parts_out().map(it => it.label()).join(", ")
   }
 
-  "PC {side.seat + 1} gives {gives}"
+  "PC {change.seat + 1} gives {gives}"
 }
 
 fn trades_in(cafe: Cafe) -> List<Text> {

@@ -14,7 +14,7 @@ type Spot = shop | desk(Size) | shelf
 fn spot_of(place: Place, story: Story) -> Spot {
   match place {
     :shop => :shop
-    :refit(at) => :desk(story.refits[at].seat)
+    :refit(at) => :desk(story.refits[at].change.seat)
     :shelf => :shelf
   }
 }
@@ -25,7 +25,7 @@ fn spots_in(story: Story) -> List<Spot> {
   var spots = List.filled_by(story.before.machines.size, seat => Spot.desk(seat)), shop = 0
   if spots.size > max_desks_in_full {
     spots = story.opened_seats().map(seat => Spot.desk(seat))
-    shop = Set.of(story.trades.flat_map(trade => trade.sides()).map(side => side.seat)).size
+    shop = Set.of(story.trades.flat_map(trade => trade.changes()).map(change => change.seat)).size
   }
 
   spots.insert(shop, :shop)
@@ -39,11 +39,11 @@ fn wires_of(story: Story) -> List<Wire> {
   var wires = List<Wire>()
   for trade in story.trades {
     (first, second) = (Spot.desk(trade.first.seat), Spot.desk(trade.second.seat))
-    for part in trade.first.gives {
+    for part in trade.first.parts_out() {
       wires.push(Wire { part, from: first, to: second, is_trade: true })
     }
 
-    for part in trade.second.gives {
+    for part in trade.second.parts_out() {
       wires.push(Wire { part, from: second, to: first, is_trade: true })
     }
   }
@@ -63,7 +63,9 @@ fn numbers_for(seat: Size, story: Story) -> List<Int> {
   }
 
   for at, job in story.jobs() {
-    if job.any(step => story.refits[step].seat == seat) { numbers.push(story.trades.size + at + 1) }
+    if job.any(step => story.refits[step].change.seat == seat) {
+      numbers.push(story.trades.size + at + 1)
+    }
   }
 
   numbers

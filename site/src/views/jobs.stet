@@ -23,17 +23,17 @@ pub fn trade_jobs(story: Story) -> List<Job> {
 }
 
 fn trade_job(number: Int, trade: Trade, story: Story) -> Job {
-  computers = trade.sides().map(side => Closed {
-    name: story.before.machines[side.seat].name,
-    build: side.build,
-    new_games: story.new_games(side.opened, side.build),
+  computers = trade.changes().map(change => Closed {
+    name: story.before.machines[change.seat].name,
+    build: change.build,
+    new_games: story.new_games(change),
   })
 
   (first, second) = (computers[0].name, computers[1].name)
-  moves = trade.first.gives.map(part => take_out(part, second, out_of: first))
-    + trade.second.gives.map(part => take_out(part, first, out_of: second))
-    + trade.second.gives.map(part => put_in(part, second, into: first))
-    + trade.first.gives.map(part => put_in(part, first, into: second))
+  moves = trade.first.parts_out().map(part => take_out(part, second, out_of: first))
+    + trade.second.parts_out().map(part => take_out(part, first, out_of: second))
+    + trade.second.parts_out().map(part => put_in(part, second, into: first))
+    + trade.first.parts_out().map(part => put_in(part, first, into: second))
   Job { number, title: "Trade between {first} and {second}", moves, computers }
 }
 
@@ -55,8 +55,8 @@ fn chain_job(number: Int, steps: [Size], story: Story) -> Job {
       ins.push(put_in(trip.part, story.name_of(trip.from), into: here))
     }
 
-    new_games = story.new_games(step.opened, step.build)
-    computers.push(Closed { name, build: step.build, new_games })
+    new_games = story.new_games(step.change)
+    computers.push(Closed { name, build: step.change.build, new_games })
   }
 
   Job {

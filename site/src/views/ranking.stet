@@ -55,7 +55,7 @@ view Route(story: Story) {
     for at, trade in story.trades key at {
       if at > 0 { ", " }
       <Names
-        names={trade.sides().map(side => story.before.machines[side.seat].name)}
+        names={trade.changes().map(change => story.before.machines[change.seat].name)}
         separator=" ↔"
       />
     }
