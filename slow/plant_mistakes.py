@@ -122,13 +122,15 @@ MISTAKES = [
     ("a spare is said to come from the shop", "rules/story.stet",
      "exchange.put_in, from: :shelf", "exchange.put_in, from: :shop", PROOF),
     ("a step is named for the wrong machine", "rules/story.stet",
-     "@before.machines[@refits[at].change.seat].name", "@before.machines[at].name",
+     "@name_at(@refits[at].change.seat)", "@name_at(at)",
      ("views/swap_list.tests", "swaps")),
-    ("the page leaves out what's shelved", "views/jobs.stet",
-     "story.departures(:refit(at))", "story.departures(:refit(at)).filter(it => it.to != :shelf)",
+    ("the page leaves out what's shelved", "views/step_wording.stet",
+     "story.departures(:refit(step.refits[i]))",
+     "story.departures(:refit(step.refits[i])).filter(it => it.to != :shelf)",
      ("views/swap_list.tests", "swaps")),
     ("the message leaves out spares", "views/plan_buttons.stet",
-     "in job.moves {", 'in job.moves.filter(it => it.place != "from the shelf") {',
+     "in moves_in(step, story) {",
+     'in moves_in(step, story).filter(it => it.place != "from the shelf") {',
      ("views/swap_list.tests", "swaps")),
 
     # Trades, and exchanges of supplies.
@@ -156,8 +158,8 @@ MISTAKES = [
      ("rules/search.tests", "and then its spares")),
     ("raising the budget unticks the box", "shopping.stet",
      "    ..@limits,\n", "", ("views/catalog.tests", "as they stand")),
-    ("a trade's part is sent to the machine that it came from", "views/jobs.stet",
-     "put_in(part, second, into: first)", "put_in(part, first, into: second)",
+    ("a trade's part is sent to the machine that it came from", "views/step_wording.stet",
+     "put_in(part, other, into: here)", "put_in(part, names[i], into: other)",
      ("views/swap_list.tests", "so can trades")),
 
     # Recording one step.
@@ -166,16 +168,18 @@ MISTAKES = [
     ("a step's leftovers are thrown away", "rules/recording.stet",
      "    after.shelve(change.parts_out())\n", "", PROOF),
     ("one step buys the whole plan", "rules/recording.stet",
-     "if is_in(job, trip.to) { bought", "if job.size > 0 { bought", PROOF),
-    ("a step is recorded in the wrong machine", "rules/recording.stet",
-     "story.refits[at].change)", "story.refits[0].change)", PROOF),
+     "if step.includes(trip.to) { bought", "if not step.is_trade() { bought", PROOF),
+    ("a step is recorded in the wrong machine", "rules/step.stet",
+     "story.refits[position].change", "story.refits[at].change", PROOF),
     ("a twin on the shelf stands in for a part that hasn't come out", "rules/recording.stet",
-     "givers.has(:refit(at))", "givers.has(:refit(at)) and story.before.shelf.size < 2",
+     "earlier.includes(giver)", "earlier.includes(giver) and story.before.shelf.size < 2",
      ("rules/recording.tests", "its twin")),
     ("a step waits for itself", "rules/recording.stet",
-     "for earlier in 1..number", "for earlier in 1..=number", ("rules/recording.tests", "model")),
+     "earlier.number == step.number", "earlier.number > step.number",
+     ("rules/recording.tests", "model")),
     ("a step is recorded over another tab's change", "views/step_button.stet",
-     "replace_cafe(before,", "replace_cafe(store.newest(),", ("views/step_button.tests", "overtaken")),
+     "replace_cafe(story.before,", "replace_cafe(store.newest(),",
+     ("views/step_button.tests", "overtaken")),
     ("what's left to buy is forgotten", "views/step_button.stet",
      "choose_buying(recorded.left_to_buy)", "choose_best()",
      ("views/step_button.tests", "the other is then")),
@@ -183,7 +187,7 @@ MISTAKES = [
      "taken.last < wanted.first", "taken.last <= wanted.first",
      ("views/floor_layout.tests", "lies on")),
     ("a step doesn't name the earlier steps in its computers", "rules/recording.stet",
-     "seats.has(change.seat)", "seats[0] == change.seat", ("rules/recording.tests", "model")),
+     "step.changes.any(change", "step.changes[..1].any(change", ("rules/recording.tests", "model")),
 
     # Pairs with a spare, and parts that go back.
     ("a spare's pair is left out whatever the next offer costs", "rules/search.stet",

@@ -4,10 +4,19 @@ import ./plan { Plan, Swap }
 import ./plan_helpers { piles, story_of }
 import ./sample { build_of }
 import ./search { find_offers }
+import ./story { Place }
 import ./build { Build }
 
+fn numbered(number: Int, story: Story) -> Step { steps_of(story)[number - 1] }
+
+// Returns the steps that this one waits for, once it has checked that it can't be recorded.
+fn holdups(number: Int, story: Story) -> List<Int> {
+  expect record_step(numbered(number, story), story) is none
+  steps_awaited(numbered(number, story), story)
+}
+
 fn recorded(number: Int, story: Story) -> Recorded {
-  record_step(number, story) else panic("the step has to wait")
+  record_step(numbered(number, story), story) else panic("the step has to wait")
 }
 
 // Steps 1 and 2 are trades. Step 3 opens PC 2 and PC 5, and its card goes on to step 4, and then 5.
@@ -17,7 +26,7 @@ fn habagat_story() -> Story {
 }
 
 test "a step waits for the trade in one of its machines, and not for the other trade" {
-  expect record_step(3, habagat_story()) is none and steps_awaited(3, habagat_story()) == [2]
+  expect holdups(3, habagat_story()) == [2]
 }
 
 test "a step ahead of its turn makes its own changes, and none of an earlier trade's" {
@@ -36,14 +45,14 @@ test "a step ahead of its turn makes its own changes, and none of an earlier tra
 test "a step waits for a part that has yet to come out, even if the shelf has its twin" {
   var story = habagat_story()
   if each(false, true) { story.before.shelve([:card(:habagat_40), :card(:amihan_30)]) }
-  expect record_step(4, story) is none and steps_awaited(4, story) == [3]
-  expect record_step(5, story) is none and steps_awaited(5, story) == [4]
+  expect holdups(4, story) == [3]
+  expect holdups(5, story) == [4]
 }
 
 test "a trade waits for the one that gives it a part to trade" {
   cafe = room_with_two_trades()
   story = story_of(find_offers(cafe, is_trading: true)[0].plan, cafe)
-  expect record_step(2, story) is none and steps_awaited(2, story) == [1]
+  expect holdups(2, story) == [1]
 }
 
 test "a step waits if by itself it would leave a machine dark, overloaded or short of a game" {
@@ -70,7 +79,7 @@ test "a step waits if by itself it would leave a machine dark, overloaded or sho
   cafe.set_wanted(cafe.games[0].id, each(true, false))
   story = story_of(Plan { purchases: first.parts + second.parts, swaps: [first, second] }, cafe)
   expect recorded(1, story).left_to_buy == second.parts
-  expect record_step(2, story) is none and steps_awaited(2, story) == [1]
+  expect holdups(2, story) == [1]
 }
 
 test "of two like parts, only the one that the step takes from the shop counts as bought" {
@@ -116,21 +125,11 @@ fn errands_in(story: Story) -> List<Errand> {
     errands.push(Errand { carries, seats: [one, other] })
   }
 
-  for job in story.jobs() {
-    var errand = Errand { carries: [], seats: job.map(at => story.refits[at].change.seat) }
+  for step in steps_of(story).filter(it => not it.is_trade()) {
+    seats = Map.of(step.refits, at => (Place.refit(at), story.refits[at].change.seat))
+    var errand = Errand { carries: [], seats: seats.values() }
     for trip in story.trips {
-      from: Int? = if trip.from is :refit(at) and job.has(at) {
-        story.refits[at].change.seat
-      } else {
-        none
-      }
-
-      to: Int? = if trip.to is :refit(at) and job.has(at) {
-        story.refits[at].change.seat
-      } else {
-        none
-      }
-
+      (from, to) = (seats.get(trip.from), seats.get(trip.to))
       if from is none and to is none { continue }
       if numbers.get(trip.from) is some(giver) { errand.awaited.push(giver) }
       store = if trip.from == :shop { shelf + 1 } else { shelf }
@@ -138,7 +137,7 @@ fn errands_in(story: Story) -> List<Errand> {
     }
 
     errands.push(errand)
-    for at in job { numbers[:refit(at)] = errands.size }
+    for at in step.refits { numbers[:refit(at)] = errands.size }
   }
 
   for at in 0..errands.size {
@@ -176,11 +175,11 @@ test "each step of each offer is recorded, or waits, as the model says" {
   cafe = each(random_cafe(seed, 10), varied_cafe(seed, 10))
   for offer in find_offers(cafe, is_trading: each(false, true)) {
     story = story_of(offer.plan, cafe)
-    errands = errands_in(story)
-    expect last_number(story) == errands.size and record_step(1, story) is not none
+    (steps, errands) = (steps_of(story), errands_in(story))
+    expect steps.size == errands.size and record_step(steps[0], story) is not none
     for at, errand in errands {
-      done = record_step(at + 1, story)
-      expect Set.of(steps_awaited(at + 1, story)) == Set.of(errand.awaited)
+      done = record_step(steps[at], story)
+      expect Set.of(steps_awaited(steps[at], story)) == Set.of(errand.awaited)
       expect errand.awaited.is_empty() == (done is not none)
       if done is some(it) {
         expect piles(it.after) + [labels(it.left_to_buy)]
@@ -196,11 +195,9 @@ test "a step that's recorded gives its machines just the watts and the new games
   cafe = each(random_cafe(seed, 10), varied_cafe(seed, 10))
   for offer in find_offers(cafe, is_trading: each(false, true)) {
     story = story_of(offer.plan, cafe)
-    listed = story.trades.map(trade => trade.changes())
-      + story.jobs().map(job => job.map(at => story.refits[at].change))
-    for at, changes in listed {
-      done = record_step(at + 1, story) else continue
-      for change in changes {
+    for step in steps_of(story) {
+      done = record_step(step, story) else continue
+      for change in step.changes {
         (had, has) = (cafe.machines[change.seat].build, done.after.machines[change.seat].build)
         expect has.watts() == change.build.watts()
         expect story.new_games(change)

@@ -230,40 +230,6 @@ fn put_in(edit trips: List<Trip>, arrival: Trip, start: Size) {
   }
 }
 
-spec fn is_one_step(positions: [Size], refits: [Refit]) -> Bool {
-  positions.size > 0 and every i, at in positions {
-    at < refits.size and refits[at].is_with_next == (i + 1 < positions.size)
-  }
-}
-
-// Returns the positions of each step's refits.
-pub fn Story.jobs(self) -> List<List<Size>> {
-  claim if are_whole_steps(@refits) { result.flat_map(it => it) == range_list(0, @refits.size) }
-  claim every positions in result { is_one_step(positions, @refits) }
-
-  var steps = List<List<Size>>(), step = List<Size>()
-  for at, refit in @refits {
-    invariant steps.flat_map(it => it) + step == range_list(0, at)
-    invariant every position in step { position < at and @refits[position].is_with_next }
-
-    step.push(at)
-    if not refit.is_with_next { steps.push(replace(edit step, [])) }
-  }
-
-  steps
-}
-
-// Returns the seat of each machine that's opened, in the order that they first are.
-pub fn Story.opened_seats(self) -> List<Size> {
-  var seats = List<Size>()
-  for seat in @trades.flat_map(it => it.changes()).map(it => it.seat)
-      + @refits.map(it => it.change.seat) {
-    if not seats.has(seat) { seats.push(seat) }
-  }
-
-  seats
-}
-
 pub fn Story.new_games(self, change: Change) -> List<Game> {
   claim result == @before.games.filter(
     game => can_play(change.build, game.needs) and not can_play(change.opened, game.needs)
@@ -286,11 +252,13 @@ pub fn Story.departures(self, place: Place) -> List<Trip> {
   @trips.filter(trip => trip.from == place).sorted_by(trip => Int(trip.part.kind()))
 }
 
+pub fn Story.name_at(self, seat: Size) -> Text { @before.machines[seat].name }
+
 pub fn Story.name_of(self, place: Place) -> Text {
   match place {
     :shop => "the shop"
     :shelf => "the shelf"
-    :refit(at) => @before.machines[@refits[at].change.seat].name
+    :refit(at) => @name_at(@refits[at].change.seat)
   }
 }
 

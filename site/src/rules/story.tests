@@ -5,6 +5,7 @@ import ./parts { catalog }
 import ./plan { Swap }
 import ./plan_helpers { pile_in, piles, story_of }
 import ./search { find_offers }
+import ./step { steps_of }
 
 fn trips_in(story: Story) -> List<Text> {
   story.trips.map(it => "{it.part.label()}: {story.name_of(it.from)} > {story.name_of(it.to)}")
@@ -94,7 +95,7 @@ test "machines that are opened together get each other's parts, and not a twin f
   }
 
   story = story_of(plan, cafe)
-  expect story.jobs() == [[0], [1, 2]]
+  expect steps_of(story).map(step => step.refits) == [[0], [1, 2]]
   expect trips_in(story) == [
     "Habagat 40 Mini: the shop > PC 3",
     "Amihan 15: PC 3 > the shelf",
@@ -127,15 +128,15 @@ fn carry_in_turn(offer: Offer, cafe: Cafe) {
   }
 
   expect seats == offer.trade_seats
-  for job in story.jobs() {
-    for at in job {
+  for step in steps_of(story) {
+    for at in step.refits {
       for trip in story.departures(:refit(at)) {
         pick_up(edit carried[story.refits[at].change.seat], trip.part)
         taken_out[at].push(trip.part.label())
       }
     }
 
-    for at in job {
+    for at in step.refits {
       refit = story.refits[at]
       for trip in story.arrivals(:refit(at)) {
         match trip.from {

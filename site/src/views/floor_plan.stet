@@ -2,6 +2,7 @@
 import icons { Icon }
 import unicode
 import ../rules/parts { Kind, Part }
+import ../rules/step { Step, seats_opened_by, steps_of }
 import ../rules/story { Place, Story }
 import ./floor_layout { Floor, Point, spot_height, spot_width }
 import ./monitor { Monitor }
@@ -21,11 +22,11 @@ fn spot_of(place: Place, story: Story) -> Spot {
 
 // A large room only has spots for the desks that are opened. Those follow the steps, with the shop
 // between the trades and the chain, which keeps the cables short.
-fn spots_in(story: Story) -> List<Spot> {
+fn spots_in(story: Story, steps: [Step]) -> List<Spot> {
   var spots = List.filled_by(story.before.machines.size, seat => Spot.desk(seat)), shop = 0
   if spots.size > max_desks_in_full {
-    spots = story.opened_seats().map(seat => Spot.desk(seat))
-    shop = Set.of(story.trades.flat_map(trade => trade.changes()).map(change => change.seat)).size
+    spots = seats_opened_by(steps).map(seat => Spot.desk(seat))
+    shop = seats_opened_by(steps.filter(step => step.is_trade())).size
   }
 
   spots.insert(shop, :shop)
@@ -55,24 +56,9 @@ fn wires_of(story: Story) -> List<Wire> {
   })
 }
 
-// Returns the numbers of the trades and the jobs that open a machine.
-fn numbers_for(seat: Size, story: Story) -> List<Int> {
-  var numbers = List<Int>()
-  for at, trade in story.trades {
-    if trade.first.seat == seat or trade.second.seat == seat { numbers.push(at + 1) }
-  }
-
-  for at, job in story.jobs() {
-    if job.any(step => story.refits[step].change.seat == seat) {
-      numbers.push(story.trades.size + at + 1)
-    }
-  }
-
-  numbers
-}
-
-fn steps_from(first: Int, count: Int) -> Text {
-  if count == 1 { "step {first}" } else { "steps {first}–{first + count - 1}" }
+fn range_of(steps: [Step]) -> Text {
+  (first, last) = (steps[0].number, steps[steps.size - 1].number)
+  if first == last { "step {first}" } else { "steps {first}–{last}" }
 }
 
 fn is_window_narrow() -> Bool { Window.size().0 < 640 }
@@ -89,7 +75,8 @@ fn position(spot: Spot, spots: [Spot]) -> Int { spots.find(spot) else panic("it 
 
 pub view FloorPlan(story: Story) {
   var is_narrow = is_window_narrow()
-  live spots = spots_in(story)
+  live steps = steps_of(story)
+  live spots = spots_in(story, @steps)
   live wires = wires_of(story)
   live floor = Floor(
     @spots.size,
@@ -121,6 +108,7 @@ pub view FloorPlan(story: Story) {
           :desk(seat) => <Desk
             at={corner}
             seat={seat}
+            steps={@steps.filter(step => step.opens(seat))}
             arrivals={@wires.filter(wire => wire.to == spot)}
             story={story}
           />
@@ -143,12 +131,12 @@ pub view FloorPlan(story: Story) {
       </ul>
     }
     <figcaption>
-      if not story.trades.is_empty() {
-        <span class="key trade-steps">"Trades, dotted: {steps_from(1, story.trades.size)}"</span>
-        if not story.refits.is_empty() {
-          <span class="key chain-steps">
-            "Chain: {steps_from(story.trades.size + 1, story.jobs().size)}"
-          </span>
+      trades = @steps.filter(step => step.is_trade())
+      chain = @steps.filter(step => not step.is_trade())
+      if not trades.is_empty() {
+        <span class="key trade-steps">"Trades, dotted: {range_of(trades)}"</span>
+        if not chain.is_empty() {
+          <span class="key chain-steps">"Chain: {range_of(chain)}"</span>
         }
       }
       for kind in Kind.all if @wires.any(wire => wire.part.kind() == kind) {
@@ -167,9 +155,8 @@ view Landmark(at: Point, name: Str, icon: icons.Drawing, is_used: Bool) {
   </g>
 }
 
-view Desk(at: Point, seat: Size, arrivals: List<Wire>, story: Story) {
-  live numbers = numbers_for(seat, story)
-
+// `steps` are those that open this computer.
+view Desk(at: Point, seat: Size, steps: List<Step>, arrivals: List<Wire>, story: Story) {
   // The label is the chain's part, or else the last trade's. It's only a supply if that's all.
   live gets = (
     arrivals.filter(it => not it.is_trade) + arrivals.filter(it => it.is_trade).reversed()
@@ -177,7 +164,7 @@ view Desk(at: Point, seat: Size, arrivals: List<Wire>, story: Story) {
 
   before = story.before.machines.get(seat) else return
 
-  <g class="spot desk" class.used={not @numbers.is_empty()} transform="translate({at.x} {at.y})">
+  <g class="spot desk" class.used={not steps.is_empty()} transform="translate({at.x} {at.y})">
     <rect width={spot_width} height={spot_height} rx="12"/>
     <text class="name" x={spot_width / 2} y="20">{unicode.truncate(before.name, 12)}</text>
     <g transform="translate(14 28)">
@@ -190,11 +177,11 @@ view Desk(at: Point, seat: Size, arrivals: List<Wire>, story: Story) {
     if @gets is some(part) {
       <text class="gets kind-{part.kind().name}" x={spot_width / 2} y="107">{part.label()}</text>
     }
-    for i, number in @numbers key i {
-      is_trade = number <= story.trades.size
+    for i, step in steps key i {
+      is_trade = step.is_trade()
       <g class="step" class.trade={is_trade} transform="translate(-9 {i * 24 - 7})">
         <rect width="22" height="22" rx={if is_trade { 4 } else { 11 }}/>
-        <text x="11" y="15.5">"{number}"</text>
+        <text x="11" y="15.5">"{step.number}"</text>
       </g>
     }
   </g>

@@ -2,11 +2,12 @@ import icons { Icon }
 import widgets/dialog
 import widgets/toasts
 import ../rules/offer { Offer }
+import ../rules/step { Step, steps_of }
 import ../rules/story { Story }
 import ../shopping
 import ../store
 import ./common { pesos }
-import ./jobs { Job, chain_jobs, chain_title, trade_jobs, trades_note, trades_title }
+import ./step_wording { chain_title, moves_in, summary_of, title_of, trades_note, trades_title }
 
 pub view PlanButtons(offer: Offer, story: Story, is_outdated: Bool) {
   <div class="row plan-buttons">
@@ -58,26 +59,29 @@ action copy_to_clipboard(text: Text) {
 fn as_message(offer: Offer, story: Story) -> Text {
   var lines = offer.plan.purchases.map(part => "Buy {part.label()}: {pesos(part.price())}")
   lines.push("Total: {pesos(offer.price)}")
+  steps = steps_of(story)
   if not story.trades.is_empty() {
     lines.push("\n{trades_title}. {trades_note}")
-    lines.append(trade_jobs(story).flat_map(job => lines_for(job)))
+    lines.append(steps.filter(step => step.is_trade()).flat_map(step => lines_for(step, story)))
     if not story.refits.is_empty() { lines.push("\n{chain_title}.") }
   }
 
-  lines.append(chain_jobs(story).flat_map(job => lines_for(job)))
+  lines.append(steps.filter(step => not step.is_trade()).flat_map(step => lines_for(step, story)))
   lines.join("\n")
 }
 
-fn lines_for(job: Job) -> List<Text> {
-  var lines: List<Text> = ["\n{job.number}. {job.title}"]
-  for move in job.moves { lines.push("{move.verb} {move.part.label()} {move.place}") }
-  if job.computers is [only] {
-    return lines + only.new_games.map(game => "Now runs {game.name}")
+fn lines_for(step: Step, story: Story) -> List<Text> {
+  var lines: List<Text> = ["\n{step.number}. {title_of(step, story)}"]
+  for move in moves_in(step, story) { lines.push("{move.verb} {move.part.label()} {move.place}") }
+  if step.changes is [only] {
+    return lines + story.new_games(only).map(game => "Now runs {game.name}")
   }
 
-  for computer in job.computers {
-    lines.push(computer.summary())
-    for game in computer.new_games { lines.push("{computer.name} now runs {game.name}") }
+  for change in step.changes {
+    lines.push(summary_of(change, story))
+    for game in story.new_games(change) {
+      lines.push("{story.name_at(change.seat)} now runs {game.name}")
+    }
   }
 
   lines

@@ -1,5 +1,6 @@
 // All that there is to know about the chosen offer.
 import ../rules/offer { Offer }
+import ../rules/step { seats_opened_by, steps_of }
 import ../rules/story { Story }
 import ../shopping
 import ../store
@@ -41,11 +42,12 @@ fn headline(offer: Offer) -> Text {
 }
 
 fn extent(story: Story) -> Text {
-  (trades, swaps) = (story.trades.size, story.jobs().size)
+  steps = steps_of(story)
+  (trades, swaps) = (story.trades.size, steps.count(step => not step.is_trade()))
   var work = List<Text>()
   if trades > 0 { work.push(trades.with_noun("trade", "trades")) }
   if swaps > 0 { work.push(swaps.with_noun("swap", "swaps")) }
-  "{work.join(" and ")} in {story.opened_seats().size.with_noun("computer", "computers")}"
+  "{work.join(" and ")} in {seats_opened_by(steps).size.with_noun("computer", "computers")}"
 }
 
 view Receipt(offer: Offer) {

@@ -1,6 +1,7 @@
 import icons { Icon }
 import ../rules/cafe { Cafe }
 import ../rules/offer { Offer }
+import ../rules/step { seats_opened_by, steps_of }
 import ../rules/story { Story, tell }
 import ./common { Names, PartName, pesos }
 import ./wording { free_seats_note }
@@ -50,14 +51,11 @@ view Route(story: Story) {
       <Names names={route} separator=" →"/>
     }
   } else if story.trades.size > 2 {
-    "Among {story.opened_seats().size} computers"
+    "Among {seats_opened_by(steps_of(story)).size} computers"
   } else {
     for at, trade in story.trades key at {
       if at > 0 { ", " }
-      <Names
-        names={trade.changes().map(change => story.before.machines[change.seat].name)}
-        separator=" ↔"
-      />
+      <Names names={trade.changes().map(change => story.name_at(change.seat))} separator=" ↔"/>
     }
   }
 }

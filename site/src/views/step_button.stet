@@ -1,27 +1,27 @@
 // The button that records one numbered step of a plan.
 import widgets/dialog
 import widgets/toasts
-import ../rules/cafe { Cafe }
 import ../rules/recording { Recorded, record_step, steps_awaited }
+import ../rules/step { Step }
 import ../rules/story { Story }
 import ../shopping
 import ../store
-import ./jobs { Job }
+import ./step_wording { names_in }
 
-pub view StepButton(job: Job, story: Story, is_outdated: Bool) {
-  live recorded = record_step(job.number, story)
+pub view StepButton(step: Step, story: Story, is_outdated: Bool) {
+  live recorded = record_step(step, story)
 
   <div class="step-button">
     <button
       class="ghost small"
-      aria-label="Done with step {job.number}"
+      aria-label="Done with step {step.number}"
       disabled={is_outdated or @recorded is none}
-      on.click={if @recorded is some(it) { ask_to_record(job, story.before, it) }}
+      on.click={if @recorded is some(it) { ask_to_record(step, story, it) }}
     >
       "Done"
     </button>
     if @recorded is none {
-      <small class="muted awaited">{do_first(steps_awaited(job.number, story))}</small>
+      <small class="muted awaited">{do_first(steps_awaited(step, story))}</small>
     }
   </div>
 }
@@ -35,10 +35,10 @@ fn listed(words: [Text]) -> Text {
   "{words[..words.size - 1].join(", ")} and {words[words.size - 1]}"
 }
 
-action ask_to_record(job: Job, before: Cafe, recorded: Recorded) {
+action ask_to_record(step: Step, story: Story, recorded: Recorded) {
   skip if running
 
-  names = listed(job.computers.map(it => it.name))
+  names = listed(names_in(step, story))
   if not await dialog.confirm(
     "Have you done this step in {names}?",
     detail: "No other computer will change. Any part that's left over goes on the shelf, and the rest of the work is planned afresh.",
@@ -48,7 +48,7 @@ action ask_to_record(job: Job, before: Cafe, recorded: Recorded) {
   }
 
   // Another tab may have changed the cafe while the question was open.
-  if store.replace_cafe(before, recorded.after) {
+  if store.replace_cafe(story.before, recorded.after) {
     shopping.choose_buying(recorded.left_to_buy)
     toasts.show("Recorded the step in {names}.", kind: :success)
   } else {

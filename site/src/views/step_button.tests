@@ -7,6 +7,7 @@ import ./page_helpers {
   card, choose_offer_of, choose_rank, chosen_rank, open_trading, open_with, record, saved_cafe,
   trade_box,
 }
+import ../rules/cafe { Cafe }
 
 with test_tabs
 

@@ -1,64 +1,71 @@
 import ../rules/game { Game }
-import ../rules/recording { last_number }
+import ../rules/step { Step, steps_of }
 import ../rules/story { Story }
 import ./common { GameName, PartName }
-import ./jobs { Job, chain_jobs, chain_title, trade_jobs, trades_note, trades_title }
 import ./step_button { StepButton }
+import ./step_wording {
+  chain_title, load_after, moves_in, summary_of, title_of, trades_note, trades_title,
+}
 
 pub view SwapList(story: Story, is_outdated: Bool) {
+  live steps = steps_of(story)
+  live has_buttons = @steps.size > 1
+
   if not story.trades.is_empty() {
     <p class="stage"><strong>"{trades_title}. "</strong>{trades_note}</p>
     <ol class="swaps trades">
-      for job in trade_jobs(story) {
-        <JobItem job={job} story={story} is_outdated={is_outdated}/>
+      for step in @steps if step.is_trade() {
+        <StepItem step={step} story={story} has_button={@has_buttons} is_outdated={is_outdated}/>
       }
     </ol>
   }
-  if not story.refits.is_empty() {
+  if @steps.first_where(step => not step.is_trade())?.number is some(start) {
     if not story.trades.is_empty() { <p class="stage"><strong>"{chain_title}."</strong></p> }
-    <ol class="swaps" start={story.trades.size + 1}>
-      for job in chain_jobs(story) {
-        <JobItem job={job} story={story} is_outdated={is_outdated}/>
+    <ol class="swaps" start={start}>
+      for step in @steps if not step.is_trade() {
+        <StepItem step={step} story={story} has_button={@has_buttons} is_outdated={is_outdated}/>
       }
     </ol>
   }
 }
 
-view JobItem(job: Job, story: Story, is_outdated: Bool) {
+view StepItem(step: Step, story: Story, has_button: Bool, is_outdated: Bool) {
   <li class="swap">
-    <span class="step-number" aria-hidden="true">"{job.number}"</span>
+    <span class="step-number" aria-hidden="true">"{step.number}"</span>
     <div class="heading">
-      <h4>{job.title}</h4>
-      if job.computers is [only] { <small class="load">"Will draw {only.load()}"</small> }
+      <h4>{title_of(step, story)}</h4>
+      if step.changes is [only] { <small class="load">"Will draw {load_after(only)}"</small> }
     </div>
-    for at, move in job.moves key at {
+    for at, move in moves_in(step, story) key at {
       <p class="line move">
         <span class="verb muted">"{move.verb} "</span>
         <span><PartName part={move.part}/>" "<span class="place">{move.place}</span></span>
       </p>
     }
-    if job.computers is [only] {
-      if only.new_games.is_empty() {
+    if step.changes is [only] {
+      games = story.new_games(only)
+      if games.is_empty() {
         <p class="outcome muted">"No new game yet. This makes way for a later swap."</p>
       } else {
         <p class="line outcome">
           <span class="verb success">"Now runs "</span>
-          <NewGames games={only.new_games}/>
+          <NewGames games={games}/>
         </p>
       }
     } else {
-      for at, computer in job.computers key at {
-        <small class="load">{computer.summary()}</small>
-        if not computer.new_games.is_empty() {
+      for at, change in step.changes key at {
+        games = story.new_games(change)
+        <small class="load">{summary_of(change, story)}</small>
+        if not games.is_empty() {
           <p class="named outcome">
-            <span class="verb success">"{computer.name} now runs "</span>
-            <NewGames games={computer.new_games}/>
+            <span class="verb success">"{story.name_at(change.seat)} now runs "</span>
+            <NewGames games={games}/>
           </p>
         }
       }
     }
-    if last_number(story) > 1 {
-      <StepButton job={job} story={story} is_outdated={is_outdated}/>
+    if has_button {
+      <StepButton step={step} story={story} is_outdated={is_outdated}/>
     }
   </li>
 }
