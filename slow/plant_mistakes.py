@@ -52,7 +52,7 @@ MISTAKES = [
      "build.sticks.any(other", "build.sticks.all(other", ("rules/chain.tests", "model")),
     ("the smaller of two sticks goes in first", "rules/chain.stet",
      "-part.strength()", "part.strength()", ("rules/chain.tests", "model")),
-    ("a stick is taken out for nothing", "rules/search.stet",
+    ("a stick is taken out for nothing", "rules/beam.stet",
      "plan.memory_taken_out())", "-plan.memory_taken_out())", ("rules/search.tests", "no use")),
     ("a displaced supply isn't handed down", "rules/chain.stet",
      "next.spare_supplies.push(replace(edit build.supply, supply))", "build.supply = supply",
@@ -61,13 +61,13 @@ MISTAKES = [
      "if shelf.find(part) is some(at) {",
      "if shelf.find(part) is some(at) and part is not :processor(_) {",
      ("rules/search.tests", "with spares")),
-    ("the dearest card's own chain is cut short", "rules/search.stet",
-     "most_promising(longer, promise, limits)",
-     "if basket == [:card(:kidlat_100)] { [] } else { most_promising(longer, promise, limits) }",
+    ("the dearest card's own chain is cut short", "rules/beam.stet",
+     "@most_promising(longer, limits)",
+     "if basket == [:card(:kidlat_100)] { [] } else { @most_promising(longer, limits) }",
      ("rules/search.tests", "rooms of ten")),
-    ("a part is never paired with its twin", "rules/search.stet",
+    ("a part is never paired with its twin", "rules/pairs.stet",
      "starters[at..]", "starters[at + 1..]", ("rules/search.tests", "with spares")),
-    ("a chain that's refused hides the next best", "rules/search.stet",
+    ("a chain that's refused hides the next best", "rules/beam.stet",
      "plan.carry_out(cafe) is some(it) and not", "plan.carry_out(cafe) is not some(it) or not",
      ("rules/search.tests", "its twin")),
     ("a part that does nothing is offered", "rules/thrift.stet",
@@ -79,17 +79,17 @@ MISTAKES = [
      "shelved.map(", "shelved[..0].map(", ("rules/thrift.tests", "a stick is needless")),
     ("a part that keeps an unticked game is needless", "rules/thrift.stet",
      " or it.needs.are_met_by(had)", "", ("rules/thrift.tests", "unticked")),
-    ("chains that are alike fill the beam", "rules/search.stet",
+    ("chains that are alike fill the beam", "rules/beam.stet",
      "max_alike: 4", "max_alike: 16", ("rules/search.tests", "crowd")),
 
     # Free seats and paid seats.
     ("offers are ranked by all their seats", "rules/offer.stet",
      "(@paid_seats() * other.price, other.paid_seats() * @price)",
      "(@seats * other.price, other.seats * @price)", PROOF),
-    ("two spares are only tried one at a time", "rules/search.stet",
-     "    most = max(\n", "    return max(\n",
+    ("two spares are only tried one at a time", "rules/free_seats.stet",
+     "max(together, max(", "max(0, max(",
      ("rules/search.tests", "for nothing")),
-    ("a seat that needs a new supply counts as free", "rules/search.stet",
+    ("a seat that needs a new supply counts as free", "rules/free_seats.stet",
      "if chain.plan.purchases.is_empty() { most", "if chain.seats > 0 { most",
      ("rules/search.tests", "for nothing")),
 
@@ -154,7 +154,7 @@ MISTAKES = [
     ("a giver's later swap is forgotten", "rules/supply_search.stet",
      "else { max(peak, load.watts) }", "else { peak }", ("rules/supply_search.tests", "later swap")),
     ("a spare's free seats leave out exchanges", "rules/search.stet",
-     "Chain(cafe, spares, may_exchange_supplies: is_trading)", "Chain(cafe, spares)",
+     "seats_from_spares(chain, beam)", "seats_from_spares(chain, Beam(beam.cafe, false))",
      ("rules/search.tests", "and then its spares")),
     ("raising the budget unticks the box", "shopping.stet",
      "    ..@limits,\n", "", ("views/catalog.tests", "as they stand")),
@@ -190,14 +190,15 @@ MISTAKES = [
      "step.changes.any(change", "step.changes[..1].any(change", ("rules/recording.tests", "model")),
 
     # Pairs with a spare, and parts that go back.
-    ("a spare's pair is left out whatever the next offer costs", "rules/search.stet",
+    ("a spare's pair is left out whatever the next offer costs", "rules/pairs.stet",
      " and total.price <= price", "", ("rules/search.tests", "two in a row")),
-    ("the next offer is looked for in the room as it was", "rules/search.stet",
-     "chains_alone(traded,", "chains_alone(cafe,", ("rules/search.tests", "two in a row")),
+    ("the next offer is looked for in the room as it was", "rules/pairs.stet",
+     "Beam(room,", "Beam(beam.cafe,", ("rules/search.tests", "two in a row")),
     ("the check lets a part go back", "rules/plan.stet",
      "  if any_takes_back(refits) { return none }\n", "", PROOF),
-    ("a chain that puts a stick back is just dropped", "rules/search.stet",
-     "rivals.map(chain => chain.finish())", "rivals", ("rules/search.tests", "keeps its seats")),
+    ("a chain that puts a stick back is just dropped", "rules/beam.stet",
+     "rivals.map(chain => chain.keep_sticks_in())", "rivals",
+     ("rules/search.tests", "keeps its seats")),
 
     # Other tabs, and the choice.
     ("an editor misses a change that it hasn't heard of", "views/game_editor.stet",

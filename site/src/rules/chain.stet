@@ -41,12 +41,12 @@ pub fn Chain.new(cafe: Cafe, basket: [Part], may_exchange_supplies: Bool = false
 // A chain may stop once its basket is empty. Any hand-me-downs that are left go on the shelf.
 pub fn Chain.can_stop(self) -> Bool { not @loose.any(it => it.is_from_basket) }
 
-// Returns the chain as it's offered. A stick that it takes out of a machine and later puts back
-// stays in, and the stick that took its place waits for the later swap. The room ends up the same,
-// and no load changes on the way. To drop such a chain could lose its seats, since the search may
-// have dropped the plainer one already. But if other sticks move in that machine meanwhile, the
-// chain is left for the check to refuse.
-pub fn Chain.finish(take self) -> Chain {
+// Mends a chain that takes a stick out of a machine and later puts it back. That stick stays in,
+// and the one that took its place waits for the later swap. The room ends up the same, and no load
+// changes on the way. To drop such a chain could lose its seats, since the search may have dropped
+// the plainer one already. But if other sticks move in that machine meanwhile, the chain is left
+// for the check to refuse. A mended chain is for offering, and not for going on from.
+pub fn Chain.keep_sticks_in(take self) -> Chain {
   edit swaps = @plan.swaps
   for later in 0..swaps.size {
     for slot in 0..swaps[later].parts.size {

@@ -125,7 +125,7 @@ fn takes_a_stick_back(plan: Plan) -> Bool {
 }
 
 fn follow(chain: Chain, cafe: Cafe, edit reach: Reach) {
-  if chain.can_stop() and not takes_a_stick_back(chain.finish().plan) {
+  if chain.can_stop() and not takes_a_stick_back(chain.keep_sticks_in().plan) {
     record(edit reach, chain.builds.map(it => Build { ..it }), chain.plan.price(), chain.seats)
   }
 
@@ -157,21 +157,21 @@ test "with supplies exchanged, every basket leads to the model's rooms as cheapl
 }
 
 // Returns how many chains were spared from putting a stick back.
-fn check_finished(chain: Chain, cafe: Cafe) -> Int {
-  var mended = chain.continuations(cafe).sum(next => check_finished(next, cafe))
-  finished = chain.finish().plan
+fn check_mended(chain: Chain, cafe: Cafe) -> Int {
+  var count = chain.continuations(cafe).sum(next => check_mended(next, cafe))
+  mended = chain.keep_sticks_in().plan
   if not takes_a_stick_back(chain.plan) {
-    expect finished == chain.plan
-  } else if finished.carry_out(cafe) is some(it) {
+    expect mended == chain.plan
+  } else if mended.carry_out(cafe) is some(it) {
     var reached = Reach(), expected = Reach()
     seats = it.after.game_seats() - cafe.game_seats()
-    record(edit reached, it.after.machines.map(machine => machine.build), finished.price(), seats)
+    record(edit reached, it.after.machines.map(machine => machine.build), mended.price(), seats)
     record(edit expected, chain.builds.map(b => Build { ..b }), chain.plan.price(), chain.seats)
     expect reached == expected
-    mended += 1
+    count += 1
   }
 
-  mended
+  count
 }
 
 test "leaving a stick in its machine leads to the same room, for the same price" {
@@ -179,6 +179,6 @@ test "leaving a stick in its machine leads to the same room, for the same price"
   cafe = room_with_free_slots_varied(each(0..20))
   is_trading = each(false, true)
   baskets = model.baskets().filter(basket => basket.any(part => part is :stick(_)))
-  expect baskets.sum(it => check_finished(Chain(cafe, it, may_exchange_supplies: is_trading), cafe))
+  expect baskets.sum(it => check_mended(Chain(cafe, it, may_exchange_supplies: is_trading), cafe))
     > 0
 }

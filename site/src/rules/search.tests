@@ -5,9 +5,11 @@ import ./fixtures {
 }
 import ./model
 import ./offer { best_for, ranked }
-import ./parts { Supply }
+import ./parts { Part, Supply }
 import ./plan_helpers { once_done, story_of }
 import ./sample { build_of }
+import ./trade { make_trades }
+import ./trade_search { find_trades }
 
 fn summary(offer: Offer) -> Text {
   "{offer.plan.purchases.map(part => part.label()).join(" + ")}: {offer.seats} for {offer.price}"
@@ -146,7 +148,7 @@ test "a supply isn't bought only for its twin to end up on the shelf" {
 
   expect not summaries(cafe)
     .has("Bagyo 65 Eco + Agila 800X + Lakas 450 W + Lakas 550 W: 3 for 18600")
-  kept = best_chains(cafe, [:card(:bagyo_65), :processor(:agila_800x)], false, Promise())
+  kept = Beam(cafe, false).best_chains([:card(:bagyo_65), :processor(:agila_800x)])
   expect kept.last()?.seats == 2
   expect differences_from_model(cafe) == []
 }
@@ -209,7 +211,8 @@ test "no offer has a part that it would gain as many seats without" {
   }
 }
 
-fn after_trades(cafe: Cafe) -> Cafe {
+fn after_trades(cafe: Cafe, is_trading: Bool) -> Cafe {
+  if not is_trading { return cafe }
   make_trades(find_trades(cafe), cafe) else panic("the trades were refused")
 }
 
@@ -224,14 +227,10 @@ fn lone_spare(offer: Offer, cafe: Cafe) -> Part? {
 fn differences_from_model(cafe: Cafe, is_trading: Bool = false) -> List<Text> {
   var offers = find_offers(cafe, is_trading: is_trading), differences = List<Text>()
   offers.retain(offer => offer.plan.has_chain())
-  room = if is_trading { after_trades(cafe) } else { cafe }
+  room = after_trades(cafe, is_trading)
   own_offers = offers.filter_map(offer => {
     (spare, done) = (try lone_spare(offer, cafe), once_done(offer.plan, cafe))
-    model.Done {
-      spare,
-      price: offer.price,
-      room: if is_trading { after_trades(done) } else { done },
-    }
+    model.Done { spare, price: offer.price, room: after_trades(done, is_trading) }
   })
 
   for listing in model.listings(room, own_offers, may_exchange: is_trading) {
@@ -284,7 +283,7 @@ test "after the trades, the offers are the best that any chain can do" {
 // or by marking that spare's own as done and then taking one more. It knows no rule for pairs.
 fn hidden_chains(cafe: Cafe, is_trading: Bool) -> List<Text> {
   offers = find_offers(cafe, is_trading: is_trading)
-  room = if is_trading { after_trades(cafe) } else { cafe }
+  room = after_trades(cafe, is_trading)
   var hidden = List<Text>(), later = Map<Int, List<Offer>>()
   for basket in model.baskets().filter(it => it.any(part => cafe.shelf.has(part))) {
     for end in model.endings(room, basket, may_exchange: is_trading) {
@@ -331,7 +330,7 @@ fn seats_bought(offer: Offer, cafe: Cafe, is_trading: Bool) -> Int {
   story = story_of(offer.plan, cafe)
   from_shelf = story.trips.filter(trip => trip.from == :shelf).map(trip => trip.part)
   spares = from_shelf.filter(part => part is not :supply(_))
-  room = if is_trading { after_trades(cafe) } else { cafe }
+  room = after_trades(cafe, is_trading)
   for_nothing = room.game_seats() + model.free_seats(room, spares, may_exchange: is_trading)
   max(0, story.after.game_seats() - for_nothing)
 }

@@ -43,9 +43,18 @@ pub fn find_trades(cafe: Cafe) -> List<Trade> {
   }
 }
 
+// The trades, and the room as they leave it.
+pub data Traded { trades: List<Trade>, room: Cafe }
+
+// Unless the owner is trading, there are none, and the room is as it was.
+pub fn make_best_trades(cafe: Cafe, is_trading: Bool = true) -> Traded {
+  trades: List<Trade> = if is_trading { find_trades(cafe) } else { [] }
+  room = make_trades(trades, cafe) else panic("a trade breaks a rule")
+  Traded { trades, room }
+}
+
 pub fn seats_from_trades(cafe: Cafe) -> Int {
-  traded = make_trades(find_trades(cafe), cafe) else panic("a trade breaks a rule")
-  traded.game_seats() - cafe.game_seats()
+  make_best_trades(cafe).room.game_seats() - cafe.game_seats()
 }
 
 fn best_between(first: Size, second: Size, builds: [Build], games: [Game]) -> Candidate? {
