@@ -54,8 +54,8 @@ MISTAKES = [
      "-part.strength()", "part.strength()", ("rules/chain.tests", "model")),
     ("a stick is taken out for nothing", "rules/beam.stet",
      "plan.memory_taken_out())", "-plan.memory_taken_out())", ("rules/search.tests", "no use")),
-    ("a displaced supply isn't handed down", "rules/chain.stet",
-     "next.spare_supplies.push(replace(edit build.supply, supply))", "build.supply = supply",
+    ("a displaced supply isn't handed down", "rules/supplies.stet",
+     "@spares.push(replace(edit own, supply))", "own = supply",
      ("rules/chain.tests", "model")),
     ("a part on the shelf is bought", "rules/chain.stet",
      "if shelf.find(part) is some(at) {",

@@ -83,6 +83,7 @@ pub fn Beam.best_chains(self, basket: [Part]) -> List<Chain> {
   var best = List<Chain>()
   @follow(basket, chains => {
     rivals = chains.filter(chain => chain.can_stop() and not best.any(it => is_better(it, chain)))
+    if rivals.is_empty() { return }
     best = unbeaten(best + rivals.map(chain => chain.keep_sticks_in()), @cafe)
   })
 

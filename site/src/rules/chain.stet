@@ -3,23 +3,25 @@ import ./build { Build }
 import ./cafe { Cafe }
 import ./fit { is_stronger }
 import ./game { seats_gained }
-import ./parts { Part, Stick, Supply }
+import ./parts { Part, Stick }
 import ./plan { Plan, Swap }
+import ./supplies { Supplies }
 import ./supply_search { with_exchanges }
 
 // A part that's looking for a machine. It's either from the basket that began the chain, or it's a
 // hand-me-down.
 pub data Loose { part: Part, is_from_basket: Bool }
 
-// A later swap can spoil an exchange of supplies. So where `plan` has any, the chain goes on from
-// `without_exchanges`, which is also what `builds` and `spare_supplies` follow.
+// The chain grows by `swaps`, which have no supplies. `supplies` has a spare or a new one for each
+// machine that they overload, and `builds` is the room as those two leave it. Exchanges of supplies
+// are only in `plan`, which is made afresh after each swap, since a later swap can spoil one.
 pub type Chain {
   pub readonly plan: Plan,
   pub readonly seats: Int,
   pub readonly loose: List<Loose>,
-  without_exchanges: Plan? = none,
+  swaps: List<Frozen<Swap>>,
+  supplies: Frozen<Supplies>,
   builds: List<Frozen<Build>>,
-  spare_supplies: List<Supply>,
 }
 
 // Each part in the basket comes off the shelf if it's there, and is bought if it isn't.
@@ -33,8 +35,9 @@ pub fn Chain.new(cafe: Cafe, basket: [Part], may_exchange_supplies: Bool = false
     plan: Plan { purchases, swaps: [], may_exchange_supplies },
     seats: 0,
     loose: basket.map(part => Loose { part, is_from_basket: true }),
+    swaps: [],
+    supplies: Frozen.of(Supplies(cafe)),
     builds: cafe.machines.map(machine => Frozen.of(machine.build)),
-    spare_supplies: shelf.filter_map(part => if part is :supply(supply) { supply } else { none }),
   }
 }
 
@@ -74,9 +77,10 @@ pub fn Chain.ends_like(self, other: Chain) -> Bool {
 pub fn Chain.continuations(self, cafe: Cafe) -> List<Chain> {
   var longer = List<Chain>()
   for handful in handfuls(@loose) {
+    parts = in_fitting_order(handful)
     for seat, build in @builds {
-      if not handful.all(it => is_worth_trying(it.part, build)) { continue }
-      for swap in swaps_for(seat, build, handful) {
+      if not parts.all(part => is_worth_trying(part, build)) { continue }
+      for swap in swaps_for(seat, build, parts) {
         if @after_swap(swap, handful, cafe) is some(next) { longer.push(next) }
       }
     }
@@ -102,10 +106,14 @@ fn handfuls(loose: [Loose]) -> List<List<Loose>> {
   }
 }
 
-// A stick may take a free slot, or free any smaller stick for another machine. The sticks are
-// listed first, and the larger before the smaller, since it can replace all that the smaller can.
-fn swaps_for(seat: Size, build: Build, handful: [Loose]) -> List<Swap> {
-  parts = handful.map(it => it.part).sorted_by(part => (part is not :stick(_), -part.strength()))
+// The sticks go first, and the larger before the smaller, since it can replace all that the smaller
+// can.
+fn in_fitting_order(handful: [Loose]) -> List<Part> {
+  handful.map(it => it.part).sorted_by(part => (part is not :stick(_), -part.strength()))
+}
+
+// A stick may take a free slot, or free any smaller stick for another machine.
+fn swaps_for(seat: Size, build: Build, parts: [Part]) -> List<Swap> {
   sticks = parts.filter_map(part => if part is :stick(stick) { stick } else { none })
   free_slots = build.board.memory_slots - build.sticks.size
   choices_of_sticks_out(sticks, build.sticks)
@@ -127,50 +135,59 @@ fn choices_of_sticks_out(sticks_in: [Stick], inside: [Stick]) -> List<List<Stick
   choices
 }
 
+// Returns none if the swap can't be made, or isn't worth making.
 fn Chain.after_swap(self, take swap: Swap, handful: [Loose], cafe: Cafe) -> Chain? {
-  var build: Build = @builds[swap.seat], displaced = List<Part>()
-  for at, part in swap.parts {
-    if build.install(part, stick_out: swap.sticks_out.get(at)) is some(it) { displaced.push(it) }
-  }
-
+  var build: Build = @builds[swap.seat]
+  displaced = swap.fit_in(edit build)
   if displaced.any(part => swap.parts.has(part)) { return none }
 
   // A new part may go where it gains nothing, to free the old one. A hand-me-down has to help.
   gained = try seats_gained(@builds[swap.seat], build, cafe.games)
   if gained == 0 and not handful.all(it => it.is_from_basket) { return none }
 
-  var next = self
-  if next.without_exchanges.take() is some(plan) { next.plan = plan }
-  if not build.can_run_on(build.supply) {
-    supply = try next.find_supply(build)
-    next.spare_supplies.push(replace(edit build.supply, supply))
-    swap.parts.push(:supply(supply))
-  }
-
+  supplies = @supplies_after(edit build)
   if not build.works() { return none }
-  for used in handful {
-    next.loose.remove(next.loose.find(used) else panic("it wasn't loose"))
+  var builds = @builds
+  builds[swap.seat] = Frozen.of(build)
+  swaps = @swaps + [Frozen.of(swap)]
+  Chain {
+    plan: @plan_for(swaps, supplies, cafe),
+    seats: @seats + gained,
+    loose: @loose_after(handful, displaced),
+    swaps,
+    supplies,
+    builds,
   }
-
-  for part in displaced { next.loose.push(Loose { part, is_from_basket: false }) }
-  next.builds[swap.seat] = Frozen.of(build)
-  next.plan.swaps.push(swap)
-  next.seats += gained
-  if @plan.may_exchange_supplies and with_exchanges(next.plan, cafe) is some(cheaper) {
-    next.without_exchanges = replace(edit next.plan, cheaper)
-  }
-
-  next
 }
 
-// Takes the smallest spare supply that will do, or else buys the cheapest.
-fn Chain.find_supply(edit self, build: Build) -> Supply? {
-  if @spare_supplies.filter(it => build.can_run_on(it)).min_by(it => it.watts) is some(spare) {
-    @spare_supplies.remove(@spare_supplies.find(spare) else panic("it wasn't spare"))
-    return spare
+// Gives the next swap's machine another supply, if it would be overloaded.
+fn Chain.supplies_after(self, edit build: Build) -> Frozen<Supplies> {
+  if build.can_run_on(build.supply) { return @supplies }
+  var supplies: Supplies = @supplies
+  watts = build.watts()
+  supplies.take_or_buy(@swaps.size, edit build.supply, watts)
+  Frozen.of(supplies)
+}
+
+fn Chain.loose_after(self, handful: [Loose], displaced: [Part]) -> List<Loose> {
+  var loose = @loose
+  for used in handful { loose.remove(loose.find(used) else panic("it wasn't loose")) }
+  for part in displaced { loose.push(Loose { part, is_from_basket: false }) }
+  loose
+}
+
+// The swaps get these supplies, unless exchanging some is allowed and costs less.
+fn Chain.plan_for(self, swaps: [Frozen<Swap>], supplies: Supplies, cafe: Cafe) -> Plan {
+  unpowered = Plan {
+    purchases: @plan.main_purchases(),
+    swaps: swaps.map(it => Swap { ..it }),
+    may_exchange_supplies: @plan.may_exchange_supplies,
   }
 
-  cheapest = try Supply.all.filter(it => build.can_run_on(it)).min_by(it => it.price)
-  @plan.purchases.push(:supply(cheapest))
-  cheapest
+  if unpowered.may_exchange_supplies
+      and with_exchanges(unpowered, cafe, supplies.price()) is some(cheaper) {
+    return cheaper
+  }
+
+  supplies.added_to(unpowered)
 }

@@ -20,6 +20,16 @@ pub data Swap {
   is_with_next: Bool = false,
 }
 
+// Puts the parts in, whether or not they fit, and returns those that come out.
+pub fn Swap.fit_in(self, edit build: Build) -> List<Part> {
+  var displaced = List<Part>()
+  for at, part in @parts {
+    if build.install(part, stick_out: @sticks_out.get(at)) is some(it) { displaced.push(it) }
+  }
+
+  displaced
+}
+
 pub data Plan {
   trades: List<Trade> = [],
   purchases: List<Part>,

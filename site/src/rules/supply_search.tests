@@ -10,18 +10,19 @@ fn tower(card: Card?, supply: Supply) -> Build {
   build_of(:yakal_pro, :tower, :agila_400g, [:ddr4_8], card, supply)
 }
 
-// The plan buys the first card and these supplies, and puts the cards in their seats in turn. If
-// exchanges make it cheaper, this returns the supplies that it still buys, and each machine's
+// The plan buys the first card, and puts the cards in their seats in turn. If exchanges make it
+// cheaper than buying these supplies, this returns those that it still buys, and each machine's
 // watts.
 fn exchanged(builds: [Build], cards: [(Size, Card)], bought: [Supply]) -> (List<Part>, List<Int>)? {
   cafe = cafe_of(builds, [])
   plan = try with_exchanges(
     Plan {
-      purchases: [Part.card(cards[0].1)] + bought.map(it => Part.supply(it)),
+      purchases: [Part.card(cards[0].1)],
       swaps: cards.map(((seat, card)) => Swap { seat, parts: [:card(card)] }),
       may_exchange_supplies: true,
     },
     cafe,
+    bought.sum(it => it.price),
   )
 
   after = once_done(plan, cafe)
@@ -81,12 +82,13 @@ test "where there's one giver for two machines, the cheaper supply is bought" {
   cafe = cafe_of(builds, [])
   (first, second) = (Part.card(:bagyo_65), Part.card(:kidlat_80))
   plan = Plan {
-    purchases: [first, second, :supply(:lakas_350), :supply(:lakas_450)],
+    purchases: [first, second],
     swaps: [Swap { seat: 0, parts: [first] }, Swap { seat: 1, parts: [second] }],
     may_exchange_supplies: true,
   }
 
-  cheaper = with_exchanges(plan, cafe) else panic("no exchange was found")
+  both = Supply.lakas_350.price + Supply.lakas_450.price
+  cheaper = with_exchanges(plan, cafe, both) else panic("no exchange was found")
   expect cheaper.purchases == [first, second, :supply(:lakas_350)]
   expect cheaper.carry_out(cafe)?.after.machines.map(it => it.build.supply.watts) == [350, 450, 250]
 }
