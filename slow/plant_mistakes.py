@@ -201,8 +201,11 @@ MISTAKES = [
      ("rules/search.tests", "keeps its seats")),
 
     # Other tabs, and the choice.
-    ("an editor misses a change that it hasn't heard of", "views/game_editor.stet",
-     "    store.catch_up()\n", "", ("views/editing.tests", "any kind")),
+    ("an editor misses a change that it hasn't heard of", "store.stet",
+     "newest()\n  if not is_allowed", "@cafe\n  if not is_allowed",
+     ("views/editing.tests", "any kind")),
+    ("a plan that another tab marked as done is refused", "views/plan_buttons.stet",
+     "is :done | :done_elsewhere", "is :done", ("views/plan_buttons.tests", "applied once")),
     ("the choice goes when the browser is closed", "shopping.stet",
      "  @latest.set(decision)\n", "", ("shopping.tests", "a new tab")),
     ("a tab takes on another's choice", "shopping.stet",

@@ -19,17 +19,25 @@ pub live is_unreadable = if @has_saved { @saved.is_unreadable } else { @earlier.
 pub live can_undo = @history.can_undo()
 pub live can_redo = @history.can_redo()
 
-pub fn change(make_change: fn(edit Cafe)) {
+pub fn change(make_change: fn(edit Cafe)) { _ = change_if(_ => true, make_change) }
+
+// Another tab may have saved since the owner was shown the cafe, so `is_allowed` is asked about the
+// newest. Returns false, and changes nothing, if it refuses.
+pub fn change_if(is_allowed: fn(Cafe) -> Bool, make_change: fn(edit Cafe)) -> Bool {
   var changed = newest()
+  if not is_allowed(changed) { return false }
   @history.change(edit changed, make_change)
   @saved.set(changed)
+  true
 }
 
-// Returns false, and changes nothing, if the cafe is no longer the one that's expected.
-pub fn replace_cafe(expected: Cafe, replacement: Cafe) -> Bool {
-  if newest() != expected { return false }
-  change(cafe => cafe = replacement)
-  true
+// Another tab may get there first, either with this very replacement or with some other change.
+pub type Replacing = done | done_elsewhere | overtaken
+
+// Changes nothing unless the cafe is still the one that's expected.
+pub fn replace_cafe(expected: Cafe, replacement: Cafe) -> Replacing {
+  if change_if(cafe => cafe == expected, cafe => cafe = replacement) { return :done }
+  if @cafe == replacement { :done_elsewhere } else { :overtaken }
 }
 
 pub fn undo() {
@@ -43,9 +51,7 @@ pub fn redo() {
 }
 
 // Takes in another tab's change, even if this tab hasn't yet heard of it.
-pub fn catch_up() { @saved.read_again() }
-
 pub fn newest() -> Cafe {
-  catch_up()
+  @saved.read_again()
   @cafe
 }

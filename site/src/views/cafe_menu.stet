@@ -78,7 +78,7 @@ action replace_with(replacement: Cafe, news: Text) {
   }
 
   // Another tab may have changed the cafe while the question was open.
-  if store.replace_cafe(cafe, replacement) {
+  if store.replace_cafe(cafe, replacement) == :done {
     toasts.show("{news} Undo is at the top.")
   } else {
     toasts.show("The cafe has changed since you were asked, so it wasn't replaced.", kind: :warning)

@@ -6,23 +6,24 @@ import ../rules/cafe { Machine }
 import ../rules/sample { build_of }
 import ../store
 import ./common { IconButton, PartName }
+import ./editing { Draft }
 import ./layout { Layout }
-import ./machine_editor { MachineDraft, MachineEditor }
+import ./machine_editor { MachineEditor, draft_of }
 import ./monitor { Monitor }
 import ./shelf { Shelf }
 import ./wording { name_problem }
 
 const plain_build = build_of(:yakal_mini, :mid, :agila_200g, [:ddr4_4], none, :lakas_250)
 
-fn new_draft(build: Build, machines: [Machine]) -> MachineDraft {
+fn new_draft(build: Build, machines: [Machine]) -> Draft<Build> {
   names = machines.map(machine => machine.name)
   var number = machines.size + 1
   while name_problem("PC {number}", names) is not none { number += 1 }
-  MachineDraft { id: none, name: "PC {number}", build }
+  Draft { id: none, name: "PC {number}", details: build }
 }
 
 view Computers() at "/computers" in Layout {
-  var draft: MachineDraft? = none
+  var draft: Draft<Build>? = none
 
   fn add(build: Build) { @draft = new_draft(build, store.cafe.machines) }
 
@@ -42,7 +43,7 @@ view Computers() at "/computers" in Layout {
     for machine in store.cafe.machines {
       <MachineCard
         machine={machine}
-        on.edit={@draft = MachineDraft { id: machine.id, name: machine.name, build: machine.build }}
+        on.edit={@draft = draft_of(machine)}
         on.duplicate={add(machine.build)}
       />
     }

@@ -1,42 +1,41 @@
 import unicode
 import widgets/dialog
-import ../rules/game { Amount, Needs }
+import ../rules/cafe { Cafe }
+import ../rules/game { Amount, Game, Needs }
 import ../rules/parts { Kind, catalog }
 import ../store
-import ./wording { changed_elsewhere, name_problem, reach }
+import ./editing { Draft }
+import ./wording { reach }
 
-// A game that hasn't been saved yet has no id.
-pub data GameDraft { id: Int?, name: Text, needs: Needs }
+pub fn draft_of(game: Game) -> Draft<Needs> {
+  Draft { id: game.id, name: game.name, details: game.needs }
+}
+
+fn problem_with(draft: Draft<Needs>, name: Str, cafe: Cafe) -> Text? {
+  draft.problems(name, cafe.games.map(draft_of)).first()
+}
 
 fn needs_of(speed: Amount?, graphics: Amount?, memory_gb: Amount?) -> Needs? {
   Needs { speed: try speed, graphics: try graphics, memory_gb: try memory_gb }
 }
 
-pub view GameEditor(draft: GameDraft, on.close) {
+pub view GameEditor(draft: Draft<Needs>, on.close) {
   var name = draft.name
-  var speed: Amount? = draft.needs.speed
-  var graphics: Amount? = draft.needs.graphics
-  var memory_gb: Amount? = draft.needs.memory_gb
+  var speed: Amount? = draft.details.speed
+  var graphics: Amount? = draft.details.graphics
+  var memory_gb: Amount? = draft.details.memory_gb
   live needs = needs_of(@speed, @graphics, @memory_gb)
-  live other_names = store.cafe.games.filter(it => it.id != draft.id).map(it => it.name)
-  live is_outdated = draft.id is not none
-    and not store.cafe.games.any(
-      it => it.id == draft.id and it.name == draft.name and it.needs == draft.needs
-    )
-  live problem: Text? = if @is_outdated {
-    changed_elsewhere
-  } else {
-    name_problem(@name, @other_names)
-  }
-
+  live problem = problem_with(draft, @name, store.cafe)
   live title = if draft.id is none { "Add a game" } else { "Edit {draft.name}" }
 
   fn save() {
-    store.catch_up()
-    if @problem is none and @needs is some(needs) {
-      store.change(cafe => cafe.save_game(draft.id, unicode.trim(@name), needs))
-      on.close()
-    }
+    entered = @needs else return
+    is_saved = store.change_if(
+      cafe => problem_with(draft, @name, cafe) is none,
+      cafe => cafe.save_game(draft.id, unicode.trim(@name), entered),
+    )
+
+    if is_saved { on.close() }
   }
 
   <dialog.AlertDialog class="editor" aria-label={@title} on.close={on.close()}>

@@ -5,18 +5,19 @@ import ../rules/game { Game, Needs }
 import ../rules/parts { Kind }
 import ../store
 import ./common { GameName, IconButton, Names, icon_of }
-import ./game_editor { GameDraft, GameEditor }
+import ./editing { Draft }
+import ./game_editor { GameEditor, draft_of }
 import ./layout { Layout }
 import ./wording { reach }
 
-const new_game = GameDraft {
+const new_game: Draft<Needs> = Draft {
   id: none,
   name: "",
-  needs: Needs { speed: 30, graphics: 30, memory_gb: 8 },
+  details: Needs { speed: 30, graphics: 30, memory_gb: 8 },
 }
 
 view Games() at "/games" in Layout {
-  var draft: GameDraft? = none
+  var draft: Draft<Needs>? = none
 
   <title>"Games · Hand-Me-Downs"</title>
   <header>
@@ -33,10 +34,7 @@ view Games() at "/games" in Layout {
   }
   <ul class="cards" tabindex="-1">
     for game in store.cafe.games {
-      <GameCard
-        game={game}
-        on.edit={@draft = GameDraft { id: game.id, name: game.name, needs: game.needs }}
-      />
+      <GameCard game={game} on.edit={@draft = draft_of(game)}/>
     }
   </ul>
   if @draft is some(draft) { <GameEditor draft={draft} on.close={@draft = none}/> }

@@ -1,34 +1,29 @@
 import unicode
 import widgets/dialog
 import ../rules/build { Build }
+import ../rules/cafe { Cafe, Machine }
 import ../rules/parts { Board, Card, Case, Processor, Stick, Supply }
 import ../store
-import ./wording { changed_elsewhere, explain, name_problem, specs }
+import ./editing { Draft }
+import ./wording { explain, specs }
 
-// A machine that hasn't been saved yet has no id.
-pub data MachineDraft { id: Int?, name: Text, build: Build }
+pub fn draft_of(machine: Machine) -> Draft<Build> {
+  Draft { id: machine.id, name: machine.name, details: machine.build }
+}
 
-pub view MachineEditor(draft: MachineDraft, on.close) {
+pub view MachineEditor(draft: Draft<Build>, on.close) {
   var name = draft.name
-  var build = draft.build
-  live other_names = store.cafe.machines.filter(it => it.id != draft.id).map(it => it.name)
-  live is_outdated = draft.id is not none
-    and not store.cafe.machines.any(
-      it => it.id == draft.id and it.name == draft.name and it.build == draft.build
-    )
-  live problems: List<Text> = if @is_outdated {
-    [changed_elsewhere]
-  } else {
-    problems_with(@name, @build, @other_names)
-  }
-
+  var build = draft.details
+  live problems = problems_with(draft, @name, @build, store.cafe)
   live title = if draft.id is none { "Add a computer" } else { "Edit {draft.name}" }
 
   fn save() {
-    store.catch_up()
-    if not @problems.is_empty() { return }
-    store.change(cafe => _ = cafe.save_machine(draft.id, unicode.trim(@name), @build))
-    on.close()
+    is_saved = store.change_if(
+      cafe => problems_with(draft, @name, @build, cafe).is_empty(),
+      cafe => _ = cafe.save_machine(draft.id, unicode.trim(@name), @build),
+    )
+
+    if is_saved { on.close() }
   }
 
   <dialog.AlertDialog class="editor" aria-label={@title} on.close={on.close()}>
@@ -55,10 +50,9 @@ pub view MachineEditor(draft: MachineDraft, on.close) {
   </dialog.AlertDialog>
 }
 
-fn problems_with(name: Str, build: Build, other_names: [Text]) -> List<Text> {
-  var problems = build.faults().map(fault => explain(fault, build))
-  if name_problem(name, other_names) is some(problem) { problems.insert(0, problem) }
-  problems
+fn problems_with(draft: Draft<Build>, name: Str, build: Build, cafe: Cafe) -> List<Text> {
+  faults = build.faults().map(fault => explain(fault, build))
+  draft.problems(name, cafe.machines.map(draft_of), faults: faults)
 }
 
 view BuildFields(edit build: Build) {

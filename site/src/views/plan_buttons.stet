@@ -33,9 +33,8 @@ action mark_done(story: Story) {
     return
   }
 
-  // Another tab may have changed the cafe while the question was open.
-  store.change(cafe => if cafe == story.before { cafe = story.after })
-  if store.cafe == story.after {
+  // If another tab marked this plan as done meanwhile, the computers are up to date all the same.
+  if store.replace_cafe(story.before, story.after) is :done | :done_elsewhere {
     shopping.choose_best()
     toasts.show("Your computers are up to date.", kind: :success)
   } else {

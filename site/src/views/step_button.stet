@@ -47,8 +47,8 @@ action ask_to_record(step: Step, story: Story, recorded: Recorded) {
     return
   }
 
-  // Another tab may have changed the cafe while the question was open.
-  if store.replace_cafe(story.before, recorded.after) {
+  // Unlike "Mark as done", this warns even if another tab recorded the same step meanwhile.
+  if store.replace_cafe(story.before, recorded.after) == :done {
     shopping.choose_buying(recorded.left_to_buy)
     toasts.show("Recorded the step in {names}.", kind: :success)
   } else {

@@ -59,8 +59,6 @@ pub fn free_seats_note(offer: Offer) -> Text? {
   "{offer.free_seats.with_noun("seat is", "seats are")} free: {source}."
 }
 
-pub const changed_elsewhere = "It was changed in another tab. Cancel, and open it again."
-
 // Plans refer to computers and games by name, so two can't share one.
 pub fn name_problem(name: Str, taken: [Text]) -> Text? {
   if unicode.trim(name).is_empty() { return "Give it a name." }
