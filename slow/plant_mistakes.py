@@ -21,7 +21,7 @@ MISTAKES = [
      ":shelf => :shelf", ":shelf => :desk(story.before.machines.size - 1)",
      ("views/floor_plan.tests", "left over")),
     ("the old choice outlasts a plan that's done", "views/plan_buttons.stet",
-     "shopping.choose_best()", "_ = shopping.limits", ("views/plan_buttons.tests", "best buy")),
+     "choosing.choose_best()", "_ = choosing.chosen", ("views/plan_buttons.tests", "best buy")),
     ("an unticked game isn't marked", "views/swap_list.stet",
      "if not game.is_wanted {", "if game.id < 0 {", ("views/plan_details.tests", "not counted")),
     ("the search lets a machine lose a game", "rules/game.stet",
@@ -206,10 +206,10 @@ MISTAKES = [
      ("views/editing.tests", "any kind")),
     ("a plan that another tab marked as done is refused", "views/plan_buttons.stet",
      "is :done | :done_elsewhere", "is :done", ("views/plan_buttons.tests", "applied once")),
-    ("the choice goes when the browser is closed", "shopping.stet",
-     "  @latest.set(decision)\n", "", ("shopping.tests", "a new tab")),
-    ("a tab takes on another's choice", "shopping.stet",
-     "made_at < @opened_at", "made_at != @opened_at", ("shopping.tests", "a new tab")),
+    ("the choice goes when the browser is closed", "choosing.stet",
+     "  @latest.set(decision)\n", "", ("choosing.tests", "a new tab")),
+    ("a tab takes on another's choice", "choosing.stet",
+     "made_at < @opened_at", "made_at != @opened_at", ("choosing.tests", "a new tab")),
 ]
 
 

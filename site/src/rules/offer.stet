@@ -159,20 +159,3 @@ pub fn best_for(part: Part, offers: [Offer]) -> Offer? {
   proof first_may_go_before_all(rivals)
   rivals.first()
 }
-
-// Returns the first offer that buys just these parts, in any order, or else the first of all.
-pub fn first_to_buy(parts: [Part], offers: [Offer]) -> Offer? {
-  claim result
-    == (offers.first_where(offer => is_permutation(offer.plan.purchases, parts))
-      else offers.first())
-
-  offers.get(offers.find_where(offer => are_same_parts(offer.plan.purchases, parts)) else 0)
-}
-
-fn are_same_parts(some_parts: [Part], others: [Part]) -> Bool {
-  claim result == is_permutation(some_parts, others)
-
-  (some_parts + others).all(
-    part => some_parts.count(it => it == part) == others.count(it => it == part)
-  )
-}

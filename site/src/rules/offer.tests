@@ -27,21 +27,6 @@ test "only paid seats count for value, but all seats break a tie" {
     == [(0, 1), (1150, 3), (700, 3), (1400, 2), (700, 1), (100, 9)]
 }
 
-test "the first offer to buy some parts buys just those, supplies too, in any order" {
-  (stick, supply) = (Part.stick(:ddr4_4), Part.supply(:lakas_350))
-  lists: List<List<Part>> = [[stick, stick], [stick, supply], [], [stick], [stick], []]
-  offers = List.filled_by(lists.size, at => Offer {
-    ..offer(0, at + 1),
-    plan: Plan { purchases: lists[at], swaps: [] },
-  })
-
-  expect first_to_buy([supply, stick], offers) == offers[1]
-  expect first_to_buy([], offers) == offers[2]
-  expect first_to_buy([stick], offers) == offers[3]
-  expect first_to_buy([supply], offers) == offers[0]
-  expect first_to_buy([stick], []) is none
-}
-
 expect offer(1001, 3, free_seats: 1).price_per_seat() == 501
 expect offer(1000, 3, free_seats: 3).price_per_seat() is none
 expect offer(1000, 3).price_per_seat() == 333 and offer(2000, 3).price_per_seat() == 667
@@ -73,4 +58,9 @@ test "a chain has to add to its trades, and takes no credit for their seats" {
   expect appraise(plan, cafe, 0)?.seats == 4 and appraise(plan, cafe, 0)?.free_seats == 3
   expect appraise(plan, cafe, 9)?.free_seats == 4
   expect appraise(Plan { ..plan, swaps: [] }, cafe, 0) is none
+}
+
+// This is here for choice.tests, since only this module can make up an offer.
+pub fn offer_to_buy(purchases: List<Part>, seats: Int) -> Offer {
+  Offer { ..offer(0, seats), plan: Plan { purchases, swaps: [] } }
 }

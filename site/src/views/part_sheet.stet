@@ -6,13 +6,14 @@ import ../rules/build { Build }
 import ../rules/fit { fit, with_part }
 import ../rules/offer { Offer, best_for }
 import ../rules/parts { Part }
+import ../choosing
 import ../shopping
 import ../store
 import ./common { IconButton, PartName, pesos }
 import ./wording { explain, specs }
 
 fn show_chain(offer: Offer) {
-  shopping.stretch_to(offer)
+  choosing.stretch_to(offer)
   router.push("/")
 }
 

@@ -4,7 +4,7 @@ import widgets/toasts
 import ../rules/offer { Offer }
 import ../rules/step { Step, steps_of }
 import ../rules/story { Story }
-import ../shopping
+import ../choosing
 import ../store
 import ./common { pesos }
 import ./step_wording { chain_title, moves_in, summary_of, title_of, trades_note, trades_title }
@@ -35,7 +35,7 @@ action mark_done(story: Story) {
 
   // If another tab marked this plan as done meanwhile, the computers are up to date all the same.
   if store.replace_cafe(story.before, story.after) is :done | :done_elsewhere {
-    shopping.choose_best()
+    choosing.choose_best()
     toasts.show("Your computers are up to date.", kind: :success)
   } else {
     toasts.show(

@@ -4,7 +4,7 @@ import widgets/toasts
 import ../rules/recording { Recorded, record_step, steps_awaited }
 import ../rules/step { Step }
 import ../rules/story { Story }
-import ../shopping
+import ../choosing
 import ../store
 import ./step_wording { names_in }
 
@@ -49,7 +49,7 @@ action ask_to_record(step: Step, story: Story, recorded: Recorded) {
 
   // Unlike "Mark as done", this warns even if another tab recorded the same step meanwhile.
   if store.replace_cafe(story.before, recorded.after) == :done {
-    shopping.choose_buying(recorded.left_to_buy)
+    choosing.choose_buying(recorded.left_to_buy)
     toasts.show("Recorded the step in {names}.", kind: :success)
   } else {
     toasts.show(

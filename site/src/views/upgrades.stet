@@ -1,5 +1,6 @@
 // The first screen, which ranks the purchases and shows the one that's chosen.
 import ../rules/story { tell }
+import ../choosing
 import ../shopping
 import ../store
 import ./common { pesos }
@@ -22,13 +23,13 @@ view Upgrades() at "/" in Layout {
     }
   </header>
   <LimitsBar/>
-  if shopping.found is some(found) and shopping.chosen is some(chosen) {
+  if shopping.found is some(found) and choosing.chosen is some(chosen) {
     <div class="results" class.stale={shopping.is_searching}>
       <Ranking
         offers={shopping.offers}
         cafe={found.cafe}
         chosen={chosen}
-        on.choose={shopping.choose(value)}
+        on.choose={choosing.choose(value)}
       />
       story = tell(chosen.plan, found.cafe) else panic("the offer was found for another cafe")
       <PlanDetails offer={chosen} story={story}/>
@@ -56,7 +57,7 @@ view NoOffers() {
       <p>
         "Nothing within these limits adds a seat. The cheapest plan that does costs {pesos(offer.price)}."
       </p>
-      <button on.click={shopping.stretch_to(offer)}>"Stretch to it"</button>
+      <button on.click={choosing.stretch_to(offer)}>"Stretch to it"</button>
     } else {
       <p>"No purchase of one or two parts was found that adds a seat for these games."</p>
     }

@@ -96,6 +96,24 @@ test "offers that buy the same parts are told apart after a reload" {
   expect rank_after_reload(tab) == 2 and card(tab, 2)[..3] == ["1 trade", "+3 seats", "Free"]
 }
 
+test "a choice that an earlier version saved is still the choice" {
+  giver = `"board":"yakal_mini","case":"mid","processor":"agila_400g","sticks":["ddr4_4"]`
+  taker = `"board":"molave_d3","case":"mid","processor":"tamaraw_2","sticks":["ddr3_4","ddr3_4"]`
+  (with_card, without) = (`,"card":"habagat_45","supply":"lakas_350"}`, `,"supply":"lakas_250"}`)
+  saved = [
+    `{"choice":{"plan":{"trades":[[`,
+    `{"seat":0,"opened":{` + giver + with_card + `,"build":{` + giver + without,
+    `,"gives":[{"card":"habagat_45"},{"supply":"lakas_350"}]},`,
+    `{"seat":1,"opened":{` + taker + without + `,"build":{` + taker + with_card,
+    `,"gives":[{"supply":"lakas_250"}]}]],"purchases":[],"swaps":[],"may_exchange_supplies":true}},`,
+    `"made_at":"2027-01-01T09:00:00Z"}`,
+  ].join("")
+
+  tab = open_trading(room_with_one_trade(spares: [:stick(:ddr4_4)]))
+  tab.store(:session, "choice", saved, is_heard: false)
+  expect chosen_rank(tab) == 1 and rank_after_reload(tab) == 2
+}
+
 test "each open tab keeps its own choice, and a new tab starts with the latest" {
   set_time_limit(120s)
   (first, second) = (open_with(ladder()), open_page())
