@@ -2,7 +2,9 @@ import json
 import test_tabs { css, open_tab, wait }
 import ./rules/cafe { Cafe }
 import ./rules/fixtures { ladder, random_cafe }
-import ./views/page_helpers { open_page, open_with, saved_cafe, trade_box }
+import ./views/page_helpers {
+  card, chosen_rank, mark_done, open_page, open_with, saved_cafe, trade_box,
+}
 
 with test_tabs
 
@@ -10,6 +12,34 @@ test "a first visit shows the sample's best buy" {
   tab = open_page()
   expect tab.texts(css("[aria-pressed=true] .part")) == ["Bagyo 60", "Lakas 450 W"]
   expect tab.texts(css("[aria-pressed=true] .gain")) == ["+5 seats"]
+}
+
+test "README.md's example runs as shown" {
+  tab = open_page()
+  expect tab.value("This month's budget") == "8000" and tab.count(css(".desk")) == 8
+  expect chosen_rank(tab) == 1
+  expect card(tab, 1) == ["Bagyo 60", "Lakas 450 W", "+5 seats", "₱5,600", "₱1,120 a seat"]
+  expect tab.texts(css(".route"))[0] == "PC 1 → PC 2 → PC 4 → PC 5 → PC 7"
+  expect tab.count(css(".swap")) == 5
+  tab.click("Copy as a message")
+  expect (tab.copied() else "").starts_with("""
+    Buy Bagyo 60: ₱4,200
+    Buy Lakas 450 W: ₱1,400
+    Total: ₱5,600
+
+    1. Open PC 1
+    Take out Habagat 45 for PC 2
+    Take out Lakas 350 W for PC 2
+    Put in Bagyo 60 from the shop
+    Put in Lakas 450 W from the shop
+    Now runs Moon Eater
+    """)
+
+  mark_done(tab)
+  wait(1s)
+  expect saved_cafe(tab).machines[0].build.card == :bagyo_60
+  expect saved_cafe(tab).shelf == [:supply(:lakas_250), :supply(:lakas_250)]
+  expect card(tab, 1)[..3] == ["Tanda 4 GB DDR4", "+1 seat", "₱1,150"]
 }
 
 test "an unknown address leads back to the upgrades" {

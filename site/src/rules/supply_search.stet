@@ -101,7 +101,6 @@ fn Powering.givers(self, at: Size, loads: Loads) -> List<Giver> {
       watts = loads.peak(seat, ready)
       if watts > offered { continue }
       _ = givers.get_or_insert((ready, supply, cheapest_for(watts)), Giver { seat, ready })
-
       break
     }
   }

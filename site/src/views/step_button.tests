@@ -3,11 +3,11 @@ import test_tabs { BrowserTab, css, open_tab, wait }
 import ../rules/build { Build }
 import ../rules/fixtures { giver, ladder, room_of, room_with_one_trade }
 import ../rules/sample { build_of }
+import ../rules/cafe { Cafe }
 import ./page_helpers {
   card, choose_offer_of, choose_rank, chosen_rank, open_trading, open_with, record, saved_cafe,
   trade_box,
 }
-import ../rules/cafe { Cafe }
 
 with test_tabs
 
