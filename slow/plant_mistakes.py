@@ -197,8 +197,7 @@ MISTAKES = [
     ("the check lets a part go back", "rules/plan.stet",
      "  if any_takes_back(refits) { return none }\n", "", PROOF),
     ("a chain that puts a stick back is just dropped", "rules/beam.stet",
-     "rivals.map(chain => chain.keep_sticks_in())", "rivals",
-     ("rules/search.tests", "keeps its seats")),
+     "chain.keep_sticks_in()", "chain", ("rules/search.tests", "keeps its seats")),
 
     # Other tabs, and the choice.
     ("an editor misses a change that it hasn't heard of", "store.stet",

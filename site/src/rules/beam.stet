@@ -82,9 +82,15 @@ fn Beam.promise_of(self, part: Part) -> Int { @alone.get(part)?.last()?.seats el
 pub fn Beam.best_chains(self, basket: [Part]) -> List<Chain> {
   var best = List<Chain>()
   @follow(basket, chains => {
-    rivals = chains.filter(chain => chain.can_stop() and not best.any(it => is_better(it, chain)))
+    var rivals = List<Chain>()
+    for chain in chains {
+      if not chain.can_stop() or best.any(it => is_better(it, chain)) { continue }
+      rivals.push(chain.keep_sticks_in())
+    }
+
     if rivals.is_empty() { return }
-    best = unbeaten(best + rivals.map(chain => chain.keep_sticks_in()), @cafe)
+    best.append(rivals)
+    best = unbeaten(best, @cafe)
   })
 
   best

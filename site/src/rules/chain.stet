@@ -115,6 +115,7 @@ fn in_fitting_order(handful: [Loose]) -> List<Part> {
 // A stick may take a free slot, or free any smaller stick for another machine.
 fn swaps_for(seat: Size, build: Build, parts: [Part]) -> List<Swap> {
   sticks = parts.filter_map(part => if part is :stick(stick) { stick } else { none })
+  if sticks.is_empty() { return [Swap { seat, parts }] }
   free_slots = build.board.memory_slots - build.sticks.size
   choices_of_sticks_out(sticks, build.sticks)
     .filter(sticks_out => sticks.size <= free_slots + sticks_out.size)
