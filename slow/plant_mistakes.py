@@ -201,7 +201,7 @@ MISTAKES = [
 
     # Other tabs, and the choice.
     ("an editor misses a change that it hasn't heard of", "store.stet",
-     "newest()\n  if not is_allowed", "@cafe\n  if not is_allowed",
+     "newest()\n  if not is_allowed", "copy @cafe\n  if not is_allowed",
      ("views/editing.tests", "any kind")),
     ("a plan that another tab marked as done is refused", "views/plan_buttons.stet",
      "is :done | :done_elsewhere", "is :done", ("views/plan_buttons.tests", "applied once")),
